@@ -1,0 +1,92 @@
+// A policy as the IT department writes it, and the mistakes that it's refused for.
+import json { Json }
+import ./laptops { Name }
+import ./values { Expectation, Kind }
+
+pub type Hours = Int where it >= 1
+
+// An empty list could mean nobody or everybody, so it's refused.
+pub type Groups = List<Name> where not it.is_empty(), "can't be empty: leave it out for all laptops"
+
+pub data Definition { groups: List<Name> = [], checks: List<Check>, baselines: List<Baseline> = [] }
+
+// Something that laptops report. Its id is the name of the fact in their reports.
+pub data Check {
+  id: Name,
+  title: Text,
+  kind: Kind,
+  max_age_hours: Hours,
+  advice: Text? = none,  // This tells the employee how to fix it.
+}
+
+pub data Baseline {
+  id: Name,
+  groups: Groups? = none,  // With none, it's for all laptops.
+  due: Moment,
+  max_age_hours: Hours? = none,  // This shortens every check's limit, for these laptops.
+  rules: List<Rule>,
+}
+
+pub data Rule { check: Name, expected: Expectation }
+
+pub Definition is Json
+
+pub type Problem =
+  | repeated_id(id: Name)
+  | unknown_group(owner: Name, group: Name)
+  | unknown_check(owner: Name, check: Name)
+  | wrong_kind(owner: Name, check: Name, kind: Kind)
+  | impossible_rule(owner: Name, check: Name)
+
+pub Problem is Shown {
+  fn text(self) -> Text {
+    match self {
+      :repeated_id(id) => "the id {id} is used twice"
+      :unknown_group(owner, group) => "{owner}: there's no group {group}"
+      :unknown_check(owner, id) => "{owner}: there's no check {id}"
+      :wrong_kind(owner, id, kind) => "{owner}: what's expected of {id} doesn't suit a {kind.name}"
+      :impossible_rule(owner, id) => "{owner}: no value could be what's expected of {id}"
+    }
+  }
+}
+
+pub fn Definition.check_named(self, id: Str) -> read Check? {
+  @checks.first_where(check => check.id == id)
+}
+
+fn validate_ids(ids: [Name]) {
+  claim if succeeds {
+    every i in 0..ids.size {
+      every j in 0..i { ids[i] != ids[j] }
+    }
+  }
+
+  var seen = Set<Text>()
+  for id in ids {
+    if seen.has(id) { fail Problem.repeated_id(id) }
+    seen.add(id)
+  }
+}
+
+// A misspelled group would let its laptops off without anyone noticing.
+fn Definition.validate_groups(self, owner: Name, groups: Groups?) {
+  for group in groups else return {
+    if not @groups.has(group) { fail Problem.unknown_group(owner, group) }
+  }
+}
+
+fn Definition.validate_rule(self, owner: Name, rule: Rule) {
+  kind = @check_named(rule.check)?.kind else fail Problem.unknown_check(owner, rule.check)
+  if rule.expected.kind() != kind { fail Problem.wrong_kind(owner, rule.check, kind) }
+  if not rule.expected.is_possible() { fail Problem.impossible_rule(owner, rule.check) }
+}
+
+// Fails with the first Problem.
+pub fn Definition.validate(self) {
+  validate_ids(@checks.map(check => check.id))
+  validate_ids(@baselines.map(baseline => baseline.id))
+  for baseline in @baselines {
+    @validate_groups(baseline.id, baseline.groups)
+    for rule in baseline.rules { @validate_rule(baseline.id, rule) }
+  }
+}

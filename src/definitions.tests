@@ -1,0 +1,51 @@
+const valid = `
+  {
+    "groups": ["finance"],
+    "checks": [
+      {"id": "firewall", "title": "Firewall", "kind": "flag", "max_age_hours": 48},
+      {"id": "lock", "title": "Lock", "kind": "number", "max_age_hours": 72}
+    ],
+    "baselines": [
+      {"id": "company", "due": "2027-01-01T00:00:00Z",
+       "rules": [{"check": "firewall", "expected": {"equals": true}}]},
+      {"id": "money", "groups": ["finance"], "due": "2027-01-20T00:00:00Z",
+       "rules": [{"check": "lock", "expected": {"between": [1, 5]}}]}
+    ]
+  }
+  `
+
+// What's wrong with the valid policy after one piece of its text is replaced.
+fn problem_after(piece: Str, replacement: Str) -> Text {
+  require valid.count(piece) == 1
+
+  json.decode_strict<Definition>(valid.replace(piece, replacement)).validate() catch e {
+    return "{e}"
+  }
+
+  "none"
+}
+
+test "a valid policy is accepted" { expect problem_after("Firewall", "Fire wall") == "none" }
+
+test "ids can't repeat" {
+  expect problem_after(`"id": "lock"`, `"id": "firewall"`) == "the id firewall is used twice"
+  expect problem_after(`"id": "money"`, `"id": "company"`) == "the id company is used twice"
+}
+
+test "a baseline can name only the policy's groups and checks" {
+  expect problem_after(`["finance"], "due"`, `["finanse"], "due"`)
+    == "money: there's no group finanse"
+  expect problem_after(`"check": "lock"`, `"check": "look"`) == "money: there's no check look"
+}
+
+test "a rule has to suit its check, and be possible" {
+  expect problem_after(`{"equals": true}`, `{"at_most": 1}`)
+    == "company: what's expected of firewall doesn't suit a flag"
+  expect problem_after("[1, 5]", "[5, 1]") == "money: no value could be what's expected of lock"
+}
+
+test "empty groups, an age limit of zero and a misspelled field are refused" {
+  expect problem_after(`["finance"], "due"`, `[], "due"`).contains("can't be empty")
+  expect problem_after("48", "0").contains("checks[0].max_age_hours")
+  expect problem_after(`"money", "groups"`, `"money", "group"`).contains("group isn't allowed")
+}
