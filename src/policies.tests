@@ -1,0 +1,28 @@
+import ./helpers { firewall, lock, office }
+
+fn sources(check: Check, groups: List<Name>) -> List<Name> {
+  Policy(office()).demands_on(check, Laptop { id: "L1", groups }).map(demand => demand.source)
+}
+
+test "a baseline without groups is for every laptop" {
+  expect sources(firewall(), []) == ["company"]
+  expect sources(firewall(), ["finance"]) == ["company"]
+}
+
+test "a laptop gets the rules of all its groups, once each" {
+  expect sources(lock(), []) == []
+  expect sources(lock(), ["travel"]) == ["road"]
+  expect sources(lock(), ["travel", "finance", "travel"]) == ["money", "road"]
+}
+
+test "a baseline can shorten an age limit, but not lengthen it" {
+  policy = Policy(office())
+  traveler = Laptop { id: "L1", groups: ["travel"] }
+  expect policy.max_age(firewall(), Laptop { id: "L1", groups: ["finance"] }) == 48h
+  expect policy.max_age(firewall(), traveler) == 24h
+  expect policy.max_age(Check { ..firewall(), max_age_hours: 2 }, traveler) == 2h
+}
+
+test "an invalid definition doesn't become a policy" {
+  expect Policy(Definition { ..office(), groups: [] }) fails :unknown_group("money", "finance")
+}
