@@ -1,23 +1,23 @@
 import ./helpers { january }
 
-fn span_of_fact(observed_at: Moment?) -> Span {
+fn span_of_fact(observed_at: Moment?) -> Span? {
   report = Report { reported_at: january(10), facts: Map() }
   report.fresh_span_of(Fact { value: :bool(true), observed_at }, 48h)
 }
 
 test "a fact is fresh from its report until it reaches the age limit" {
-  span = span_of_fact(none)
+  span = span_of_fact(none) else panic("it has the date of its report")
   expect span.has(january(10)) and span.has(january(12) - 1us)
   expect not span.has(january(10) - 1us) and not span.has(january(12))
 }
 
 test "a new report doesn't refresh an old observation" {
   expect span_of_fact(january(9)) == Span { from: january(10), until: january(11) }
-  expect not span_of_fact(january(8)).has(january(10))
+  expect span_of_fact(january(8)) is some(span) and not span.has(january(10))
 }
 
-test "a fact dated after its report is never fresh" (now: Moment) {
-  expect not span_of_fact(january(11)).has(each(now, january(10), january(11)))
+test "a fact dated after its report is never fresh" {
+  expect span_of_fact(each(january(10) + 1us, january(11))) is none
 }
 
 test "a laptop is read from JSON" {

@@ -1,0 +1,74 @@
+import ./definitions { Baseline, Definition, Rule }
+import ./helpers { firewall, january, lock, office, reporting }
+
+fn finding(
+  check: Check,
+  laptop: Laptop,
+  now: Moment,
+  take definition: Definition = office(),
+) -> Finding {
+  judge(Policy(definition), check, laptop, now) else panic("the check applies")
+}
+
+test "a check that no baseline of the laptop names doesn't apply" {
+  expect judge(Policy(office()), lock(), reporting(10, `{"lock": 99}`), january(10)) is none
+}
+
+test "a good value passes until it's stale" {
+  laptop = reporting(10, `{"firewall": true}`)
+  expect finding(firewall(), laptop, january(12) - 1us)
+    is Finding { status: :passed, freshness: :fresh, deadline: none, .. }
+  expect finding(firewall(), laptop, january(10)).unknown_at == january(12)
+  expect finding(firewall(), laptop, january(12))
+    is Finding { status: :unknown, freshness: :stale, unknown_at: none, .. }
+}
+
+test "a missing, unreadable or future value proves nothing" {
+  (laptop, freshness) = each(
+    (Laptop { id: "L1", groups: [] }, Freshness.missing),
+    (reporting(10, `{}`), Freshness.missing),
+    (reporting(10, `{"firewall": "yes"}`), Freshness.unreadable),
+    (reporting(11, `{"firewall": true}`), Freshness.misdated),
+  )
+  found = finding(firewall(), laptop, january(10))
+  expect found.status == :unknown and found.freshness == freshness
+}
+
+test "a bad value is in grace until the very moment of its deadline" {
+  laptop = reporting(19, `{"lock": 10}`, ["travel"])
+  expect finding(lock(), laptop, january(20) - 1us).status == :in_grace
+  expect finding(lock(), laptop, january(19)).deadline == january(20)
+  expect finding(lock(), laptop, january(19)).unknown_at is none
+  expect finding(lock(), laptop, january(20)).status == :overdue
+}
+
+test "a stale bad value gets no grace, and keeps its deadline" {
+  found = finding(lock(), reporting(10, `{"lock": 10}`, ["travel"]), january(11))
+  expect found.status == :unknown and found.deadline == january(20)
+}
+
+test "neither silence nor a wrong clock lifts a block" {
+  laptop = reporting(each(2, 31), `{"firewall": false}`)
+  expect finding(firewall(), laptop, january(15)).status == :overdue
+}
+
+test "a stricter rule with a later deadline doesn't postpone a looser one" {
+  found = finding(lock(), reporting(10, `{"lock": 30}`, ["travel", "finance"]), january(10))
+  expect found.status == :overdue and found.deadline == january(1)
+  expect found.expected == :at_most(5) and found.required_by == ["money", "road"]
+  expect found.unmet.map(unmet => unmet.due) == [january(1), january(20)]
+}
+
+test "a stricter rule doesn't take on the deadline of a looser one that's met" {
+  found = finding(lock(), reporting(10, `{"lock": 10}`, ["travel", "finance"]), january(10))
+  expect found.status == :in_grace and found.unmet.map(unmet => unmet.source) == ["road"]
+}
+
+test "baselines that contradict each other can't be passed" {
+  var definition = office()
+  rule = Rule { check: "firewall", expected: :equals(false) }
+  definition.baselines.push(Baseline { id: "lab", due: january(1), rules: [rule] })
+  laptop = reporting(10, each(`{"firewall": true}`, `{"firewall": false}`))
+  expect finding(firewall(), laptop, january(10), definition)
+    is Finding { status: :overdue, expected: none, .. }
+}
