@@ -1,14 +1,19 @@
 // A policy as the IT department writes it, and the mistakes that it's refused for.
 import json { Json }
 import ./laptops { Name }
-import ./values { Expectation, Kind }
+import ./values { Expectation, Kind, Version }
 
 pub type Hours = Int where it >= 1
 
 // An empty list could mean nobody or everybody, so it's refused.
 pub type Groups = List<Name> where not it.is_empty(), "can't be empty: leave it out for all laptops"
 
-pub data Definition { groups: List<Name> = [], checks: List<Check>, baselines: List<Baseline> = [] }
+pub data Definition {
+  groups: List<Name> = [],
+  checks: List<Check>,
+  baselines: List<Baseline> = [],
+  updates: List<Update> = [],
+}
 
 // Something that laptops report. Its id is the name of the fact in their reports.
 pub data Check {
@@ -29,6 +34,18 @@ pub data Baseline {
 
 pub data Rule { check: Name, expected: Expectation }
 
+// From its release, the check's version has to be at least this one.
+pub data Update {
+  id: Name,
+  groups: Groups? = none,  // With none, it's for all laptops.
+  check: Name,
+  version: Version,
+  released: Moment,
+  due: Moment,
+}
+
+pub fn Update.rule(self) -> Rule { Rule { check: @check, expected: :min_version(@version) } }
+
 pub Definition is Json
 
 pub type Problem =
@@ -37,6 +54,7 @@ pub type Problem =
   | unknown_check(owner: Name, check: Name)
   | wrong_kind(owner: Name, check: Name, kind: Kind)
   | impossible_rule(owner: Name, check: Name)
+  | due_before_release(update: Name)
 
 pub Problem is Shown {
   fn text(self) -> Text {
@@ -46,6 +64,7 @@ pub Problem is Shown {
       :unknown_check(owner, id) => "{owner}: there's no check {id}"
       :wrong_kind(owner, id, kind) => "{owner}: what's expected of {id} doesn't suit a {kind.name}"
       :impossible_rule(owner, id) => "{owner}: no value could be what's expected of {id}"
+      :due_before_release(update) => "{update}: it's due before it's released"
     }
   }
 }
@@ -84,9 +103,15 @@ fn Definition.validate_rule(self, owner: Name, rule: Rule) {
 // Fails with the first Problem.
 pub fn Definition.validate(self) {
   validate_ids(@checks.map(check => check.id))
-  validate_ids(@baselines.map(baseline => baseline.id))
+  validate_ids(@baselines.map(baseline => baseline.id) + @updates.map(update => update.id))
   for baseline in @baselines {
     @validate_groups(baseline.id, baseline.groups)
     for rule in baseline.rules { @validate_rule(baseline.id, rule) }
+  }
+
+  for update in @updates {
+    @validate_groups(update.id, update.groups)
+    @validate_rule(update.id, update.rule())
+    if update.due < update.released { fail Problem.due_before_release(update.id) }
   }
 }

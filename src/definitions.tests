@@ -3,13 +3,18 @@ const valid = `
     "groups": ["finance"],
     "checks": [
       {"id": "firewall", "title": "Firewall", "kind": "flag", "max_age_hours": 48},
-      {"id": "lock", "title": "Lock", "kind": "number", "max_age_hours": 72}
+      {"id": "lock", "title": "Lock", "kind": "number", "max_age_hours": 72},
+      {"id": "os", "title": "OS", "kind": "version", "max_age_hours": 72}
     ],
     "baselines": [
       {"id": "company", "due": "2027-01-01T00:00:00Z",
        "rules": [{"check": "firewall", "expected": {"equals": true}}]},
       {"id": "money", "groups": ["finance"], "due": "2027-01-20T00:00:00Z",
        "rules": [{"check": "lock", "expected": {"between": [1, 5]}}]}
+    ],
+    "updates": [
+      {"id": "patch", "check": "os", "version": "14.2",
+       "released": "2027-01-03T00:00:00Z", "due": "2027-01-10T00:00:00Z"}
     ]
   }
   `
@@ -48,4 +53,14 @@ test "empty groups, an age limit of zero and a misspelled field are refused" {
   expect problem_after(`["finance"], "due"`, `[], "due"`).contains("can't be empty")
   expect problem_after("48", "0").contains("checks[0].max_age_hours")
   expect problem_after(`"money", "groups"`, `"money", "group"`).contains("group isn't allowed")
+}
+
+test "an update needs its own id, a version check and a deadline that isn't before its release" {
+  expect problem_after(`"patch"`, `"money"`) == "the id money is used twice"
+  expect problem_after(`"patch",`, `"patch", "groups": ["x"],`) == "patch: there's no group x"
+  expect problem_after(`"check": "os"`, `"check": "lock"`)
+    == "patch: what's expected of lock doesn't suit a number"
+  expect problem_after("14.2", "14.x").contains("must be numbers with dots")
+  expect problem_after("01-03", "01-11") == "patch: it's due before it's released"
+  expect problem_after("01-03", "01-10") == "none"
 }

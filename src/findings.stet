@@ -60,7 +60,7 @@ fn Case.unknown_at(self, now: Moment) -> Moment? {
 
 // Returns none if the check doesn't apply to this laptop.
 pub fn judge(policy: Policy, check: Check, laptop: Laptop, now: Moment) -> Finding? {
-  demands = policy.demands_on(check, laptop)
+  demands = policy.demands_on(check, laptop, now)
   if demands.is_empty() { return none }
 
   evidence = gather(laptop, check, policy.max_age(check, laptop))

@@ -1,5 +1,5 @@
-import ./definitions { Baseline, Definition, Rule }
-import ./helpers { firewall, january, lock, office, reporting }
+import ./definitions { Baseline, Definition, Rule, Update }
+import ./helpers { firewall, january, lock, office, os, os_update, reporting }
 
 fn finding(
   check: Check,
@@ -71,4 +71,44 @@ test "baselines that contradict each other can't be passed" {
   laptop = reporting(10, each(`{"firewall": true}`, `{"firewall": false}`))
   expect finding(firewall(), laptop, january(10), definition)
     is Finding { status: :overdue, expected: none, .. }
+}
+
+// 14.10 comes out on January 12, after the deadline for 14.9. The list isn't in order.
+fn patched() -> Definition {
+  Definition { ..office(), updates: [os_update("14.10", 12, 26), os_update("14.9", 3, 10)] }
+}
+
+fn os_finding(version: Str, day: Int) -> Finding {
+  finding(os(), reporting(day, json.object().put("os", version).finish()), january(day), patched())
+}
+
+test "an update asks nothing before its release" {
+  expect judge(Policy(patched()), os(), reporting(2, `{"os": "1"}`), january(3) - 1us) is none
+  expect os_finding("14.9", 11).status == :passed
+  expect os_finding("14.9", 12).status == :in_grace
+}
+
+test "a newer update doesn't restart an overdue deadline" {
+  found = os_finding("14.8", each(10, 12, 27))
+  expect found.status == :overdue and found.deadline == january(10)
+}
+
+test "installing the overdue update leaves the newer one's grace" {
+  expect os_finding("14.9.1", 12).deadline == january(26)
+}
+
+test "the newest version meets every update before it" {
+  expect os_finding(each("14.10", "14.10.0", "15"), 27).status == :passed
+  expect os_finding("14.8", 12).expected == os_update("14.10", 12, 26).rule().expected
+}
+
+test "an update is only for its groups" {
+  definition = Definition {
+    ..office(),
+    updates: [Update { ..os_update("15", 1, 2), groups: ["travel"] }],
+  }
+
+  expect judge(Policy(definition), os(), reporting(9, `{"os": "1"}`), january(9)) is none
+  expect finding(os(), reporting(9, `{"os": "1"}`, ["travel"]), january(9), definition).status
+    == :overdue
 }

@@ -1,8 +1,9 @@
 // What the tests of several modules share.
 import json
 import time
-import ./definitions { Baseline, Check, Definition, Rule }
+import ./definitions { Baseline, Check, Definition, Rule, Update }
 import ./laptops { Fact, Laptop, Name, Report }
+import ./values { Version }
 
 // Midnight UTC at the start of this day of January 2027.
 pub fn january(day: Int) -> Moment {
@@ -17,12 +18,26 @@ pub fn lock() -> Check {
   Check { id: "lock", title: "Lock", kind: :number, max_age_hours: 72 }
 }
 
+pub fn os() -> Check {
+  Check { id: "os", title: "OS", kind: :version, max_age_hours: 72 }
+}
+
+pub fn os_update(version: Str, released: Int, due: Int) -> Update {
+  Update {
+    id: "os-{version}",
+    check: "os",
+    version: Version.read(version) else panic("the test gives a version"),
+    released: january(released),
+    due: january(due),
+  }
+}
+
 // Since January 1, everyone needs a firewall, and finance needs a lock of at most 15 minutes. From
 // January 20, travelers need one of at most 5 minutes, and they have to report every day.
 pub fn office() -> Definition {
   Definition {
     groups: ["finance", "travel"],
-    checks: [firewall(), lock()],
+    checks: [firewall(), lock(), os()],
     baselines: [
       Baseline {
         id: "company",

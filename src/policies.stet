@@ -1,16 +1,17 @@
 // A valid policy, and what it asks of each laptop.
 import json
-import ./definitions { Baseline, Check, Definition, Groups, Hours, Rule }
+import ./definitions { Baseline, Check, Definition, Groups, Hours, Rule, Update }
 import ./laptops { Laptop, Name }
 import ./values { Expectation }
 
-// One thing that's asked of some laptops. Layers never override each other: each demand keeps its
-// own deadline, so that adding one can't loosen or postpone another.
+// One thing that's asked of some laptops. Layers and updates never replace each other: each demand
+// keeps its own deadline, so that adding one can't loosen or postpone another.
 pub data Demand {
-  source: Name,  // This is the id of the baseline.
+  source: Name,  // This is the id of the baseline or the update.
   check: Name,
   groups: Groups?,
   expected: Expectation,
+  released: Moment?,  // An update asks nothing before this.
   due: Moment,
 }
 
@@ -32,14 +33,28 @@ fn demand_of_rule(baseline: Baseline, rule: Rule) -> Demand {
     check: rule.check,
     groups: baseline.groups,
     expected: rule.expected,
+    released: none,
     due: baseline.due,
   }
 }
 
+fn demand_of_update(update: Update) -> Demand {
+  Demand {
+    source: update.id,
+    check: update.check,
+    groups: update.groups,
+    expected: update.rule().expected,
+    released: update.released,
+    due: update.due,
+  }
+}
+
+fn demands_of_baseline(baseline: Baseline) -> List<Demand> {
+  baseline.rules.map(rule => demand_of_rule(baseline, rule))
+}
+
 fn all_demands(definition: Definition) -> List<Demand> {
-  definition.baselines.flat_map(
-    baseline => baseline.rules.map(rule => demand_of_rule(baseline, rule))
-  )
+  definition.baselines.flat_map(demands_of_baseline) + definition.updates.map(demand_of_update)
 }
 
 fn is_in(laptop: Laptop, groups: Groups?) -> Bool {
@@ -47,10 +62,15 @@ fn is_in(laptop: Laptop, groups: Groups?) -> Bool {
   named.any(group => laptop.groups.has(group))
 }
 
+fn Demand.applies(self, laptop: Laptop, now: Moment) -> Bool {
+  if @released is some(released) and now < released { return false }
+  is_in(laptop, @groups)
+}
+
 // The check applies to the laptop if there are any.
-pub fn Policy.demands_on(self, check: Check, laptop: Laptop) -> List<Demand> {
+pub fn Policy.demands_on(self, check: Check, laptop: Laptop, now: Moment) -> List<Demand> {
   demands = @demands_by_check.get(check.id) else return []
-  demands.filter(demand => is_in(laptop, demand.groups))
+  demands.filter(demand => demand.applies(laptop, now))
 }
 
 // The shortest of the check's own age limit and those of the laptop's baselines.

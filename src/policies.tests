@@ -1,7 +1,9 @@
-import ./helpers { firewall, lock, office }
+import ./helpers { firewall, january, lock, office }
 
 fn sources(check: Check, groups: List<Name>) -> List<Name> {
-  Policy(office()).demands_on(check, Laptop { id: "L1", groups }).map(demand => demand.source)
+  Policy(office())
+    .demands_on(check, Laptop { id: "L1", groups }, january(1))
+    .map(demand => demand.source)
 }
 
 test "a baseline without groups is for every laptop" {
