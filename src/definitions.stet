@@ -13,6 +13,7 @@ pub data Definition {
   checks: List<Check>,
   baselines: List<Baseline> = [],
   updates: List<Update> = [],
+  exceptions: List<Exception> = [],
 }
 
 // Something that laptops report. Its id is the name of the fact in their reports.
@@ -46,6 +47,17 @@ pub data Update {
 
 pub fn Update.rule(self) -> Rule { Rule { check: @check, expected: :min_version(@version) } }
 
+// Lets one laptop off one check for a time, as long as it meets each of the safeguards.
+pub data Exception {
+  id: Name,
+  laptop: Name,
+  check: Name,
+  approved_by: Name,
+  starts: Moment,
+  expires: Moment,
+  safeguards: List<Rule>,  // This has no default, so that it can't be left out by mistake.
+}
+
 pub Definition is Json
 
 pub type Problem =
@@ -55,6 +67,7 @@ pub type Problem =
   | wrong_kind(owner: Name, check: Name, kind: Kind)
   | impossible_rule(owner: Name, check: Name)
   | due_before_release(update: Name)
+  | never_in_force(exception: Name)
 
 pub Problem is Shown {
   fn text(self) -> Text {
@@ -65,6 +78,7 @@ pub Problem is Shown {
       :wrong_kind(owner, id, kind) => "{owner}: what's expected of {id} doesn't suit a {kind.name}"
       :impossible_rule(owner, id) => "{owner}: no value could be what's expected of {id}"
       :due_before_release(update) => "{update}: it's due before it's released"
+      :never_in_force(exception) => "{exception}: it has to start before it expires"
     }
   }
 }
@@ -104,6 +118,7 @@ fn Definition.validate_rule(self, owner: Name, rule: Rule) {
 pub fn Definition.validate(self) {
   validate_ids(@checks.map(check => check.id))
   validate_ids(@baselines.map(baseline => baseline.id) + @updates.map(update => update.id))
+  validate_ids(@exceptions.map(exception => exception.id))
   for baseline in @baselines {
     @validate_groups(baseline.id, baseline.groups)
     for rule in baseline.rules { @validate_rule(baseline.id, rule) }
@@ -113,5 +128,14 @@ pub fn Definition.validate(self) {
     @validate_groups(update.id, update.groups)
     @validate_rule(update.id, update.rule())
     if update.due < update.released { fail Problem.due_before_release(update.id) }
+  }
+
+  for exception in @exceptions {
+    if @check_named(exception.check) is none {
+      fail Problem.unknown_check(exception.id, exception.check)
+    }
+
+    for safeguard in exception.safeguards { @validate_rule(exception.id, safeguard) }
+    if exception.expires <= exception.starts { fail Problem.never_in_force(exception.id) }
   }
 }

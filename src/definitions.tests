@@ -15,6 +15,11 @@ const valid = `
     "updates": [
       {"id": "patch", "check": "os", "version": "14.2",
        "released": "2027-01-03T00:00:00Z", "due": "2027-01-10T00:00:00Z"}
+    ],
+    "exceptions": [
+      {"id": "EX-1", "laptop": "L1", "check": "firewall", "approved_by": "ann",
+       "starts": "2027-02-01T00:00:00Z", "expires": "2027-03-01T00:00:00Z",
+       "safeguards": [{"expected": {"at_most": 2}, "check":"lock"}]}
     ]
   }
   `
@@ -63,4 +68,12 @@ test "an update needs its own id, a version check and a deadline that isn't befo
   expect problem_after("14.2", "14.x").contains("must be numbers with dots")
   expect problem_after("01-03", "01-11") == "patch: it's due before it's released"
   expect problem_after("01-03", "01-10") == "none"
+}
+
+test "an exception needs an approver, dates in order, and checks that exist" {
+  expect problem_after(`"ann"`, `""`).contains("can't be blank")
+  expect problem_after("03-01", "02-01") == "EX-1: it has to start before it expires"
+  expect problem_after(`"firewall", "approved_by"`, `"wall", "approved_by"`)
+    == "EX-1: there's no check wall"
+  expect problem_after(`"check":"lock"`, `"check":"look"`) == "EX-1: there's no check look"
 }

@@ -31,7 +31,18 @@ pub fn Evidence.breaks(self, expected: Expectation) -> Bool {
   }
 }
 
+pub fn Evidence.meets(self, expected: Expectation) -> Bool {
+  match self {
+    :dated(value, _) | :misdated(value) => expected.is_met_by(value)
+    :missing | :unreadable => false
+  }
+}
+
 pub fn Evidence.is_fresh(self, now: Moment) -> Bool { self is :dated(_, fresh) and fresh.has(now) }
+
+pub fn Evidence.stale_at(self) -> Moment? {
+  if self is :dated(_, fresh) { fresh.until } else { none }
+}
 
 pub fn Evidence.freshness(self, now: Moment) -> Freshness {
   match self {

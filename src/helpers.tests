@@ -1,7 +1,7 @@
 // What the tests of several modules share.
 import json
 import time
-import ./definitions { Baseline, Check, Definition, Rule, Update }
+import ./definitions { Baseline, Check, Definition, Exception, Rule, Update }
 import ./laptops { Fact, Laptop, Name, Report }
 import ./values { Version }
 
@@ -58,6 +58,19 @@ pub fn office() -> Definition {
         rules: [Rule { check: "lock", expected: :at_most(5) }],
       },
     ],
+  }
+}
+
+// Lets L1 off the lock between these days, while its firewall is on.
+pub fn lock_exception(id: Name, starts: Int, expires: Int) -> Exception {
+  Exception {
+    id,
+    laptop: "L1",
+    check: "lock",
+    approved_by: "ann",
+    starts: january(starts),
+    expires: january(expires),
+    safeguards: [Rule { check: "firewall", expected: :equals(true) }],
   }
 }
 

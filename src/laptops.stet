@@ -25,12 +25,6 @@ pub data Span { from: Moment, until: Moment }
 
 pub fn Span.has(self, moment: Moment) -> Bool { @from <= moment < @until }
 
-pub fn Span.overlap(self, other: Span) -> Span {
-  claim every moment: Moment { result.has(moment) == (@has(moment) and other.has(moment)) }
-
-  Span { from: max(@from, other.from), until: min(@until, other.until) }
-}
-
 // When this report is fresh.
 pub fn Report.fresh_span(self, max_age: Duration) -> Span {
   Span { from: @reported_at, until: @reported_at + max_age }

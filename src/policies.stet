@@ -1,6 +1,6 @@
 // A valid policy, and what it asks of each laptop.
 import json
-import ./definitions { Baseline, Check, Definition, Groups, Hours, Rule, Update }
+import ./definitions { Baseline, Check, Definition, Exception, Groups, Hours, Rule, Update }
 import ./laptops { Laptop, Name }
 import ./values { Expectation }
 
@@ -15,13 +15,18 @@ pub data Demand {
   due: Moment,
 }
 
-pub type Policy { pub readonly definition: Definition, demands_by_check: Map<Name, List<Demand>> }
+pub type Policy {
+  pub readonly definition: Definition,
+  demands_by_check: Map<Name, List<Demand>>,
+  exceptions_by_laptop: Map<Name, List<Exception>>,
+}
 
 // Fails with a definitions.Problem.
 pub fn Policy.new(take definition: Definition) -> Policy {
   definition.validate()
   demands_by_check = all_demands(definition).group_by(demand => demand.check)
-  Policy { definition, demands_by_check }
+  exceptions_by_laptop = definition.exceptions.group_by(exception => exception.laptop)
+  Policy { definition, demands_by_check, exceptions_by_laptop }
 }
 
 // Fails with a json.Error or a definitions.Problem.
@@ -71,6 +76,17 @@ fn Demand.applies(self, laptop: Laptop, now: Moment) -> Bool {
 pub fn Policy.demands_on(self, check: Check, laptop: Laptop, now: Moment) -> List<Demand> {
   demands = @demands_by_check.get(check.id) else return []
   demands.filter(demand => demand.applies(laptop, now))
+}
+
+// These include the ones that have expired or haven't started.
+pub fn Policy.exceptions_for(self, check: Check, laptop: Laptop) -> List<Exception> {
+  exceptions = @exceptions_by_laptop.get(laptop.id) else return []
+  exceptions.filter(exception => exception.check == check.id)
+}
+
+// Looks up an id that the policy itself gave.
+pub fn Policy.check(self, id: Str) -> read Check {
+  @definition.check_named(id) else panic("a valid policy names only its own checks")
 }
 
 // The shortest of the check's own age limit and those of the laptop's baselines.

@@ -1,4 +1,4 @@
-import ./helpers { firewall, january, lock, office }
+import ./helpers { firewall, january, lock, lock_exception, office }
 
 fn sources(check: Check, groups: List<Name>) -> List<Name> {
   Policy(office())
@@ -27,4 +27,17 @@ test "a baseline can shorten an age limit, but not lengthen it" {
 
 test "an invalid definition doesn't become a policy" {
   expect Policy(Definition { ..office(), groups: [] }) fails :unknown_group("money", "finance")
+}
+
+test "an exception is only for its own laptop and check" {
+  exception = lock_exception("EX-1", 1, 9)
+  policy = Policy(Definition { ..office(), exceptions: [exception] })
+  expect policy.exceptions_for(lock(), Laptop { id: "L1", groups: [] }) == [exception]
+  expect policy.exceptions_for(lock(), Laptop { id: "L2", groups: [] }) == []
+  expect policy.exceptions_for(firewall(), Laptop { id: "L1", groups: [] }) == []
+}
+
+test "two exceptions can't have one id" {
+  exceptions: List<Exception> = [lock_exception("EX-1", 1, 9), lock_exception("EX-1", 9, 12)]
+  expect Policy(Definition { ..office(), exceptions }) fails :repeated_id("EX-1")
 }
