@@ -5,6 +5,7 @@ import ./evidence { Evidence, Freshness, gather }
 import ./laptops { Laptop, Name }
 import ./policies { Policy }
 import ./values { Expectation, strictest }
+import ./waivers { Review, Waiver, end_of_cover }
 
 pub table Standing | severity: Int | label: Str {
   compliant        | 0             | "compliant"
@@ -15,6 +16,7 @@ pub table Standing | severity: Int | label: Str {
 
 pub table Status | standing: Standing {
   passed         | :compliant
+  waived         | :compliant
   in_grace       | :in_grace
   unknown        | :unknown
   overdue        | :blocked
@@ -25,11 +27,12 @@ pub data Finding {
   status: Status,
   reported: json.Tree?,
   freshness: Freshness,
-  expected: Expectation?,  // This is all the demands in one, or none if they contradict each other.
+  expected: Expectation?,  // This is all the demands in one, or none if they contradict.
   required_by: List<Name>,
-  unmet: List<Unmet>,   // These are the demands that the reported value breaks, earliest first.
+  unmet: List<Unmet>,   // The reported value breaks these demands. The earliest is first.
   deadline: Moment?,    // It has to be fixed before this, which has passed if it's overdue.
   unknown_at: Moment?,  // Without a new report, it turns unknown then.
+  exceptions: List<Review>,
 }
 
 pub data Unmet { source: Name, expected: Expectation, due: Moment }
@@ -40,17 +43,38 @@ pub Finding is Json { writes_null = true }
 data Case {
   evidence: Evidence,
   due: Moment?,  // This is the earliest deadline of the demands that the reported value breaks.
+  waivers: List<Waiver>,
 }
 
 fn Case.status(self, moment: Moment) -> Status {
-  if @due is some(due) and due <= moment { return :overdue }
-  if not @evidence.is_fresh(moment) { return :unknown }
-  if @due is none { :passed } else { :in_grace }
+  is_fresh = @evidence.is_fresh(moment)
+  if is_fresh and @due is none { return :passed }
+  if @waivers.any(waiver => waiver.is_active(moment)) { return :waived }
+  due = @due else return :unknown
+  if moment < due {
+    return if is_fresh { :in_grace } else { :unknown }
+  }
+
+  if @waivers.any(waiver => waiver.covers(moment)) { :unknown } else { :overdue }
+}
+
+// A bad value has until it's due and no exception covers it. A value that isn't known has until the
+// end of the exceptions that let it off.
+fn Case.deadline(self, now: Moment) -> Moment? {
+  match (@status(now), @due) {
+    (:overdue, some(due)) => due
+    (_, some(due)) => end_of_cover(@waivers, max(due, now))
+    (:waived, none) => end_of_cover(@waivers, now)
+    (_, none) => none
+  }
 }
 
 // The moments at which the status could turn unknown.
 fn Case.turning_points(self) -> List<Moment> {
-  if @evidence is :dated(_, fresh) { [fresh.until] } else { [] }
+  var moments = @waivers.flat_map(waiver => waiver.turning_points())
+  if @evidence.stale_at() is some(stale_at) { moments.push(stale_at) }
+  if @due is some(due) { moments.push(due) }
+  moments
 }
 
 fn Case.unknown_at(self, now: Moment) -> Moment? {
@@ -65,7 +89,13 @@ pub fn judge(policy: Policy, check: Check, laptop: Laptop, now: Moment) -> Findi
 
   evidence = gather(laptop, check, policy.max_age(check, laptop))
   broken = demands.filter(demand => evidence.breaks(demand.expected))
-  case = Case { evidence, due: broken.map(demand => demand.due).min() }
+  case = Case {
+    evidence,
+    due: broken.map(demand => demand.due).min(),
+    waivers: policy.exceptions_for(check, laptop)
+      .map(exception => Waiver(policy, exception, laptop)),
+  }
+
   Finding {
     check: check.id,
     status: case.status(now),
@@ -76,7 +106,8 @@ pub fn judge(policy: Policy, check: Check, laptop: Laptop, now: Moment) -> Findi
     unmet: broken
       .map(demand => Unmet { source: demand.source, expected: demand.expected, due: demand.due })
       .sorted_by(unmet => unmet.due),
-    deadline: case.due,
+    deadline: case.deadline(now),
     unknown_at: case.unknown_at(now),
+    exceptions: case.waivers.map(waiver => waiver.review(now)),
   }
 }

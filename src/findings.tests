@@ -1,5 +1,5 @@
-import ./definitions { Baseline, Definition, Rule, Update }
-import ./helpers { firewall, january, lock, office, os, os_update, reporting }
+import ./definitions { Baseline, Definition, Exception, Rule, Update }
+import ./helpers { firewall, january, lock, lock_exception, office, os, os_update, reporting }
 
 fn finding(
   check: Check,
@@ -111,4 +111,70 @@ test "an update is only for its groups" {
   expect judge(Policy(definition), os(), reporting(9, `{"os": "1"}`), january(9)) is none
   expect finding(os(), reporting(9, `{"os": "1"}`, ["travel"]), january(9), definition).status
     == :overdue
+}
+
+// Judges the lock of a laptop in finance that reported on January 10.
+fn excepted(values: Str, take exceptions: List<Exception>, day: Int = 10) -> Finding {
+  laptop = reporting(10, values, ["finance"])
+  finding(lock(), laptop, january(day), Definition { ..office(), exceptions })
+}
+
+const long_lock = `{"lock": 60, "firewall": true}`
+
+test "an exception waives a check, and its end is the deadline" {
+  found = excepted(long_lock, [lock_exception("EX-1", 5, 11)])
+  expect found.status == :waived and found.deadline == january(11)
+  expect found.exceptions.map(review => (review.id, review.state)) == [("EX-1", :active)]
+}
+
+test "when an exception expires or lapses, the first deadline is back" {
+  found = each(
+    excepted(long_lock, [lock_exception("EX-1", 5, 11)], day: 11),
+    excepted(`{"lock": 60, "firewall": false}`, [lock_exception("EX-1", 5, 11)]),
+    excepted(`{"lock": 60}`, [lock_exception("EX-1", 5, 11)]),
+    excepted(long_lock, [lock_exception("EX-1", 11, 20)]),
+  )
+  expect found.status == :overdue and found.deadline == january(1)
+}
+
+test "a stale safeguard leaves the check unknown" {
+  expect excepted(long_lock, [lock_exception("EX-1", 5, 20)]).unknown_at == january(12)
+  found = excepted(long_lock, [lock_exception("EX-1", 5, 20)], day: 12)
+  expect found.status == :unknown and found.deadline == january(20)
+}
+
+test "a renewal moves the deadline only if its own safeguards hold" {
+  first = lock_exception("EX-1", 5, 11)
+  renewal = lock_exception("EX-2", 11, 25)
+  expect excepted(long_lock, [renewal, first]).deadline == january(25)
+  stricter = Exception { ..renewal, safeguards: [Rule { check: "lock", expected: :at_most(30) }] }
+  expect excepted(long_lock, [stricter, first]).deadline == january(11)
+}
+
+test "an exception that ends during grace doesn't shorten it" {
+  definition = Definition { ..office(), exceptions: [lock_exception("EX-1", 5, 11)] }
+  found = finding(lock(), reporting(10, long_lock, ["travel"]), january(10), definition)
+  expect found.status == :waived and found.deadline == january(20)
+}
+
+test "an exception covers a fact that the laptop can't report" {
+  found = excepted(`{"firewall": true}`, [lock_exception("EX-1", 5, 11)])
+  expect found.status == :waived and found.deadline == january(11)
+}
+
+test "a check that passes doesn't need its exception" {
+  values = each(`{"lock": 5, "firewall": true}`, `{"lock": 5, "firewall": false}`)
+  found = excepted(values, [lock_exception("EX-1", 5, 11)])
+  expect found.status == :passed and found.deadline is none
+}
+
+test "two exceptions can't hold each other up" {
+  for_lock = lock_exception("EX-1", 5, 20)
+  for_firewall = Exception {
+    ..lock_exception("EX-2", 5, 20),
+    check: "firewall",
+    safeguards: [Rule { check: "lock", expected: :at_most(15) }],
+  }
+
+  expect excepted(`{"lock": 60, "firewall": false}`, [for_lock, for_firewall]).status == :overdue
 }
