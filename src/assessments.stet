@@ -1,6 +1,7 @@
 // Judges a whole laptop. This is the library's entry point.
 import json { Json }
 import ./findings { Finding, Standing, judge }
+import ./fixes { Fix, plan }
 import ./laptops { Laptop, Name }
 import ./policies { Policy }
 
@@ -11,6 +12,7 @@ pub data Assessment {
   next_deadline: Deadline?,    // This is the earliest open one, so a blocked laptop's has passed.
   report_by: Moment?,          // A laptop that's compliant or in grace needs a new report by then.
   unknown_groups: List<Name>,  // The policy doesn't list these, so rules may have been missed.
+  fixes: List<Fix>,            // The most urgent is first.
   findings: List<Finding>,     // These are in the order of the policy's checks.
 }
 
@@ -34,7 +36,8 @@ fn earliest_deadline(findings: [Finding]) -> Deadline? {
 pub fn assess(policy: Policy, laptop: Laptop, now: Moment) -> Assessment {
   findings = policy.definition.checks.filter_map(check => judge(policy, check, laptop, now))
   unknown_groups = laptop.groups.filter(group => not policy.definition.groups.has(group))
-  standing = overall(findings, is_covered: unknown_groups.is_empty() and not findings.is_empty())
+  is_covered = unknown_groups.is_empty() and not findings.is_empty()
+  standing = overall(findings, is_covered)
   Assessment {
     laptop: laptop.id,
     judged_at: now,
@@ -45,6 +48,7 @@ pub fn assess(policy: Policy, laptop: Laptop, now: Moment) -> Assessment {
       :unknown | :blocked => none
     },
     unknown_groups,
+    fixes: plan(findings, is_covered, now),
     findings,
   }
 }

@@ -1,0 +1,86 @@
+// Turns a laptop's findings into things to do, with the most urgent first.
+import json { Json }
+import ./definitions { Rule }
+import ./findings { Finding }
+import ./laptops { Name }
+import ./waivers { Review }
+
+// A fix has no deadline if it's what the laptop needs now, to stop being unknown.
+pub data Fix { deadline: Moment?, action: Action }
+
+pub type Action =
+  | change(Rule)                // Change a setting, or install an update.
+  | restore_safeguard(Restore)  // This brings back an exception that has lapsed.
+  | send_report(Facts)          // Send a fresh report that has these facts.
+  | resolve_conflict(Conflict)  // Only IT can do this one.
+  | review_groups               // Nor this: a group isn't in the policy, or no check applies.
+
+pub data Restore { safeguard: Rule, exception: Name, covers: Name }
+pub data Facts { checks: List<Name> }
+pub data Conflict { check: Name, sources: List<Name> }
+
+pub Action is Json { tag = :member("type") }
+pub Fix is Json { writes_null = true }
+
+// Whether restoring this exception's safeguards could gain the laptop any time.
+fn is_worth_restoring(review: Review, finding: Finding) -> Bool {
+  if review.state is not :lapsed or finding.status is :passed { return false }
+  deadline = finding.deadline else return true
+  review.expires > deadline
+}
+
+// An exception comes first, since a laptop that has one often can't meet the rule itself.
+fn actions_for(finding: Finding) -> List<Action> {
+  var actions = List<Action>()
+  for review in finding.exceptions {
+    if not is_worth_restoring(review, finding) { continue }
+    for safeguard in review.failed_safeguards {
+      actions.push(:restore_safeguard(Restore {
+        safeguard,
+        exception: review.id,
+        covers: finding.check,
+      }))
+    }
+  }
+
+  match finding.expected {
+    none => actions.push(:resolve_conflict(Conflict {
+      check: finding.check,
+      sources: finding.required_by,
+    }))
+    some(expected) => if not finding.unmet.is_empty() {
+      actions.push(:change(Rule { check: finding.check, expected }))
+    } else if finding.status is :waived {
+      actions.push(:send_report(Facts { checks: [finding.check] }))
+    }
+  }
+
+  actions
+}
+
+// The facts that keep this finding from being certain.
+fn facts_needed(finding: Finding) -> List<Name> {
+  if finding.status is not :unknown | :overdue { return [] }
+  own: List<Name> = if finding.freshness is :fresh { [] } else { [finding.check] }
+  own + finding.exceptions
+    .filter(review => review.state is :unconfirmed)
+    .flat_map(review => review.unconfirmed_safeguards)
+}
+
+// Overdue fixes come first, then those that are needed now, and then those that are still to come.
+fn Fix.urgency(self, now: Moment) -> (Moment, Bool) { (@deadline else now, @deadline is none) }
+
+// Fixes that are equally urgent stay in the order of the findings.
+pub fn plan(findings: [Finding], is_covered: Bool, now: Moment) -> List<Fix> {
+  var fixes = findings.flat_map(finding => {
+    actions_for(finding).map(action => Fix { deadline: finding.deadline, action })
+  })
+
+  checks = Set.of(findings.flat_map(facts_needed)).keys()
+  if not checks.is_empty() {
+    fixes.push(Fix { deadline: none, action: :send_report(Facts { checks }) })
+  }
+
+  if not is_covered { fixes.push(Fix { deadline: none, action: :review_groups }) }
+  fixes.sorted_by(fix => fix.urgency(now))
+}
