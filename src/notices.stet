@@ -1,0 +1,141 @@
+// Words an assessment for the employee who has the laptop.
+import printf
+import time
+import ./assessments { Assessment }
+import ./definitions { Rule }
+import ./findings { Finding }
+import ./fixes { Action, Fix }
+import ./policies { Policy }
+import ./values { Expectation }
+import ./waivers { Review }
+
+// Seconds are dropped, so a deadline is never shown as later than it is.
+fn when(moment: Moment) -> Text {
+  clock = time.time_of_day(moment)
+  "{time.date(moment)} {clock.hour.zero_pad(2)}:{clock.minute.zero_pad(2)} UTC"
+}
+
+fn wording(expected: Expectation) -> Text {
+  match expected {
+    :equals(flag) => "{flag}"
+    :at_least(low) => "at least {low}"
+    :at_most(high) => "at most {high}"
+    :between(low, high) => "between {low} and {high}"
+    :one_of(allowed) => allowed.join(" or ")
+    :min_version(version) => "{version} or later"
+  }
+}
+
+fn instruction(policy: Policy, rule: Rule) -> Text {
+  verb = if rule.expected is :min_version(_) { "Update" } else { "Set" }
+  "{verb} {policy.check(rule.check).title} to {wording(rule.expected)}"
+}
+
+fn action_text(policy: Policy, action: Action) -> Text {
+  match action {
+    :change(rule) => "{instruction(policy, rule)}."
+    :restore_safeguard(restore) => {
+      covered = policy.check(restore.covers).title
+      "{instruction(policy, restore.safeguard)}, so that {restore.exception} can cover {covered}."
+    }
+    :send_report(facts) => {
+      titles = facts.checks.map(id => policy.check(id).title)
+      "Send a fresh report that includes {titles.join(", ")}."
+    }
+    :resolve_conflict(conflict) => {
+      title = policy.check(conflict.check).title
+      "Ask IT about {title}, since its rules contradict each other: {conflict.sources.join(", ")}."
+    }
+    :review_groups => "Ask IT to review this laptop's groups."
+  }
+}
+
+fn fix_lines(policy: Policy, fix: Fix, number: Int, now: Moment) -> List<Text> {
+  timing: Text = match fix.deadline {
+    some(deadline) if deadline <= now => "Overdue"
+    some(deadline) => "Before {when(deadline)}"
+    none => "Now"
+  }
+
+  var lines: List<Text> = ["    {number}. {timing}: {action_text(policy, fix.action)}"]
+  advice = match fix.action {
+    :change(rule) => policy.check(rule.check).advice
+    :restore_safeguard(restore) => policy.check(restore.safeguard.check).advice
+    :send_report(_) | :resolve_conflict(_) | :review_groups => none
+  }
+
+  if advice is some(text) { lines.push("       {text}") }
+  lines
+}
+
+fn review_text(policy: Policy, review: Review) -> Text {
+  match review.state {
+    :active => "is active until {when(review.expires)}"
+    :not_started => "hasn't started yet"
+    :expired => "expired at {when(review.expires)}"
+    :unconfirmed => "can't be confirmed without a fresh report"
+    :lapsed => {
+      needs = review.failed_safeguards.map(
+        rule => "{policy.check(rule.check).title} to be {wording(rule.expected)}"
+      )
+      "has lapsed: it needs {needs.join(", and ")}"
+    }
+  }
+}
+
+fn reported_text(finding: Finding) -> Text {
+  value = finding.reported else return "not reported"
+  if finding.freshness is :fresh {
+    value.json()
+  } else {
+    "{value.json()} ({finding.freshness.name})"
+  }
+}
+
+fn finding_lines(policy: Policy, finding: Finding) -> List<Text> {
+  status = finding.status.name.replace("_", " ").pad_end(8)
+  var lines: List<Text> = [
+    "    {status}  {policy.check(finding.check).title}: {reported_text(finding)}",
+  ]
+  indent = " ".repeat(14)
+  for unmet in finding.unmet {
+    lines.push("{indent}{unmet.source} needs {wording(unmet.expected)}, due {when(unmet.due)}")
+  }
+
+  for review in finding.exceptions {
+    lines.push("{indent}exception {review.id} {review_text(policy, review)}")
+  }
+
+  lines
+}
+
+fn summary_lines(policy: Policy, assessment: Assessment) -> List<Text> {
+  var lines: List<Text> = ["{assessment.laptop}: {assessment.standing.label}"]
+  if assessment.next_deadline is some(deadline) {
+    label = if deadline.at <= assessment.judged_at { "Missed deadline" } else { "Next deadline" }
+    lines.push("  {label}: {when(deadline.at)}, for {policy.check(deadline.check).title}")
+  }
+
+  if assessment.report_by is some(moment) {
+    lines.push("  Next report needed before {when(moment)}")
+  }
+
+  for group in assessment.unknown_groups { lines.push("  The policy has no group {group}.") }
+  if assessment.findings.is_empty() { lines.push("  No check applies to this laptop.") }
+  lines
+}
+
+// The policy has to be the one that the assessment was made with.
+pub fn notice(policy: Policy, assessment: Assessment) -> Text {
+  var lines = summary_lines(policy, assessment)
+  if not assessment.fixes.is_empty() { lines.push("  To do:") }
+  for index, fix in assessment.fixes {
+    lines.append(fix_lines(policy, fix, index + 1, assessment.judged_at))
+  }
+
+  if not assessment.findings.is_empty() { lines.push("  Checks:") }
+  for finding in assessment.findings { lines.append(finding_lines(policy, finding)) }
+
+  // Some of this comes from the laptop, which mustn't be able to forge a line or steer a terminal.
+  lines.map(line => printf.replace_control_chars(line) + "\n").join("")
+}

@@ -1,0 +1,93 @@
+import ./assessments { assess }
+import ./definitions { Baseline, Definition }
+import ./helpers { january, lock_exception, office, os_update, reporting }
+import ./laptops { Laptop }
+
+fn notice_for(take definition: Definition, laptop: Laptop) -> Text {
+  policy = Policy(definition)
+  notice(policy, assess(policy, laptop, january(10))).trim_end()
+}
+
+test "a laptop in grace is told what to do, how and by when" {
+  var definition = office()
+  definition.checks[1].advice = "Look in Settings."
+  expect notice_for(definition, reporting(10, `{"firewall": true, "lock": 9}`, ["travel"])) == """
+    L1: in grace
+      Next deadline: 2027-01-20 00:00 UTC, for Lock
+      Next report needed before 2027-01-11 00:00 UTC
+      To do:
+        1. Before 2027-01-20 00:00 UTC: Set Lock to at most 5.
+           Look in Settings.
+      Checks:
+        passed    Firewall: true
+        in grace  Lock: 9
+                  road needs at most 5, due 2027-01-20 00:00 UTC
+    """
+}
+
+test "a blocked laptop is told which deadlines it missed, and why its exception lapsed" {
+  definition = Definition {
+    ..office(),
+    updates: [os_update("14.2", 1, 5)],
+    exceptions: [lock_exception("EX-1", 1, 15)],
+  }
+
+  expect notice_for(definition, reporting(10, `{"lock": 60, "os": "14.1"}`, ["finance"])) == """
+    L1: blocked
+      Missed deadline: 2027-01-01 00:00 UTC, for Lock
+      To do:
+        1. Overdue: Set Firewall to true, so that EX-1 can cover Lock.
+        2. Overdue: Set Lock to at most 15.
+        3. Overdue: Update OS to 14.2 or later.
+        4. Now: Send a fresh report that includes Firewall.
+      Checks:
+        unknown   Firewall: not reported
+        overdue   Lock: 60
+                  money needs at most 15, due 2027-01-01 00:00 UTC
+                  exception EX-1 has lapsed: it needs Firewall to be true
+        overdue   OS: "14.1"
+                  os-14.2 needs 14.2 or later, due 2027-01-05 00:00 UTC
+    """
+}
+
+test "each state of an exception is explained" {
+  (reported, starts, expires, words) = each(
+    (10, 1, 15, "is active until 2027-01-15 00:00 UTC"),
+    (10, 11, 15, "hasn't started yet"),
+    (10, 1, 9, "expired at 2027-01-09 00:00 UTC"),
+    (8, 1, 15, "can't be confirmed without a fresh report"),
+  )
+  definition = Definition { ..office(), exceptions: [lock_exception("EX-1", starts, expires)] }
+  laptop = reporting(reported, `{"firewall": true, "lock": 60}`, ["finance"])
+  expect notice_for(definition, laptop).ends_with("exception EX-1 {words}")
+}
+
+test "a value that isn't fresh is marked" {
+  expect notice_for(office(), reporting(2, `{"firewall": true}`)).ends_with("true (stale)")
+  expect notice_for(office(), reporting(10, `{"firewall": 1}`)).ends_with("1 (unreadable)")
+}
+
+test "a conflict names its baselines" {
+  var definition = office()
+  rule = Rule { check: "firewall", expected: :equals(false) }
+  definition.baselines.push(Baseline { id: "lab", due: january(2), rules: [rule] })
+  expect notice_for(definition, reporting(10, `{"firewall": true}`))
+    .contains("Ask IT about Firewall, since its rules contradict each other: company, lab.")
+}
+
+test "a laptop that nothing covers is told so, and can't forge a line" {
+  laptop = Laptop { id: "L1: compliant\nL2", groups: ["x"] }
+  expect notice_for(Definition { ..office(), baselines: [] }, laptop) == """
+    L1: compliant\u{fffd}L2: unknown
+      The policy has no group x.
+      No check applies to this laptop.
+      To do:
+        1. Now: Ask IT to review this laptop's groups.
+    """
+}
+
+test "expectations and times in words" {
+  expect wording(:at_least(12)) == "at least 12" and wording(:between(1, 5)) == "between 1 and 5"
+  expect wording(:one_of(["wpa2", "wpa3"])) == "wpa2 or wpa3"
+  expect when(january(2) + 9h + 5m + 59s) == "2027-01-02 09:05 UTC"
+}
