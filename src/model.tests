@@ -1,0 +1,190 @@
+// A slow and obvious model of the rules, in a small world where everything is a number and time
+// passes in whole days. It calls none of the library's code.
+import random { Rng }
+
+pub type Topic = lock | password | os
+pub type Team = red | blue
+
+// The value has to be from low to high.
+pub data Need { topic: Topic, low: Int, high: Int }
+pub data Layer { team: Team?, due: Int, max_age: Int?, needs: List<Need> }
+pub data Patch { team: Team?, version: Int, released: Int, due: Int }
+pub data Pass { is_mine: Bool, topic: Topic, starts: Int, expires: Int, safeguards: List<Need> }
+pub data Reading { value: Int?, observed: Int }  // The value is none if it's unreadable.
+
+pub data World {
+  max_ages: Map<Topic, Int>,
+  layers: List<Layer>,
+  patches: List<Patch>,
+  passes: List<Pass>,
+  teams: List<Team>,
+  reported: Int?,
+  readings: Map<Topic, Reading>,
+}
+
+pub const today = 10
+pub const last_day = 25  // Nothing in a world happens this late.
+pub const top_value = 3
+
+fn day_near_today(edit rng: Rng) -> Int { today - 3 + rng.below(7) }
+
+fn some_team(edit rng: Rng) -> Team? { Team.all.get(rng.below(4)) }
+
+fn some_need(edit rng: Rng) -> Need {
+  topic = Topic.all[rng.below(3)]
+  low = rng.below(3)
+  Need {
+    topic,
+    low,
+    high: if topic is :os { top_value } else { min(low + rng.below(4), top_value) },
+  }
+}
+
+pub fn some_patch(edit rng: Rng) -> Patch {
+  released = day_near_today(edit rng)
+  Patch { team: some_team(edit rng), version: rng.below(4), released, due: released + rng.below(4) }
+}
+
+pub fn some_world(edit rng: Rng) -> World {
+  layers = List.filled_by(rng.below(4), _ => Layer {
+    team: some_team(edit rng),
+    due: day_near_today(edit rng),
+    max_age: if rng.below(4) == 0 { 1 + rng.below(4) } else { none },
+    needs: List.filled_by(1 + rng.below(2), _ => some_need(edit rng)),
+  })
+
+  passes = List.filled_by(rng.below(7), _ => {
+    starts = day_near_today(edit rng) - 1
+    Pass {
+      is_mine: rng.below(6) > 0,
+      topic: Topic.all[rng.below(3)],
+      starts,
+      expires: starts + 1 + rng.below(5),
+      safeguards: List.filled_by(rng.below(3), _ => some_need(edit rng)),
+    }
+  })
+
+  reported = today - [0, 0, 0, 1, 1, 2, 4, -1][rng.below(8)]
+  var max_ages = Map<Topic, Int>(), readings = Map<Topic, Reading>()
+  for topic in Topic.all {
+    max_ages[topic] = 1 + rng.below(6)
+    if rng.below(10) == 0 { continue }
+    readings[topic] = Reading {
+      value: if rng.below(15) == 0 { none } else { rng.below(top_value + 1) },
+      observed: reported - [0, 0, 0, 0, 0, 1, 3, -1][rng.below(8)],
+    }
+  }
+
+  World {
+    max_ages,
+    layers,
+    patches: List.filled_by(rng.below(3), _ => some_patch(edit rng)),
+    passes,
+    teams: Team.all.filter(_ => rng.below(2) == 0),
+    reported: if rng.below(25) == 0 { none } else { reported },
+    readings,
+  }
+}
+
+fn World.is_on(self, team: Team?) -> Bool { @teams.has(team else return true) }
+
+// What's asked of the laptop today, each with the day that it's due.
+fn World.asked(self, topic: Topic) -> List<(Need, Int)> {
+  var asked = List<(Need, Int)>()
+  for layer in @layers {
+    for need in layer.needs {
+      if need.topic == topic and @is_on(layer.team) { asked.push((need, layer.due)) }
+    }
+  }
+
+  for patch in @patches {
+    if topic is :os and patch.released <= today and @is_on(patch.team) {
+      asked.push((Need { topic, low: patch.version, high: top_value }, patch.due))
+    }
+  }
+
+  asked
+}
+
+pub fn World.topics(self) -> List<Topic> { Topic.all.filter(topic => not @asked(topic).is_empty()) }
+
+fn World.value(self, topic: Topic) -> Int? {
+  if @reported is none { none } else { (try @readings.get(topic)).value }
+}
+
+fn World.meets(self, need: Need) -> Bool {
+  @value(need.topic) is some(n) and need.low <= n <= need.high
+}
+
+fn World.is_young(self, topic: Topic, age: Int) -> Bool {
+  for layer in @layers {
+    if @is_on(layer.team) and layer.max_age is some(limit) and age >= limit { return false }
+  }
+
+  0 <= age < @max_ages[topic]
+}
+
+fn World.is_fresh(self, topic: Topic, day: Int) -> Bool {
+  reported = @reported else return false
+  reading = @readings.get(topic) else return false
+  reading.value is not none
+    and reading.observed <= reported <= day
+    and @is_young(topic, day - reading.observed)
+}
+
+// The days on which the demands that the value breaks are due.
+fn World.missed(self, topic: Topic) -> List<Int> {
+  if @value(topic) is none { return [] }
+  @asked(topic).filter(((need, _)) => not @meets(need)).map(((_, due)) => due)
+}
+
+fn World.covering(self, topic: Topic, day: Int) -> List<Pass> {
+  @passes.filter(pass => {
+    pass.is_mine
+      and pass.topic == topic
+      and pass.starts <= day < pass.expires
+      and pass.safeguards.all(need => @meets(need))
+  })
+}
+
+// What today's demands and report come to on this day.
+pub fn World.status(self, topic: Topic, day: Int) -> Str {
+  missed = @missed(topic)
+  is_late = missed.any(due => due <= day)
+  covering = @covering(topic, day)
+  is_waived = @reported is some(reported)
+    and @is_young(topic, day - reported)
+    and covering.any(pass => pass.safeguards.all(need => @is_fresh(need.topic, day)))
+
+  if is_late and covering.is_empty() { return "overdue" }
+  if missed.is_empty() and @is_fresh(topic, day) { return "passed" }
+  if is_waived { return "waived" }
+  if not is_late and @is_fresh(topic, day) { "in_grace" } else { "unknown" }
+}
+
+fn first_day(holds: fn(Int) -> Bool) -> Int? {
+  for day in today..last_day {
+    if holds(day) { return day }
+  }
+
+  none
+}
+
+pub fn World.deadline(self, topic: Topic) -> Int? {
+  status = @status(topic, today)
+  if status == "overdue" { return @missed(topic).min() }
+  if first_day(day => @status(topic, day) == "overdue") is some(day) { return day }
+  if status == "waived" { first_day(day => @covering(topic, day).is_empty()) } else { none }
+}
+
+pub fn World.unknown_on(self, topic: Topic) -> Int? {
+  if @status(topic, today) == "unknown" { return none }
+  first_day(day => @status(topic, day) == "unknown")
+}
+
+pub fn World.standing(self) -> Str {
+  statuses = @topics().map(topic => @status(topic, today))
+  if statuses.has("overdue") { return "blocked" }
+  if statuses.has("unknown") or statuses.is_empty() { return "unknown" }
+  if statuses.has("in_grace") { "in_grace" } else { "compliant" }
+}
