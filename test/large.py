@@ -1,0 +1,77 @@
+#!/usr/bin/env python3
+# Runs the built program on a large company's fleet, and checks every laptop's standing.
+# The number of laptops can be given as an argument.
+import json
+import os
+import subprocess
+import sys
+import time
+
+LAPTOPS = int(sys.argv[1]) if len(sys.argv) > 1 else 20_000
+SETTINGS, TEAMS, UPDATES = 50, 100, 200
+PAST, TODAY, FUTURE = "2026-12-01T00:00:00Z", "2027-01-07T00:00:00Z", "2027-02-01T00:00:00Z"
+
+# Laptop n is of the kind n % 6: its lock, its OS, the date of its report, and then its standing.
+KINDS = [
+    (5, UPDATES, TODAY, "compliant"),
+    (10, UPDATES, TODAY, "in_grace"),
+    (5, 0, TODAY, "blocked"),
+    (5, UPDATES, PAST, "unknown"),
+    (60, UPDATES, TODAY, "compliant"),  # It has an exception.
+    (60, UPDATES, TODAY, "blocked"),
+]
+
+
+def rules(most):
+    return [{"check": f"setting{n}", "expected": {"at_most": most}} for n in range(SETTINGS)]
+
+
+def check(name, kind):
+    return {"id": name, "title": name, "kind": kind, "max_age_hours": 72}
+
+
+policy = {
+    "groups": [f"team{n}" for n in range(TEAMS)],
+    "checks": [check(f"setting{n}", "number") for n in range(SETTINGS)] + [check("os", "version")],
+    "baselines": [{"id": "company", "due": PAST, "rules": rules(15)}] + [
+        {"id": f"team{n}", "groups": [f"team{n}"], "due": FUTURE, "max_age_hours": 48,
+         "rules": rules(5)}
+        for n in range(TEAMS)
+    ],
+    "updates": [
+        {"id": f"os{n}", "check": "os", "version": f"1.{n}", "released": PAST, "due": PAST}
+        for n in range(1, UPDATES + 1)
+    ],
+    "exceptions": [
+        {"id": f"ex{n}", "laptop": f"laptop{n}", "check": "setting0", "approved_by": "ann",
+         "starts": PAST, "expires": FUTURE,
+         "safeguards": [{"check": "setting1", "expected": {"at_most": 1}}]}
+        for n in range(4, LAPTOPS, 6)
+    ],
+}
+
+with open("policy.json", "w") as out:
+    json.dump(policy, out)
+
+with open("laptops.jsonl", "w") as out:
+    for n in range(LAPTOPS):
+        lock, version, reported_at, _ = KINDS[n % 6]
+        facts = {f"setting{i}": {"value": 1} for i in range(SETTINGS)}
+        facts.update(setting0={"value": lock}, os={"value": f"1.{version}"})
+        groups = [f"team{(n + i) % TEAMS}" for i in range(3)]
+        report = {"reported_at": reported_at, "facts": facts}
+        print(json.dumps({"id": f"laptop{n}", "groups": groups, "report": report}), file=out)
+
+started = time.monotonic()
+command = [os.environ["PROGRAM"], "policy.json", "laptops.jsonl", "--at", TODAY, "--json"]
+judged = 0
+with subprocess.Popen(command, stdout=subprocess.PIPE) as program:
+    for n, line in enumerate(program.stdout):
+        assessment = json.loads(line)
+        assert assessment["laptop"] == f"laptop{n}"
+        assert assessment["standing"] == KINDS[n % 6][3], assessment
+        assert len(assessment["findings"]) == SETTINGS + 1
+        judged += 1
+
+assert program.returncode == 0 and judged == LAPTOPS
+print(f"judged {judged} laptops in {time.monotonic() - started:.1f} s")
