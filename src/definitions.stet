@@ -114,8 +114,16 @@ fn Definition.validate_rule(self, owner: Name, rule: Rule) {
   if not rule.expected.is_possible() { fail Problem.impossible_rule(owner, rule.check) }
 }
 
+pub spec fn Definition.has_unique_checks(self) -> Bool {
+  every i in 0..@checks.size {
+    every j in 0..i { @checks[i].id != @checks[j].id }
+  }
+}
+
 // Fails with the first Problem.
 pub fn Definition.validate(self) {
+  claim if succeeds { @has_unique_checks() }
+
   validate_ids(@checks.map(check => check.id))
   validate_ids(@baselines.map(baseline => baseline.id) + @updates.map(update => update.id))
   validate_ids(@exceptions.map(exception => exception.id))

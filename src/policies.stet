@@ -2,6 +2,7 @@
 import json
 import ./definitions { Baseline, Check, Definition, Exception, Groups, Hours, Rule, Update }
 import ./laptops { Laptop, Name }
+import ./terms { is_applicable, is_demanded, is_exception_for, is_for, is_recent }
 import ./values { Expectation }
 
 // One thing that's asked of some laptops. Layers and updates never replace each other: each demand
@@ -20,9 +21,30 @@ pub type Policy {
   demands_by_check: Map<Name, List<Demand>>,
   exceptions_by_laptop: Map<Name, List<Exception>>,
 }
+  claim @definition.has_unique_checks()
+  claim every id: Name, demand: Demand {
+    is_filed(@demands_by_check, id, demand)
+      == (demand.check == id and is_listed(@definition, demand))
+  }
+  claim every id: Name, exception: Exception {
+    is_filed(@exceptions_by_laptop, id, exception)
+      == (exception.laptop == id and @definition.exceptions.has(exception))
+  }
+
+spec fn is_filed<T: Equal>(index: Map<Name, List<T>>, id: Name, item: T) -> Bool {
+  index.get(id) is some(items) and items.has(item)
+}
+
+spec fn is_listed(definition: Definition, demand: Demand) -> Bool {
+  (any baseline in definition.baselines {
+    any rule in baseline.rules { demand == demand_of_rule(baseline, rule) }
+  }) or any update in definition.updates { demand == demand_of_update(update) }
+}
 
 // Fails with a definitions.Problem.
 pub fn Policy.new(take definition: Definition) -> Policy {
+  claim if succeeds { identical(result.definition, old definition) }
+
   definition.validate()
   demands_by_check = all_demands(definition).group_by(demand => demand.check)
   exceptions_by_laptop = definition.exceptions.group_by(exception => exception.laptop)
@@ -55,14 +77,22 @@ fn demand_of_update(update: Update) -> Demand {
 }
 
 fn demands_of_baseline(baseline: Baseline) -> List<Demand> {
+  claim every demand: Demand {
+    result.has(demand) == any rule in baseline.rules { demand == demand_of_rule(baseline, rule) }
+  }
+
   baseline.rules.map(rule => demand_of_rule(baseline, rule))
 }
 
 fn all_demands(definition: Definition) -> List<Demand> {
+  claim every demand: Demand { result.has(demand) == is_listed(definition, demand) }
+
   definition.baselines.flat_map(demands_of_baseline) + definition.updates.map(demand_of_update)
 }
 
 fn is_in(laptop: Laptop, groups: Groups?) -> Bool {
+  claim result == is_for(groups, laptop)
+
   named = groups else return true
   named.any(group => laptop.groups.has(group))
 }
@@ -74,12 +104,38 @@ fn Demand.applies(self, laptop: Laptop, now: Moment) -> Bool {
 
 // The check applies to the laptop if there are any.
 pub fn Policy.demands_on(self, check: Check, laptop: Laptop, now: Moment) -> List<Demand> {
+  claim result.is_empty() == not is_applicable(@definition, laptop, check, now)
+  claim every demand in result {
+    is_demanded(@definition, laptop, check, now, demand.expected, demand.due)
+  }
+
+  claim every expected: Expectation, due: Moment {
+    if is_demanded(@definition, laptop, check, now, expected, due) {
+      any demand in result { demand.expected == expected and demand.due == due }
+    }
+  }
+
+  prove every baseline in @definition.baselines {
+    every rule in baseline.rules {
+      is_filed(@demands_by_check, rule.check, demand_of_rule(baseline, rule))
+    }
+  }
+
+  prove every update in @definition.updates {
+    is_filed(@demands_by_check, update.check, demand_of_update(update))
+  }
+
   demands = @demands_by_check.get(check.id) else return []
   demands.filter(demand => demand.applies(laptop, now))
 }
 
 // These include the ones that have expired or haven't started.
 pub fn Policy.exceptions_for(self, check: Check, laptop: Laptop) -> List<Exception> {
+  claim every exception: Exception {
+    result.has(exception)
+      == (@definition.exceptions.has(exception) and is_exception_for(exception, laptop, check))
+  }
+
   exceptions = @exceptions_by_laptop.get(laptop.id) else return []
   exceptions.filter(exception => exception.check == check.id)
 }
@@ -91,8 +147,21 @@ pub fn Policy.check(self, id: Str) -> read Check {
 
 // The shortest of the check's own age limit and those of the laptop's baselines.
 pub fn Policy.max_age(self, check: Check, laptop: Laptop) -> Duration {
+  claim every since: Moment, now: Moment {
+    (now < since + result) == is_recent(@definition, laptop, check, since, now)
+  }
+
   var hours: Hours = check.max_age_hours
-  for baseline in @definition.baselines {
+  for at, baseline in @definition.baselines {
+    invariant hours <= check.max_age_hours
+    invariant every done in @definition.baselines[..at] {
+      if is_for(done.groups, laptop) and done.max_age_hours is some(limit) { hours <= limit }
+    }
+
+    invariant hours == check.max_age_hours or any done in @definition.baselines[..at] {
+      is_for(done.groups, laptop) and done.max_age_hours == hours
+    }
+
     if baseline.max_age_hours is some(limit) and is_in(laptop, baseline.groups) {
       hours = min(hours, limit)
     }
