@@ -2,6 +2,8 @@
 import json { Json }
 import ./definitions { Check }
 import ./laptops { Laptop, Span }
+import ./policies { Policy }
+import ./terms { has_fresh_value, reported_value }
 import ./values { Expectation, Value }
 
 pub type Evidence = missing | unreadable | misdated(Value) | dated(Value, fresh: Span)
@@ -15,27 +17,33 @@ pub type Freshness =
 
 pub Freshness is Json
 
-pub fn gather(laptop: Laptop, check: Check, max_age: Duration) -> Evidence {
+pub fn gather(policy: Policy, check: Check, laptop: Laptop) -> Evidence {
+  claim result.value() == reported_value(laptop, check)
+  claim every now: Moment {
+    result.is_fresh(now) == has_fresh_value(policy.definition, laptop, check, now)
+  }
+
   report = laptop.report else return :missing
   fact = report.facts.get(check.id) else return :missing
   value = check.kind.read(fact.value) else return :unreadable
-  fresh = report.fresh_span_of(fact, max_age) else return :misdated(value)
+  fresh = report.fresh_span_of(fact, policy.max_age(check, laptop)) else return :misdated(value)
   :dated(value, fresh)
+}
+
+fn Evidence.value(self) -> read Value? {
+  match self {
+    :dated(value, _) | :misdated(value) => value
+    :missing | :unreadable => none
+  }
 }
 
 // A bad value counts against a laptop whatever its date, or going silent would lift a block.
 pub fn Evidence.breaks(self, expected: Expectation) -> Bool {
-  match self {
-    :dated(value, _) | :misdated(value) => not expected.is_met_by(value)
-    :missing | :unreadable => false
-  }
+  @value() is some(value) and not expected.is_met_by(value)
 }
 
 pub fn Evidence.meets(self, expected: Expectation) -> Bool {
-  match self {
-    :dated(value, _) | :misdated(value) => expected.is_met_by(value)
-    :missing | :unreadable => false
-  }
+  @value() is some(value) and expected.is_met_by(value)
 }
 
 pub fn Evidence.is_fresh(self, now: Moment) -> Bool { self is :dated(_, fresh) and fresh.has(now) }

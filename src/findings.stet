@@ -4,14 +4,18 @@ import ./definitions { Check }
 import ./evidence { Evidence, Freshness, gather }
 import ./laptops { Laptop, Name }
 import ./policies { Policy }
+import ./terms {
+  breaks_demand, has_fresh_value, has_missed, is_applicable, is_excused, is_satisfied,
+}
 import ./values { Expectation, strictest }
 import ./waivers { Review, Waiver, end_of_cover }
 
-pub table Standing | severity: Int | label: Str {
-  compliant        | 0             | "compliant"
-  in_grace         | 1             | "in grace"
-  unknown          | 2             | "unknown"
-  blocked          | 3             | "blocked"
+// These run from best to worst.
+pub table Standing | label: Str {
+  compliant        | "compliant"
+  in_grace         | "in grace"
+  unknown          | "unknown"
+  blocked          | "blocked"
 }
 
 pub table Status | standing: Standing {
@@ -61,6 +65,18 @@ fn Case.status(self, moment: Moment) -> Status {
 // A bad value has until it's due and no exception covers it. A value that isn't known has until the
 // end of the exceptions that let it off.
 fn Case.deadline(self, now: Moment) -> Moment? {
+  claim if @status(now) is :overdue { result == @due }
+
+  // A deadline that's still to come is the very moment at which a bad value would be overdue.
+  claim if @status(now) is not :overdue and @due is not none {
+    result is some(deadline)
+      and deadline > now
+      and @status(deadline) is :overdue
+      and every moment: Moment {
+        if now <= moment < deadline { @status(moment) is not :overdue }
+      }
+  }
+
   match (@status(now), @due) {
     (:overdue, some(due)) => due
     (_, some(due)) => end_of_cover(@waivers, max(due, now))
@@ -84,16 +100,56 @@ fn Case.unknown_at(self, now: Moment) -> Moment? {
 
 // Returns none if the check doesn't apply to this laptop.
 pub fn judge(policy: Policy, check: Check, laptop: Laptop, now: Moment) -> Finding? {
+  spec definition = policy.definition
+  claim (result is not none) == is_applicable(definition, laptop, check, now)
+  claim if result is some(finding) { finding.check == check.id }
+  claim if result is some(finding) {
+    (finding.status is :passed) == is_satisfied(definition, laptop, check, now)
+  }
+
+  claim if result is some(finding) and finding.status is not :passed {
+    (finding.status is :waived) == is_excused(definition, laptop, check, now)
+  }
+
+  claim if result is some(finding) and finding.status is :in_grace {
+    has_fresh_value(definition, laptop, check, now) and every due: Moment {
+      if breaks_demand(definition, laptop, check, now, due) { due > now }
+    }
+  }
+
+  claim if result is some(finding) and finding.status is :overdue {
+    finding.deadline is some(due) and has_missed(definition, laptop, check, now, due)
+  }
+
+  claim every due: Moment {
+    if has_missed(definition, laptop, check, now, due) {
+      result is some(finding)
+        and finding.status is :overdue
+        and finding.deadline is some(deadline)
+        and deadline <= due
+    }
+  }
+
   demands = policy.demands_on(check, laptop, now)
   if demands.is_empty() { return none }
 
-  evidence = gather(laptop, check, policy.max_age(check, laptop))
+  evidence = gather(policy, check, laptop)
   broken = demands.filter(demand => evidence.breaks(demand.expected))
   case = Case {
     evidence,
     due: broken.map(demand => demand.due).min(),
     waivers: policy.exceptions_for(check, laptop)
-      .map(exception => Waiver(policy, exception, laptop)),
+      .map(exception => Waiver(policy, exception, check, laptop)),
+  }
+
+  prove every due: Moment {
+    if breaks_demand(definition, laptop, check, now, due) {
+      case.due is some(first) and first <= due
+    }
+  }
+
+  prove if case.waivers.any(waiver => waiver.covers(now)) {
+    every due: Moment { not has_missed(definition, laptop, check, now, due) }
   }
 
   Finding {

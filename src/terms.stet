@@ -2,7 +2,7 @@
 // given, and are kept apart from the code that they judge.
 import ./definitions { Check, Definition, Exception, Groups, Rule }
 import ./laptops { Laptop }
-import ./values { Expectation }
+import ./values { Expectation, Value }
 
 pub spec fn is_for(groups: Groups?, laptop: Laptop) -> Bool {
   match groups {
@@ -74,4 +74,111 @@ pub spec fn is_recent(
 
 pub spec fn is_exception_for(exception: Exception, laptop: Laptop, check: Check) -> Bool {
   exception.laptop == laptop.id and exception.check == check.id
+}
+
+pub spec fn reported_value(laptop: Laptop, check: Check) -> Value? {
+  if laptop.report is some(report) and report.facts.get(check.id) is some(fact) {
+    check.kind.read(fact.value)
+  } else {
+    none
+  }
+}
+
+pub spec fn has_fresh_report(
+  definition: Definition,
+  laptop: Laptop,
+  check: Check,
+  now: Moment,
+) -> Bool {
+  laptop.report is some(report)
+    and report.reported_at <= now
+    and is_recent(definition, laptop, check, report.reported_at, now)
+}
+
+pub spec fn has_fresh_value(
+  definition: Definition,
+  laptop: Laptop,
+  check: Check,
+  now: Moment,
+) -> Bool {
+  report = laptop.report else return false
+  fact = report.facts.get(check.id) else return false
+  observed_at = fact.observed_at else report.reported_at
+  reported_value(laptop, check) is not none
+    and observed_at <= report.reported_at <= now
+    and is_recent(definition, laptop, check, observed_at, now)
+}
+
+// Whether the reported value breaks a demand that has this deadline.
+pub spec fn breaks_demand(
+  definition: Definition,
+  laptop: Laptop,
+  check: Check,
+  now: Moment,
+  due: Moment,
+) -> Bool {
+  reported_value(laptop, check) is some(value) and any expected: Expectation {
+    is_demanded(definition, laptop, check, now, expected, due) and not expected.is_met_by(value)
+  }
+}
+
+// Whether a fresh value meets every demand.
+pub spec fn is_satisfied(
+  definition: Definition,
+  laptop: Laptop,
+  check: Check,
+  now: Moment,
+) -> Bool {
+  has_fresh_value(definition, laptop, check, now)
+    and every due: Moment { not breaks_demand(definition, laptop, check, now, due) }
+}
+
+// Whether the exception is within its dates, and the report meets each of its safeguards.
+pub spec fn is_in_force(
+  definition: Definition,
+  laptop: Laptop,
+  exception: Exception,
+  now: Moment,
+) -> Bool {
+  exception.starts <= now < exception.expires and every safeguard in exception.safeguards {
+    definition.check_named(safeguard.check) is some(check)
+      and reported_value(laptop, check) is some(value)
+      and safeguard.expected.is_met_by(value)
+  }
+}
+
+pub spec fn has_fresh_safeguards(
+  definition: Definition,
+  laptop: Laptop,
+  exception: Exception,
+  now: Moment,
+) -> Bool {
+  every safeguard in exception.safeguards {
+    definition.check_named(safeguard.check) is some(check)
+      and has_fresh_value(definition, laptop, check, now)
+  }
+}
+
+// Whether an exception is in force, on the word of a fresh report.
+pub spec fn is_excused(definition: Definition, laptop: Laptop, check: Check, now: Moment) -> Bool {
+  has_fresh_report(definition, laptop, check, now) and any exception in definition.exceptions {
+    is_exception_for(exception, laptop, check)
+      and is_in_force(definition, laptop, exception, now)
+      and has_fresh_safeguards(definition, laptop, exception, now)
+  }
+}
+
+// Whether the laptop has missed a deadline on this check, with no exception in force.
+pub spec fn has_missed(
+  definition: Definition,
+  laptop: Laptop,
+  check: Check,
+  now: Moment,
+  due: Moment,
+) -> Bool {
+  due <= now
+    and breaks_demand(definition, laptop, check, now, due)
+    and not any exception in definition.exceptions {
+      is_exception_for(exception, laptop, check) and is_in_force(definition, laptop, exception, now)
+    }
 }

@@ -3,10 +3,11 @@
 // A safeguard is tested on the reported value alone. No exception or grace can stand in for it, so
 // two exceptions can't hold each other up.
 import json { Json }
-import ./definitions { Exception, Rule }
+import ./definitions { Check, Exception, Rule }
 import ./evidence { Evidence, gather }
 import ./laptops { Laptop, Name, Span }
 import ./policies { Policy }
+import ./terms { has_fresh_report, has_fresh_safeguards, is_in_force }
 
 // An exception, with what the laptop's report shows about it.
 pub data Waiver {
@@ -37,12 +38,22 @@ pub data Review {
 pub Review is Json
 
 fn examine(policy: Policy, rule: Rule, laptop: Laptop) -> Safeguard {
-  check = policy.check(rule.check)
-  Safeguard { rule, evidence: gather(laptop, check, policy.max_age(check, laptop)) }
+  Safeguard { rule, evidence: gather(policy, policy.check(rule.check), laptop) }
 }
 
-pub fn Waiver.new(policy: Policy, exception: Exception, laptop: Laptop) -> Waiver {
-  max_age = policy.max_age(policy.check(exception.check), laptop)
+pub fn Waiver.new(policy: Policy, exception: Exception, check: Check, laptop: Laptop) -> Waiver {
+  claim every now: Moment {
+    result.covers(now) == is_in_force(policy.definition, laptop, exception, now)
+  }
+
+  claim every now: Moment {
+    result.is_active(now)
+      == (is_in_force(policy.definition, laptop, exception, now)
+        and has_fresh_safeguards(policy.definition, laptop, exception, now)
+        and has_fresh_report(policy.definition, laptop, check, now))
+  }
+
+  max_age = policy.max_age(check, laptop)
   Waiver {
     id: exception.id,
     period: Span { from: exception.starts, until: exception.expires },
@@ -98,6 +109,11 @@ pub fn Waiver.review(self, now: Moment) -> Review {
 // The first moment from `start` on that none of these covers. A renewal that leaves no gap carries
 // the cover on.
 pub fn end_of_cover(waivers: [Waiver], start: Moment) -> Moment {
+  claim result >= start and not waivers.any(waiver => waiver.covers(result))
+  claim every moment: Moment {
+    if start <= moment < result { waivers.any(waiver => waiver.covers(moment)) }
+  }
+
   var end = start
   while waivers.first_where(waiver => waiver.covers(end)) is some(waiver) {
     end = waiver.period.until

@@ -1,8 +1,8 @@
 import ./definitions { Definition }
-import ./helpers { january, lock_exception, office, reporting }
+import ./helpers { january, lock, lock_exception, office, reporting }
 
 fn waiver(exception: Exception, laptop: Laptop) -> Waiver {
-  Waiver(Policy(Definition { ..office(), exceptions: [exception] }), exception, laptop)
+  Waiver(Policy(Definition { ..office(), exceptions: [exception] }), exception, lock(), laptop)
 }
 
 test "an exception is active from its start until just before it expires" {

@@ -159,7 +159,7 @@ test "joining a group never improves a check" {
     for before in assessed(world).findings {
       after = joined.first_where(finding => finding.check == before.check)
         else panic("a check was dropped")
-      expect after.status.standing.severity >= before.status.standing.severity
+      expect Int(after.status.standing) >= Int(before.status.standing)
     }
   })
 }
