@@ -20,3 +20,30 @@
 5. I'm never blocked unless my laptop reported something that breaks a rule whose deadline has come.
 6. Being in one more group never gets me out of a rule.
 7. If I do what the list of fixes says, my laptop is compliant.
+
+## Other rules
+- A deadline, an expiry and an age limit each take effect at their very moment. A release and an
+  exception's start do too.
+- The next deadline is the earliest one that's open, so a blocked laptop's is in the past. When an
+  exception expires or lapses, the rule's own deadline is back, with no new grace.
+- An exception counts toward the deadline only while its safeguards hold. A renewal that starts no
+  later than the old one ends carries the deadline on.
+- Deadlines don't foresee an update that isn't released yet.
+- An update is met by its version or any higher one. To keep two major versions, give each a group.
+  Taking an update out of the policy takes its deadline with it.
+- An exception for a version check also covers later updates. To set a floor, give it a safeguard
+  on that same check.
+- A safeguard is tested only on what it expects, and no exception or grace stands in for it. If it's
+  missing or unreadable, the exception lapses. If it held but isn't fresh, an overdue check is
+  unknown. A check that's only a safeguard is shown under its exception, and not as a finding.
+- An exception covers a fact that the laptop can't report, as long as the report itself is fresh.
+- A report from the future, or a fact dated after its report, is never taken as fresh. There's no
+  allowance for clock drift, so `reported_at` should come from the server that received it.
+- Baselines that contradict each other are still enforced, and the fix is to ask IT.
+- A laptop that no check applies to, or that's in a group that the policy doesn't list, is unknown
+  unless it's blocked.
+- Fixes that are equally urgent are in the order of the policy's checks. A lapsed exception's
+  safeguards come before the check's own fix, and either will do.
+- Facts that no check names are ignored. An unknown field in a policy or a laptop is refused.
+- If a laptop's id is on two lines, the first is judged and the second is reported as an error.
+- An exception for a laptop that isn't in the file is ignored.
