@@ -2,13 +2,23 @@
 // passes in whole days. It calls none of the library's code.
 import random { Rng }
 
-pub type Topic = lock | password | os
-pub type Team = red | blue
+// A topic's values are the numbers from 0 up to its count.
+pub table Topic | count: Int {
+  lock          | 4
+  password      | 4
+  os            | 4
+  firewall      | 2
+  wifi          | 3
+}
 
-// The value has to be from low to high.
-pub data Need { topic: Topic, low: Int, high: Int }
-pub data Layer { team: Team?, due: Int, max_age: Int?, needs: List<Need> }
-pub data Patch { team: Team?, version: Int, released: Int, due: Int }
+pub type Team = red | blue | green
+
+// The value has to be one of these, which are in order.
+pub data Need { topic: Topic, allowed: List<Int> }
+
+// With no teams, a layer or a patch is for everyone.
+pub data Layer { teams: List<Team>, due: Int, max_age: Int?, needs: List<Need> }
+pub data Patch { teams: List<Team>, version: Int, released: Int, due: Int }
 pub data Pass { is_mine: Bool, topic: Topic, starts: Int, expires: Int, safeguards: List<Need> }
 pub data Reading { value: Int?, observed: Int }  // The value is none if it's unreadable.
 
@@ -18,49 +28,65 @@ pub data World {
   patches: List<Patch>,
   passes: List<Pass>,
   teams: List<Team>,
+  has_stray_team: Bool,  // The laptop is also on a team that the policy doesn't list.
   reported: Int?,
   readings: Map<Topic, Reading>,
 }
 
 pub const today = 10
 pub const last_day = 25  // Nothing in a world happens this late.
-pub const top_value = 3
+
+pub fn Topic.values(self) -> List<Int> { List.filled_by(@count, value => value) }
+
+fn at_least(topic: Topic, low: Int) -> Need {
+  Need { topic, allowed: topic.values().filter(value => value >= low) }
+}
 
 fn day_near_today(edit rng: Rng) -> Int { today - 3 + rng.below(7) }
 
-fn some_team(edit rng: Rng) -> Team? { Team.all.get(rng.below(4)) }
+fn some_teams(edit rng: Rng) -> List<Team> { rng.sample(Team.all, [0, 0, 1, 2][rng.below(4)]) }
 
-fn some_need(edit rng: Rng) -> Need {
-  topic = Topic.all[rng.below(3)]
-  low = rng.below(3)
-  Need {
-    topic,
-    low,
-    high: if topic is :os { top_value } else { min(low + rng.below(4), top_value) },
+fn some_need(topics: [Topic], edit rng: Rng) -> Need {
+  topic = topics[rng.below(topics.size)]
+  match topic {
+    :lock | :password => {
+      low = rng.below(3)
+      Need { topic, allowed: copy at_least(topic, low).allowed.first_items(1 + rng.below(4)) }
+    }
+    :os => at_least(topic, rng.below(3))
+    :firewall => Need { topic, allowed: [rng.below(2)] }
+    :wifi => Need { topic, allowed: rng.sample(topic.values(), 1 + rng.below(3)).sorted() }
   }
 }
 
 pub fn some_patch(edit rng: Rng) -> Patch {
   released = day_near_today(edit rng)
-  Patch { team: some_team(edit rng), version: rng.below(4), released, due: released + rng.below(4) }
+  Patch {
+    teams: some_teams(edit rng),
+    version: rng.below(4),
+    released,
+    due: released + rng.below(4),
+  }
 }
 
 pub fn some_world(edit rng: Rng) -> World {
+  // A world's rules are about only a few topics, so that they often overlap.
+  topics = rng.sample(Topic.all, 3)
   layers = List.filled_by(rng.below(4), _ => Layer {
-    team: some_team(edit rng),
+    teams: some_teams(edit rng),
     due: day_near_today(edit rng),
     max_age: if rng.below(4) == 0 { 1 + rng.below(4) } else { none },
-    needs: List.filled_by(1 + rng.below(2), _ => some_need(edit rng)),
+    needs: List.filled_by(1 + rng.below(2), _ => some_need(topics, edit rng)),
   })
 
   passes = List.filled_by(rng.below(7), _ => {
     starts = day_near_today(edit rng) - 1
     Pass {
       is_mine: rng.below(6) > 0,
-      topic: Topic.all[rng.below(3)],
+      topic: topics[rng.below(3)],
       starts,
       expires: starts + 1 + rng.below(5),
-      safeguards: List.filled_by(rng.below(3), _ => some_need(edit rng)),
+      safeguards: List.filled_by(rng.below(3), _ => some_need(topics, edit rng)),
     }
   })
 
@@ -70,7 +96,7 @@ pub fn some_world(edit rng: Rng) -> World {
     max_ages[topic] = 1 + rng.below(6)
     if rng.below(10) == 0 { continue }
     readings[topic] = Reading {
-      value: if rng.below(15) == 0 { none } else { rng.below(top_value + 1) },
+      value: if rng.below(15) == 0 { none } else { rng.below(topic.count) },
       observed: reported - [0, 0, 0, 0, 0, 1, 3, -1][rng.below(8)],
     }
   }
@@ -81,25 +107,28 @@ pub fn some_world(edit rng: Rng) -> World {
     patches: List.filled_by(rng.below(3), _ => some_patch(edit rng)),
     passes,
     teams: Team.all.filter(_ => rng.below(2) == 0),
+    has_stray_team: rng.below(12) == 0,
     reported: if rng.below(25) == 0 { none } else { reported },
     readings,
   }
 }
 
-fn World.is_on(self, team: Team?) -> Bool { @teams.has(team else return true) }
+fn World.is_on(self, teams: [Team]) -> Bool {
+  teams.is_empty() or teams.any(team => @teams.has(team))
+}
 
 // What's asked of the laptop today, each with the day that it's due.
 fn World.asked(self, topic: Topic) -> List<(Need, Int)> {
   var asked = List<(Need, Int)>()
   for layer in @layers {
     for need in layer.needs {
-      if need.topic == topic and @is_on(layer.team) { asked.push((need, layer.due)) }
+      if need.topic == topic and @is_on(layer.teams) { asked.push((need, layer.due)) }
     }
   }
 
   for patch in @patches {
-    if topic is :os and patch.released <= today and @is_on(patch.team) {
-      asked.push((Need { topic, low: patch.version, high: top_value }, patch.due))
+    if topic is :os and patch.released <= today and @is_on(patch.teams) {
+      asked.push((at_least(topic, patch.version), patch.due))
     }
   }
 
@@ -108,17 +137,20 @@ fn World.asked(self, topic: Topic) -> List<(Need, Int)> {
 
 pub fn World.topics(self) -> List<Topic> { Topic.all.filter(topic => not @asked(topic).is_empty()) }
 
+// The values that meet all that's asked.
+pub fn World.good_values(self, topic: Topic) -> List<Int> {
+  topic.values().filter(value => @asked(topic).all(((need, _)) => need.allowed.has(value)))
+}
+
 fn World.value(self, topic: Topic) -> Int? {
   if @reported is none { none } else { (try @readings.get(topic)).value }
 }
 
-fn World.meets(self, need: Need) -> Bool {
-  @value(need.topic) is some(n) and need.low <= n <= need.high
-}
+fn World.meets(self, need: Need) -> Bool { @value(need.topic) is some(n) and need.allowed.has(n) }
 
 fn World.is_young(self, topic: Topic, age: Int) -> Bool {
   for layer in @layers {
-    if @is_on(layer.team) and layer.max_age is some(limit) and age >= limit { return false }
+    if @is_on(layer.teams) and layer.max_age is some(limit) and age >= limit { return false }
   }
 
   0 <= age < @max_ages[topic]
@@ -133,7 +165,7 @@ fn World.is_fresh(self, topic: Topic, day: Int) -> Bool {
 }
 
 // The days on which the demands that the value breaks are due.
-fn World.missed(self, topic: Topic) -> List<Int> {
+pub fn World.missed(self, topic: Topic) -> List<Int> {
   if @value(topic) is none { return [] }
   @asked(topic).filter(((need, _)) => not @meets(need)).map(((_, due)) => due)
 }
@@ -185,6 +217,6 @@ pub fn World.unknown_on(self, topic: Topic) -> Int? {
 pub fn World.standing(self) -> Str {
   statuses = @topics().map(topic => @status(topic, today))
   if statuses.has("overdue") { return "blocked" }
-  if statuses.has("unknown") or statuses.is_empty() { return "unknown" }
+  if statuses.has("unknown") or statuses.is_empty() or @has_stray_team { return "unknown" }
   if statuses.has("in_grace") { "in_grace" } else { "compliant" }
 }

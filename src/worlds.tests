@@ -5,41 +5,58 @@ import ./assessments { Assessment, assess }
 import ./definitions { Baseline, Check, Definition, Exception, Groups, Hours, Rule, Update }
 import ./findings { Standing, Status }
 import ./helpers { january }
-import ./laptops { Fact, Laptop, Report }
-import ./model { Need, Reading, Team, Topic, World, some_patch, some_world, today, top_value }
+import ./laptops { Fact, Laptop, Name, Report }
+import ./model { Need, Reading, Team, Topic, World, some_patch, some_world, today }
 import ./policies { Policy }
-import ./values { Expectation, Version }
+import ./values { Expectation, Kind, Version }
 
-// These run from 1.8 to 1.11, which isn't their order as text.
-fn version(number: Int) -> Version {
-  Version.read("1.{8 + number}") else panic("that's a version")
+table kind(topic: Topic) -> Kind {
+  :lock or :password => :number
+  :os                => :version
+  :firewall          => :flag
+  :wifi              => :choice
 }
 
+// These aren't in order as text. A policy and a report spell each one differently.
+const required_versions: List<Text> = ["1.9.0", "1.9.1", "1.10", "02"]
+const reported_versions: List<Text> = ["1.9", "1.9.01", "1.10.0.0", "2.0"]
+
+fn version(number: Int) -> Version {
+  Version.read(required_versions[number]) else panic("that's a version")
+}
+
+// One of these starts with another, and two differ only in case.
+const choices: List<Text> = ["wpa", "wpa2", "WPA2"]
+
 fn rule(need: Need) -> Rule {
-  expected: Expectation = if need.topic is :os {
-    :min_version(version(need.low))
-  } else if need.low == 0 {
-    :at_most(need.high)
-  } else if need.high == top_value {
-    :at_least(need.low)
-  } else {
-    :between(need.low, need.high)
+  (low, high) = (need.allowed[0], need.allowed[need.allowed.size - 1])
+  expected: Expectation = match kind(need.topic) {
+    :flag => :equals(low == 1)
+    :choice => :one_of(need.allowed.map(value => choices[value]))
+    :version => :min_version(version(low))
+    :number if low == 0 => :at_most(high)
+    :number if high == need.topic.count - 1 => :at_least(low)
+    :number => :between(low, high)
   }
 
   Rule { check: need.topic.name, expected }
 }
 
-fn groups(team: Team?) -> Groups? { [(try team).name] }
+fn groups(teams: [Team]) -> Groups? {
+  if teams.is_empty() { return none }
+  names: List<Name> = teams.map(team => team.name)
+  names
+}
 
 fn hours(days: Int) -> Hours { days * 24 }
 
 fn definition(world: World) -> Definition {
-  var built = Definition { groups: ["red", "blue"], checks: [] }
+  var built = Definition { groups: Team.all.map(team => team.name), checks: [] }
   for topic, days in world.max_ages {
     built.checks.push(Check {
       id: topic.name,
       title: topic.name,
-      kind: if topic is :os { :version } else { :number },
+      kind: kind(topic),
       max_age_hours: hours(days),
     })
   }
@@ -47,7 +64,7 @@ fn definition(world: World) -> Definition {
   for index, layer in world.layers {
     built.baselines.push(Baseline {
       id: "baseline {index}",
-      groups: groups(layer.team),
+      groups: groups(layer.teams),
       due: january(layer.due),
       max_age_hours: layer.max_age.map(hours),
       rules: layer.needs.map(rule),
@@ -57,7 +74,7 @@ fn definition(world: World) -> Definition {
   for index, patch in world.patches {
     built.updates.push(Update {
       id: "update {index}",
-      groups: groups(patch.team),
+      groups: groups(patch.teams),
       check: "os",
       version: version(patch.version),
       released: january(patch.released),
@@ -80,26 +97,41 @@ fn definition(world: World) -> Definition {
   built
 }
 
-fn fact(topic: Topic, reading: Reading) -> Fact {
-  value: json.Tree = match reading.value {
-    some(number) if topic is :os => :text("{version(number)}")
-    some(number) => json.from_int(number)
-    none => :null
+fn spelled(topic: Topic, value: Int) -> json.Tree {
+  match kind(topic) {
+    :flag => :bool(value == 1)
+    :number => json.from_int(value)
+    :choice => :text(choices[value])
+    :version => :text(reported_versions[value])
   }
+}
 
+fn fact(topic: Topic, reading: Reading) -> Fact {
+  value: json.Tree = if reading.value is some(number) { spelled(topic, number) } else { :null }
   Fact { value, observed_at: january(reading.observed) }
 }
 
 fn assessed(world: World, now: Moment = january(today)) -> Assessment {
   facts =
     Map.of_pairs(world.readings.map((topic, reading) => (copy topic.name, fact(topic, reading))))
+  var names: List<Name> = world.teams.map(team => team.name)
+  if world.has_stray_team { names.push("stray") }
   laptop = Laptop {
     id: "mine",
-    groups: world.teams.map(team => team.name),
+    groups: names,
     report: world.reported.map(day => Report { reported_at: january(day), facts }),
   }
 
   assess(Policy(definition(world)), laptop, now)
+}
+
+fn topic_named(name: Str) -> Topic { Topic.from_name(name) else panic("each check is a topic") }
+
+// These are found by trying each.
+fn values_meeting(topic: Topic, expected: Expectation) -> List<Int> {
+  topic.values().filter(value => {
+    kind(topic).read(spelled(topic, value)) is some(reported) and expected.is_met_by(reported)
+  })
 }
 
 fn expect_agreement(world: World) {
@@ -107,10 +139,16 @@ fn expect_agreement(world: World) {
   topics = world.topics()
   expect assessment.standing.name == world.standing()
   expect assessment.findings.map(finding => topic_named(finding.check)) == topics
-  for index, finding in assessment.findings {
-    expect finding.status.name == world.status(topics[index], today)
-    expect finding.deadline == world.deadline(topics[index]).map(january)
-    expect finding.unknown_at == world.unknown_on(topics[index]).map(january)
+  for finding in assessment.findings {
+    topic = topic_named(finding.check)
+    expect finding.status.name == world.status(topic, today)
+    expect finding.deadline == world.deadline(topic).map(january)
+    expect finding.unknown_at == world.unknown_on(topic).map(january)
+    expect finding.unmet.map(unmet => unmet.due) == world.missed(topic).sorted().map(january)
+    match finding.expected {
+      some(expected) => expect values_meeting(topic, expected) == world.good_values(topic)
+      none => expect world.good_values(topic).is_empty()
+    }
   }
 
   expect assessment.next_deadline?.at
@@ -123,14 +161,19 @@ fn for_each_world(try_world: fn(World, edit Rng)) {
   for _ in 0..3000 { try_world(some_world(edit rng), edit rng) }
 }
 
-test "the library agrees with the model, in worlds that reach every status" {
-  var counts = Map<Status, Int>()
+test "the library agrees with the model, in worlds that reach every status of every kind" {
+  var counts = Map<(Topic, Status), Int>()
   for_each_world((world, _) => {
     expect_agreement(world)
-    for finding in assessed(world).findings { counts.increment(finding.status) }
+    for finding in assessed(world).findings {
+      counts.increment((topic_named(finding.check), finding.status))
+    }
   })
 
-  expect Status.all.all(status => counts[status] >= 100)
+  for status in Status.all {
+    expect Topic.all.sum(topic => counts[(topic, status)]) >= 100
+    expect Topic.all.all(topic => counts[(topic, status)] >= 15)
+  }
 }
 
 test "the library agrees with the model in new worlds" (seed: u32) {
@@ -155,7 +198,7 @@ test "a laptop doesn't lose its standing before the times that it was given" {
 
 test "joining a group never improves a check" {
   for_each_world((world, _) => {
-    joined = assessed(World { ..world, teams: [:red, :blue] }).findings
+    joined = assessed(World { ..world, teams: copy Team.all }).findings
     for before in assessed(world).findings {
       after = joined.first_where(finding => finding.check == before.check)
         else panic("a check was dropped")
@@ -175,18 +218,6 @@ test "one more update never lifts a block or postpones its deadline" {
       and now.at <= then.at
   })
 }
-
-// A value that meets the rule, found by trying each.
-fn value_for(wanted: Rule) -> Int {
-  for number in 0..=top_value {
-    if wanted.expected.is_met_by(:number(number)) { return number }
-    if wanted.expected.is_met_by(:version(version(number))) { return number }
-  }
-
-  panic("a fix asks for something possible")
-}
-
-fn topic_named(name: Str) -> Topic { Topic.from_name(name) else panic("a fix names a check") }
 
 // Does what each fix says, touching no other fact, and sends the report today. Returns none if that
 // takes IT. A fact that's asked for is given the value that its finding expects, if it has one.
@@ -214,7 +245,7 @@ fn after_fixes(take world: World) -> World? {
 
   for wanted in changes {
     fixed.readings[topic_named(wanted.check)] = Reading {
-      value: value_for(wanted),
+      value: values_meeting(topic_named(wanted.check), wanted.expected)[0],
       observed: today,
     }
   }
