@@ -44,6 +44,8 @@
   unless it's blocked.
 - Fixes that are equally urgent are in the order of the policy's checks. A lapsed exception's
   safeguards come before the check's own fix, and either will do.
+- An exception's safeguards are offered as a fix only if it would then cover the check from now on,
+  and past its deadline. So one that hasn't started is offered only as a renewal that leaves no gap.
 - Facts that no check names are ignored. An unknown field in a policy or a laptop is refused.
 - If a laptop's id is on two lines, the first is judged and the second is reported as an error.
 - An exception for a laptop that isn't in the file is ignored.

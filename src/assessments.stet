@@ -4,6 +4,7 @@ import ./findings { Finding, Standing, judge }
 import ./fixes { Fix, plan }
 import ./laptops { Laptop, Name }
 import ./policies { Policy }
+import ./restorations { restorations }
 import ./terms {
   has_fresh_report, has_fresh_value, has_missed, is_applicable, is_excused, is_satisfied,
 }
@@ -139,7 +140,7 @@ pub fn assess(policy: Policy, laptop: Laptop, now: Moment) -> Assessment {
       :unknown | :blocked => none
     },
     unknown_groups,
-    fixes: plan(findings, is_covered, now),
+    fixes: plan(findings, restorations(policy, laptop, findings, now), is_covered, now),
     findings,
   }
 }

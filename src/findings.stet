@@ -8,7 +8,7 @@ import ./terms {
   breaks_demand, has_fresh_value, has_missed, is_applicable, is_excused, is_satisfied,
 }
 import ./values { Expectation, strictest }
-import ./waivers { Review, Waiver, end_of_cover }
+import ./waivers { Review, Waiver, end_of_cover, waivers_for }
 
 // These run from best to worst.
 pub table Standing | label: Str {
@@ -138,8 +138,7 @@ pub fn judge(policy: Policy, check: Check, laptop: Laptop, now: Moment) -> Findi
   case = Case {
     evidence,
     due: broken.map(demand => demand.due).min(),
-    waivers: policy.exceptions_for(check, laptop)
-      .map(exception => Waiver(policy, exception, check, laptop)),
+    waivers: waivers_for(policy, check, laptop),
   }
 
   prove every due: Moment {

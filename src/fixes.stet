@@ -3,7 +3,7 @@ import json { Json }
 import ./definitions { Rule }
 import ./findings { Finding }
 import ./laptops { Name }
-import ./waivers { Review }
+import ./restorations { Restore }
 
 // A fix has no deadline if it's what the laptop needs now, to stop being unknown.
 pub data Fix { deadline: Moment?, action: Action }
@@ -15,33 +15,17 @@ pub type Action =
   | resolve_conflict(Conflict)  // Only IT can do this one.
   | review_groups               // Nor this: a group isn't in the policy, or no check applies.
 
-pub data Restore { safeguard: Rule, exception: Name, covers: Name }
 pub data Facts { checks: List<Name> }
 pub data Conflict { check: Name, sources: List<Name> }
 
 pub Action is Json { tag = :member("type") }
 pub Fix is Json { writes_null = true }
 
-// Whether restoring this exception's safeguards could gain the laptop any time.
-fn is_worth_restoring(review: Review, finding: Finding) -> Bool {
-  if review.state is not :lapsed or finding.status is :passed { return false }
-  deadline = finding.deadline else return true
-  review.expires > deadline
-}
-
 // An exception comes first, since a laptop that has one often can't meet the rule itself.
-fn actions_for(finding: Finding) -> List<Action> {
-  var actions = List<Action>()
-  for review in finding.exceptions {
-    if not is_worth_restoring(review, finding) { continue }
-    for safeguard in review.failed_safeguards {
-      actions.push(:restore_safeguard(Restore {
-        safeguard,
-        exception: review.id,
-        covers: finding.check,
-      }))
-    }
-  }
+fn actions_for(finding: Finding, restores: [Restore]) -> List<Action> {
+  var actions: List<Action> = restores
+    .filter(restore => restore.covers == finding.check)
+    .map(restore => Action.restore_safeguard(restore))
 
   match finding.expected {
     none => actions.push(:resolve_conflict(Conflict {
@@ -71,9 +55,9 @@ fn facts_needed(finding: Finding) -> List<Name> {
 fn Fix.urgency(self, now: Moment) -> (Moment, Bool) { (@deadline else now, @deadline is none) }
 
 // Fixes that are equally urgent stay in the order of the findings.
-pub fn plan(findings: [Finding], is_covered: Bool, now: Moment) -> List<Fix> {
+pub fn plan(findings: [Finding], restores: [Restore], is_covered: Bool, now: Moment) -> List<Fix> {
   var fixes = findings.flat_map(finding => {
-    actions_for(finding).map(action => Fix { deadline: finding.deadline, action })
+    actions_for(finding, restores).map(action => Fix { deadline: finding.deadline, action })
   })
 
   checks = Set.of(findings.flat_map(facts_needed)).keys()

@@ -69,17 +69,17 @@ fn fix_lines(policy: Policy, fix: Fix, number: Int, now: Moment) -> List<Text> {
 }
 
 fn review_text(policy: Policy, review: Review) -> Text {
+  needs = review.failed_safeguards
+    .map(rule => "{policy.check(rule.check).title} to be {wording(rule.expected)}")
+    .join(", and ")
+
   match review.state {
     :active => "is active until {when(review.expires)}"
-    :not_started => "hasn't started yet"
+    :not_started if needs.is_empty() => "hasn't started yet"
+    :not_started => "hasn't started yet, and will need {needs}"
     :expired => "expired at {when(review.expires)}"
     :unconfirmed => "can't be confirmed without a fresh report"
-    :lapsed => {
-      needs = review.failed_safeguards.map(
-        rule => "{policy.check(rule.check).title} to be {wording(rule.expected)}"
-      )
-      "has lapsed: it needs {needs.join(", and ")}"
-    }
+    :lapsed => "has lapsed: it needs {needs}"
   }
 }
 

@@ -62,6 +62,12 @@ test "each state of an exception is explained" {
   expect notice_for(definition, laptop).ends_with("exception EX-1 {words}")
 }
 
+test "an exception that hasn't started isn't called lapsed, whatever its safeguards" {
+  definition = Definition { ..office(), exceptions: [lock_exception("EX-1", 14, 20)] }
+  expect notice_for(definition, reporting(10, `{"firewall": false, "lock": 60}`, ["finance"]))
+    .ends_with("exception EX-1 hasn't started yet, and will need Firewall to be true")
+}
+
 test "a value that isn't fresh is marked" {
   expect notice_for(office(), reporting(2, `{"firewall": true}`)).ends_with("true (stale)")
   expect notice_for(office(), reporting(10, `{"firewall": 1}`)).ends_with("1 (unreadable)")

@@ -62,9 +62,14 @@ pub fn Waiver.new(policy: Policy, exception: Exception, check: Check, laptop: La
   }
 }
 
-fn Safeguard.holds(self) -> Bool { @evidence.meets(@rule.expected) }
+// These include the ones that have expired or haven't started.
+pub fn waivers_for(policy: Policy, check: Check, laptop: Laptop) -> List<Waiver> {
+  policy.exceptions_for(check, laptop).map(exception => Waiver(policy, exception, check, laptop))
+}
 
-fn Waiver.has_lapsed(self) -> Bool { not @safeguards.all(safeguard => safeguard.holds()) }
+pub fn Safeguard.holds(self) -> Bool { @evidence.meets(@rule.expected) }
+
+pub fn Waiver.has_lapsed(self) -> Bool { not @safeguards.all(safeguard => safeguard.holds()) }
 
 // Whether it keeps the laptop from being blocked. That takes no fresh report, since a laptop that's
 // only been switched off is unknown and not blocked.
@@ -87,8 +92,8 @@ pub fn Waiver.turning_points(self) -> List<Moment> {
 
 fn Waiver.state(self, now: Moment) -> State {
   if now >= @period.until { return :expired }
-  if @has_lapsed() { return :lapsed }
   if now < @period.from { return :not_started }
+  if @has_lapsed() { return :lapsed }
   if @is_active(now) { :active } else { :unconfirmed }
 }
 
