@@ -3,7 +3,7 @@ import json { Json }
 import ./definitions { Rule }
 import ./findings { Finding }
 import ./laptops { Name }
-import ./restorations { Restore }
+import ./restorations { Restorations, Restore }
 
 // A fix has no deadline if it's what the laptop needs now, to stop being unknown.
 pub data Fix { deadline: Moment?, action: Action }
@@ -55,12 +55,18 @@ fn facts_needed(finding: Finding) -> List<Name> {
 fn Fix.urgency(self, now: Moment) -> (Moment, Bool) { (@deadline else now, @deadline is none) }
 
 // Fixes that are equally urgent stay in the order of the findings.
-pub fn plan(findings: [Finding], restores: [Restore], is_covered: Bool, now: Moment) -> List<Fix> {
+pub fn plan(
+  findings: [Finding],
+  restorations: Restorations,
+  is_covered: Bool,
+  now: Moment,
+) -> List<Fix> {
   var fixes = findings.flat_map(finding => {
-    actions_for(finding, restores).map(action => Fix { deadline: finding.deadline, action })
+    actions_for(finding, restorations.steps)
+      .map(action => Fix { deadline: finding.deadline, action })
   })
 
-  checks = Set.of(findings.flat_map(facts_needed)).keys()
+  checks = Set.of(findings.flat_map(facts_needed) + restorations.unconfirmed).keys()
   if not checks.is_empty() {
     fixes.push(Fix { deadline: none, action: :send_report(Facts { checks }) })
   }

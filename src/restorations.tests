@@ -1,7 +1,7 @@
 import ./assessments { assess }
 import ./definitions { Baseline, Check, Definition, Exception }
+import ./fixes { Facts }
 import ./helpers { january, office, reporting }
-import ./values { Expectation }
 
 fn rule(check: Name, take expected: Expectation) -> Rule { Rule { check, expected } }
 
@@ -65,4 +65,76 @@ test "a renewal is offered before it starts, unless it leaves a gap" {
   expect offered(company([current, exception("E2", [vpn_on()], starts: 14)]), both_off)
     == [("E2", vpn_on())]
   expect offered(company([current, exception("E2", [vpn_on()], starts: 15)]), both_off) == []
+}
+
+fn lock_exception(id: Name, take expected: Expectation) -> Exception {
+  exception(id, [rule("lock", expected)])
+}
+
+test "a safeguard that would break a baseline isn't offered" {
+  expect offered(company([lock_exception("E1", :at_most(0))]), both_off) == []
+}
+
+test "a step asks for a value that meets the baselines too" {
+  expect offered(company([lock_exception("E1", :at_most(5))]), both_off)
+    == [("E1", rule("lock", :between(1, 5)))]
+}
+
+test "a safeguard on the covered check needn't meet the rule that it's let off" {
+  floor = rule("lock", :between(30, 60))
+  definition = company([Exception { ..exception("E1", [floor]), check: "lock" }])
+  expect offered(definition, `{"firewall": true, "lock": 90}`) == [("E1", floor)]
+}
+
+test "a step keeps the exception's other safeguards, and is given once" {
+  (other, expected) = each(
+    (Expectation.at_least(3), Expectation.between(3, 5)),
+    (Expectation.at_most(4), Expectation.between(1, 4)),
+  )
+  definition = company([exception("E1", [rule("lock", :at_most(5)), rule("lock", other)])])
+  expect offered(definition, both_off) == [("E1", rule("lock", expected))]
+}
+
+test "an exception whose safeguards contradict each other isn't offered" {
+  definition = company([exception("E1", [vpn_on(), rule("vpn", :equals(false))])])
+  expect offered(definition, both_off) == []
+}
+
+test "a step doesn't lapse an exception that's in use" {
+  in_use = Exception { ..exception("E1", [rule("vpn", :equals(false))]), check: "lock" }
+  definition = company([in_use, exception("E2", [vpn_on()])])
+  expect offered(definition, `{"firewall": false, "vpn": false, "lock": 60}`) == []
+  expect offered(definition, both_off) == [("E2", vpn_on())]  // The lock passes without E1.
+}
+
+test "of two exceptions that can't both be restored, the first is offered" {
+  short = lock_exception("E1", :at_most(5))
+  expect offered(company([short, lock_exception("E2", :at_least(12))]), both_off)
+    == [("E1", rule("lock", :between(1, 5)))]
+  expect offered(company([short, exception("E2", [vpn_on()])]), both_off)
+    == [("E1", rule("lock", :between(1, 5))), ("E2", vpn_on())]
+}
+
+const all_wrong = `{"firewall": false, "vpn": false, "lock": 60}`
+
+test "a safeguard that holds gets a step if another fix could break it" {
+  expect offered(company([exception("E1", [vpn_on(), rule("lock", :at_most(90))])]), all_wrong)
+    == [("E1", vpn_on())]
+  expect offered(company([exception("E1", [vpn_on(), rule("lock", :at_least(5))])]), all_wrong)
+    == [("E1", vpn_on()), ("E1", rule("lock", :between(5, 15)))]
+  expect offered(company([exception("E1", [vpn_on(), rule("lock", :at_least(30))])]), all_wrong)
+    == []
+}
+
+test "a renewal also keeps the safeguards of the exception that it renews" {
+  current = exception("E1", [rule("lock", :at_least(5))], expires: 14)
+  expect offered(company([current, exception("E2", [vpn_on()], starts: 14)]), all_wrong)
+    == [("E2", vpn_on()), ("E2", rule("lock", :between(5, 15)))]
+}
+
+test "a safeguard that held but is stale is asked for in the next report" {
+  definition = company([exception("E1", [vpn_on(), rule("lock", :at_most(5))])])
+  laptop = reporting(8, `{"firewall": false, "vpn": true, "lock": 10}`)
+  expect assess(Policy(definition), laptop, january(10)).fixes.last()?.action
+    == :send_report(Facts { checks: ["firewall", "vpn"] })
 }

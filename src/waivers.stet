@@ -69,6 +69,10 @@ pub fn waivers_for(policy: Policy, check: Check, laptop: Laptop) -> List<Waiver>
 
 pub fn Safeguard.holds(self) -> Bool { @evidence.meets(@rule.expected) }
 
+pub fn Safeguard.is_unconfirmed(self, now: Moment) -> Bool {
+  @holds() and not @evidence.is_fresh(now)
+}
+
 pub fn Waiver.has_lapsed(self) -> Bool { not @safeguards.all(safeguard => safeguard.holds()) }
 
 // Whether it keeps the laptop from being blocked. That takes no fresh report, since a laptop that's
@@ -106,7 +110,7 @@ pub fn Waiver.review(self, now: Moment) -> Review {
       .filter(safeguard => not safeguard.holds())
       .map(safeguard => safeguard.rule),
     unconfirmed_safeguards: @safeguards
-      .filter(safeguard => safeguard.holds() and not safeguard.evidence.is_fresh(now))
+      .filter(safeguard => safeguard.is_unconfirmed(now))
       .map(safeguard => safeguard.rule.check),
   }
 }
