@@ -8,6 +8,7 @@ import ./helpers { january }
 import ./laptops { Fact, Laptop, Name, Report }
 import ./model { Need, Reading, Team, Topic, World, some_patch, some_world, today }
 import ./policies { Policy }
+import ./restorations { Restore }
 import ./values { Expectation, Kind, Version }
 
 table kind(topic: Topic) -> Kind {
@@ -219,49 +220,130 @@ test "one more update never lifts a block or postpones its deadline" {
   })
 }
 
-// Does what each fix says, touching no other fact, and sends the report today. Returns none if that
-// takes IT. A fact that's asked for is given the value that its finding expects, if it has one.
-fn after_fixes(take world: World) -> World? {
+fn restores(assessment: Assessment) -> List<Restore> {
+  assessment.fixes.filter_map(fix => {
+    :restore_safeguard(restore) = fix.action else return none
+    restore
+  })
+}
+
+// Sets each check that these rules name to any value that meets them all, and sends a report today
+// with those facts and the ones that the fixes ask for. No other fact is touched.
+fn after_setting(world: World, wanted: [Rule], assessment: Assessment, edit rng: Rng) -> World {
+  var after = World { ..world, reported: today }
+  if world.reported is none { after.readings.clear() }
+  for fix in assessment.fixes {
+    :send_report(facts) = fix.action else continue
+    for topic in facts.checks.map(check => topic_named(check)) {
+      // A fact that was never read is taken to be a good one.
+      value = after.readings.get(topic)?.value else rng.choice(world.good_values(topic))
+      after.readings[topic] = Reading { value, observed: today }
+    }
+  }
+
+  for check, rules in wanted.group_by(asked => asked.check) {
+    topic = topic_named(check)
+    values = topic.values().filter(value => {
+      rules.all(asked => values_meeting(topic, asked.expected).has(value))
+    })
+
+    expect not values.is_empty()
+    after.readings[topic] = Reading { value: rng.choice(values), observed: today }
+  }
+
+  after
+}
+
+// Does the fixes, and restores just the exceptions in `restored`. The checks in `left` don't get
+// their own fix. Returns none if that takes IT.
+fn after_fixes(world: World, restored: [Name], left: [Name], edit rng: Rng) -> World? {
   assessment = assessed(world)
-  var fixed = World { ..world, reported: today }
-  if world.reported is none { fixed.readings.clear() }
-  var changes = List<Rule>()
+  var wanted = List<Rule>()
   for fix in assessment.fixes {
     match fix.action {
-      :change(wanted) => changes.push(wanted)
-      :restore_safeguard(_) => {}  // That's another way to the same end.
-      :send_report(facts) => for check in facts.checks {
-        fixed.readings[topic_named(check)] = Reading {
-          value: fixed.readings.get(topic_named(check))?.value else 0,
-          observed: today,
-        }
-
-        finding = assessment.findings.first_where(found => found.check == check) else continue
-        changes.push(Rule { check, expected: try finding.expected })
+      :change(own) => if not left.has(own.check) { wanted.push(own) }
+      :restore_safeguard(restore) => {
+        // A check's own fix comes later in the list than a step on that check, and replaces it.
+        is_replaced = restore.safeguard.check == restore.covers and not left.has(restore.covers)
+        if restored.has(restore.exception) and not is_replaced { wanted.push(restore.safeguard) }
       }
-      :resolve_conflict(_) | :review_groups => return none
+      :send_report(_) => {}
+      :resolve_conflict(conflict) => if not left.has(conflict.check) { return none }
+      :review_groups => return none
     }
   }
 
-  for wanted in changes {
-    fixed.readings[topic_named(wanted.check)] = Reading {
-      value: values_meeting(topic_named(wanted.check), wanted.expected)[0],
-      observed: today,
-    }
-  }
-
-  fixed
+  after_setting(world, wanted, assessment, edit rng)
 }
 
 test "doing the fixes makes a laptop compliant" {
   var repaired = 0
-  for_each_world((world, _) => {
-    after = assessed(after_fixes(world) else return)
+  for_each_world((world, rng) => {
+    after = assessed(after_fixes(world, [], [], edit rng) else return)
     expect after.standing == :compliant and after.fixes == []
     if assessed(world).standing is not :compliant { repaired += 1 }
   })
 
   expect repaired >= 1000
+}
+
+// Restores some of the exceptions that are offered, and leaves most of their checks as they are.
+// Returns whether a check was left.
+fn expect_either_fix_to_do(world: World, edit rng: Rng) -> Bool {
+  offered = Set.of(restores(assessed(world)).map(step => (step.exception, step.covers))).keys()
+  chosen = offered.filter(_ => rng.below(4) > 0)
+  left = chosen.filter(_ => rng.below(4) > 0).map(((_, covers)) => covers)
+  after = after_fixes(world, chosen.map(((id, _)) => id), left, edit rng) else return false
+  expect after.standing() == "compliant" and assessed(after).standing == :compliant
+  not left.is_empty()
+}
+
+// Restores each exception that's offered by itself.
+fn expect_restoring_to_do_no_harm(world: World, edit rng: Rng) {
+  before = assessed(world)
+  offers = restores(before).group_by(step => step.exception)
+  for _, steps in offers {
+    after = assessed(after_setting(world, steps.map(step => step.safeguard), before, edit rng))
+    for index, found in after.findings {
+      was = before.findings[index]
+      expect Int(found.status.standing) <= Int(was.status.standing)
+      if found.deadline is some(deadline) and was.deadline is some(old_deadline) {
+        expect deadline >= old_deadline
+        if found.check == steps[0].covers { expect deadline > old_deadline }
+      }
+
+      if found.check == steps[0].covers { expect found.status.standing == :compliant }
+    }
+  }
+}
+
+// Few worlds have an exception to restore, so this draws until one does.
+fn world_with_offer(edit rng: Rng) -> World {
+  for _ in 0..1000 {
+    world = some_world(edit rng)
+    if not restores(assessed(world)).is_empty() { return world }
+  }
+
+  panic("exceptions are sometimes offered")
+}
+
+test "restoring an exception will do in place of a check's own fix, and never makes a check worse" {
+  set_time_limit(120s)
+  var rng = random.new(2027), left = 0
+  for _ in 0..3000 {
+    world = world_with_offer(edit rng)
+    expect_restoring_to_do_no_harm(world, edit rng)
+    if expect_either_fix_to_do(world, edit rng) { left += 1 }
+  }
+
+  expect left >= 1000
+}
+
+test "restoring an exception will do, and does no harm, in new worlds" (seed: u32) {
+  var rng = random.new(seed)
+  world = world_with_offer(edit rng)
+  expect_restoring_to_do_no_harm(world, edit rng)
+  _ = expect_either_fix_to_do(world, edit rng)
 }
 
 test "fixes are in order, and the next deadline has one" {
