@@ -84,6 +84,7 @@ pub Problem is Shown {
 }
 
 pub fn Definition.check_named(self, id: Str) -> read Check? {
+  claim (result is not none) == any check in @checks { check.id == id }
   claim if result is some(check) { check.id == id and @checks.has(check) }
 
   @checks.first_where(check => check.id == id)

@@ -1,8 +1,61 @@
 // The terms that the claims are written in. They speak of a policy and a report just as those were
-// given, and are kept apart from the code that they judge.
+// given, and are kept apart from the code that they judge. They call only `Kind.read` and
+// `check_named`, whose own claims say just what those return.
+import json
 import ./definitions { Check, Definition, Exception, Groups, Rule }
 import ./laptops { Laptop }
-import ./values { Expectation, Value }
+import ./values { Expectation, Kind, Value }
+
+// Whether the text is whole numbers with dots between them.
+pub spec fn is_version(text: Str) -> Bool {
+  every digits in text.parts('.') { digits.parse_digits(10) is not none }
+}
+
+// The number at this position of a version, or 0 if the version is shorter.
+pub spec fn version_part(text: Str, position: Int) -> Int {
+  claim result >= 0
+
+  if text.parts('.').get(position) is some(digits) { value_of_digits(digits, 10) } else { 0 }
+}
+
+// Whether the first number in which the versions differ is lower in `text`.
+pub spec fn is_older(text: Str, other: Str) -> Bool {
+  any at: Int {
+    version_part(text, at) < version_part(other, at)
+      and every i in 0..at { version_part(text, i) == version_part(other, i) }
+  }
+}
+
+pub spec fn is_readable_as(kind: Kind, reported: json.Tree) -> Bool {
+  match kind {
+    :flag => reported is :bool(_)
+    :number => reported.as_int() is not none
+    :choice => reported is :text(_)
+    :version => reported is :text(text) and is_version(text)
+  }
+}
+
+// Whether the value is of this kind, and is just what was reported.
+pub spec fn is_read_as(kind: Kind, reported: json.Tree, value: Value) -> Bool {
+  match value {
+    :flag(flag) => kind is :flag and reported is :bool(given) and given == flag
+    :number(number) => kind is :number and reported.as_int() == number
+    :choice(choice) => kind is :choice and reported is :text(text) and text == choice
+    :version(version) => kind is :version and reported is :text(text) and text == version.spelling
+  }
+}
+
+pub spec fn meets(value: Value, expected: Expectation) -> Bool {
+  match (value, expected) {
+    (:flag(flag), :equals(wanted)) => flag == wanted
+    (:number(number), :at_least(low)) => low <= number
+    (:number(number), :at_most(high)) => number <= high
+    (:number(number), :between(low, high)) => low <= number and number <= high
+    (:choice(choice), :one_of(allowed)) => any option in allowed { option == choice }
+    (:version(version), :min_version(oldest)) => not is_older(version.spelling, oldest.spelling)
+    else => false
+  }
+}
 
 pub spec fn is_for(groups: Groups?, laptop: Laptop) -> Bool {
   match groups {
@@ -118,7 +171,7 @@ pub spec fn breaks_demand(
   due: Moment,
 ) -> Bool {
   reported_value(laptop, check) is some(value) and any expected: Expectation {
-    is_demanded(definition, laptop, check, now, expected, due) and not expected.is_met_by(value)
+    is_demanded(definition, laptop, check, now, expected, due) and not meets(value, expected)
   }
 }
 
@@ -143,7 +196,7 @@ pub spec fn is_in_force(
   exception.starts <= now < exception.expires and every safeguard in exception.safeguards {
     definition.check_named(safeguard.check) is some(check)
       and reported_value(laptop, check) is some(value)
-      and safeguard.expected.is_met_by(value)
+      and meets(value, safeguard.expected)
   }
 }
 

@@ -1,13 +1,23 @@
 // The values that laptops report, and what a policy can expect of them.
 import json { Json }
+import ./terms { is_older, is_read_as, is_readable_as, is_version, meets, version_part }
 
 // A dotted version such as 14.2.1. Parts are compared as numbers, and 14.2 is the same as 14.2.0.
 pub type Version {
-  spelling: Text,
+  pub readonly spelling: Text,
   parts: List<Int>,  // This has no trailing zeros, so comparing the lists compares the versions.
 }
+  claim @parts.last() != 0
+  claim every i in 0..@parts.size { @parts[i] == version_part(@spelling, i) }
+  claim every i: Int {
+    if i >= @parts.size { version_part(@spelling, i) == 0 }
+  }
 
-pub fn Version.is_at_least(self, other: Version) -> Bool { @parts >= other.parts }
+pub fn Version.is_at_least(self, other: Version) -> Bool {
+  claim result == not is_older(@spelling, other.spelling)
+
+  @parts >= other.parts
+}
 
 pub Version is Shown {
   fn text(self) -> Text { @spelling }
@@ -17,6 +27,9 @@ pub Version is FromText {
   misfit = "must be numbers with dots between them, such as 14.2.1"
 
   fn read(text: Str) -> Version? {
+    claim (result is not none) == is_version(text)
+    claim if result is some(version) { version.spelling == text }
+
     var parts = List<Int>()
     for part in text.split('.') { parts.push(try part.parse_digits(10)) }
     while parts.last() == 0 { _ = parts.pop() }
@@ -31,6 +44,9 @@ pub type Value = flag(Bool) | number(Int) | choice(Text) | version(Version)
 
 // Returns none if what a laptop reported isn't of this kind.
 pub fn Kind.read(self, reported: json.Tree) -> Value? {
+  claim (result is not none) == is_readable_as(self, reported)
+  claim if result is some(value) { is_read_as(self, reported, value) }
+
   match self {
     :flag => :flag(try reported.as_bool())
     :number => :number(try reported.as_int())
@@ -59,6 +75,8 @@ pub fn Expectation.kind(self) -> Kind {
 }
 
 pub fn Expectation.is_met_by(self, value: Value) -> Bool {
+  claim result == meets(value, self)
+
   match self {
     :equals(wanted) => value is :flag(flag) and flag == wanted
     :at_least(low) => value is :number(number) and number >= low
