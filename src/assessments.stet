@@ -1,13 +1,17 @@
 // Judges a whole laptop. This is the library's entry point.
 import json { Json }
+import ./definitions { Check, Definition }
 import ./findings { Finding, Standing, judge }
 import ./fixes { Fix, plan }
 import ./laptops { Laptop, Name }
 import ./policies { Policy }
-import ./restorations { restorations }
+import ./restorations { is_timely, restorations }
 import ./terms {
-  has_fresh_report, has_fresh_value, has_missed, is_applicable, is_excused, is_satisfied,
+  has_deadline, has_fresh_report, has_fresh_value, has_missed, has_status, is_acceptable,
+  is_applicable, is_excused, is_satisfied, is_target, is_within_policy, meets, meets_demands,
+  needs_change,
 }
+import ./values { Value }
 
 pub data Assessment {
   laptop: Name,
@@ -35,10 +39,20 @@ fn overall(findings: [Finding], is_covered: Bool) -> Standing {
   if has_any(findings, :in_grace) { :in_grace } else { :compliant }
 }
 
+// Whether this is the deadline of one of the findings, and none of them has an earlier one.
+spec fn is_earliest(next: Deadline?, findings: [Finding]) -> Bool {
+  (every finding in findings {
+    if finding.deadline is some(at) { next is some(deadline) and deadline.at <= at }
+  })
+    and if next is some(deadline) {
+      any finding in findings {
+        finding.check == deadline.check and finding.deadline == deadline.at
+      }
+    }
+}
+
 fn earliest_deadline(findings: [Finding]) -> Deadline? {
-  claim every finding in findings {
-    if finding.deadline is some(at) { result is some(deadline) and deadline.at <= at }
-  }
+  claim is_earliest(result, findings)
 
   findings
     .filter_map(finding => Deadline { at: try finding.deadline, check: finding.check })
@@ -86,13 +100,35 @@ pub fn assess(policy: Policy, laptop: Laptop, now: Moment) -> Assessment {
     any check in definition.checks { check.id == finding.check }
   }
 
+  // Each finding has the status and the deadline that the policy and the report give its check.
+  claim every finding in result.findings {
+    every check in definition.checks {
+      if check.id == finding.check {
+        has_status(definition, laptop, check, now, finding.status)
+          and has_deadline(definition, laptop, check, now, finding.deadline)
+      }
+    }
+  }
+
+  // The next deadline is the earliest of those.
+  claim is_earliest(result.next_deadline, result.findings)
+
   // A laptop is compliant just when the policy covers it, and each check is met or excused.
   claim (result.standing is :compliant)
-    == (laptop.groups.all(group => definition.groups.has(group))
-      and (any check in definition.checks { is_applicable(definition, laptop, check, now) })
+    == (is_within_policy(definition, laptop, now) and every check in definition.checks {
+      if is_applicable(definition, laptop, check, now) {
+        is_satisfied(definition, laptop, check, now) or is_excused(definition, laptop, check, now)
+      }
+    })
+
+  // It's in grace just when all that keeps it from being compliant are fresh values that still have
+  // time to be fixed.
+  claim (result.standing is :in_grace)
+    == (result.standing is not :compliant
+      and is_within_policy(definition, laptop, now)
       and every check in definition.checks {
         if is_applicable(definition, laptop, check, now) {
-          is_satisfied(definition, laptop, check, now) or is_excused(definition, laptop, check, now)
+          is_acceptable(definition, laptop, check, now)
         }
       })
 
@@ -126,9 +162,75 @@ pub fn assess(policy: Policy, laptop: Laptop, now: Moment) -> Assessment {
     }
   }
 
+  // A finding expects just what the demands do, and each value that breaks one has a fix that's due
+  // by the finding's deadline.
+  claim every finding in result.findings {
+    every check in definition.checks {
+      if check.id == finding.check {
+        is_target(definition, laptop, check, now, finding.expected)
+          and if needs_change(definition, laptop, check, now) {
+            any fix in result.fixes {
+              fix.action.is_own_fix_for(finding) and fix.deadline == finding.deadline
+            }
+          }
+      }
+    }
+  }
+
+  // No other change is asked for.
+  claim every fix in result.fixes {
+    if fix.action is :change(rule) {
+      any check in definition.checks {
+        check.id == rule.check
+          and needs_change(definition, laptop, check, now)
+          and is_target(definition, laptop, check, now, rule.expected)
+      }
+    }
+  }
+
+  // A laptop is never told to restore an exception that its dates rule out.
+  claim every fix in result.fixes {
+    if fix.action is :restore_safeguard(step) {
+      is_timely(definition, laptop, step.exception, step.covers, now)
+    }
+  }
+
+  // Nor is it told to restore one by breaking a rule on another check.
+  claim every fix in result.fixes {
+    if fix.action is :restore_safeguard(step) and step.safeguard.check != step.covers {
+      every check in definition.checks {
+        if check.id == step.safeguard.check and is_applicable(definition, laptop, check, now) {
+          every value: Value {
+            if meets(value, step.safeguard.expected) {
+              meets_demands(definition, laptop, check, now, value)
+            }
+          }
+        }
+      }
+    }
+  }
+
   findings = judge_all(policy, laptop, now)
+  prove every finding in findings {
+    every check in definition.checks {
+      if check.id == finding.check {
+        is_applicable(definition, laptop, check, now)
+          and (finding.status.standing is :compliant | :in_grace)
+            == is_acceptable(definition, laptop, check, now)
+      }
+    }
+  }
+
+  prove if has_any(findings, :blocked) or has_any(findings, :unknown) {
+    any check in definition.checks {
+      is_applicable(definition, laptop, check, now)
+        and not is_acceptable(definition, laptop, check, now)
+    }
+  }
+
   unknown_groups = laptop.groups.filter(group => not policy.definition.groups.has(group))
   is_covered = unknown_groups.is_empty() and not findings.is_empty()
+  prove is_covered == is_within_policy(definition, laptop, now)
   standing = overall(findings, is_covered)
   Assessment {
     laptop: laptop.id,
@@ -142,5 +244,69 @@ pub fn assess(policy: Policy, laptop: Laptop, now: Moment) -> Assessment {
     unknown_groups,
     fixes: plan(findings, restorations(policy, laptop, findings, now), is_covered, now),
     findings,
+  }
+}
+
+// Being in more groups never lifts a block, or makes a laptop that the policy covers compliant.
+pub proof fn more_groups_never_help(policy: Policy, laptop: Laptop, joined: Laptop, now: Moment) {
+  require joined.id == laptop.id and identical(joined.report, laptop.report)
+  require every group in laptop.groups { joined.groups.has(group) }
+  claim if assess(policy, laptop, now).standing is :blocked {
+    assess(policy, joined, now).standing is :blocked
+  }
+
+  claim if assess(policy, joined, now).standing is :compliant
+      and is_within_policy(policy.definition, laptop, now) {
+    assess(policy, laptop, now).standing is :compliant
+  }
+
+  spec definition = policy.definition
+  prove every check in definition.checks {
+    every due: Moment {
+      if has_missed(definition, laptop, check, now, due) {
+        has_missed(definition, joined, check, now, due)
+      }
+    }
+  } by {
+    groups_only_add(definition, laptop, joined, check, now)
+  }
+
+  prove every check in definition.checks {
+    (if is_applicable(definition, laptop, check, now) {
+      is_applicable(definition, joined, check, now)
+    })
+      and (if is_satisfied(definition, joined, check, now) {
+        is_satisfied(definition, laptop, check, now)
+      })
+      and (if is_excused(definition, joined, check, now) {
+        is_excused(definition, laptop, check, now)
+      })
+  } by {
+    groups_only_add(definition, laptop, joined, check, now)
+  }
+}
+
+proof fn groups_only_add(
+  definition: Definition,
+  laptop: Laptop,
+  joined: Laptop,
+  check: Check,
+  now: Moment,
+) {
+  require joined.id == laptop.id and identical(joined.report, laptop.report)
+  require every group in laptop.groups { joined.groups.has(group) }
+  claim if is_applicable(definition, laptop, check, now) {
+    is_applicable(definition, joined, check, now)
+  }
+
+  claim if is_satisfied(definition, joined, check, now) {
+    is_satisfied(definition, laptop, check, now)
+  }
+
+  claim if is_excused(definition, joined, check, now) { is_excused(definition, laptop, check, now) }
+  claim every due: Moment {
+    if has_missed(definition, laptop, check, now, due) {
+      has_missed(definition, joined, check, now, due)
+    }
   }
 }

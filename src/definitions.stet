@@ -123,9 +123,36 @@ pub spec fn Definition.has_unique_checks(self) -> Bool {
   }
 }
 
+spec fn Definition.has_check_for(self, rule: Rule) -> Bool {
+  any check in @checks {
+    check.id == rule.check and check.kind == rule.expected.kind()
+  }
+}
+
+spec fn Definition.has_groups(self, groups: Groups?) -> Bool {
+  if groups is some(named) {
+    every group in named { @groups.has(group) }
+  }
+}
+
+// Whether it lists each group and check that's named, with the right kind. The other claims are
+// about the checks that are listed, so they wouldn't notice a rule for one that isn't.
+pub spec fn Definition.lists_all_names(self) -> Bool {
+  opaque
+  (every baseline in @baselines {
+    @has_groups(baseline.groups) and every rule in baseline.rules { @has_check_for(rule) }
+  })
+    and (every update in @updates { @has_groups(update.groups) and @has_check_for(update.rule()) })
+    and every exception in @exceptions {
+      (any check in @checks { check.id == exception.check })
+        and every safeguard in exception.safeguards { @has_check_for(safeguard) }
+    }
+}
+
 // Fails with the first Problem.
 pub fn Definition.validate(self) {
   claim if succeeds { @has_unique_checks() }
+  claim if succeeds { @lists_all_names() }
 
   validate_ids(@checks.map(check => check.id))
   validate_ids(@baselines.map(baseline => baseline.id) + @updates.map(update => update.id))

@@ -1,11 +1,12 @@
 // Judges one check on one laptop.
 import json { Json }
-import ./definitions { Check }
+import ./definitions { Check, Definition }
 import ./evidence { Evidence, Freshness, gather }
 import ./laptops { Laptop, Name }
 import ./policies { Policy }
 import ./terms {
-  breaks_demand, has_fresh_value, has_missed, is_applicable, is_excused, is_satisfied,
+  breaks_demand, has_cover, has_deadline, has_fresh_value, has_missed, has_status, is_acceptable,
+  is_applicable, is_excused, is_overdue_at, is_satisfied, is_target, needs_change,
 }
 import ./values { Expectation, strictest }
 import ./waivers { Review, Waiver, end_of_cover, waivers_for }
@@ -98,11 +99,71 @@ fn Case.unknown_at(self, now: Moment) -> Moment? {
   @turning_points().filter(moment => moment > now and @status(moment) is :unknown).min()
 }
 
+// Whether this holds what the policy and the report say about the check.
+spec fn Case.is_about(
+  self,
+  definition: Definition,
+  laptop: Laptop,
+  check: Check,
+  now: Moment,
+) -> Bool {
+  @evidence.is_fresh(now) == has_fresh_value(definition, laptop, check, now)
+    and @waivers.any(waiver => waiver.is_active(now)) == is_excused(definition, laptop, check, now)
+    and (every moment: Moment {
+      @waivers.any(waiver => waiver.covers(moment)) == has_cover(definition, laptop, check, moment)
+    })
+    and (if @due is some(first) { breaks_demand(definition, laptop, check, now, first) })
+    and every due: Moment {
+      if breaks_demand(definition, laptop, check, now, due) { @due is some(first) and first <= due }
+    }
+}
+
+proof fn status_is_right(
+  case: Case,
+  definition: Definition,
+  laptop: Laptop,
+  check: Check,
+  now: Moment,
+) {
+  require case.is_about(definition, laptop, check, now)
+  claim has_status(definition, laptop, check, now, case.status(now))
+}
+
+proof fn deadline_is_right(
+  case: Case,
+  definition: Definition,
+  laptop: Laptop,
+  check: Check,
+  now: Moment,
+) {
+  require case.is_about(definition, laptop, check, now)
+  claim has_deadline(definition, laptop, check, now, case.deadline(now))
+
+  prove every moment: Moment {
+    (case.status(moment) is :overdue) == is_overdue_at(definition, laptop, check, now, moment)
+  }
+}
+
 // Returns none if the check doesn't apply to this laptop.
 pub fn judge(policy: Policy, check: Check, laptop: Laptop, now: Moment) -> Finding? {
   spec definition = policy.definition
   claim (result is not none) == is_applicable(definition, laptop, check, now)
   claim if result is some(finding) { finding.check == check.id }
+  claim if result is some(finding) { has_status(definition, laptop, check, now, finding.status) }
+  claim if result is some(finding) {
+    has_deadline(definition, laptop, check, now, finding.deadline)
+  }
+
+  claim if result is some(finding) { is_target(definition, laptop, check, now, finding.expected) }
+  claim if result is some(finding) {
+    finding.unmet.is_empty() == not needs_change(definition, laptop, check, now)
+  }
+
+  claim if result is some(finding) {
+    (finding.status.standing is :compliant | :in_grace)
+      == is_acceptable(definition, laptop, check, now)
+  }
+
   claim if result is some(finding) {
     (finding.status is :passed) == is_satisfied(definition, laptop, check, now)
   }
@@ -141,15 +202,9 @@ pub fn judge(policy: Policy, check: Check, laptop: Laptop, now: Moment) -> Findi
     waivers: waivers_for(policy, check, laptop),
   }
 
-  prove every due: Moment {
-    if breaks_demand(definition, laptop, check, now, due) {
-      case.due is some(first) and first <= due
-    }
-  }
-
-  prove if case.waivers.any(waiver => waiver.covers(now)) {
-    every due: Moment { not has_missed(definition, laptop, check, now, due) }
-  }
+  prove case.is_about(definition, laptop, check, now)
+  proof status_is_right(case, definition, laptop, check, now)
+  proof deadline_is_right(case, definition, laptop, check, now)
 
   Finding {
     check: check.id,

@@ -21,8 +21,28 @@ pub data Conflict { check: Name, sources: List<Name> }
 pub Action is Json { tag = :member("type") }
 pub Fix is Json { writes_null = true }
 
+// Whether this is the fix for a finding's own value.
+pub spec fn Action.is_own_fix_for(self, finding: Finding) -> Bool {
+  match self {
+    :change(rule) => rule.check == finding.check and finding.expected == rule.expected
+    :resolve_conflict(conflict) => conflict.check == finding.check and finding.expected is none
+    else => false
+  }
+}
+
 // An exception comes first, since a laptop that has one often can't meet the rule itself.
 fn actions_for(finding: Finding, restores: [Restore]) -> List<Action> {
+  claim finding.unmet.is_empty() or any action in result { action.is_own_fix_for(finding) }
+  claim every action in result {
+    if action is :change(_) {
+      action.is_own_fix_for(finding) and not finding.unmet.is_empty()
+    }
+  }
+
+  claim every action in result {
+    if action is :restore_safeguard(restore) { restores.has(restore) }
+  }
+
   var actions: List<Action> = restores
     .filter(restore => restore.covers == finding.check)
     .map(restore => Action.restore_safeguard(restore))
@@ -61,6 +81,24 @@ pub fn plan(
   is_covered: Bool,
   now: Moment,
 ) -> List<Fix> {
+  claim every finding in findings {
+    finding.unmet.is_empty() or any fix in result {
+      fix.action.is_own_fix_for(finding) and fix.deadline == finding.deadline
+    }
+  }
+
+  claim every fix in result {
+    if fix.action is :change(_) {
+      any finding in findings {
+        fix.action.is_own_fix_for(finding) and not finding.unmet.is_empty()
+      }
+    }
+  }
+
+  claim every fix in result {
+    if fix.action is :restore_safeguard(restore) { restorations.steps.has(restore) }
+  }
+
   var fixes = findings.flat_map(finding => {
     actions_for(finding, restorations.steps)
       .map(action => Fix { deadline: finding.deadline, action })

@@ -194,6 +194,25 @@ pub fn World.status(self, topic: Topic, day: Int) -> Str {
   if not is_late and @is_fresh(topic, day) { "in_grace" } else { "unknown" }
 }
 
+// Why today's value can or can't be believed.
+pub fn World.freshness(self, topic: Topic) -> Str {
+  reported = @reported else return "missing"
+  reading = @readings.get(topic) else return "missing"
+  if reading.value is none { return "unreadable" }
+  if reported > today or reading.observed > reported { return "misdated" }
+  if @is_fresh(topic, today) { "fresh" } else { "stale" }
+}
+
+pub fn World.state(self, pass: Pass) -> Str {
+  if today < pass.starts { return "not_started" }
+  if today >= pass.expires { return "expired" }
+  if pass.safeguards.any(need => not @meets(need)) { return "lapsed" }
+  is_confirmed = @reported is some(reported)
+    and @is_young(pass.topic, today - reported)
+    and pass.safeguards.all(need => @is_fresh(need.topic, today))
+  if is_confirmed { "active" } else { "unconfirmed" }
+}
+
 fn first_day(holds: fn(Int) -> Bool) -> Int? {
   for day in today..last_day {
     if holds(day) { return day }
@@ -219,4 +238,9 @@ pub fn World.standing(self) -> Str {
   if statuses.has("overdue") { return "blocked" }
   if statuses.has("unknown") or statuses.is_empty() or @has_stray_team { return "unknown" }
   if statuses.has("in_grace") { "in_grace" } else { "compliant" }
+}
+
+pub fn World.report_by(self) -> Int? {
+  if @standing() == "blocked" or @standing() == "unknown" { return none }
+  first_day(day => @topics().any(topic => @status(topic, day) == "unknown"))
 }

@@ -22,6 +22,7 @@ pub type Policy {
   exceptions_by_laptop: Map<Name, List<Exception>>,
 }
   claim @definition.has_unique_checks()
+  claim @definition.lists_all_names()
   claim every id: Name, demand: Demand {
     is_filed(@demands_by_check, id, demand)
       == (demand.check == id and is_listed(@definition, demand))

@@ -1,14 +1,38 @@
 // Works out which lapsed exceptions are worth restoring, and what that takes.
-import ./definitions { Rule }
+import ./definitions { Definition, Rule }
 import ./findings { Finding }
 import ./laptops { Laptop, Name }
 import ./policies { Policy }
-import ./values { Expectation, strictest }
+import ./terms { could_cover, meets }
+import ./values { Expectation, Value, strictest }
 import ./waivers { Safeguard, Waiver, end_of_cover, waivers_for }
 
 // One step toward having an exception cover a check again. It may ask for more than the exception
 // does, so that the new value breaks nothing else.
 pub data Restore { safeguard: Rule, exception: Name, covers: Name }
+
+// Whether each value that this asks for meets its check's finding, unless that's the covered check.
+pub spec fn Restore.keeps_rules(self, findings: [Finding]) -> Bool {
+  if @safeguard.check != @covers
+      and findings.first_where(found => found.check == @safeguard.check) is some(finding) {
+    finding.expected is some(expected) and every value: Value {
+      if meets(value, @safeguard.expected) { meets(value, expected) }
+    }
+  }
+}
+
+// Whether this exception's dates let it cover the check that has this id, from now on.
+pub spec fn is_timely(
+  definition: Definition,
+  laptop: Laptop,
+  exception: Name,
+  covers: Name,
+  now: Moment,
+) -> Bool {
+  any check in definition.checks {
+    check.id == covers and could_cover(definition, laptop, check, now, exception)
+  }
+}
 
 pub data Restorations {
   steps: List<Restore>,
@@ -17,6 +41,12 @@ pub data Restorations {
 
 // An exception that could cover its check again, if all of these safeguards held.
 data Offer { exception: Name, covers: Name, safeguards: List<Safeguard> }
+
+spec fn are_timely(offers: [Offer], definition: Definition, laptop: Laptop, now: Moment) -> Bool {
+  every offer in offers {
+    is_timely(definition, laptop, offer.exception, offer.covers, now)
+  }
+}
 
 // The safeguards that hold, of the exceptions that cover some of this span.
 fn safeguards_during(waivers: [Waiver], from: Moment, until: Moment) -> List<Safeguard> {
@@ -30,6 +60,14 @@ fn safeguards_during(waivers: [Waiver], from: Moment, until: Moment) -> List<Saf
 // Restoring an exception has to cover the check from now on, and for longer than it already has. So
 // one that hasn't started is only of use as a renewal, which also relies on those that it renews.
 fn offers_for(finding: Finding, waivers: [Waiver], now: Moment) -> List<Offer> {
+  claim every offer in result {
+    offer.covers == finding.check and any waiver in waivers {
+      waiver.id == offer.exception and now < waiver.period.until and every moment: Moment {
+        if now <= moment < waiver.period.from { waivers.any(other => other.covers(moment)) }
+      }
+    }
+  }
+
   covered_until = end_of_cover(waivers, now)
   safe_until = max(finding.deadline else now, now)
   waivers
@@ -64,6 +102,10 @@ fn Offer.needs_step(self, safeguard: Safeguard, findings: [Finding]) -> Bool {
 // Asks for a value that meets the safeguard, its check's own rules and the other safeguards that
 // are relied on. Returns none if there's no such value.
 fn Offer.step(self, safeguard: Rule, relied_on: [Safeguard], findings: [Finding]) -> Restore? {
+  claim if result is some(step) {
+    step.exception == @exception and step.covers == @covers and step.keeps_rules(findings)
+  }
+
   var wanted: List<Expectation> = [safeguard.expected]
   if @other_finding(safeguard.check, findings) is some(finding) {
     wanted.push(try finding.expected)
@@ -82,6 +124,14 @@ fn Offer.step(self, safeguard: Rule, relied_on: [Safeguard], findings: [Finding]
 
 // Returns none if these offers can't all be taken without breaking a rule or a safeguard in use.
 fn steps_for(offers: [Offer], in_use: [Safeguard], findings: [Finding]) -> List<Restore>? {
+  claim if result is some(steps) {
+    every step in steps {
+      step.keeps_rules(findings) and any offer in offers {
+        step.exception == offer.exception and step.covers == offer.covers
+      }
+    }
+  }
+
   relied_on = in_use + offers.flat_map(offer => offer.safeguards)
   var steps = List<Restore>()
   for offer in offers {
@@ -101,16 +151,34 @@ pub fn restorations(
   findings: [Finding],
   now: Moment,
 ) -> Restorations {
+  claim every step in result.steps {
+    step.keeps_rules(findings)
+      and is_timely(policy.definition, laptop, step.exception, step.covers, now)
+  }
+
   var candidates = List<Offer>(), in_use = List<Safeguard>()
   for finding in findings {
+    invariant are_timely(candidates, policy.definition, laptop, now)
+
     if finding.status is :passed or finding.exceptions.is_empty() { continue }
     waivers = waivers_for(policy, policy.check(finding.check), laptop)
-    candidates.append(offers_for(finding, waivers, now))
+    own = offers_for(finding, waivers, now)
+    prove every offer in own {
+      could_cover(policy.definition, laptop, policy.check(finding.check), now, offer.exception)
+    }
+
+    candidates.append(own)
     in_use.append(safeguards_during(waivers, now, finding.deadline else now))
   }
 
   var offers = List<Offer>(), steps = List<Restore>()
-  for candidate in take candidates {
+  for candidate in candidates {
+    invariant are_timely(offers, policy.definition, laptop, now)
+    invariant every step in steps {
+      step.keeps_rules(findings)
+        and is_timely(policy.definition, laptop, step.exception, step.covers, now)
+    }
+
     offers.push(candidate)
     match steps_for(offers, in_use, findings) {
       some(found) => steps = found

@@ -3,6 +3,7 @@
 // `check_named`, whose own claims say just what those return.
 import json
 import ./definitions { Check, Definition, Exception, Groups, Rule }
+import ./findings { Status }
 import ./laptops { Laptop }
 import ./values { Expectation, Kind, Value }
 
@@ -110,6 +111,13 @@ pub spec fn is_applicable(
   by_baseline or by_update
 }
 
+// Whether the policy lists all of the laptop's groups, and some check applies to it.
+pub spec fn is_within_policy(definition: Definition, laptop: Laptop, now: Moment) -> Bool {
+  opaque
+  laptop.groups.all(group => definition.groups.has(group))
+    and any check in definition.checks { is_applicable(definition, laptop, check, now) }
+}
+
 // Whether something from the moment `since` is within every age limit on this check and laptop.
 pub spec fn is_recent(
   definition: Definition,
@@ -175,6 +183,46 @@ pub spec fn breaks_demand(
   }
 }
 
+// Whether this value would meet every demand on the check.
+pub spec fn meets_demands(
+  definition: Definition,
+  laptop: Laptop,
+  check: Check,
+  now: Moment,
+  value: Value,
+) -> Bool {
+  opaque
+  every expected: Expectation, due: Moment {
+    if is_demanded(definition, laptop, check, now, expected, due) { meets(value, expected) }
+  }
+}
+
+// Whether just the values that meet every demand meet `target`. With none, that's no value at all.
+pub spec fn is_target(
+  definition: Definition,
+  laptop: Laptop,
+  check: Check,
+  now: Moment,
+  target: Expectation?,
+) -> Bool {
+  opaque
+  every value: Value {
+    (target is some(expected) and meets(value, expected))
+      == meets_demands(definition, laptop, check, now, value)
+  }
+}
+
+// Whether the reported value breaks any demand, due or not.
+pub spec fn needs_change(
+  definition: Definition,
+  laptop: Laptop,
+  check: Check,
+  now: Moment,
+) -> Bool {
+  opaque
+  any due: Moment { breaks_demand(definition, laptop, check, now, due) }
+}
+
 // Whether a fresh value meets every demand.
 pub spec fn is_satisfied(
   definition: Definition,
@@ -221,6 +269,33 @@ pub spec fn is_excused(definition: Definition, laptop: Laptop, check: Check, now
   }
 }
 
+// Whether any of the laptop's exceptions for this check is in force, however old the report is.
+pub spec fn has_cover(definition: Definition, laptop: Laptop, check: Check, now: Moment) -> Bool {
+  any exception in definition.exceptions {
+    is_exception_for(exception, laptop, check) and is_in_force(definition, laptop, exception, now)
+  }
+}
+
+// Whether the laptop has an exception with this id for the check, which hasn't expired, and which
+// has started or takes over from others with no gap.
+pub spec fn could_cover(
+  definition: Definition,
+  laptop: Laptop,
+  check: Check,
+  now: Moment,
+  id: Str,
+) -> Bool {
+  opaque
+  any exception in definition.exceptions {
+    exception.id == id
+      and is_exception_for(exception, laptop, check)
+      and now < exception.expires
+      and every moment: Moment {
+        if now <= moment < exception.starts { has_cover(definition, laptop, check, moment) }
+      }
+  }
+}
+
 // Whether the laptop has missed a deadline on this check, with no exception in force.
 pub spec fn has_missed(
   definition: Definition,
@@ -231,7 +306,105 @@ pub spec fn has_missed(
 ) -> Bool {
   due <= now
     and breaks_demand(definition, laptop, check, now, due)
-    and not any exception in definition.exceptions {
-      is_exception_for(exception, laptop, check) and is_in_force(definition, laptop, exception, now)
+    and not has_cover(definition, laptop, check, now)
+}
+
+// Whether a fresh value breaks a demand, but none whose deadline has come.
+pub spec fn has_grace(definition: Definition, laptop: Laptop, check: Check, now: Moment) -> Bool {
+  has_fresh_value(definition, laptop, check, now)
+    and (any due: Moment { breaks_demand(definition, laptop, check, now, due) })
+    and every due: Moment {
+      if breaks_demand(definition, laptop, check, now, due) { due > now }
     }
+}
+
+// Whether the check is met, excused or in grace.
+pub spec fn is_acceptable(
+  definition: Definition,
+  laptop: Laptop,
+  check: Check,
+  now: Moment,
+) -> Bool {
+  opaque
+  is_satisfied(definition, laptop, check, now)
+    or is_excused(definition, laptop, check, now)
+    or has_grace(definition, laptop, check, now)
+}
+
+// Whether this is the status of a check that applies. Just one is.
+pub spec fn has_status(
+  definition: Definition,
+  laptop: Laptop,
+  check: Check,
+  now: Moment,
+  status: Status,
+) -> Bool {
+  opaque
+  is_met = is_satisfied(definition, laptop, check, now)
+  is_let_off = is_excused(definition, laptop, check, now)
+  has_time = has_grace(definition, laptop, check, now)
+  is_late = any due: Moment { has_missed(definition, laptop, check, now, due) }
+  match status {
+    :passed => is_met
+    :waived => is_let_off and not is_met
+    :in_grace => has_time and not is_let_off
+    :overdue => is_late
+    :unknown => not (is_met or is_let_off or has_time or is_late)
+  }
+}
+
+// Whether the check would be overdue at this moment, with today's demands and report.
+pub spec fn is_overdue_at(
+  definition: Definition,
+  laptop: Laptop,
+  check: Check,
+  now: Moment,
+  moment: Moment,
+) -> Bool {
+  not has_cover(definition, laptop, check, moment) and any due: Moment {
+    due <= moment and breaks_demand(definition, laptop, check, now, due)
+  }
+}
+
+// Whether this is the deadline of a check that applies.
+pub spec fn has_deadline(
+  definition: Definition,
+  laptop: Laptop,
+  check: Check,
+  now: Moment,
+  deadline: Moment?,
+) -> Bool {
+  opaque
+
+  // If it's overdue, that's the first deadline that it missed.
+  if is_overdue_at(definition, laptop, check, now, now) {
+    return deadline is some(at)
+      and has_missed(definition, laptop, check, now, at)
+      and every due: Moment {
+        if has_missed(definition, laptop, check, now, due) { at <= due }
+      }
+  }
+
+  // Any other bad value has until the first moment at which it would be overdue.
+  if any due: Moment { breaks_demand(definition, laptop, check, now, due) } {
+    return deadline is some(at)
+      and at > now
+      and is_overdue_at(definition, laptop, check, now, at)
+      and every moment: Moment {
+        if now <= moment < at { not is_overdue_at(definition, laptop, check, now, moment) }
+      }
+  }
+
+  // A value that isn't known, but is excused, has until no exception is in force.
+  if is_excused(definition, laptop, check, now)
+      and not is_satisfied(definition, laptop, check, now) {
+    return deadline is some(at)
+      and at > now
+      and not has_cover(definition, laptop, check, at)
+      and every moment: Moment {
+        if now <= moment < at { has_cover(definition, laptop, check, moment) }
+      }
+  }
+
+  deadline is none
 }

@@ -7,7 +7,9 @@ import ./definitions { Check, Exception, Rule }
 import ./evidence { Evidence, gather }
 import ./laptops { Laptop, Name, Span }
 import ./policies { Policy }
-import ./terms { has_fresh_report, has_fresh_safeguards, is_in_force }
+import ./terms {
+  has_cover, has_fresh_report, has_fresh_safeguards, is_exception_for, is_excused, is_in_force,
+}
 
 // An exception, with what the laptop's report shows about it.
 pub data Waiver {
@@ -64,6 +66,22 @@ pub fn Waiver.new(policy: Policy, exception: Exception, check: Check, laptop: La
 
 // These include the ones that have expired or haven't started.
 pub fn waivers_for(policy: Policy, check: Check, laptop: Laptop) -> List<Waiver> {
+  claim every now: Moment {
+    result.any(waiver => waiver.covers(now)) == has_cover(policy.definition, laptop, check, now)
+  }
+
+  claim every now: Moment {
+    result.any(waiver => waiver.is_active(now)) == is_excused(policy.definition, laptop, check, now)
+  }
+
+  claim every waiver in result {
+    any exception in policy.definition.exceptions {
+      is_exception_for(exception, laptop, check)
+        and exception.id == waiver.id
+        and waiver.period == Span { from: exception.starts, until: exception.expires }
+    }
+  }
+
   policy.exceptions_for(check, laptop).map(exception => Waiver(policy, exception, check, laptop))
 }
 

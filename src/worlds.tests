@@ -146,12 +146,17 @@ fn expect_agreement(world: World) {
     expect finding.deadline == world.deadline(topic).map(january)
     expect finding.unknown_at == world.unknown_on(topic).map(january)
     expect finding.unmet.map(unmet => unmet.due) == world.missed(topic).sorted().map(january)
+    expect finding.freshness.name == world.freshness(topic)
+    passes = world.passes.filter(pass => pass.is_mine and pass.topic == topic)
+    expect finding.exceptions.map(review => (review.state.name, review.expires))
+      == passes.map(pass => (world.state(pass), january(pass.expires)))
     match finding.expected {
       some(expected) => expect values_meeting(topic, expected) == world.good_values(topic)
       none => expect world.good_values(topic).is_empty()
     }
   }
 
+  expect assessment.report_by == world.report_by().map(january)
   expect assessment.next_deadline?.at
     == topics.filter_map(topic => world.deadline(topic)).min().map(january)
 }
