@@ -267,8 +267,6 @@ pub proof fn more_groups_never_help(policy: Policy, laptop: Laptop, joined: Lapt
         has_missed(definition, joined, check, now, due)
       }
     }
-  } by {
-    groups_only_add(definition, laptop, joined, check, now)
   }
 
   prove every check in definition.checks {

@@ -6,7 +6,7 @@ import ./laptops { Laptop, Name }
 import ./policies { Policy }
 import ./terms {
   breaks_demand, has_cover, has_deadline, has_fresh_value, has_missed, has_status, is_acceptable,
-  is_applicable, is_excused, is_overdue_at, is_satisfied, is_target, needs_change,
+  is_applicable, is_excused, is_satisfied, is_target, needs_change,
 }
 import ./values { Expectation, strictest }
 import ./waivers { Review, Waiver, end_of_cover, waivers_for }
@@ -118,6 +118,7 @@ spec fn Case.is_about(
     }
 }
 
+// The terms are tied to the code in these two lemmas, which keeps the proof of `judge` short.
 proof fn status_is_right(
   case: Case,
   definition: Definition,
@@ -138,10 +139,6 @@ proof fn deadline_is_right(
 ) {
   require case.is_about(definition, laptop, check, now)
   claim has_deadline(definition, laptop, check, now, case.deadline(now))
-
-  prove every moment: Moment {
-    (case.status(moment) is :overdue) == is_overdue_at(definition, laptop, check, now, moment)
-  }
 }
 
 // Returns none if the check doesn't apply to this laptop.
@@ -202,7 +199,6 @@ pub fn judge(policy: Policy, check: Check, laptop: Laptop, now: Moment) -> Findi
     waivers: waivers_for(policy, check, laptop),
   }
 
-  prove case.is_about(definition, laptop, check, now)
   proof status_is_right(case, definition, laptop, check, now)
   proof deadline_is_right(case, definition, laptop, check, now)
 

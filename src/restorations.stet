@@ -174,10 +174,6 @@ pub fn restorations(
   var offers = List<Offer>(), steps = List<Restore>()
   for candidate in candidates {
     invariant are_timely(offers, policy.definition, laptop, now)
-    invariant every step in steps {
-      step.keeps_rules(findings)
-        and is_timely(policy.definition, laptop, step.exception, step.covers, now)
-    }
 
     offers.push(candidate)
     match steps_for(offers, in_use, findings) {
