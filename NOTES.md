@@ -10,6 +10,10 @@
   merely unknown by going silent. A new report that leaves the fact out does make it unknown, as
   nothing is remembered, so whoever grants access shouldn't treat unknown as compliant.
 - **Is a lapse permanent?** No. An unexpired exception counts again once its safeguards hold.
+- **What if an exception's safeguard and a baseline pull apart?** The policy is accepted and the
+  baseline wins. Restoring the exception is offered only if some value meets both. A check's own fix
+  asks for just what its rules do, so doing it can lapse an exception that's in use. The laptop can
+  then be blocked until the check that was covered is fixed too, whatever date that fix was given.
 
 ## Rules that must always hold
 1. A stale report never shows my laptop as compliant, or in grace.
@@ -19,7 +23,9 @@
 4. Every check that applies to my laptop is in its report exactly once.
 5. I'm never blocked unless my laptop reported something that breaks a rule whose deadline has come.
 6. Being in one more group never gets me out of a rule.
-7. If I do what the list of fixes says, my laptop is compliant.
+7. If I do what the list of fixes says, my laptop is compliant. That holds if I restore an exception
+   that it offers in place of the check's own fix.
+8. Restoring an exception as the list says never makes any check worse.
 
 ## Other rules
 - A deadline, an expiry and an age limit each take effect at their very moment. A release and an
@@ -42,8 +48,9 @@
 - Baselines that contradict each other are still enforced, and the fix is to ask IT.
 - A laptop that no check applies to, or that's in a group that the policy doesn't list, is unknown
   unless it's blocked.
-- Fixes that are equally urgent are in the order of the policy's checks. A lapsed exception's
-  safeguards come before the check's own fix, and either will do.
+- Fixes that are equally urgent are in the order of the policy's checks. The fixes that restore an
+  exception come before the check's own fix, and either all of them or that one will do.
+- An exception that hasn't started is shown as not started, even if a safeguard fails.
 - An exception's safeguards are offered as a fix only if it would then cover the check from now on,
   and past its deadline. So one that hasn't started is offered only as a renewal that leaves no gap.
 - A fix that restores a safeguard asks for a value that also meets that check's own rules, unless
