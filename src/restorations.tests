@@ -138,3 +138,10 @@ test "a safeguard that held but is stale is asked for in the next report" {
   expect assess(Policy(definition), laptop, january(10)).fixes.last()?.action
     == :send_report(Facts { checks: ["firewall", "vpn"] })
 }
+
+test "a safeguard that the report leaves out, or garbles, is asked for in the next report" {
+  values = each(`{"firewall": false, "lock": 10}`, `{"firewall": false, "vpn": "on", "lock": 10}`)
+  policy = Policy(company([exception("E1", [vpn_on()])]))
+  expect assess(policy, reporting(10, values), january(10)).fixes.last()?.action
+    == :send_report(Facts { checks: ["vpn"] })
+}
