@@ -233,16 +233,19 @@ fn restores(assessment: Assessment) -> List<Restore> {
 }
 
 // Sets each check that these rules name to any value that meets them all, and sends a report today
-// with those facts and the ones that the fixes ask for. No other fact is touched.
+// with the facts that the fixes ask for. No other fact is touched, and setting a value doesn't make
+// the laptop report it if it didn't before.
 fn after_setting(world: World, wanted: [Rule], assessment: Assessment, edit rng: Rng) -> World {
   var after = World { ..world, reported: today }
   if world.reported is none { after.readings.clear() }
+  var included = Topic.all.filter(topic => after.readings.get(topic)?.value is not none)
   for fix in assessment.fixes {
     :send_report(facts) = fix.action else continue
     for topic in facts.checks.map(check => topic_named(check)) {
       // A fact that was never read is taken to be a good one.
       value = after.readings.get(topic)?.value else rng.choice(world.good_values(topic))
       after.readings[topic] = Reading { value, observed: today }
+      included.push(topic)
     }
   }
 
@@ -253,7 +256,9 @@ fn after_setting(world: World, wanted: [Rule], assessment: Assessment, edit rng:
     })
 
     expect not values.is_empty()
-    after.readings[topic] = Reading { value: rng.choice(values), observed: today }
+    if included.has(topic) {
+      after.readings[topic] = Reading { value: rng.choice(values), observed: today }
+    }
   }
 
   after
