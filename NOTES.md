@@ -57,7 +57,7 @@
   it's the check that's covered, and every safeguard that's in use or offered. If there's no such
   value, the exception isn't offered. Of two that can't both be restored, the first is.
 - An offered exception's safeguard that holds gets a fix too, if its check's own fix could break it.
-  If it's only stale, it's asked for in the next report.
+  Any of its safeguards that's stale, missing or unreadable is asked for in the next report.
 - Facts that no check names are ignored. An unknown field in a policy or a laptop is refused.
 - If a laptop's id is on two lines, the first is judged and the second is reported as an error.
 - An exception for a laptop that isn't in the file is ignored.

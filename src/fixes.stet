@@ -5,7 +5,7 @@ import ./findings { Finding }
 import ./laptops { Name }
 import ./restorations { Restorations, Restore }
 
-// A fix has no deadline if it's what the laptop needs now, to stop being unknown.
+// A fix has no deadline if it's needed now, to settle something that isn't known.
 pub data Fix { deadline: Moment?, action: Action }
 
 pub type Action =
@@ -104,7 +104,7 @@ pub fn plan(
       .map(action => Fix { deadline: finding.deadline, action })
   })
 
-  checks = Set.of(findings.flat_map(facts_needed) + restorations.unconfirmed).keys()
+  checks = Set.of(findings.flat_map(facts_needed) + restorations.facts_needed).keys()
   if not checks.is_empty() {
     fixes.push(Fix { deadline: none, action: :send_report(Facts { checks }) })
   }

@@ -36,7 +36,7 @@ pub spec fn is_timely(
 
 pub data Restorations {
   steps: List<Restore>,
-  unconfirmed: List<Name>,  // The steps rely on these facts, which held but aren't fresh.
+  facts_needed: List<Name>,  // The steps rely on these facts, which are missing or aren't fresh.
 }
 
 // An exception that could cover its check again, if all of these safeguards held.
@@ -182,9 +182,9 @@ pub fn restorations(
     }
   }
 
-  unconfirmed = offers
+  facts_needed = offers
     .flat_map(offer => offer.safeguards)
-    .filter(safeguard => safeguard.is_unconfirmed(now))
+    .filter(safeguard => not safeguard.evidence.is_fresh(now))
     .map(safeguard => safeguard.rule.check)
-  Restorations { steps, unconfirmed }
+  Restorations { steps, facts_needed }
 }

@@ -87,9 +87,7 @@ pub fn waivers_for(policy: Policy, check: Check, laptop: Laptop) -> List<Waiver>
 
 pub fn Safeguard.holds(self) -> Bool { @evidence.meets(@rule.expected) }
 
-pub fn Safeguard.is_unconfirmed(self, now: Moment) -> Bool {
-  @holds() and not @evidence.is_fresh(now)
-}
+fn Safeguard.is_unconfirmed(self, now: Moment) -> Bool { @holds() and not @evidence.is_fresh(now) }
 
 pub fn Waiver.has_lapsed(self) -> Bool { not @safeguards.all(safeguard => safeguard.holds()) }
 
