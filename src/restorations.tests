@@ -145,3 +145,11 @@ test "a safeguard that the report leaves out, or garbles, is asked for in the ne
   expect assess(policy, reporting(10, values), january(10)).fixes.last()?.action
     == :send_report(Facts { checks: ["vpn"] })
 }
+
+test "a step doesn't lapse the exception for a fact that can't be reported, however old the report" {
+  in_use = Exception { ..exception("E1", [rule("vpn", :equals(false))]), check: "lock" }
+  policy = Policy(company([in_use, exception("E2", [vpn_on()])]))
+  laptop = reporting(each(10, 2), `{"firewall": false, "vpn": false}`)
+  expect not assess(policy, laptop, january(10)).fixes
+    .any(fix => fix.action is :restore_safeguard(_))
+}
