@@ -142,7 +142,7 @@ pub fn World.good_values(self, topic: Topic) -> List<Int> {
   topic.values().filter(value => @asked(topic).all(((need, _)) => need.allowed.has(value)))
 }
 
-fn World.value(self, topic: Topic) -> Int? {
+pub fn World.value(self, topic: Topic) -> Int? {
   if @reported is none { none } else { (try @readings.get(topic)).value }
 }
 

@@ -327,6 +327,25 @@ fn expect_restoring_to_do_no_harm(world: World, edit rng: Rng) {
   }
 }
 
+// The statuses in `after`, if the laptop still can't report the facts that it couldn't in `world`.
+fn without_new_facts(world: World, take after: World, except: [Name]) -> List<Status> {
+  after.readings.retain((topic, _) => world.value(topic) is not none or except.has(topic.name))
+  assessed(after).findings.map(finding => finding.status)
+}
+
+// A check that's unknown can't look any worse, so this compares with a report that changes nothing.
+fn expect_restoring_to_be_no_worse_than_reporting(world: World, edit rng: Rng) {
+  before = assessed(world)
+  reported = without_new_facts(world, after_setting(world, [], before, edit rng), [])
+  for _, steps in restores(before).group_by(step => step.exception) {
+    wanted = steps.map(step => step.safeguard)
+    after = after_setting(world, wanted, before, edit rng)
+    for index, status in without_new_facts(world, after, wanted.map(asked => asked.check)) {
+      expect Int(status.standing) <= Int(reported[index].standing)
+    }
+  }
+}
+
 // Few worlds have an exception to restore, so this draws until one does.
 fn world_with_offer(edit rng: Rng) -> World {
   for _ in 0..1000 {
@@ -343,6 +362,7 @@ test "restoring an exception will do in place of a check's own fix, and never ma
   for _ in 0..3000 {
     world = world_with_offer(edit rng)
     expect_restoring_to_do_no_harm(world, edit rng)
+    expect_restoring_to_be_no_worse_than_reporting(world, edit rng)
     if expect_either_fix_to_do(world, edit rng) { left += 1 }
   }
 
@@ -353,6 +373,7 @@ test "restoring an exception will do, and does no harm, in new worlds" (seed: u3
   var rng = random.new(seed)
   world = world_with_offer(edit rng)
   expect_restoring_to_do_no_harm(world, edit rng)
+  expect_restoring_to_be_no_worse_than_reporting(world, edit rng)
   _ = expect_either_fix_to_do(world, edit rng)
 }
 
