@@ -168,7 +168,10 @@ pub fn restorations(
     }
 
     candidates.append(own)
-    in_use.append(safeguards_during(waivers, now, finding.deadline else now))
+
+    // An unknown fact has no deadline, but a fresh report would bring back the exceptions it has.
+    needed_until = finding.deadline else end_of_cover(waivers, now)
+    in_use.append(safeguards_during(waivers, now, needed_until))
   }
 
   var offers = List<Offer>(), steps = List<Restore>()
