@@ -1,5 +1,5 @@
 import ./assessments { assess }
-import ./definitions { Baseline, Definition }
+import ./definitions { Baseline, Definition, Exception }
 import ./helpers { january, lock_exception, office, os_update, reporting }
 import ./laptops { Laptop }
 
@@ -48,6 +48,26 @@ test "a blocked laptop is told which deadlines it missed, and why its exception 
         overdue   OS: "14.1"
                   os-14.2 needs 14.2 or later, due 2027-01-05 00:00 UTC
     """
+}
+
+test "a fix that could end an exception says how to keep it, or that there's no way to" {
+  (shortest, warning) = each(
+    (3, "To keep EX-1, which covers Firewall, set it to between 3 and 5."),
+    (8, "This ends EX-1, which covers Firewall, so fix both at once."),
+  )
+  exception = Exception {
+    ..lock_exception("EX-1", 1, 25),
+    check: "firewall",
+    safeguards: [Rule { check: "lock", expected: :at_least(shortest) }],
+  }
+
+  laptop = reporting(10, `{"firewall": false, "lock": 9}`, ["travel"])
+  expect notice_for(Definition { ..office(), exceptions: [exception] }, laptop).lines()[3..7] == [
+    "  To do:",
+    "    1. Before 2027-01-20 00:00 UTC: Set Lock to at most 5.",
+    "       {warning}",
+    "    2. Before 2027-01-25 00:00 UTC: Set Firewall to true.",
+  ]
 }
 
 test "each state of an exception is explained" {
