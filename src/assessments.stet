@@ -8,8 +8,8 @@ import ./policies { Policy }
 import ./restorations { is_timely, restorations }
 import ./terms {
   has_deadline, has_fresh_report, has_fresh_value, has_missed, has_status, is_acceptable,
-  is_applicable, is_excused, is_satisfied, is_target, is_within_policy, meets, meets_demands,
-  needs_change,
+  is_applicable, is_excused, is_relied_on, is_satisfied, is_target, is_within_policy, meets,
+  meets_demands, needs_change,
 }
 import ./values { Value }
 
@@ -179,11 +179,22 @@ pub fn assess(policy: Policy, laptop: Laptop, now: Moment) -> Assessment {
 
   // No other change is asked for.
   claim every fix in result.fixes {
-    if fix.action is :change(rule) {
+    if fix.action is :change(change) {
       any check in definition.checks {
-        check.id == rule.check
+        check.id == change.check
           and needs_change(definition, laptop, check, now)
-          and is_target(definition, laptop, check, now, rule.expected)
+          and is_target(definition, laptop, check, now, change.expected)
+      }
+    }
+  }
+
+  // No change can end an exception that another check relies on without saying so.
+  claim every fix in result.fixes {
+    if fix.action is :change(change) {
+      every exception in definition.exceptions {
+        if exception.check != change.check and is_relied_on(definition, laptop, exception, now) {
+          change.is_safe_for(exception)
+        }
       }
     }
   }

@@ -1,6 +1,6 @@
 // Turns a laptop's findings into things to do, with the most urgent first.
 import json { Json }
-import ./definitions { Rule }
+import ./changes { Change }
 import ./findings { Finding }
 import ./laptops { Name }
 import ./restorations { Restorations, Restore }
@@ -9,7 +9,7 @@ import ./restorations { Restorations, Restore }
 pub data Fix { deadline: Moment?, action: Action }
 
 pub type Action =
-  | change(Rule)                // Change a setting, or install an update.
+  | change(Change)              // Change a setting, or install an update.
   | restore_safeguard(Restore)  // This brings back an exception that has lapsed.
   | send_report(Facts)          // Send a fresh report that has these facts.
   | resolve_conflict(Conflict)  // Only IT can do this one.
@@ -24,7 +24,7 @@ pub Fix is Json { writes_null = true }
 // Whether this is the fix for a finding's own value.
 pub spec fn Action.is_own_fix_for(self, finding: Finding) -> Bool {
   match self {
-    :change(rule) => rule.check == finding.check and finding.expected == rule.expected
+    :change(change) => change.check == finding.check and finding.expected == change.expected
     :resolve_conflict(conflict) => conflict.check == finding.check and finding.expected is none
     else => false
   }
@@ -53,7 +53,7 @@ fn actions_for(finding: Finding, restores: [Restore]) -> List<Action> {
       sources: finding.required_by,
     }))
     some(expected) => if not finding.unmet.is_empty() {
-      actions.push(:change(Rule { check: finding.check, expected }))
+      actions.push(:change(Change { check: finding.check, expected }))
     } else if finding.status is :waived {
       actions.push(:send_report(Facts { checks: [finding.check] }))
     }

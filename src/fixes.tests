@@ -1,5 +1,5 @@
 import ./assessments { assess }
-import ./definitions { Baseline, Definition }
+import ./definitions { Baseline, Definition, Rule }
 import ./helpers { january, lock_exception, office, os_update, reporting }
 import ./laptops { Laptop }
 import ./policies { Policy }
@@ -8,7 +8,11 @@ fn fixes(take definition: Definition, laptop: Laptop) -> List<Fix> {
   assess(Policy(definition), laptop, january(10)).fixes
 }
 
-fn change(rule: Rule, day: Int) -> Fix { Fix { deadline: january(day), action: :change(rule) } }
+fn change_to(rule: Rule) -> Action {
+  :change(Change { check: rule.check, expected: rule.expected })
+}
+
+fn change(rule: Rule, day: Int) -> Fix { Fix { deadline: january(day), action: change_to(rule) } }
 
 fn report_now(take checks: List<Name>) -> Fix {
   Fix { deadline: none, action: :send_report(Facts { checks }) }
@@ -26,7 +30,7 @@ test "what's overdue comes first, then what's unknown, then what's to come" {
   update = os_update("14.2", 1, each(5, 10))
   laptop = reporting(10, `{"lock": 9, "os": "14.1"}`, ["travel"])
   expect fixes(Definition { ..office(), updates: [update] }, laptop) == [
-    Fix { deadline: update.due, action: :change(update.rule()) },
+    Fix { deadline: update.due, action: change_to(update.rule()) },
     report_now(["firewall"]),
     change(lock_within(5), 20),
   ]

@@ -46,7 +46,8 @@ test "one laptop, as JSON" with scenarios {
     "safeguard":{"check":"vpn","expected":{"one_of":["always_on"]}},
     "exception":"EX-8","covers":"firewall"}},
     {"deadline":"2026-06-01T00:00:00.000Z",
-    "action":{"type":"change","check":"firewall","expected":{"equals":true}}}],"findings":[
+    "action":{"type":"change","check":"firewall","expected":{"equals":true},"risks":[]}}],
+    "findings":[
     {"check":"encryption","status":"passed","reported":true,"freshness":"fresh",
     "expected":{"equals":true},"required_by":["company"],"unmet":[],"deadline":null,
     "unknown_at":"2027-01-14T08:00:00.000Z","exceptions":[]},

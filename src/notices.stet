@@ -2,7 +2,6 @@
 import printf
 import time
 import ./assessments { Assessment }
-import ./definitions { Rule }
 import ./findings { Finding }
 import ./fixes { Action, Fix }
 import ./policies { Policy }
@@ -26,17 +25,17 @@ fn wording(expected: Expectation) -> Text {
   }
 }
 
-fn instruction(policy: Policy, rule: Rule) -> Text {
-  verb = if rule.expected is :min_version(_) { "Update" } else { "Set" }
-  "{verb} {policy.check(rule.check).title} to {wording(rule.expected)}"
+fn instruction(policy: Policy, check: Str, expected: Expectation) -> Text {
+  verb = if expected is :min_version(_) { "Update" } else { "Set" }
+  "{verb} {policy.check(check).title} to {wording(expected)}"
 }
 
 fn action_text(policy: Policy, action: Action) -> Text {
   match action {
-    :change(rule) => "{instruction(policy, rule)}."
+    :change(change) => "{instruction(policy, change.check, change.expected)}."
     :restore_safeguard(restore) => {
-      covered = policy.check(restore.covers).title
-      "{instruction(policy, restore.safeguard)}, so that {restore.exception} can cover {covered}."
+      step = instruction(policy, restore.safeguard.check, restore.safeguard.expected)
+      "{step}, so that {restore.exception} can cover {policy.check(restore.covers).title}."
     }
     :send_report(facts) => {
       titles = facts.checks.map(id => policy.check(id).title)
@@ -59,7 +58,7 @@ fn fix_lines(policy: Policy, fix: Fix, number: Int, now: Moment) -> List<Text> {
 
   var lines: List<Text> = ["    {number}. {timing}: {action_text(policy, fix.action)}"]
   advice = match fix.action {
-    :change(rule) => policy.check(rule.check).advice
+    :change(change) => policy.check(change.check).advice
     :restore_safeguard(restore) => policy.check(restore.safeguard.check).advice
     :send_report(_) | :resolve_conflict(_) | :review_groups => none
   }

@@ -1,5 +1,5 @@
 import ./assessments { assess }
-import ./definitions { Baseline, Definition, Exception }
+import ./definitions { Baseline, Definition, Exception, Rule }
 import ./helpers { january, lock_exception, office, os_update, reporting }
 import ./laptops { Laptop }
 

@@ -276,6 +276,20 @@ pub spec fn has_cover(definition: Definition, laptop: Laptop, check: Check, now:
   }
 }
 
+// Whether this is one of the laptop's exceptions, in force for a check that applies and isn't met.
+pub spec fn is_relied_on(
+  definition: Definition,
+  laptop: Laptop,
+  exception: Exception,
+  now: Moment,
+) -> Bool {
+  is_in_force(definition, laptop, exception, now) and any check in definition.checks {
+    is_exception_for(exception, laptop, check)
+      and is_applicable(definition, laptop, check, now)
+      and not is_satisfied(definition, laptop, check, now)
+  }
+}
+
 // Whether the laptop has an exception with this id for the check, which hasn't expired, and which
 // has started or takes over from others with no gap.
 pub spec fn could_cover(

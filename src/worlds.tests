@@ -3,7 +3,7 @@ import json
 import random { Rng }
 import ./assessments { Assessment, assess }
 import ./definitions { Baseline, Check, Definition, Exception, Groups, Hours, Rule, Update }
-import ./findings { Standing, Status }
+import ./findings { Finding, Standing, Status }
 import ./helpers { january }
 import ./laptops { Fact, Laptop, Name, Report }
 import ./model { Need, Reading, Team, Topic, World, some_patch, some_world, today }
@@ -271,7 +271,9 @@ fn after_fixes(world: World, restored: [Name], left: [Name], edit rng: Rng) -> W
   var wanted = List<Rule>()
   for fix in assessment.fixes {
     match fix.action {
-      :change(own) => if not left.has(own.check) { wanted.push(own) }
+      :change(own) => if not left.has(own.check) {
+        wanted.push(Rule { check: own.check, expected: own.expected })
+      }
       :restore_safeguard(restore) => {
         // A check's own fix comes later in the list than a step on that check, and replaces it.
         is_replaced = restore.safeguard.check == restore.covers and not left.has(restore.covers)
@@ -327,10 +329,10 @@ fn expect_restoring_to_do_no_harm(world: World, edit rng: Rng) {
   }
 }
 
-// The statuses in `after`, if the laptop still can't report the facts that it couldn't in `world`.
-fn without_new_facts(world: World, take after: World, except: [Name]) -> List<Status> {
+// The findings in `after`, if the laptop still can't report the facts that it couldn't in `world`.
+fn without_new_facts(world: World, take after: World, except: [Name]) -> List<Finding> {
   after.readings.retain((topic, _) => world.value(topic) is not none or except.has(topic.name))
-  assessed(after).findings.map(finding => finding.status)
+  assessed(after).findings
 }
 
 // A check that's unknown can't look any worse, so this compares with a report that changes nothing.
@@ -340,8 +342,8 @@ fn expect_restoring_to_be_no_worse_than_reporting(world: World, edit rng: Rng) {
   for _, steps in restores(before).group_by(step => step.exception) {
     wanted = steps.map(step => step.safeguard)
     after = after_setting(world, wanted, before, edit rng)
-    for index, status in without_new_facts(world, after, wanted.map(asked => asked.check)) {
-      expect Int(status.standing) <= Int(reported[index].standing)
+    for index, found in without_new_facts(world, after, wanted.map(asked => asked.check)) {
+      expect Int(found.status.standing) <= Int(reported[index].status.standing)
     }
   }
 }
@@ -375,6 +377,59 @@ test "restoring an exception will do, and does no harm, in new worlds" (seed: u3
   expect_restoring_to_do_no_harm(world, edit rng)
   expect_restoring_to_be_no_worse_than_reporting(world, edit rng)
   _ = expect_either_fix_to_do(world, edit rng)
+}
+
+// Does each change by itself, with each value that it allows. Another check may get worse only if
+// the change warned against that value, and each warning has to be true. Returns how many checks
+// got worse.
+fn expect_changes_to_warn(world: World, edit rng: Rng) -> Int {
+  before = assessed(world)
+  reported = after_setting(world, [], before, edit rng)
+  var harmed = 0
+  for fix in before.fixes {
+    :change(change) = fix.action else continue
+    topic = topic_named(change.check)
+    for value in values_meeting(topic, change.expected) {
+      var after = copy reported
+      after.readings[topic] = Reading { value, observed: today }
+      ended = change.risks.filter(risk => {
+        not (risk.kept_by is some(kept_by) and values_meeting(topic, kept_by).has(value))
+      })
+
+      findings = without_new_facts(world, after, [])
+      for index, was in without_new_facts(world, reported, []) {
+        found = findings[index]
+        for risk in change.risks.filter(risk => risk.covers == found.check) {
+          review = found.exceptions.first_where(review => review.id == risk.exception)
+            else panic("a risk is to one of the check's exceptions")
+          expect review.failed_safeguards.is_empty() == not ended.has(risk)
+        }
+
+        is_sooner = found.deadline is some(at) and was.deadline is some(old_at) and at < old_at
+        if is_sooner or Int(found.status.standing) > Int(was.status.standing) {
+          expect ended.any(risk => risk.covers == found.check)
+          harmed += 1
+        }
+      }
+    }
+  }
+
+  harmed
+}
+
+test "a check's own fix never makes another check worse without a warning" {
+  set_time_limit(120s)
+  var rng = random.new(2027), harmed = 0
+  for _ in 0..10_000 {
+    harmed += expect_changes_to_warn(some_world(edit rng), edit rng)
+  }
+
+  expect harmed >= 100
+}
+
+test "a check's own fix gives its warnings in new worlds" (seed: u32) {
+  var rng = random.new(seed)
+  _ = expect_changes_to_warn(some_world(edit rng), edit rng)
 }
 
 test "fixes are in order, and the next deadline has one" {
