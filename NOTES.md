@@ -12,8 +12,8 @@
 - **Is a lapse permanent?** No. An unexpired exception counts again once its safeguards hold.
 - **What if an exception's safeguard and a baseline pull apart?** The policy is accepted and the
   baseline wins. Restoring the exception is offered only if some value meets both. A check's own fix
-  asks for just what its rules do, so doing it can lapse an exception that's in use. The laptop can
-  then be blocked until the check that was covered is fixed too, whatever date that fix was given.
+  says which values would keep the exception or, if none would, that both checks have to be fixed at
+  once. The covered check keeps its own date in the list, though it could be brought forward instead.
 
 ## Rules that must always hold
 1. A stale report never shows my laptop as compliant, or in grace.
@@ -25,7 +25,9 @@
 6. Being in one more group never gets me out of a rule.
 7. If I do what the list of fixes says, my laptop is compliant. That holds if I restore an exception
    that it offers in place of the check's own fix.
-8. Restoring an exception as the list says never makes any check worse.
+8. Restoring an exception as the list says never makes any check worse, or leaves one worse than a
+   fresh report alone would.
+9. A check's own fix never makes another check worse without warning me.
 
 ## Other rules
 - A deadline, an expiry and an age limit each take effect at their very moment. A release and an
@@ -58,6 +60,9 @@
   value, the exception isn't offered. Of two that can't both be restored, the first is.
 - An offered exception's safeguard that holds gets a fix too, if its check's own fix could break it.
   Any of its safeguards that's stale, missing or unreadable is asked for in the next report.
+- An exception is in use if its check isn't passed, its safeguards hold, and it covers some time
+  between now and the check's deadline. That includes one that waits for a fresh report. A fix warns
+  of each that it could end, even if the check has another to fall back on.
 - Facts that no check names are ignored. An unknown field in a policy or a laptop is refused.
 - If a laptop's id is on two lines, the first is judged and the second is reported as an error.
 - An exception for a laptop that isn't in the file is ignored.

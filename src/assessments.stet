@@ -1,5 +1,6 @@
 // Judges a whole laptop. This is the library's entry point.
 import json { Json }
+import ./covers { covers_in_use }
 import ./definitions { Check, Definition }
 import ./findings { Finding, Standing, judge }
 import ./fixes { Fix, plan }
@@ -243,6 +244,37 @@ pub fn assess(policy: Policy, laptop: Laptop, now: Moment) -> Assessment {
   is_covered = unknown_groups.is_empty() and not findings.is_empty()
   prove is_covered == is_within_policy(definition, laptop, now)
   standing = overall(findings, is_covered)
+  in_use = covers_in_use(policy, laptop, findings, now)
+  prove every check in definition.checks {
+    if is_applicable(definition, laptop, check, now)
+        and not is_satisfied(definition, laptop, check, now) {
+      any finding in findings { finding.check == check.id and finding.status is not :passed }
+    }
+  }
+
+  prove every exception in definition.exceptions {
+    if is_relied_on(definition, laptop, exception, now) {
+      any cover in in_use { cover.is_for(exception) }
+    }
+  }
+
+  restorable = restorations(policy, laptop, findings, in_use, now)
+  prove every step in restorable.steps {
+    every check in definition.checks {
+      if step.safeguard.check != step.covers
+          and check.id == step.safeguard.check
+          and is_applicable(definition, laptop, check, now) {
+        findings.first_where(found => found.check == step.safeguard.check) is some(finding)
+          and is_target(definition, laptop, check, now, finding.expected)
+          and every value: Value {
+            if meets(value, step.safeguard.expected) {
+              meets_demands(definition, laptop, check, now, value)
+            }
+          }
+      }
+    }
+  }
+
   Assessment {
     laptop: laptop.id,
     judged_at: now,
@@ -253,7 +285,7 @@ pub fn assess(policy: Policy, laptop: Laptop, now: Moment) -> Assessment {
       :unknown | :blocked => none
     },
     unknown_groups,
-    fixes: plan(findings, restorations(policy, laptop, findings, now), is_covered, now),
+    fixes: plan(findings, restorable, in_use, is_covered, now),
     findings,
   }
 }

@@ -1,6 +1,7 @@
 // Turns a laptop's findings into things to do, with the most urgent first.
 import json { Json }
 import ./changes { Change }
+import ./covers { Cover }
 import ./findings { Finding }
 import ./laptops { Name }
 import ./restorations { Restorations, Restore }
@@ -31,12 +32,16 @@ pub spec fn Action.is_own_fix_for(self, finding: Finding) -> Bool {
 }
 
 // An exception comes first, since a laptop that has one often can't meet the rule itself.
-fn actions_for(finding: Finding, restores: [Restore]) -> List<Action> {
+fn actions_for(finding: Finding, restores: [Restore], in_use: [Cover]) -> List<Action> {
   claim finding.unmet.is_empty() or any action in result { action.is_own_fix_for(finding) }
   claim every action in result {
     if action is :change(_) {
       action.is_own_fix_for(finding) and not finding.unmet.is_empty()
     }
+  }
+
+  claim every action in result {
+    if action is :change(change) { change.is_safe_for_all(in_use) }
   }
 
   claim every action in result {
@@ -53,7 +58,7 @@ fn actions_for(finding: Finding, restores: [Restore]) -> List<Action> {
       sources: finding.required_by,
     }))
     some(expected) => if not finding.unmet.is_empty() {
-      actions.push(:change(Change { check: finding.check, expected }))
+      actions.push(:change(Change(finding.check, expected, in_use)))
     } else if finding.status is :waived {
       actions.push(:send_report(Facts { checks: [finding.check] }))
     }
@@ -78,6 +83,7 @@ fn Fix.urgency(self, now: Moment) -> (Moment, Bool) { (@deadline else now, @dead
 pub fn plan(
   findings: [Finding],
   restorations: Restorations,
+  in_use: [Cover],
   is_covered: Bool,
   now: Moment,
 ) -> List<Fix> {
@@ -96,11 +102,15 @@ pub fn plan(
   }
 
   claim every fix in result {
+    if fix.action is :change(change) { change.is_safe_for_all(in_use) }
+  }
+
+  claim every fix in result {
     if fix.action is :restore_safeguard(restore) { restorations.steps.has(restore) }
   }
 
   var fixes = findings.flat_map(finding => {
-    actions_for(finding, restorations.steps)
+    actions_for(finding, restorations.steps, in_use)
       .map(action => Fix { deadline: finding.deadline, action })
   })
 

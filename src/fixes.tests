@@ -1,5 +1,6 @@
+import json
 import ./assessments { assess }
-import ./definitions { Baseline, Definition, Rule }
+import ./definitions { Baseline, Definition, Exception, Rule }
 import ./helpers { january, lock_exception, office, os_update, reporting }
 import ./laptops { Laptop }
 import ./policies { Policy }
@@ -81,6 +82,27 @@ test "a stale safeguard is asked for, even if no baseline needs it" {
   definition.baselines.retain(baseline => baseline.id != "company")
   expect fixes(definition, reporting(8, `{"firewall": true, "lock": 60}`, ["finance"]))
     == [report_now(["firewall"]), change(lock_within(15), 15)]
+}
+
+test "a change warns only of an exception that another check is using" {
+  exception = Exception {
+    ..lock_exception("EX-1", 1, 25),
+    check: "firewall",
+    safeguards: [Rule { check: "lock", expected: :at_least(8) }],
+  }
+
+  laptop = reporting(10, `{"firewall": false, "lock": 9}`, ["travel"])
+  expect json.encode(fixes(Definition { ..office(), exceptions: [exception] }, laptop)[0])
+    .ends_with(`"risks":[{"exception":"EX-1","covers":"firewall","kept_by":null}]}}`)
+
+  (unused, values) = each(
+    (exception, `{"firewall": true, "lock": 9}`),
+    (Exception { ..exception, check: "lock" }, `{"firewall": true, "lock": 9}`),
+    (Exception { ..exception, expires: january(10) }, `{"firewall": false, "lock": 9}`),
+  )
+  definition = Definition { ..office(), exceptions: [unused] }
+  expect fixes(definition, reporting(10, values, ["travel"])).last()?.action
+    == change_to(lock_within(5))
 }
 
 test "a conflict and an unknown group are for IT to fix" {

@@ -2,6 +2,7 @@
 import printf
 import time
 import ./assessments { Assessment }
+import ./changes { Risk }
 import ./findings { Finding }
 import ./fixes { Action, Fix }
 import ./policies { Policy }
@@ -49,6 +50,14 @@ fn action_text(policy: Policy, action: Action) -> Text {
   }
 }
 
+fn risk_text(policy: Policy, risk: Risk) -> Text {
+  exception = "{risk.exception}, which covers {policy.check(risk.covers).title}"
+  match risk.kept_by {
+    some(expected) => "To keep {exception}, set it to {wording(expected)}."
+    none => "This ends {exception}, so fix both at once."
+  }
+}
+
 fn fix_lines(policy: Policy, fix: Fix, number: Int, now: Moment) -> List<Text> {
   timing: Text = match fix.deadline {
     some(deadline) if deadline <= now => "Overdue"
@@ -57,6 +66,10 @@ fn fix_lines(policy: Policy, fix: Fix, number: Int, now: Moment) -> List<Text> {
   }
 
   var lines: List<Text> = ["    {number}. {timing}: {action_text(policy, fix.action)}"]
+  if fix.action is :change(change) {
+    for risk in change.risks { lines.push("       {risk_text(policy, risk)}") }
+  }
+
   advice = match fix.action {
     :change(change) => policy.check(change.check).advice
     :restore_safeguard(restore) => policy.check(restore.safeguard.check).advice

@@ -1,4 +1,5 @@
 // Works out which lapsed exceptions are worth restoring, and what that takes.
+import ./covers { Cover }
 import ./definitions { Definition, Rule }
 import ./findings { Finding }
 import ./laptops { Laptop, Name }
@@ -50,11 +51,7 @@ spec fn are_timely(offers: [Offer], definition: Definition, laptop: Laptop, now:
 
 // The safeguards that hold, of the exceptions that cover some of this span.
 fn safeguards_during(waivers: [Waiver], from: Moment, until: Moment) -> List<Safeguard> {
-  waivers
-    .filter(waiver => {
-      not waiver.has_lapsed() and max(waiver.period.from, from) < min(waiver.period.until, until)
-    })
-    .flat_map(waiver => waiver.safeguards)
+  waivers.filter(waiver => waiver.covers_some_of(from, until)).flat_map(waiver => waiver.safeguards)
 }
 
 // Restoring an exception has to cover the check from now on, and for longer than it already has. So
@@ -123,7 +120,7 @@ fn Offer.step(self, safeguard: Rule, relied_on: [Safeguard], findings: [Finding]
 }
 
 // Returns none if these offers can't all be taken without breaking a rule or a safeguard in use.
-fn steps_for(offers: [Offer], in_use: [Safeguard], findings: [Finding]) -> List<Restore>? {
+fn steps_for(offers: [Offer], in_use: [Cover], findings: [Finding]) -> List<Restore>? {
   claim if result is some(steps) {
     every step in steps {
       step.keeps_rules(findings) and any offer in offers {
@@ -132,7 +129,8 @@ fn steps_for(offers: [Offer], in_use: [Safeguard], findings: [Finding]) -> List<
     }
   }
 
-  relied_on = in_use + offers.flat_map(offer => offer.safeguards)
+  relied_on =
+    in_use.flat_map(cover => cover.waiver.safeguards) + offers.flat_map(offer => offer.safeguards)
   var steps = List<Restore>()
   for offer in offers {
     for safeguard in offer.safeguards {
@@ -149,6 +147,7 @@ pub fn restorations(
   policy: Policy,
   laptop: Laptop,
   findings: [Finding],
+  in_use: [Cover],
   now: Moment,
 ) -> Restorations {
   claim every step in result.steps {
@@ -156,7 +155,7 @@ pub fn restorations(
       and is_timely(policy.definition, laptop, step.exception, step.covers, now)
   }
 
-  var candidates = List<Offer>(), in_use = List<Safeguard>()
+  var candidates = List<Offer>()
   for finding in findings {
     invariant are_timely(candidates, policy.definition, laptop, now)
 
@@ -168,10 +167,6 @@ pub fn restorations(
     }
 
     candidates.append(own)
-
-    // An unknown fact has no deadline, but a fresh report would bring back the exceptions it has.
-    needed_until = finding.deadline else end_of_cover(waivers, now)
-    in_use.append(safeguards_during(waivers, now, needed_until))
   }
 
   var offers = List<Offer>(), steps = List<Restore>()

@@ -43,7 +43,15 @@ fn examine(policy: Policy, rule: Rule, laptop: Laptop) -> Safeguard {
   Safeguard { rule, evidence: gather(policy, policy.check(rule.check), laptop) }
 }
 
+// Whether this has that exception's id and safeguards.
+pub spec fn Waiver.is_for(self, exception: Exception) -> Bool {
+  @id == exception.id and every rule in exception.safeguards {
+    any safeguard in @safeguards { safeguard.rule == rule }
+  }
+}
+
 pub fn Waiver.new(policy: Policy, exception: Exception, check: Check, laptop: Laptop) -> Waiver {
+  claim result.is_for(exception)
   claim every now: Moment {
     result.covers(now) == is_in_force(policy.definition, laptop, exception, now)
   }
@@ -82,6 +90,15 @@ pub fn waivers_for(policy: Policy, check: Check, laptop: Laptop) -> List<Waiver>
     }
   }
 
+  claim every now: Moment {
+    every exception in policy.definition.exceptions {
+      if is_exception_for(exception, laptop, check)
+          and is_in_force(policy.definition, laptop, exception, now) {
+        any waiver in result { waiver.is_for(exception) and waiver.covers(now) }
+      }
+    }
+  }
+
   policy.exceptions_for(check, laptop).map(exception => Waiver(policy, exception, check, laptop))
 }
 
@@ -94,6 +111,10 @@ pub fn Waiver.has_lapsed(self) -> Bool { not @safeguards.all(safeguard => safegu
 // Whether it keeps the laptop from being blocked. That takes no fresh report, since a laptop that's
 // only been switched off is unknown and not blocked.
 pub fn Waiver.covers(self, moment: Moment) -> Bool { @period.has(moment) and not @has_lapsed() }
+
+pub fn Waiver.covers_some_of(self, from: Moment, until: Moment) -> Bool {
+  max(@period.from, from) < min(@period.until, until) and not @has_lapsed()
+}
 
 // Whether it makes the check count as compliant.
 pub fn Waiver.is_active(self, moment: Moment) -> Bool {

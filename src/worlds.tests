@@ -420,7 +420,7 @@ fn expect_changes_to_warn(world: World, edit rng: Rng) -> Int {
 test "a check's own fix never makes another check worse without a warning" {
   set_time_limit(120s)
   var rng = random.new(2027), harmed = 0
-  for _ in 0..10_000 {
+  for _ in 0..15_000 {
     harmed += expect_changes_to_warn(some_world(edit rng), edit rng)
   }
 
