@@ -1,0 +1,29 @@
+#!/bin/sh
+# Adds the library to another program, as a user would, and runs README.md's example there.
+set -e
+
+library=$(cd "$(dirname "$0")/.." && pwd)
+scratch=$(mktemp -d)
+trap 'rm -rf "$scratch"' EXIT
+
+cd "$scratch"
+stet new caller tool empty
+cd caller
+stet add "$library" it/standing
+
+sed -n '/^```stet$/,/^```$/p' "$library/README.md" | grep -v '^```' > src/main.stet
+cp "$library/example/policy.json" src/
+grep bo-mac "$library/example/laptops.jsonl" > src/laptop.json
+cat >> src/main.stet <<'END'
+
+const policy_file: Str = embed "policy.json"
+const laptop_file: Str = embed "laptop.json"
+
+fn main() {
+  noon = Moment.from_seconds(1_799_323_200)  // This is on 2027-01-07.
+  Console.print(warning(policy_file, laptop_file, noon) else "nothing to fix")
+}
+END
+
+stet run > out
+sed -n '/^bo-mac/,/^$/p' "$library/example/notices.txt" | diff - out
