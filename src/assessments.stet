@@ -1,4 +1,4 @@
-// Judges a whole laptop. This is the library's entry point.
+// Judges a whole laptop.
 import json { Json }
 import ./covers { covers_in_use }
 import ./definitions { Check, Definition }

@@ -25,7 +25,7 @@ spec fn Risk.warns_against(self, value: Value, exception: Name, covers: Name) ->
 }
 
 // Whether it warns against each value that it asks for and that would end this exception.
-pub spec fn Change.is_safe_for(self, exception: Exception) -> Bool {
+internal spec fn Change.is_safe_for(self, exception: Exception) -> Bool {
   opaque
   every safeguard in exception.safeguards {
     every value: Value {
@@ -39,7 +39,7 @@ pub spec fn Change.is_safe_for(self, exception: Exception) -> Bool {
 }
 
 // Whether it's safe for each of these exceptions that covers another check.
-pub spec fn Change.is_safe_for_all(self, in_use: [Cover]) -> Bool {
+internal spec fn Change.is_safe_for_all(self, in_use: [Cover]) -> Bool {
   every cover in in_use {
     every exception: Exception {
       if cover.is_for(exception) and exception.check != @check { @is_safe_for(exception) }
@@ -69,7 +69,7 @@ fn risk_to(cover: Cover, check: Name, expected: Expectation) -> Risk? {
   Risk { exception: cover.waiver.id, covers: cover.check, kept_by }
 }
 
-pub fn Change.new(check: Name, expected: Expectation, in_use: [Cover]) -> Change {
+internal fn Change.new(check: Name, expected: Expectation, in_use: [Cover]) -> Change {
   claim result.check == check and result.expected == expected and result.is_safe_for_all(in_use)
 
   Change { check, expected, risks: in_use.filter_map(cover => risk_to(cover, check, expected)) }

@@ -45,7 +45,7 @@ pub data Update {
   due: Moment,
 }
 
-pub fn Update.rule(self) -> Rule { Rule { check: @check, expected: :min_version(@version) } }
+internal fn Update.rule(self) -> Rule { Rule { check: @check, expected: :min_version(@version) } }
 
 // Lets one laptop off one check for a time, as long as it meets each of the safeguards.
 pub data Exception {
@@ -83,7 +83,7 @@ pub Problem is Shown {
   }
 }
 
-pub fn Definition.check_named(self, id: Str) -> read Check? {
+internal fn Definition.check_named(self, id: Str) -> read Check? {
   claim (result is not none) == any check in @checks { check.id == id }
   claim if result is some(check) { check.id == id and @checks.has(check) }
 
@@ -117,7 +117,7 @@ fn Definition.validate_rule(self, owner: Name, rule: Rule) {
   if not rule.expected.is_possible() { fail Problem.impossible_rule(owner, rule.check) }
 }
 
-pub spec fn Definition.has_unique_checks(self) -> Bool {
+internal spec fn Definition.has_unique_checks(self) -> Bool {
   every i in 0..@checks.size {
     every j in 0..i { @checks[i].id != @checks[j].id }
   }
@@ -137,7 +137,7 @@ spec fn Definition.has_groups(self, groups: Groups?) -> Bool {
 
 // Whether it lists each group and check that's named, with the right kind. The other claims are
 // about the checks that are listed, so they wouldn't notice a rule for one that isn't.
-pub spec fn Definition.lists_all_names(self) -> Bool {
+internal spec fn Definition.lists_all_names(self) -> Bool {
   opaque
   (every baseline in @baselines {
     @has_groups(baseline.groups) and every rule in baseline.rules { @has_check_for(rule) }
@@ -150,7 +150,7 @@ pub spec fn Definition.lists_all_names(self) -> Bool {
 }
 
 // Fails with the first Problem.
-pub fn Definition.validate(self) {
+internal fn Definition.validate(self) {
   claim if succeeds { @has_unique_checks() }
   claim if succeeds { @lists_all_names() }
 

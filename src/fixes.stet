@@ -23,7 +23,7 @@ pub Action is Json { tag = :member("type") }
 pub Fix is Json { writes_null = true }
 
 // Whether this is the fix for a finding's own value.
-pub spec fn Action.is_own_fix_for(self, finding: Finding) -> Bool {
+internal spec fn Action.is_own_fix_for(self, finding: Finding) -> Bool {
   match self {
     :change(change) => change.check == finding.check and finding.expected == change.expected
     :resolve_conflict(conflict) => conflict.check == finding.check and finding.expected is none

@@ -18,7 +18,7 @@ pub data Fact {
 
 pub Laptop is Json
 
-pub fn Laptop.fact(self, name: Str) -> read Fact? { (try @report).facts.get(name) }
+internal fn Laptop.fact(self, name: Str) -> read Fact? { (try @report).facts.get(name) }
 
 // The moments from `from`, up to but not including `until`. It's empty unless `until` is later.
 pub data Span { from: Moment, until: Moment }
@@ -26,13 +26,13 @@ pub data Span { from: Moment, until: Moment }
 pub fn Span.has(self, moment: Moment) -> Bool { @from <= moment < @until }
 
 // When this report is fresh.
-pub fn Report.fresh_span(self, max_age: Duration) -> Span {
+internal fn Report.fresh_span(self, max_age: Duration) -> Span {
   Span { from: @reported_at, until: @reported_at + max_age }
 }
 
 // When one of this report's facts is fresh. It's none for a fact that's dated after its own report,
 // since a wrong clock could otherwise keep an old value fresh for years.
-pub fn Report.fresh_span_of(self, fact: Fact, max_age: Duration) -> Span? {
+internal fn Report.fresh_span_of(self, fact: Fact, max_age: Duration) -> Span? {
   observed_at = fact.observed_at else @reported_at
   if observed_at > @reported_at { return none }
   Span { from: @reported_at, until: observed_at + max_age }

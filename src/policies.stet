@@ -1,6 +1,8 @@
 // A valid policy, and what it asks of each laptop.
 import json
-import ./definitions { Baseline, Check, Definition, Exception, Groups, Hours, Rule, Update }
+import ./definitions {
+  Baseline, Check, Definition, Exception, Groups, Hours, Problem, Rule, Update,
+}
 import ./laptops { Laptop, Name }
 import ./terms { is_applicable, is_demanded, is_exception_for, is_for, is_recent }
 import ./values { Expectation }
@@ -42,8 +44,7 @@ spec fn is_listed(definition: Definition, demand: Demand) -> Bool {
   }) or any update in definition.updates { demand == demand_of_update(update) }
 }
 
-// Fails with a definitions.Problem.
-pub fn Policy.new(take definition: Definition) -> Policy {
+pub fn Policy.new(take definition: Definition) -> Policy fails Problem {
   claim if succeeds { identical(result.definition, old definition) }
 
   definition.validate()
@@ -52,8 +53,9 @@ pub fn Policy.new(take definition: Definition) -> Policy {
   Policy { definition, demands_by_check, exceptions_by_laptop }
 }
 
-// Fails with a json.Error or a definitions.Problem.
-pub fn Policy.from_json(source: [u8]) -> Policy { Policy(json.decode_strict<Definition>(source)) }
+pub fn Policy.from_json(source: [u8]) -> Policy fails json.Error | Problem {
+  Policy(json.decode_strict<Definition>(source))
+}
 
 fn demand_of_rule(baseline: Baseline, rule: Rule) -> Demand {
   Demand {
@@ -104,7 +106,7 @@ fn Demand.applies(self, laptop: Laptop, now: Moment) -> Bool {
 }
 
 // The check applies to the laptop if there are any.
-pub fn Policy.demands_on(self, check: Check, laptop: Laptop, now: Moment) -> List<Demand> {
+internal fn Policy.demands_on(self, check: Check, laptop: Laptop, now: Moment) -> List<Demand> {
   claim result.is_empty() == not is_applicable(@definition, laptop, check, now)
   claim every demand in result {
     is_demanded(@definition, laptop, check, now, demand.expected, demand.due)
@@ -131,7 +133,7 @@ pub fn Policy.demands_on(self, check: Check, laptop: Laptop, now: Moment) -> Lis
 }
 
 // These include the ones that have expired or haven't started.
-pub fn Policy.exceptions_for(self, check: Check, laptop: Laptop) -> List<Exception> {
+internal fn Policy.exceptions_for(self, check: Check, laptop: Laptop) -> List<Exception> {
   claim every exception: Exception {
     result.has(exception)
       == (@definition.exceptions.has(exception) and is_exception_for(exception, laptop, check))
@@ -147,7 +149,7 @@ pub fn Policy.check(self, id: Str) -> read Check {
 }
 
 // The shortest of the check's own age limit and those of the laptop's baselines.
-pub fn Policy.max_age(self, check: Check, laptop: Laptop) -> Duration {
+internal fn Policy.max_age(self, check: Check, laptop: Laptop) -> Duration {
   claim every since: Moment, now: Moment {
     (now < since + result) == is_recent(@definition, laptop, check, since, now)
   }

@@ -13,7 +13,7 @@ import ./waivers { Safeguard, Waiver, end_of_cover, waivers_for }
 pub data Restore { safeguard: Rule, exception: Name, covers: Name }
 
 // Whether each value that this asks for meets its check's finding, unless that's the covered check.
-pub spec fn Restore.keeps_rules(self, findings: [Finding]) -> Bool {
+internal spec fn Restore.keeps_rules(self, findings: [Finding]) -> Bool {
   if @safeguard.check != @covers
       and findings.first_where(found => found.check == @safeguard.check) is some(finding) {
     finding.expected is some(expected) and every value: Value {

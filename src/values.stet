@@ -43,7 +43,7 @@ pub type Kind = flag | number | choice | version
 pub type Value = flag(Bool) | number(Int) | choice(Text) | version(Version)
 
 // Returns none if what a laptop reported isn't of this kind.
-pub fn Kind.read(self, reported: json.Tree) -> Value? {
+internal fn Kind.read(self, reported: json.Tree) -> Value? {
   claim (result is not none) == is_readable_as(self, reported)
   claim if result is some(value) { is_read_as(self, reported, value) }
 
@@ -65,7 +65,7 @@ pub type Expectation =
 
 pub Expectation is Json
 
-pub fn Expectation.kind(self) -> Kind {
+internal fn Expectation.kind(self) -> Kind {
   match self {
     :equals(_) => :flag
     :at_least(_) | :at_most(_) | :between(_, _) => :number
@@ -74,7 +74,7 @@ pub fn Expectation.kind(self) -> Kind {
   }
 }
 
-pub fn Expectation.is_met_by(self, value: Value) -> Bool {
+internal fn Expectation.is_met_by(self, value: Value) -> Bool {
   claim result == meets(value, self)
 
   match self {
@@ -88,7 +88,7 @@ pub fn Expectation.is_met_by(self, value: Value) -> Bool {
 }
 
 // Whether any value could meet this.
-pub fn Expectation.is_possible(self) -> Bool {
+internal fn Expectation.is_possible(self) -> Bool {
   claim every value: Value { result or not @is_met_by(value) }
 
   match self {
@@ -109,7 +109,7 @@ fn Expectation.bounds(self) -> (Int, Int)? {
 }
 
 // Returns the one expectation that says all that both say, or none if they contradict each other.
-pub fn Expectation.combined_with(self, other: Expectation) -> Expectation? {
+internal fn Expectation.combined_with(self, other: Expectation) -> Expectation? {
   claim every value: Value {
     (result is some(both) and both.is_met_by(value))
       == (@is_met_by(value) and other.is_met_by(value))

@@ -5,6 +5,7 @@ import json
 import os
 import subprocess
 import sys
+import tempfile
 import time
 
 LAPTOPS = int(sys.argv[1]) if len(sys.argv) > 1 else 20_000
@@ -49,6 +50,9 @@ policy = {
         for n in range(4, LAPTOPS, 6)
     ],
 }
+
+scratch = tempfile.TemporaryDirectory()  # This is removed at exit.
+os.chdir(scratch.name)
 
 with open("policy.json", "w") as out:
     json.dump(policy, out)

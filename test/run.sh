@@ -1,8 +1,11 @@
 #!/bin/sh
-# Runs the built program, $PROGRAM, on the example. It starts in an empty folder.
+# Runs the built program, $PROGRAM, on the example.
 set -e
 
-example=$(dirname "$0")/../example
+example=$(cd "$(dirname "$0")/../example" && pwd)
+scratch=$(mktemp -d)
+trap 'rm -rf "$scratch"' EXIT
+cd "$scratch"
 
 "$PROGRAM" "$example/policy.json" "$example/laptops.jsonl" --at 2027-01-07T12:00:00Z > out
 diff "$example/notices.txt" out

@@ -2,8 +2,8 @@
 import tasks
 import server/scenarios { CommandResult, run_command, start_command }
 
-const policy_file: [u8] = embed "../example/policy.json"
-const laptops_file: [u8] = embed "../example/laptops.jsonl"
+const policy_file: [u8] = embed "../../example/policy.json"
+const laptops_file: [u8] = embed "../../example/laptops.jsonl"
 
 const at_noon = "--at 2027-01-07T12:00:00Z"
 

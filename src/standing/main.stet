@@ -4,12 +4,9 @@
 import cli
 import io
 import json
+import standing { Laptop, Policy, assess, notice }
 import system
 import time
-import ./assessments { assess }
-import ./laptops { Laptop }
-import ./notices { notice }
-import ./policies { Policy }
 
 // Says whether each laptop is compliant, in grace, blocked or unknown, and what to fix.
 data Options {
