@@ -1,5 +1,5 @@
 // Finds the exceptions that a laptop is using, so that no fix ends one by accident.
-import ./definitions { Exception }
+import ./definitions { Definition, Exception }
 import ./findings { Finding }
 import ./laptops { Laptop, Name }
 import ./policies { Policy }
@@ -11,22 +11,49 @@ pub data Cover { check: Name, waiver: Waiver }
 
 // Whether this is that exception, with all of its safeguards.
 pub spec fn Cover.is_for(self, exception: Exception) -> Bool {
-  opaque
   @check == exception.check and @waiver.is_for(exception)
 }
 
-fn covers_of(finding: Finding, waivers: [Waiver], now: Moment) -> List<Cover> {
-  claim every waiver in waivers {
-    if waiver.covers(now) {
-      any cover in result { cover.check == finding.check and cover.waiver == waiver }
+// Whether the covers have each of this finding's exceptions that's in force, unless it has passed.
+spec fn has_all_for(
+  covers: [Cover],
+  finding: Finding,
+  definition: Definition,
+  laptop: Laptop,
+  now: Moment,
+) -> Bool {
+  every exception in definition.exceptions {
+    if finding.status is not :passed
+        and exception.laptop == laptop.id
+        and exception.check == finding.check
+        and is_in_force(definition, laptop, exception, now) {
+      any cover in covers { cover.is_for(exception) }
     }
   }
+}
+
+fn covers_of(policy: Policy, laptop: Laptop, finding: Finding, now: Moment) -> List<Cover> {
+  claim has_all_for(result, finding, policy.definition, laptop, now)
+
+  if finding.status is :passed { return [] }
+  waivers = waivers_for(policy, policy.check(finding.check), laptop)
 
   // An unknown fact has no deadline, but a fresh report would bring back the exceptions it has.
   needed_until = max(finding.deadline else now, end_of_cover(waivers, now))
-  waivers
-    .filter(waiver => waiver.covers_some_of(now, needed_until))
-    .map(waiver => Cover { check: finding.check, waiver })
+  needed = waivers.filter(waiver => waiver.covers_some_of(now, needed_until))
+  prove every waiver in waivers {
+    if waiver.covers(now) { needed.has(waiver) }
+  }
+
+  prove every exception in policy.definition.exceptions {
+    if exception.laptop == laptop.id
+        and exception.check == finding.check
+        and is_in_force(policy.definition, laptop, exception, now) {
+      any waiver in needed { waiver.is_for(exception) }
+    }
+  }
+
+  needed.map(waiver => Cover { check: finding.check, waiver })
 }
 
 pub fn covers_in_use(
@@ -35,19 +62,16 @@ pub fn covers_in_use(
   findings: [Finding],
   now: Moment,
 ) -> List<Cover> {
-  claim every finding in findings {
-    every exception in policy.definition.exceptions {
-      if finding.status is not :passed
-          and exception.laptop == laptop.id
-          and exception.check == finding.check
-          and is_in_force(policy.definition, laptop, exception, now) {
-        any cover in result { cover.is_for(exception) }
-      }
+  claim every finding in findings { has_all_for(result, finding, policy.definition, laptop, now) }
+
+  var covers = List<Cover>()
+  for at, finding in findings {
+    invariant every done in findings[..at] {
+      has_all_for(covers, done, policy.definition, laptop, now)
     }
+
+    covers.append(covers_of(policy, laptop, finding, now))
   }
 
-  findings.flat_map(finding => {
-    if finding.status is :passed { return [] }
-    covers_of(finding, waivers_for(policy, policy.check(finding.check), laptop), now)
-  })
+  covers
 }

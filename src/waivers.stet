@@ -45,6 +45,7 @@ fn examine(policy: Policy, rule: Rule, laptop: Laptop) -> Safeguard {
 
 // Whether this has that exception's id and safeguards.
 pub spec fn Waiver.is_for(self, exception: Exception) -> Bool {
+  opaque
   @id == exception.id and every rule in exception.safeguards {
     any safeguard in @safeguards { safeguard.rule == rule }
   }
