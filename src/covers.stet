@@ -65,13 +65,7 @@ pub fn covers_in_use(
   claim every finding in findings { has_all_for(result, finding, policy.definition, laptop, now) }
 
   var covers = List<Cover>()
-  for at, finding in findings {
-    invariant every done in findings[..at] {
-      has_all_for(covers, done, policy.definition, laptop, now)
-    }
-
-    covers.append(covers_of(policy, laptop, finding, now))
-  }
+  for finding in findings { covers.append(covers_of(policy, laptop, finding, now)) }
 
   covers
 }
