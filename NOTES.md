@@ -13,7 +13,15 @@
 - **What if an exception's safeguard and a baseline pull apart?** The policy is accepted and the
   baseline wins. Restoring the exception is offered only if some value meets both. A check's own fix
   says which values would keep the exception or, if none would, that both checks have to be fixed at
-  once. The covered check keeps its own date in the list, though it could be brought forward instead.
+  once. The covered check keeps its own date in the list. The alternative is to bring it forward.
+- **Should an update be announced before its release?** It isn't, since nobody can install it yet.
+  So one that's due at its release blocks a compliant laptop with no warning. The alternatives are
+  to show it as the next deadline, or to require some time between release and deadline.
+- **What if a laptop is on two lines?** The first that can be read is judged, and the other is
+  reported as an error. So an older good report is shown as compliant, even if the later line is
+  newer and bad. The alternatives are to judge the newest report, or neither.
+- **Should the notice say that restoring an exception is enough?** It lists those steps and then the
+  check's own fix, and doesn't say that either will do. Doing both is safe for the standing.
 
 ## Rules that must always hold
 1. A stale report never shows my laptop as compliant, or in grace.
@@ -36,7 +44,6 @@
   exception expires or lapses, the rule's own deadline is back, with no new grace.
 - An exception counts toward the deadline only while its safeguards hold. A renewal that starts no
   later than the old one ends carries the deadline on.
-- Deadlines don't foresee an update that isn't released yet.
 - An update is met by its version or any higher one. To keep two major versions, give each a group.
   Taking an update out of the policy takes its deadline with it.
 - An exception for a version check also covers later updates. To set a floor, give it a safeguard
@@ -64,5 +71,7 @@
   between now and the check's deadline. That includes one that waits for a fresh report. A fix warns
   of each that it could end, even if the check has another to fall back on.
 - Facts that no check names are ignored. An unknown field in a policy or a laptop is refused.
-- If a laptop's id is on two lines, the first is judged and the second is reported as an error.
+- A number has to be written as a whole one, so 10.0 is unreadable.
+- A time after the year 9999, as from a huge age limit, is shown as the end of 9999 in a notice. In
+  the JSON it has a sign and a six-digit year, which isn't RFC 3339.
 - An exception for a laptop that isn't in the file is ignored.
