@@ -1,22 +1,6 @@
 # Notes
 
 ## Open questions about the spec
-- **Which baseline wins?** All of them: a laptop has to meet every baseline of its groups, so the
-  strictest rule wins and only an exception loosens one. No layer overrides another.
-- **When does grace start?** The library sees only the latest report, so it can't know when a
-  setting went wrong. Grace is therefore the time before a deadline that the policy gives. A
-  setting that goes wrong after its baseline's deadline blocks the laptop at once.
-- **Does a stale report still prove a failure?** Yes. Otherwise a blocked laptop could become
-  merely unknown by going silent. A new report that leaves the fact out does make it unknown, as
-  nothing is remembered, so whoever grants access shouldn't treat unknown as compliant.
-- **Is a lapse permanent?** No. An unexpired exception counts again once its safeguards hold.
-- **What if an exception's safeguard and a baseline pull apart?** The policy is accepted and the
-  baseline wins. Restoring the exception is offered only if some value meets both. A check's own fix
-  says which values would keep the exception or, if none would, that both checks have to be fixed at
-  once. The covered check keeps its own date in the list. The alternative is to bring it forward.
-- **Should an update be announced before its release?** It isn't, since nobody can install it yet.
-  So one that's due at its release blocks a compliant laptop with no warning. The alternatives are
-  to show it as the next deadline, or to require some time between release and deadline.
 - **What if a laptop is on two lines?** The first that can be read is judged, and the other is
   reported as an error. So an older good report is shown as compliant, even if the later line is
   newer and bad. The alternatives are to judge the newest report, or neither.
@@ -38,6 +22,16 @@
 9. A check's own fix never makes another check worse without warning me.
 
 ## Other rules
+- Every baseline of a laptop's groups applies, so the strictest rule wins and only an exception
+  loosens one. A baseline also wins over an exception's safeguard, and such a policy is accepted.
+- Grace is the time before a deadline that the policy gives. A setting that goes wrong after its
+  baseline's deadline blocks the laptop at once.
+- A stale bad value still blocks. A new report that leaves the fact out makes it unknown, as nothing
+  is remembered, so whoever grants access shouldn't treat unknown as compliant.
+- A lapse isn't permanent. An unexpired exception counts again once its safeguards hold.
+- When a check's own fix has to end an exception, it warns that both checks have to be fixed at
+  once. The covered check keeps its own date.
+- An update isn't announced before its release, even if it's due at that very moment.
 - A deadline, an expiry and an age limit each take effect at their very moment. A release and an
   exception's start do too.
 - The next deadline is the earliest one that's open, so a blocked laptop's is in the past. When an

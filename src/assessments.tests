@@ -1,5 +1,5 @@
 import ./definitions { Definition }
-import ./helpers { january, office, reporting }
+import ./helpers { january, office, os_update, reporting }
 
 fn assessed(values: Str, groups: List<Name>) -> Assessment {
   assess(Policy(office()), reporting(10, values, groups), january(10))
@@ -42,4 +42,12 @@ test "a laptop in a misspelled group isn't compliant, and can still be blocked" 
 test "a laptop that no check applies to isn't compliant" {
   policy = Policy(Definition { ..office(), baselines: [] })
   expect assess(policy, reporting(10, `{"firewall": true}`), january(10)).standing == :unknown
+}
+
+test "an update that's due at its release blocks at once, with no warning" {
+  policy = Policy(Definition { ..office(), updates: [os_update("14.2", 11, 11)] })
+  laptop = reporting(10, `{"firewall": true, "os": "14.1"}`)
+  before = assess(policy, laptop, january(11) - 1us)
+  expect before.standing == :compliant and before.next_deadline is none and before.fixes == []
+  expect assess(policy, laptop, january(11)).standing == :blocked
 }
