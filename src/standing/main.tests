@@ -5,13 +5,31 @@ import server/scenarios { CommandResult, run_command, start_command }
 const policy_file: [u8] = embed "../../example/policy.json"
 const laptops_file: [u8] = embed "../../example/laptops.jsonl"
 
+// Every laptop needs a firewall. Those in finance will need a lock of at most 5 minutes too.
+const small_policy = `
+  {"groups": ["finance"],
+   "checks": [
+    {"id": "firewall", "title": "Firewall", "kind": "flag", "max_age_hours": 72},
+    {"id": "lock", "title": "Lock", "kind": "number", "max_age_hours": 72}],
+   "baselines": [
+    {"id": "all", "due": "2026-12-01T00:00:00Z",
+     "rules": [{"check": "firewall", "expected": {"equals": true}}]},
+    {"id": "money", "groups": ["finance"], "due": "2027-02-01T00:00:00Z",
+     "rules": [{"check": "lock", "expected": {"at_most": 5}}]}]}
+  `
+
 const at_noon = "--at 2027-01-07T12:00:00Z"
 
 fn with_tool(scene: fn()) {
   scenarios.run(
     main,
     autostart: false,
-    files: [("policy", policy_file), ("laptops", laptops_file), ("empty", `{}`)],
+    files: [
+      ("policy", policy_file),
+      ("laptops", laptops_file),
+      ("small", small_policy),
+      ("empty", `{}`),
+    ],
     scene,
   )
 }
@@ -92,6 +110,59 @@ test "a bad or repeated line is reported, and the other laptops are still judged
       "standing: line 4 was skipped: a is on an earlier line too",
     ]
   })
+}
+
+const yesterday = "2027-01-06T06:00:00Z"
+const today = "2027-01-07T11:00:00Z"
+
+// The line of a laptop whose lock is 10 minutes.
+fn reporting(id: Str, at: Str, firewall: Bool, groups: Str = "[]") -> Text {
+  `{"id": "ID", "groups": GROUPS, "report": {"reported_at": "AT", "facts": FACTS}}`
+    .replace("FACTS", `{"firewall": {"value": FIREWALL}, "lock": {"value": 10}}`)
+    .replace("FIREWALL", "{firewall}")
+    .replace("GROUPS", groups)
+    .replace("AT", at)
+    .replace("ID", id)
+}
+
+fn never_reported(id: Str) -> Text { json.encode(Laptop { id, groups: [] }) }
+
+fn run_on(lines: [Text], options: Str = "") -> CommandResult {
+  run_command("small - {at_noon} {options}", input: lines.join("\n"))
+}
+
+fn set_aside(id: Str, line: Int, judged: Int) -> Text {
+  "standing: line {line} was set aside for line {judged}: both are {id}\n"
+}
+
+test "a laptop's latest report is judged, in the place of its first line" with scenarios {
+  (older, newer) = (reporting("L1", yesterday, true), reporting("L1", today, false))
+  other = reporting("L2", today, true)
+  (first, last, stderr) =
+    each((older, newer, set_aside("L1", 1, 3)), (newer, older, set_aside("L1", 3, 1)))
+  with_tool(() => {
+    expect headlines(run_on([first, other, last])) == ["L1: blocked", "L2: compliant"]
+    expect headlines(run_on([first, other, last], "--laptop L1")) == ["L1: blocked"]
+    for options in ["", "--json", "--laptop L1", "--laptop L2"] {
+      expect run_on([first, other, last], options)
+        == CommandResult { exit_code: 2, stdout: run_on([newer, other], options).stdout, stderr }
+    }
+  })
+}
+
+test "a line with no report is older than any that has one" with scenarios {
+  lines = [reporting("L1", today, true), never_reported("L1"), reporting("L1", yesterday, false)]
+  with_tool(() => {
+    result = run_on(lines)
+    expect result.exit_code == 2 and headlines(result) == ["L1: compliant"]
+    expect result.stderr == set_aside("L1", 2, 1) + set_aside("L1", 3, 1)
+  })
+}
+
+test "of two reports from one moment, the worse is judged" with scenarios {
+  (good, bad) = (reporting("L1", "2027-01-07T12:00:00+01:00", true), reporting("L1", today, false))
+  lines = each([good, bad], [bad, good])
+  with_tool(() => { expect headlines(run_on(lines)) == ["L1: blocked"] })
 }
 
 test "a missing file, a missing laptop or an invalid policy prints no standing" with scenarios {
