@@ -1,4 +1,5 @@
 // These tests run the real main on a simulated machine.
+import random { Rng }
 import tasks
 import server/scenarios { CommandResult, run_command, start_command }
 
@@ -163,6 +164,83 @@ test "of two reports from one moment, the worse is judged" with scenarios {
   (good, bad) = (reporting("L1", "2027-01-07T12:00:00+01:00", true), reporting("L1", today, false))
   lines = each([good, bad], [bad, good])
   with_tool(() => { expect headlines(run_on(lines)) == ["L1: blocked"] })
+}
+
+// A drawn line, whose `sent` is its place in `report_times`, or -1 if it has no report.
+data Drawn { id: Text, sent: Int, firewall: Bool, is_finance: Bool }
+
+// These are in order. The first is stale, and the last is in the future.
+const report_times: List<Text> = ["2027-01-01T00:00:00Z", yesterday, today, "2027-01-08T00:00:00Z"]
+
+// These run from worst to best.
+const standings: List<Text> = ["blocked", "unknown", "in grace", "compliant"]
+
+fn some_line(edit rng: Rng) -> Drawn {
+  Drawn {
+    id: "L{rng.below(3)}",
+    sent: [-1, 0, 1, 1, 2, 2, 2, 3][rng.below(8)],
+    firewall: rng.below(4) > 0,
+    is_finance: rng.below(2) == 0,
+  }
+}
+
+fn Drawn.text(self) -> Text {
+  at = report_times.get(@sent) else return never_reported(@id)
+  reporting(@id, at, @firewall, if @is_finance { `["finance"]` } else { "[]" })
+}
+
+fn Drawn.standing(self) -> Str {
+  if @sent >= 0 and not @firewall { return "blocked" }
+  if @sent is not 1 | 2 { return "unknown" }
+  if @is_finance { "in grace" } else { "compliant" }
+}
+
+// The index of the line that the laptop should be judged by.
+fn line_to_judge(lines: [Drawn], id: Str) -> Int {
+  for sent in reverse -1..report_times.size {
+    for standing in standings {
+      for index, line in lines {
+        if line.id == id and line.sent == sent and line.standing() == standing { return index }
+      }
+    }
+  }
+
+  panic("the laptop has a line")
+}
+
+fn expect_one_standing_each(edit rng: Rng) {
+  var lines = List.filled_by(1 + rng.below(8), _ => some_line(edit rng))
+  judged = Set.of(lines.map(line => line.id)).keys().map(id => lines[line_to_judge(lines, id)])
+  var complaints = List<Text>()
+  for index, line in lines {
+    chosen = line_to_judge(lines, line.id)
+    if index != chosen {
+      complaints.push(set_aside(line.id, index + 1, chosen + 1).trim_end())
+    }
+  }
+
+  // The output is what the judged lines would get by themselves.
+  options = ["", "--json", "--laptop {lines[0].id}"][rng.below(3)]
+  result = run_on(lines.map(line => line.text()), options)
+  expect result.stdout == run_on(judged.map(line => line.text()), options).stdout
+  expect result.stderr.lines().map(line => copy line).sorted() == complaints.sorted()
+  expect result.exit_code == if complaints.is_empty() { 0 } else { 2 }
+
+  rng.shuffle(edit lines)
+  expect headlines(run_on(lines.map(line => line.text()))).sorted()
+    == judged.map(line => "{line.id}: {line.standing()}").sorted()
+}
+
+test "each laptop gets one standing, whatever the order of its lines" with scenarios {
+  var rng = random.new(2027)
+  with_tool(() => {
+    for _ in 0..200 { expect_one_standing_each(edit rng) }
+  })
+}
+
+test "each laptop gets one standing in new fleets" (seed: u32) with scenarios {
+  var rng = random.new(seed)
+  with_tool(() => expect_one_standing_each(edit rng))
 }
 
 test "a missing file, a missing laptop or an invalid policy prints no standing" with scenarios {
