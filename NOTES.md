@@ -1,9 +1,9 @@
 # Notes
 
 ## Open questions about the spec
-- **What if a laptop is on two lines?** The first that can be read is judged, and the other is
-  reported as an error. So an older good report is shown as compliant, even if the later line is
-  newer and bad. The alternatives are to judge the newest report, or neither.
+- **Should a report from the future count as a laptop's latest?** It does, since it has the latest
+  `reported_at`. It's never fresh, so it can't make the laptop compliant or in grace. But if it's
+  good, a laptop that today's line would block is unknown. The alternative is to rank it last.
 - **Should the notice say that restoring an exception is enough?** It lists those steps and then the
   check's own fix, and doesn't say that either will do. Doing both is safe for the standing.
 
@@ -20,6 +20,7 @@
 8. Restoring an exception as the list says never makes any check worse, or leaves one worse than a
    fresh report alone would.
 9. A check's own fix never makes another check worse without warning me.
+10. My laptop is printed once, and the order of its lines never changes its standing.
 
 ## Other rules
 - Every baseline of a laptop's groups applies, so the strictest rule wins and only an exception
@@ -69,3 +70,6 @@
 - A time after the year 9999, as from a huge age limit, is shown as the end of 9999 in a notice. In
   the JSON it has a sign and a six-digit year, which isn't RFC 3339.
 - An exception for a laptop that isn't in the file is ignored.
+- A line that's set aside is named even if `--laptop` asks for another laptop. These come after the
+  lines that couldn't be read, a laptop at a time.
+- If reading the laptops fails partway, none is printed, as a later report may have been missed.

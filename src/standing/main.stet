@@ -7,6 +7,7 @@ import json
 import standing { Laptop, Policy, assess, notice }
 import system
 import time
+import ./lines { Line, line_to_judge }
 
 // Says whether each laptop is compliant, in grace, blocked or unknown, and what to fix.
 data Options {
@@ -36,20 +37,6 @@ fn read_policy(file: cli.File) -> Policy {
   Policy.from_json(source) catch e { fail Failure.bad_input("the policy is invalid: {e}") }
 }
 
-// A second line for a laptop is refused, since the laptop could then have two standings.
-fn read_laptop(line: [u8], edit seen: Set<Text>) -> Laptop {
-  laptop = json.decode_strict<Laptop>(line)
-  if seen.has(laptop.id) { fail RepeatedLaptop { id: laptop.id } }
-  seen.add(laptop.id)
-  laptop
-}
-
-data RepeatedLaptop { id: Text }
-
-RepeatedLaptop is Shown {
-  fn text(self) -> Text { "{@id} is on an earlier line too" }
-}
-
 fn print_standing(policy: Policy, laptop: Laptop, now: Moment, as_json: Bool) {
   assessment = assess(policy, laptop, now)
   text = if as_json { json.encode(assessment) } else { notice(policy, assessment) }
@@ -60,22 +47,35 @@ fn print_standing(policy: Policy, laptop: Laptop, now: Moment, as_json: Bool) {
 fn run(options: Options) -> u8 {
   policy = read_policy(options.policy)
   now = if options.at is some(at) { at.moment() } else { Clock.now() }
-  var seen = Set<Text>(), line_number = 0, exit_code: u8 = 0
+
+  // Nothing is printed until the end, since any line may hold a laptop's latest report.
+  var fleet = Map<Text, List<Line>>(), number = 0, exit_code: u8 = 0
   io.reader_or_stdin(options.laptops.path()).each_line(line => {
-    line_number += 1
+    number += 1
     if line.trim().is_empty() { return }
-    laptop = read_laptop(line, edit seen) catch e {
-      exit_code = complain(exit_bad_input, "line {line_number} was skipped: {e}")
+    laptop = json.decode_strict<Laptop>(line) catch e {
+      exit_code = complain(exit_bad_input, "line {number} was skipped: {e}")
       return
     }
 
-    if options.laptop is some(id) and id != laptop.id { return }
-    print_standing(policy, laptop, now, options.json)
+    fleet.get_or_insert(laptop.id, []).push(Line { number, laptop })
   }) catch io.Error(e) {
     fail Failure.bad_input("{e}")
   }
 
-  if options.laptop is some(id) and not seen.has(id) {
+  for id, lines in fleet {
+    judged = lines[line_to_judge(policy, lines, now)]
+    for line in lines {
+      if line.number == judged.number { continue }
+      message = "line {line.number} was set aside for line {judged.number}: both are {id}"
+      exit_code = complain(exit_bad_input, message)
+    }
+
+    if options.laptop is some(wanted) and wanted != id { continue }
+    print_standing(policy, judged.laptop, now, options.json)
+  }
+
+  if options.laptop is some(id) and not fleet.has(id) {
     fail Failure.bad_input("there's no laptop {id}")
   }
 

@@ -108,7 +108,7 @@ test "a bad or repeated line is reported, and the other laptops are still judged
     expect result.exit_code == 2 and headlines(result) == ["a: unknown", "b: unknown"]
     expect result.stderr.lines() == [
       `standing: line 2 was skipped: "id": must be a string`,
-      "standing: line 4 was skipped: a is on an earlier line too",
+      "standing: line 4 was set aside for line 1: both are a",
     ]
   })
 }
@@ -196,7 +196,7 @@ fn Drawn.standing(self) -> Str {
 }
 
 // The index of the line that the laptop should be judged by.
-fn line_to_judge(lines: [Drawn], id: Str) -> Int {
+fn expected_line(lines: [Drawn], id: Str) -> Int {
   for sent in reverse -1..report_times.size {
     for standing in standings {
       for index, line in lines {
@@ -210,10 +210,10 @@ fn line_to_judge(lines: [Drawn], id: Str) -> Int {
 
 fn expect_one_standing_each(edit rng: Rng) {
   var lines = List.filled_by(1 + rng.below(8), _ => some_line(edit rng))
-  judged = Set.of(lines.map(line => line.id)).keys().map(id => lines[line_to_judge(lines, id)])
+  judged = Set.of(lines.map(line => line.id)).keys().map(id => lines[expected_line(lines, id)])
   var complaints = List<Text>()
   for index, line in lines {
-    chosen = line_to_judge(lines, line.id)
+    chosen = expected_line(lines, line.id)
     if index != chosen {
       complaints.push(set_aside(line.id, index + 1, chosen + 1).trim_end())
     }
