@@ -43,6 +43,7 @@ di-lab: blocked
   To do:
     1. Overdue: Set VPN to always_on, so that EX-8 can cover Firewall.
     2. Overdue: Set Firewall to true.
+       Or do step 1 instead, to be covered by EX-8.
   Checks:
     passed    Disk encryption: true
     overdue   Firewall: false

@@ -1,7 +1,7 @@
 import ./assessments { assess }
-import ./definitions { Baseline, Definition, Exception, Rule }
+import ./definitions { Baseline, Check, Definition, Exception, Rule }
 import ./helpers { january, lock_exception, office, os_update, reporting }
-import ./laptops { Laptop }
+import ./laptops { Laptop, Name }
 
 fn notice_for(take definition: Definition, laptop: Laptop) -> Text {
   policy = Policy(definition)
@@ -38,6 +38,7 @@ test "a blocked laptop is told which deadlines it missed, and why its exception 
       To do:
         1. Overdue: Set Firewall to true, so that EX-1 can cover Lock.
         2. Overdue: Set Lock to at most 15.
+           Or do step 1 instead, to be covered by EX-1.
         3. Overdue: Update OS to 14.2 or later.
         4. Now: Send a fresh report that includes Firewall.
       Checks:
@@ -68,6 +69,85 @@ test "a fix that could end an exception says how to keep it, or that there's no 
     "       {warning}",
     "    2. Before 2027-01-25 00:00 UTC: Set Firewall to true.",
   ]
+}
+
+// Only the firewall is needed, and L1 has these exceptions for it, each with its safeguards.
+fn excepting(exceptions: [(Name, List<Rule>)]) -> Definition {
+  Definition {
+    ..office(),
+    checks: office().checks + [Check { id: "vpn", title: "VPN", kind: :flag, max_age_hours: 72 }],
+    exceptions: exceptions.map(((id, safeguards)) => {
+      Exception { ..lock_exception(id, 1, 25), check: "firewall", safeguards }
+    }),
+  }
+}
+
+fn vpn_on() -> Rule { Rule { check: "vpn", expected: :equals(true) } }
+
+fn short_lock() -> Rule { Rule { check: "lock", expected: :at_most(5) } }
+
+fn new_os() -> Rule { os_update("3", 1, 1).rule() }
+
+const all_wrong = `{"firewall": false, "vpn": false, "lock": 10, "os": "1"}`
+
+// The list of fixes, without its margin.
+fn to_do(notice: Str) -> Text {
+  (_, rest) = notice.cut_text("  To do:\n")
+  (list, _) = (rest else "").cut_text("  Checks:")
+  list.lines().map(line => line.trim_prefix("    ")).join("\n")
+}
+
+test "a check's own fix says which steps will do instead, for each exception that's offered" {
+  definition = excepting([("E1", [vpn_on(), short_lock()]), ("E2", [new_os()])])
+  text = notice_for(definition, reporting(10, all_wrong))
+  expect text.starts_with("L1: blocked") and to_do(text) == """
+    1. Overdue: Set VPN to true, so that E1 can cover Firewall.
+    2. Overdue: Set Lock to at most 5, so that E1 can cover Firewall.
+    3. Overdue: Update OS to 3 or later, so that E2 can cover Firewall.
+    4. Overdue: Set Firewall to true.
+       Or do steps 1 and 2 instead, to be covered by E1.
+       Or do step 3 instead, to be covered by E2.
+    """
+}
+
+test "three steps are listed with a comma" {
+  definition = excepting([("E1", [vpn_on(), short_lock(), new_os()])])
+  expect to_do(notice_for(definition, reporting(10, all_wrong)))
+    .ends_with("Or do steps 1, 2 and 3 instead, to be covered by E1.")
+}
+
+test "the steps that will do instead come after a fix's warnings and advice" {
+  var definition = excepting([("E1", [vpn_on()])])
+  definition.checks[0].advice = "Look in Settings."
+  definition.exceptions.push(Exception {
+    ..lock_exception("E2", 1, 25),
+    safeguards: [Rule { check: "firewall", expected: :equals(false) }],
+  })
+
+  expect to_do(notice_for(definition, reporting(10, all_wrong, ["travel"]))) == """
+    1. Overdue: Set VPN to true, so that E1 can cover Firewall.
+    2. Overdue: Set Firewall to true.
+       This ends E2, which covers Lock, so fix both at once.
+       Look in Settings.
+       Or do step 1 instead, to be covered by E1.
+    3. Before 2027-01-25 00:00 UTC: Set Lock to at most 5.
+    """
+}
+
+test "only a fix that sets or updates the check has steps that will do instead" {
+  var definition = excepting([("E1", [vpn_on()])])
+  text = notice_for(definition, reporting(10, `{"vpn": false}`))
+  expect text.starts_with("L1: unknown") and to_do(text) == """
+    1. Now: Set VPN to true, so that E1 can cover Firewall.
+    2. Now: Send a fresh report that includes Firewall.
+    """
+
+  rule = Rule { check: "firewall", expected: :equals(false) }
+  definition.baselines.push(Baseline { id: "lab", due: january(2), rules: [rule] })
+  expect to_do(notice_for(definition, reporting(10, all_wrong))) == """
+    1. Overdue: Set VPN to true, so that E1 can cover Firewall.
+    2. Overdue: Ask IT about Firewall, since its rules contradict each other: company, lab.
+    """
 }
 
 test "each state of an exception is explained" {
