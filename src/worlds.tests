@@ -4,9 +4,11 @@ import random { Rng }
 import ./assessments { Assessment, assess }
 import ./definitions { Baseline, Check, Definition, Exception, Groups, Hours, Rule, Update }
 import ./findings { Finding, Standing, Status }
+import ./fixes { Action }
 import ./helpers { january }
 import ./laptops { Fact, Laptop, Name, Report }
 import ./model { Need, Reading, Team, Topic, World, some_patch, some_world, today }
+import ./notices { notice }
 import ./policies { Policy }
 import ./restorations { Restore }
 import ./values { Expectation, Kind, Version }
@@ -377,6 +379,70 @@ test "restoring an exception will do, and does no harm, in new worlds" (seed: u3
   expect_restoring_to_do_no_harm(world, edit rng)
   expect_restoring_to_be_no_worse_than_reporting(world, edit rng)
   _ = expect_either_fix_to_do(world, edit rng)
+}
+
+// What an "Or" line says. The fixes are numbered as in the notice.
+data Alternative { fix: Int, steps: List<Int>, exception: Name }
+
+fn alternatives_in(text: Str) -> List<Alternative> {
+  var found = List<Alternative>(), fix = 0
+  for line in text.lines() {
+    if line.trim().cut('.').0.to_int() is some(number) { fix = number }
+    rest = line.strip_prefix("       Or do ") else continue
+    (numbers, exception) = rest.cut_text(" instead, to be covered by ")
+    found.push(Alternative {
+      fix,
+      steps: numbers.words().filter_map(word => word.trim_suffix(",").to_int()),
+      exception: exception?.trim_suffix(".") else panic("the line names an exception"),
+    })
+  }
+
+  found
+}
+
+// Reads the notice as an employee would, and follows each "Or" line. Returns how many it could
+// follow without IT.
+fn expect_alternatives_to_do(world: World, edit rng: Rng) -> Int {
+  assessment = assessed(world)
+  alternatives = alternatives_in(notice(Policy(definition(world)), assessment))
+  offered = restores(assessment)
+  for index, fix in assessment.fixes {
+    covered = if fix.action is :change(change) { change.check[..] } else { "" }
+    expect alternatives.filter(line => line.fix == index + 1).map(line => line.exception)
+      == Set.of(offered.filter(step => step.covers == covered).map(step => step.exception)).keys()
+  }
+
+  var followed = 0
+  for line in alternatives {
+    named = offered.filter(step => step.exception == line.exception)
+    expect line.steps.map(number => assessment.fixes[number - 1].action)
+      == named.map(step => Action.restore_safeguard(step))
+
+    // The rest of the list may be done with the other exceptions' steps, or without them.
+    for restored in [offered, named] {
+      ids = restored.map(step => step.exception)
+      after = after_fixes(world, ids, [named[0].covers], edit rng) else continue
+      expect after.standing() == "compliant" and assessed(after).standing == :compliant
+      followed += 1
+    }
+  }
+
+  followed
+}
+
+test "the notice names each way round a check's own fix, and each makes the laptop compliant" {
+  set_time_limit(120s)
+  var rng = random.new(2027), followed = 0
+  for _ in 0..3000 {
+    followed += expect_alternatives_to_do(world_with_offer(edit rng), edit rng)
+  }
+
+  expect followed >= 2000
+}
+
+test "the notice's alternatives will do in new worlds" (seed: u32) {
+  var rng = random.new(seed)
+  _ = expect_alternatives_to_do(world_with_offer(edit rng), edit rng)
 }
 
 // Does each change by itself, with each value that it allows. Another check may get worse only if
