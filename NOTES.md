@@ -4,8 +4,6 @@
 - **Should a report from the future count as a laptop's latest?** It does, since it has the latest
   `reported_at`. It's never fresh, so it can't make the laptop compliant or in grace. But if it's
   good, a laptop that today's line would block is unknown. The alternative is to rank it last.
-- **Should the notice say that restoring an exception is enough?** It lists those steps and then the
-  check's own fix, and doesn't say that either will do. Doing both is safe for the standing.
 
 ## Rules that must always hold
 1. A stale report never shows my laptop as compliant, or in grace.
@@ -21,6 +19,8 @@
    fresh report alone would.
 9. A check's own fix never makes another check worse without warning me.
 10. My laptop is printed once, and the order of its lines never changes its standing.
+11. If I do the steps that an "Or" line names in place of the fix above it, and the rest of the
+    list, my laptop is compliant.
 
 ## Other rules
 - Every baseline of a laptop's groups applies, so the strictest rule wins and only an exception
@@ -54,6 +54,8 @@
   unless it's blocked.
 - Fixes that are equally urgent are in the order of the policy's checks. The fixes that restore an
   exception come before the check's own fix, and either all of them or that one will do.
+- "Or" lines come after a fix's warnings and advice, in the list's order. A fix that asks for a
+  report, or to ask IT, has none.
 - An exception that hasn't started is shown as not started, even if a safeguard fails.
 - An exception's safeguards are offered as a fix only if it would then cover the check from now on,
   and past its deadline. So one that hasn't started is offered only as a renewal that leaves no gap.

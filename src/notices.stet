@@ -5,6 +5,7 @@ import ./assessments { Assessment }
 import ./changes { Risk }
 import ./findings { Finding }
 import ./fixes { Action, Fix }
+import ./laptops { Name }
 import ./policies { Policy }
 import ./values { Expectation }
 import ./waivers { Review }
@@ -80,6 +81,28 @@ fn fix_lines(policy: Policy, fix: Fix, number: Int, now: Moment) -> List<Text> {
   lines
 }
 
+// Gives "step 1", "steps 1 and 2" or "steps 1, 2 and 3".
+fn steps_text(numbers: [Int]) -> Text {
+  last = numbers[numbers.size - 1]
+  if numbers.size == 1 { return "step {last}" }
+  others = numbers[..numbers.size - 1].map(number => "{number}")
+  "steps {others.join(", ")} and {last}"
+}
+
+// A line for each exception whose steps will do in place of this check's own fix.
+fn alternative_lines(fixes: [Fix], check: Name) -> List<Text> {
+  var steps = Map<Name, List<Int>>()
+  for index, fix in fixes {
+    if fix.action is :restore_safeguard(restore) and restore.covers == check {
+      steps.get_or_insert(restore.exception, []).push(index + 1)
+    }
+  }
+
+  steps.map((exception, numbers) => {
+    "       Or do {steps_text(numbers)} instead, to be covered by {exception}."
+  })
+}
+
 fn review_text(policy: Policy, review: Review) -> Text {
   needs = review.failed_safeguards
     .map(rule => "{policy.check(rule.check).title} to be {wording(rule.expected)}")
@@ -143,6 +166,9 @@ pub fn notice(policy: Policy, assessment: Assessment) -> Text {
   if not assessment.fixes.is_empty() { lines.push("  To do:") }
   for index, fix in assessment.fixes {
     lines.append(fix_lines(policy, fix, index + 1, assessment.judged_at))
+    if fix.action is :change(change) {
+      lines.append(alternative_lines(assessment.fixes, change.check))
+    }
   }
 
   if not assessment.findings.is_empty() { lines.push("  Checks:") }

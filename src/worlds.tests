@@ -433,7 +433,7 @@ fn expect_alternatives_to_do(world: World, edit rng: Rng) -> Int {
 test "the notice names each way round a check's own fix, and each makes the laptop compliant" {
   set_time_limit(120s)
   var rng = random.new(2027), followed = 0
-  for _ in 0..3000 {
+  for _ in 0..4000 {
     followed += expect_alternatives_to_do(world_with_offer(edit rng), edit rng)
   }
 
