@@ -150,6 +150,18 @@ test "only a fix that sets or updates the check has steps that will do instead" 
     """
 }
 
+test "a good value that's stale needs just a fresh report, though its exception has lapsed" {
+  laptop = reporting(6, `{"firewall": true, "vpn": false}`)
+  expect notice_for(excepting([("E1", [vpn_on()])]), laptop) == """
+    L1: unknown
+      To do:
+        1. Now: Send a fresh report that includes Firewall.
+      Checks:
+        unknown   Firewall: true (stale)
+                  exception E1 has lapsed: it needs VPN to be true
+    """
+}
+
 test "each state of an exception is explained" {
   (reported, starts, expires, words) = each(
     (10, 1, 15, "is active until 2027-01-15 00:00 UTC"),

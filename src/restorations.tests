@@ -43,8 +43,8 @@ fn company(take exceptions: List<Exception>, firewall_due: Int = 1) -> Definitio
 }
 
 // The steps that are offered on January 10, each with the id of its exception.
-fn offered(take definition: Definition, values: Str) -> List<(Name, Rule)> {
-  assess(Policy(definition), reporting(10, values), january(10)).fixes.filter_map(fix => {
+fn offered(take definition: Definition, values: Str, reported: Int = 10) -> List<(Name, Rule)> {
+  assess(Policy(definition), reporting(reported, values), january(10)).fixes.filter_map(fix => {
     :restore_safeguard(restore) = fix.action else return none
     (restore.exception, restore.safeguard)
   })
@@ -152,4 +152,20 @@ test "a step doesn't lapse the exception for a fact that can't be reported, howe
   laptop = reporting(each(10, 2), `{"firewall": false, "vpn": false}`)
   expect not assess(policy, laptop, january(10)).fixes
     .any(fix => fix.action is :restore_safeguard(_))
+}
+
+test "an exception is offered unless its check's value is good, whatever the report's date" {
+  definition = company([exception("E1", [vpn_on()])], firewall_due: each(1, 20))
+  reported = each(2, 10, 11)
+  expect offered(definition, `{"firewall": true, "vpn": false}`, reported) == []
+  for values in [both_off, `{"firewall": "on", "vpn": false}`, `{"vpn": false}`] {
+    expect offered(definition, values, reported) == [("E1", vpn_on())]
+  }
+}
+
+test "an exception that isn't needed doesn't keep another from being offered" {
+  vpn_off = rule("vpn", :equals(false))
+  needed = Exception { ..exception("E2", [vpn_off]), check: "lock" }
+  definition = company([exception("E1", [vpn_on()]), needed])
+  expect offered(definition, `{"firewall": true, "lock": 60}`, reported: 2) == [("E2", vpn_off)]
 }
