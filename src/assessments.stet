@@ -8,7 +8,7 @@ import ./laptops { Laptop, Name }
 import ./policies { Policy }
 import ./restorations { is_timely, restorations }
 import ./terms {
-  has_deadline, has_fresh_report, has_fresh_value, has_missed, has_status, is_acceptable,
+  has_deadline, has_fresh_report, has_fresh_value, has_good_value, has_missed, has_status, is_acceptable,
   is_applicable, is_excused, is_relied_on, is_satisfied, is_target, is_within_policy, meets,
   meets_demands, needs_change,
 }
@@ -204,6 +204,15 @@ pub fn assess(policy: Policy, laptop: Laptop, now: Moment) -> Assessment {
   claim every fix in result.fixes {
     if fix.action is :restore_safeguard(step) {
       is_timely(definition, laptop, step.exception, step.covers, now)
+    }
+  }
+
+  // Nor one for a check whose value is good.
+  claim every fix in result.fixes {
+    if fix.action is :restore_safeguard(step) {
+      every check in definition.checks {
+        if check.id == step.covers { not has_good_value(definition, laptop, check, now) }
+      }
     }
   }
 

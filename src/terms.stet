@@ -223,6 +223,16 @@ pub spec fn needs_change(
   any due: Moment { breaks_demand(definition, laptop, check, now, due) }
 }
 
+// Whether a value was reported and meets every demand, fresh or not.
+pub spec fn has_good_value(
+  definition: Definition,
+  laptop: Laptop,
+  check: Check,
+  now: Moment,
+) -> Bool {
+  reported_value(laptop, check) is not none and not needs_change(definition, laptop, check, now)
+}
+
 // Whether a fresh value meets every demand.
 pub spec fn is_satisfied(
   definition: Definition,

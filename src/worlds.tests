@@ -7,7 +7,7 @@ import ./findings { Finding, Standing, Status }
 import ./fixes { Action }
 import ./helpers { january }
 import ./laptops { Fact, Laptop, Name, Report }
-import ./model { Need, Reading, Team, Topic, World, some_patch, some_world, today }
+import ./model { Need, Pass, Reading, Team, Topic, World, some_patch, some_world, today }
 import ./notices { notice }
 import ./policies { Policy }
 import ./restorations { Restore }
@@ -379,6 +379,31 @@ test "restoring an exception will do, and does no harm, in new worlds" (seed: u3
   expect_restoring_to_do_no_harm(world, edit rng)
   expect_restoring_to_be_no_worse_than_reporting(world, edit rng)
   _ = expect_either_fix_to_do(world, edit rng)
+}
+
+// Whether the exception has lapsed, and the value that it would cover is good.
+fn is_needless(world: World, pass: Pass) -> Bool {
+  world.value(pass.topic) is not none
+    and world.missed(pass.topic).is_empty()
+    and not pass.safeguards.all(need => world.meets(need))
+}
+
+fn expect_needless_exceptions_to_be_ignored(world: World) {
+  passes = world.passes.map(pass => Pass {
+    ..pass,
+    is_mine: pass.is_mine and not is_needless(world, pass),
+  })
+
+  expect assessed(world).fixes == assessed(World { ..world, passes }).fixes
+}
+
+test "a lapsed exception for a good value makes no difference to the fixes" {
+  for_each_world((world, _) => expect_needless_exceptions_to_be_ignored(world))
+}
+
+test "a lapsed exception for a good value makes no difference in new worlds" (seed: u32) {
+  var rng = random.new(seed)
+  expect_needless_exceptions_to_be_ignored(world_with_offer(edit rng))
 }
 
 // What an "Or" line says. The fixes are numbered as in the notice.
