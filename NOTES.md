@@ -4,6 +4,9 @@
 - **Should a report from the future count as a laptop's latest?** It does, since it has the latest
   `reported_at`. It's never fresh, so it can't make the laptop compliant or in grace. But if it's
   good, a laptop that today's line would block is unknown. The alternative is to rank it last.
+- **Should a stale good value's report include the safeguards of an exception that hasn't lapsed?**
+  It's still asked to. That exception isn't offered, but it's in use, and would cover the check if
+  the value had gone bad since. The alternative is to ask for the check's own fact alone.
 
 ## Rules that must always hold
 1. A stale report never shows my laptop as compliant, or in grace.
@@ -59,6 +62,9 @@
 - An exception that hasn't started is shown as not started, even if a safeguard fails.
 - An exception's safeguards are offered as a fix only if it would then cover the check from now on,
   and past its deadline. So one that hasn't started is offered only as a renewal that leaves no gap.
+- No exception is offered for a check whose reported value meets all its rules and updates, fresh or
+  not, and its safeguards aren't asked for. The finding still shows that it has lapsed. A fact that's
+  missing or unreadable does get offers.
 - A fix that restores a safeguard asks for a value that also meets that check's own rules, unless
   it's the check that's covered, and every safeguard that's in use or offered. If there's no such
   value, the exception isn't offered. Of two that can't both be restored, the first is.

@@ -8,9 +8,9 @@ import ./laptops { Laptop, Name }
 import ./policies { Policy }
 import ./restorations { is_timely, restorations }
 import ./terms {
-  has_deadline, has_fresh_report, has_fresh_value, has_good_value, has_missed, has_status, is_acceptable,
-  is_applicable, is_excused, is_relied_on, is_satisfied, is_target, is_within_policy, meets,
-  meets_demands, needs_change,
+  has_deadline, has_fresh_report, has_fresh_value, has_good_value, has_missed, has_status,
+  is_acceptable, is_applicable, is_excused, is_relied_on, is_satisfied, is_target, is_within_policy,
+  meets, meets_demands, needs_change,
 }
 import ./values { Value }
 

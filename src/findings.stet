@@ -5,8 +5,8 @@ import ./evidence { Evidence, Freshness, gather }
 import ./laptops { Laptop, Name }
 import ./policies { Policy }
 import ./terms {
-  breaks_demand, has_cover, has_deadline, has_fresh_value, has_missed, has_status, is_acceptable,
-  is_applicable, is_excused, is_satisfied, is_target, needs_change,
+  breaks_demand, has_cover, has_deadline, has_fresh_value, has_good_value, has_missed, has_status,
+  is_acceptable, is_applicable, is_excused, is_satisfied, is_target, needs_change,
 }
 import ./values { Expectation, strictest }
 import ./waivers { Review, Waiver, end_of_cover, waivers_for }
@@ -43,6 +43,11 @@ pub data Finding {
 pub data Unmet { source: Name, expected: Expectation, due: Moment }
 
 pub Finding is Json { writes_null = true }
+
+// Whether a value was reported and meets every demand, fresh or not.
+internal fn Finding.is_good(self) -> Bool {
+  @freshness is not :missing | :unreadable and @unmet.is_empty()
+}
 
 // All that the check's status depends on, at any moment.
 data Case {
@@ -154,6 +159,10 @@ pub fn judge(policy: Policy, check: Check, laptop: Laptop, now: Moment) -> Findi
   claim if result is some(finding) { is_target(definition, laptop, check, now, finding.expected) }
   claim if result is some(finding) {
     finding.unmet.is_empty() == not needs_change(definition, laptop, check, now)
+  }
+
+  claim if result is some(finding) {
+    finding.is_good() == has_good_value(definition, laptop, check, now)
   }
 
   claim if result is some(finding) {

@@ -146,7 +146,9 @@ pub fn World.value(self, topic: Topic) -> Int? {
   if @reported is none { none } else { (try @readings.get(topic)).value }
 }
 
-pub fn World.meets(self, need: Need) -> Bool { @value(need.topic) is some(n) and need.allowed.has(n) }
+pub fn World.meets(self, need: Need) -> Bool {
+  @value(need.topic) is some(n) and need.allowed.has(n)
+}
 
 fn World.is_young(self, topic: Topic, age: Int) -> Bool {
   for layer in @layers {

@@ -142,7 +142,13 @@ fn steps_for(offers: [Offer], in_use: [Cover], findings: [Finding]) -> List<Rest
   steps
 }
 
-// If two exceptions can't both be restored, the first is offered.
+// Whether the check with this id has a finding whose value is bad, missing or unreadable.
+pub spec fn needs_cover(findings: [Finding], check: Name) -> Bool {
+  any finding in findings { finding.check == check and not finding.is_good() }
+}
+
+// A good value needs no exception, even if it's stale. If two exceptions can't both be restored,
+// the first is offered.
 pub fn restorations(
   policy: Policy,
   laptop: Laptop,
@@ -155,11 +161,14 @@ pub fn restorations(
       and is_timely(policy.definition, laptop, step.exception, step.covers, now)
   }
 
+  claim every step in result.steps { needs_cover(findings, step.covers) }
+
   var candidates = List<Offer>()
   for finding in findings {
     invariant are_timely(candidates, policy.definition, laptop, now)
+    invariant every offer in candidates { needs_cover(findings, offer.covers) }
 
-    if finding.status is :passed or finding.exceptions.is_empty() { continue }
+    if finding.is_good() or finding.exceptions.is_empty() { continue }
     waivers = waivers_for(policy, policy.check(finding.check), laptop)
     own = offers_for(finding, waivers, now)
     prove every offer in own {
@@ -172,6 +181,7 @@ pub fn restorations(
   var offers = List<Offer>(), steps = List<Restore>()
   for candidate in candidates {
     invariant are_timely(offers, policy.definition, laptop, now)
+    invariant every offer in offers { needs_cover(findings, offer.covers) }
 
     offers.push(candidate)
     match steps_for(offers, in_use, findings) {
