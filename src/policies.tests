@@ -41,3 +41,10 @@ test "two exceptions can't have one id" {
   exceptions: List<Exception> = [lock_exception("EX-1", 1, 9), lock_exception("EX-1", 9, 12)]
   expect Policy(Definition { ..office(), exceptions }) fails :repeated_id("EX-1")
 }
+
+test "looking up a check says when there's no such check" {
+  policy = Policy(office())
+  found: Check? = policy.check("firewall")
+  missing: Check? = policy.check("bluetooth")
+  expect found == firewall() and missing is none
+}

@@ -1,5 +1,6 @@
 #!/bin/sh
 # Adds the library to another program, as a user would, and runs README.md's example there.
+# That program also looks up a check that the policy has, and one that it doesn't.
 set -e
 
 library=$(cd "$(dirname "$0")/.." && pwd)
@@ -20,10 +21,19 @@ const policy_file: Str = embed "policy.json"
 const laptop_file: Str = embed "laptop.json"
 
 fn main() {
+  policy = Policy.from_json(policy_file)
+  for id in ["firewall", "bluetooth"] {
+    check: standing.Check? = policy.check(id)
+    Console.print(check?.title else "no such check")
+  }
+
   noon = Moment.from_seconds(1_799_323_200)  // This is on 2027-01-07.
   Console.print(warning(policy_file, laptop_file, noon) else "nothing to fix")
 }
 END
 
 stet run > out
-sed -n '/^bo-mac/,/^$/p' "$library/example/notices.txt" | diff - out
+{
+  printf 'Firewall\nno such check\n'
+  sed -n '/^bo-mac/,/^$/p' "$library/example/notices.txt"
+} | diff - out
