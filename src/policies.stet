@@ -145,6 +145,8 @@ internal fn Policy.exceptions_for(self, check: Check, laptop: Laptop) -> List<Ex
 
 // Looks up an id that the policy itself gave.
 pub fn Policy.check(self, id: Str) -> read Check {
+  claim never panics
+
   @definition.check_named(id) else panic("a valid policy names only its own checks")
 }
 
