@@ -36,7 +36,7 @@ fn covers_of(policy: Policy, laptop: Laptop, finding: Finding, now: Moment) -> L
   claim has_all_for(result, finding, policy.definition, laptop, now)
 
   if finding.status is :passed { return [] }
-  waivers = waivers_for(policy, policy.check(finding.check), laptop)
+  waivers = waivers_for(policy, policy.own_check(finding.check), laptop)
 
   // An unknown fact has no deadline, but a fresh report would bring back the exceptions it has.
   needed_until = max(finding.deadline else now, end_of_cover(waivers, now))

@@ -29,7 +29,7 @@ fn wording(expected: Expectation) -> Text {
 
 fn instruction(policy: Policy, check: Str, expected: Expectation) -> Text {
   verb = if expected is :min_version(_) { "Update" } else { "Set" }
-  "{verb} {policy.check(check).title} to {wording(expected)}"
+  "{verb} {policy.own_check(check).title} to {wording(expected)}"
 }
 
 fn action_text(policy: Policy, action: Action) -> Text {
@@ -37,14 +37,14 @@ fn action_text(policy: Policy, action: Action) -> Text {
     :change(change) => "{instruction(policy, change.check, change.expected)}."
     :restore_safeguard(restore) => {
       step = instruction(policy, restore.safeguard.check, restore.safeguard.expected)
-      "{step}, so that {restore.exception} can cover {policy.check(restore.covers).title}."
+      "{step}, so that {restore.exception} can cover {policy.own_check(restore.covers).title}."
     }
     :send_report(facts) => {
-      titles = facts.checks.map(id => policy.check(id).title)
+      titles = facts.checks.map(id => policy.own_check(id).title)
       "Send a fresh report that includes {titles.join(", ")}."
     }
     :resolve_conflict(conflict) => {
-      title = policy.check(conflict.check).title
+      title = policy.own_check(conflict.check).title
       "Ask IT about {title}, since its rules contradict each other: {conflict.sources.join(", ")}."
     }
     :review_groups => "Ask IT to review this laptop's groups."
@@ -52,7 +52,7 @@ fn action_text(policy: Policy, action: Action) -> Text {
 }
 
 fn risk_text(policy: Policy, risk: Risk) -> Text {
-  exception = "{risk.exception}, which covers {policy.check(risk.covers).title}"
+  exception = "{risk.exception}, which covers {policy.own_check(risk.covers).title}"
   match risk.kept_by {
     some(expected) => "To keep {exception}, set it to {wording(expected)}."
     none => "This ends {exception}, so fix both at once."
@@ -72,8 +72,8 @@ fn fix_lines(policy: Policy, fix: Fix, number: Int, now: Moment) -> List<Text> {
   }
 
   advice = match fix.action {
-    :change(change) => policy.check(change.check).advice
-    :restore_safeguard(restore) => policy.check(restore.safeguard.check).advice
+    :change(change) => policy.own_check(change.check).advice
+    :restore_safeguard(restore) => policy.own_check(restore.safeguard.check).advice
     :send_report(_) | :resolve_conflict(_) | :review_groups => none
   }
 
@@ -105,7 +105,7 @@ fn alternative_lines(fixes: [Fix], check: Name) -> List<Text> {
 
 fn review_text(policy: Policy, review: Review) -> Text {
   needs = review.failed_safeguards
-    .map(rule => "{policy.check(rule.check).title} to be {wording(rule.expected)}")
+    .map(rule => "{policy.own_check(rule.check).title} to be {wording(rule.expected)}")
     .join(", and ")
 
   match review.state {
@@ -130,7 +130,7 @@ fn reported_text(finding: Finding) -> Text {
 fn finding_lines(policy: Policy, finding: Finding) -> List<Text> {
   status = finding.status.name.replace("_", " ").pad_end(8)
   var lines: List<Text> = [
-    "    {status}  {policy.check(finding.check).title}: {reported_text(finding)}",
+    "    {status}  {policy.own_check(finding.check).title}: {reported_text(finding)}",
   ]
   indent = " ".repeat(14)
   for unmet in finding.unmet {
@@ -148,7 +148,7 @@ fn summary_lines(policy: Policy, assessment: Assessment) -> List<Text> {
   var lines: List<Text> = ["{assessment.laptop}: {assessment.standing.label}"]
   if assessment.next_deadline is some(deadline) {
     label = if deadline.at <= assessment.judged_at { "Missed deadline" } else { "Next deadline" }
-    lines.push("  {label}: {when(deadline.at)}, for {policy.check(deadline.check).title}")
+    lines.push("  {label}: {when(deadline.at)}, for {policy.own_check(deadline.check).title}")
   }
 
   if assessment.report_by is some(moment) {

@@ -143,11 +143,18 @@ internal fn Policy.exceptions_for(self, check: Check, laptop: Laptop) -> List<Ex
   exceptions.filter(exception => exception.check == check.id)
 }
 
-// Looks up an id that the policy itself gave.
-pub fn Policy.check(self, id: Str) -> read Check {
+// Returns none if the policy has no such check.
+pub fn Policy.check(self, id: Str) -> read Check? {
   claim never panics
+  claim (result is not none) == any check in @definition.checks { check.id == id }
+  claim if result is some(check) { check.id == id and @definition.checks.has(check) }
 
-  @definition.check_named(id) else panic("a valid policy names only its own checks")
+  @definition.check_named(id)
+}
+
+// Looks up an id that the policy itself gave.
+internal fn Policy.own_check(self, id: Str) -> read Check {
+  @check(id) else panic("a valid policy names only its own checks")
 }
 
 // The shortest of the check's own age limit and those of the laptop's baselines.

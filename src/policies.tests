@@ -44,7 +44,5 @@ test "two exceptions can't have one id" {
 
 test "looking up a check says when there's no such check" {
   policy = Policy(office())
-  found: Check? = policy.check("firewall")
-  missing: Check? = policy.check("bluetooth")
-  expect found == firewall() and missing is none
+  expect policy.check("firewall") == firewall() and policy.check("bluetooth") is none
 }

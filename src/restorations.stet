@@ -169,10 +169,10 @@ pub fn restorations(
     invariant every offer in candidates { needs_cover(findings, offer.covers) }
 
     if finding.is_good() or finding.exceptions.is_empty() { continue }
-    waivers = waivers_for(policy, policy.check(finding.check), laptop)
+    waivers = waivers_for(policy, policy.own_check(finding.check), laptop)
     own = offers_for(finding, waivers, now)
     prove every offer in own {
-      could_cover(policy.definition, laptop, policy.check(finding.check), now, offer.exception)
+      could_cover(policy.definition, laptop, policy.own_check(finding.check), now, offer.exception)
     }
 
     candidates.append(own)

@@ -40,7 +40,7 @@ pub data Review {
 pub Review is Json
 
 fn examine(policy: Policy, rule: Rule, laptop: Laptop) -> Safeguard {
-  Safeguard { rule, evidence: gather(policy, policy.check(rule.check), laptop) }
+  Safeguard { rule, evidence: gather(policy, policy.own_check(rule.check), laptop) }
 }
 
 // Whether this has that exception's id and safeguards.
