@@ -83,10 +83,9 @@ fn fix_lines(policy: Policy, fix: Fix, number: Int, now: Moment) -> List<Text> {
 
 // Gives "step 1", "steps 1 and 2" or "steps 1, 2 and 3".
 fn steps_text(numbers: [Int]) -> Text {
-  last = numbers[numbers.size - 1]
-  if numbers.size == 1 { return "step {last}" }
-  others = numbers[..numbers.size - 1].map(number => "{number}")
-  "steps {others.join(", ")} and {last}"
+  list = numbers.map(number => "{number}").join(", ")
+  (others, last) = list.cut_last(',')
+  if last is some(number) { "steps {others} and {number.trim()}" } else { "step {list}" }
 }
 
 // A line for each exception whose steps will do in place of this check's own fix.
