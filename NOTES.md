@@ -81,3 +81,4 @@
 - A line that's set aside is named even if `--laptop` asks for another laptop. These come after the
   lines that couldn't be read, a laptop at a time.
 - If reading the laptops fails partway, none is printed, as a later report may have been missed.
+- Times are compared to the microsecond, so two reports that are closer than that can tie.

@@ -11,6 +11,7 @@ import time
 LAPTOPS = int(sys.argv[1]) if len(sys.argv) > 1 else 20_000
 SETTINGS, TEAMS, UPDATES = 50, 100, 200
 PAST, TODAY, FUTURE = "2026-12-01T00:00:00Z", "2027-01-07T00:00:00Z", "2027-02-01T00:00:00Z"
+YESTERDAY = "2027-01-06T00:00:00Z"
 
 # Laptop n is of the kind n % 6: its lock, its OS, the date of its report, and then its standing.
 KINDS = [
@@ -57,25 +58,49 @@ os.chdir(scratch.name)
 with open("policy.json", "w") as out:
     json.dump(policy, out)
 
-with open("laptops.jsonl", "w") as out:
-    for n in range(LAPTOPS):
-        lock, version, reported_at, _ = KINDS[n % 6]
-        facts = {f"setting{i}": {"value": 1} for i in range(SETTINGS)}
-        facts.update(setting0={"value": lock}, os={"value": f"1.{version}"})
-        groups = [f"team{(n + i) % TEAMS}" for i in range(3)]
-        report = {"reported_at": reported_at, "facts": facts}
-        print(json.dumps({"id": f"laptop{n}", "groups": groups, "report": report}), file=out)
 
-started = time.monotonic()
-command = [os.environ["PROGRAM"], "policy.json", "laptops.jsonl", "--at", TODAY, "--json"]
-judged = 0
-with subprocess.Popen(command, stdout=subprocess.PIPE) as program:
-    for n, line in enumerate(program.stdout):
-        assessment = json.loads(line)
-        assert assessment["laptop"] == f"laptop{n}"
-        assert assessment["standing"] == KINDS[n % 6][3], assessment
-        assert len(assessment["findings"]) == SETTINGS + 1
-        judged += 1
+def line_for(n, lock, version, reported_at):
+    facts = {f"setting{i}": {"value": 1} for i in range(SETTINGS)}
+    facts.update(setting0={"value": lock}, os={"value": f"1.{version}"})
+    groups = [f"team{(n + i) % TEAMS}" for i in range(3)]
+    report = {"reported_at": reported_at, "facts": facts}
+    return json.dumps({"id": f"laptop{n}", "groups": groups, "report": report}) + "\n"
 
-assert program.returncode == 0 and judged == LAPTOPS
-print(f"judged {judged} laptops in {time.monotonic() - started:.1f} s")
+
+def run(lines, exit_code):
+    with open("laptops.jsonl", "w") as out:
+        out.writelines(lines)
+
+    started = time.monotonic()
+    command = [os.environ["PROGRAM"], "policy.json", "laptops.jsonl", "--at", TODAY, "--json"]
+    judged = 0
+    with open("errors", "w") as errors:
+        with subprocess.Popen(command, stdout=subprocess.PIPE, stderr=errors) as program:
+            for n, line in enumerate(program.stdout):
+                assessment = json.loads(line)
+                assert assessment["laptop"] == f"laptop{n}"
+                assert assessment["standing"] == KINDS[n % 6][3], assessment
+                assert len(assessment["findings"]) == SETTINGS + 1
+                judged += 1
+
+    with open("errors") as errors:
+        complaints = errors.readlines()
+
+    assert program.returncode == exit_code and judged == LAPTOPS, complaints[:5]
+    assert len(complaints) == len(lines) - LAPTOPS
+    assert all("was set aside" in line for line in complaints)
+    print(f"judged {judged} laptops on {len(lines)} lines in {time.monotonic() - started:.1f} s")
+
+
+fleet = [line_for(n, *KINDS[n % 6][:3]) for n in range(LAPTOPS)]
+run(fleet, exit_code=0)
+
+# Every laptop is first listed with a good report from yesterday, or none if its own is older. One
+# that's blocked also has many good reports from the same moment as its bad one.
+older = [
+    json.dumps({"id": f"laptop{n}", "groups": []}) + "\n" if KINDS[n % 6][2] == PAST
+    else line_for(n, 5, UPDATES, YESTERDAY)
+    for n in range(LAPTOPS)
+]
+ties = [line_for(2, 5, UPDATES, TODAY)] * (LAPTOPS // 10)
+run(older + ties + fleet, exit_code=2)
