@@ -63,8 +63,8 @@
 - An exception's safeguards are offered as a fix only if it would then cover the check from now on,
   and past its deadline. So one that hasn't started is offered only as a renewal that leaves no gap.
 - No exception is offered for a check whose reported value meets all its rules and updates, fresh or
-  not, and its safeguards aren't asked for. The finding still shows that it has lapsed. A fact that's
-  missing or unreadable does get offers.
+  not, and its safeguards aren't asked for. The finding still shows that it has lapsed. A fact
+  that's missing or unreadable does get offers.
 - A fix that restores a safeguard asks for a value that also meets that check's own rules, unless
   it's the check that's covered, and every safeguard that's in use or offered. If there's no such
   value, the exception isn't offered. Of two that can't both be restored, the first is.

@@ -41,6 +41,8 @@ fn covers_of(policy: Policy, laptop: Laptop, finding: Finding, now: Moment) -> L
   // An unknown fact has no deadline, but a fresh report would bring back the exceptions it has.
   needed_until = max(finding.deadline else now, end_of_cover(waivers, now))
   needed = waivers.filter(waiver => waiver.covers_some_of(now, needed_until))
+
+  // An exception that's in force now is always among those that are needed.
   prove every waiver in waivers {
     if waiver.covers(now) { needed.has(waiver) }
   }

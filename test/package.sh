@@ -22,7 +22,9 @@ const laptop_file: Str = embed "laptop.json"
 
 fn main() {
   policy = Policy.from_json(policy_file)
-  for id in ["firewall", "bluetooth"] { Console.print(policy.check(id)?.title else "no such check") }
+  for id in ["firewall", "bluetooth"] {
+    Console.print(policy.check(id)?.title else "no such check")
+  }
 
   noon = Moment.from_seconds(1_799_323_200)  // This is on 2027-01-07.
   Console.print(warning(policy_file, laptop_file, noon) else "nothing to fix")
