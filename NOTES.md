@@ -1,14 +1,15 @@
 # Notes
 
 ## Open questions about the spec
-- **Should a report from the future count as a laptop's latest?** It does, since it has the latest
-  `reported_at`. It's never fresh, so it can't make the laptop compliant or in grace. But if it's
-  good, a laptop that today's line would block is unknown. The alternative is to rank it last.
-- **Should a stale good value's report include the safeguards of an exception that hasn't lapsed?**
-  It's still asked to. That exception isn't offered, but it's in use, and would cover the check if
-  the value had gone bad since. The alternative is to ask for the check's own fact alone.
+- **Should a change to `grace_hours` reach a grace that has begun?** It doesn't. The end that the
+  employee was told stays, even if the field is taken out. The alternative is to work the end out
+  from today's policy, so that IT could cut it short or extend it.
+- **Should a line that ties, but is set aside, count toward the record?** It doesn't, as only the
+  judged line is saved. So if two lines tie with the same standing and different bad values, their
+  order decides which is remembered, and that can show in a later run.
 
 ## Rules that must always hold
+These hold with a record or without one. The last two are about a laptop whose record is saved.
 1. A stale report never shows my laptop as compliant, or in grace.
 2. An exception covers me only between its dates, and only while every safeguard that it relies on
    is seen to hold.
@@ -24,14 +25,26 @@
 10. My laptop is printed once, and the order of its lines never changes its standing.
 11. If I do the steps that an "Or" line names in place of the fix above it, and the rest of the
     list, my laptop is compliant.
+12. Once a check has blocked me, only a fresh value, an exception, or a change to the policy or my
+    groups lifts the block.
+13. A check's grace begins at most once in 30 days, and neither judging again nor another report
+    moves its end.
 
 ## Other rules
 - Every baseline of a laptop's groups applies, so the strictest rule wins and only an exception
   loosens one. A baseline also wins over an exception's safeguard, and such a policy is accepted.
-- Grace is the time before a deadline that the policy gives. A setting that goes wrong after its
-  baseline's deadline blocks the laptop at once.
-- A stale bad value still blocks. A new report that leaves the fact out makes it unknown, as nothing
-  is remembered, so whoever grants access shouldn't treat unknown as compliant.
+- Grace is the time before a deadline, which the policy gives or a slip moves. Without a record or
+  `grace_hours`, a setting that goes wrong after its baseline's deadline blocks the laptop at once.
+- Only a check's first bad value since it last passed can begin grace. That may be a stale one, one
+  that an exception covers, or a kept one that a new policy or group has made bad. If it begins
+  none, the check has to pass again first. Being waived, or good but stale, isn't passing.
+- Whether a baseline is due soon enough to begin grace, and whether a kept value or the report's own
+  is due first, both go by the dates as grace has moved them.
+- A stale bad value still blocks, and with a record so does one that a new report leaves out.
+  Without a record that's unknown, so whoever grants access shouldn't treat unknown as compliant.
+- A kept value that's good, or is no longer of its check's kind, is neither judged nor shown.
+- If an exception covers a kept bad value, and the report has no readable one, the fixes also ask
+  for a report of it. Changing the setting alone would leave the bad value in the record.
 - A lapse isn't permanent. An unexpired exception counts again once its safeguards hold.
 - When a check's own fix has to end an exception, it warns that both checks have to be fixed at
   once. The covered check keeps its own date.
@@ -65,6 +78,7 @@
 - No exception is offered for a check whose reported value meets all its rules and updates, fresh or
   not, and its safeguards aren't asked for. The finding still shows that it has lapsed. A fact
   that's missing or unreadable does get offers.
+- A stale good value's next report is asked for the safeguards of an exception that's in use.
 - A fix that restores a safeguard asks for a value that also meets that check's own rules, unless
   it's the check that's covered, and every safeguard that's in use or offered. If there's no such
   value, the exception isn't offered. Of two that can't both be restored, the first is.
@@ -80,5 +94,8 @@
 - An exception for a laptop that isn't in the file is ignored.
 - A line that's set aside is named even if `--laptop` asks for another laptop. These come after the
   lines that couldn't be read, a laptop at a time.
+- A repeated laptop's lines from the future tie with each other, and with its latest report that
+  isn't. A line with no report never ties with one that has a report.
 - If reading the laptops fails partway, none is printed, as a later report may have been missed.
+  Nothing is saved then, or when `--laptop` names a laptop that isn't in the file.
 - Times are compared to the microsecond, so two reports that are closer than that can tie.
