@@ -11,6 +11,19 @@ spec fn is_newer(line: Line, other: Line) -> Bool {
     }
 }
 
+spec fn is_from_future(line: Line, now: Moment) -> Bool {
+  line.laptop.report is some(report) and report.reported_at > now
+}
+
+// Whether no line is newer than this one, or it has a report and only lines from the future are.
+spec fn is_tied(line: Line, lines: [Line], now: Moment) -> Bool {
+  every other in lines {
+    if is_newer(other, line) {
+      line.laptop.report is not none and is_from_future(other, now)
+    }
+  }
+}
+
 spec fn is_worse(standing: Standing, other: Standing) -> Bool {
   match standing {
     :blocked => other is not :blocked
@@ -22,22 +35,28 @@ spec fn is_worse(standing: Standing, other: Standing) -> Bool {
 
 fn Line.reported_at(self) -> Moment? { @laptop.report?.reported_at }
 
-// Returns the index of the line with the latest report. Of those that tie, it's the first with the
-// worst standing.
+// Returns the index of the line with the latest report. Those from the future tie with each other,
+// and with the latest that isn't. Of those that tie, it's the first with the worst standing.
 pub fn line_to_judge(policy: Policy, lines: [Line], now: Moment) -> Int {
   require not lines.is_empty()
   claim 0 <= result < lines.size
-  claim every line in lines { not is_newer(line, lines[result]) }
+  claim is_tied(lines[result], lines, now)
   claim every at, line in lines {
-    if not is_newer(lines[result], line) {
+    if is_tied(line, lines, now) {
       standing = assess(policy, line.laptop, now).standing
       judged = assess(policy, lines[result].laptop, now).standing
       is_worse(judged, standing) or (judged == standing and result <= at)
     }
   }
 
-  latest = lines.filter_map(line => line.reported_at()).max()
-  tied = List.filled_by(lines.size, at => at).filter(at => lines[at].reported_at() == latest)
+  has_report = lines.any(line => line.laptop.report is not none)
+  latest = lines.filter_map(line => line.reported_at()).filter(sent => sent <= now).max()
+  tied = List.filled_by(lines.size, at => at).filter(at => match lines[at].reported_at() {
+    some(sent) => sent > now or sent == latest
+    none => not has_report
+  })
+
+  prove every at, line in lines { tied.has(at) == is_tied(line, lines, now) }
 
   // Judging is slow, so a laptop is judged here only to break a tie.
   if tied is [only] { return only }

@@ -166,11 +166,30 @@ test "of two reports from one moment, the worse is judged" with scenarios {
   with_tool(() => { expect headlines(run_on(lines)) == ["L1: blocked"] })
 }
 
+const future = "2027-01-20T00:00:00Z"
+
+test "a report from the future ties with the latest one that isn't" with scenarios {
+  (later, current, headline) =
+    each((true, false, "L1: blocked"), (false, true, "L1: blocked"), (true, true, "L1: unknown"))
+  lines = [reporting("L1", future, later), reporting("L1", today, current)]
+  with_tool(() => {
+    expect headlines(run_on(lines)) == [headline]
+    expect headlines(run_on(lines.reversed())) == [headline]
+  })
+}
+
 // A drawn line, whose `sent` is its place in `report_times`, or -1 if it has no report.
 data Drawn { id: Text, sent: Int, firewall: Bool, is_finance: Bool }
 
-// These are in order. The first is stale, and the last is in the future.
-const report_times: List<Text> = ["2027-01-01T00:00:00Z", yesterday, today, "2027-01-08T00:00:00Z"]
+// These are in order. The first is stale, the fourth is at noon, and the last two are after it.
+const report_times: List<Text> = [
+  "2027-01-01T00:00:00Z",
+  yesterday,
+  today,
+  "2027-01-07T12:00:00Z",
+  "2027-01-08T00:00:00Z",
+  future,
+]
 
 // These run from worst to best.
 const standings: List<Text> = ["blocked", "unknown", "in grace", "compliant"]
@@ -178,7 +197,7 @@ const standings: List<Text> = ["blocked", "unknown", "in grace", "compliant"]
 fn some_line(edit rng: Rng) -> Drawn {
   Drawn {
     id: "L{rng.below(3)}",
-    sent: [-1, 0, 1, 1, 2, 2, 2, 3][rng.below(8)],
+    sent: [-1, 0, 1, 1, 2, 2, 2, 3, 4, 5][rng.below(10)],
     firewall: rng.below(4) > 0,
     is_finance: rng.below(2) == 0,
   }
@@ -191,17 +210,19 @@ fn Drawn.text(self) -> Text {
 
 fn Drawn.standing(self) -> Str {
   if @sent >= 0 and not @firewall { return "blocked" }
-  if @sent is not 1 | 2 { return "unknown" }
+  if @sent is not 1..=3 { return "unknown" }
   if @is_finance { "in grace" } else { "compliant" }
 }
 
 // The index of the line that the laptop should be judged by.
 fn expected_line(lines: [Drawn], id: Str) -> Int {
-  for sent in reverse -1..report_times.size {
-    for standing in standings {
-      for index, line in lines {
-        if line.id == id and line.sent == sent and line.standing() == standing { return index }
-      }
+  own = lines.filter(line => line.id == id).map(line => line.sent)
+  var tied = own.filter(sent => sent > 3)
+  if own.filter(sent => 0 <= sent <= 3).max() is some(latest) { tied.push(latest) }
+  if tied.is_empty() { tied.push(-1) }
+  for standing in standings {
+    for index, line in lines {
+      if line.id == id and tied.has(line.sent) and line.standing() == standing { return index }
     }
   }
 
