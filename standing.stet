@@ -10,9 +10,11 @@ import ./src/definitions
 import ./src/evidence
 import ./src/findings
 import ./src/fixes
+import ./src/judgments
 import ./src/laptops
 import ./src/notices
 import ./src/policies
+import ./src/records
 import ./src/restorations
 import ./src/values
 import ./src/waivers
@@ -23,6 +25,13 @@ pub fn assess(policy: Policy, laptop: Laptop, now: Moment) -> Assessment {
   claim identical(result, assessments.assess(policy, laptop, now))
 
   assessments.assess(policy, laptop, now)
+}
+
+// Like `assess`, but with the laptop's record if it has one, and also gives its next record. It
+// refuses a record of another laptop, or from after `now`.
+pub fn assess_with_record(policy: Policy, laptop: Laptop, now: Moment, record: Record?) -> Judgment
+    fails Mismatch {
+  judgments.assess_with_record(policy, laptop, now, record)
 }
 
 // Words an assessment for the employee. The policy has to be the one that it was made with.
@@ -66,3 +75,9 @@ pub type Risk = changes.Risk
 pub type Restore = restorations.Restore
 pub type Facts = fixes.Facts
 pub type Conflict = fixes.Conflict
+
+// What `assess_with_record` takes and returns.
+pub type Record = records.Record
+pub type Memory = records.Memory
+pub type Judgment = judgments.Judgment
+pub type Mismatch = judgments.Mismatch

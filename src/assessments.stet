@@ -6,6 +6,7 @@ import ./findings { Finding, Standing, judge }
 import ./fixes { Fix, plan }
 import ./laptops { Laptop, Name }
 import ./policies { Policy }
+import ./records { Record }
 import ./restorations { is_timely, restorations }
 import ./terms {
   has_deadline, has_fresh_report, has_fresh_value, has_good_value, has_missed, has_status,
@@ -60,7 +61,7 @@ fn earliest_deadline(findings: [Finding]) -> Deadline? {
     .min_by(deadline => deadline.at)
 }
 
-fn judge_all(policy: Policy, laptop: Laptop, now: Moment) -> List<Finding> {
+fn judge_all(policy: Policy, laptop: Laptop, now: Moment, record: Record?) -> List<Finding> {
   spec checks = policy.definition.checks
   claim every check in checks {
     result.count(finding => finding.check == check.id)
@@ -68,11 +69,11 @@ fn judge_all(policy: Policy, laptop: Laptop, now: Moment) -> List<Finding> {
   }
 
   claim every finding in result {
-    any check in checks { judge(policy, check, laptop, now) == finding }
+    any check in checks { judge(policy, check, laptop, now, record) == finding }
   }
 
   claim every check in checks {
-    if judge(policy, check, laptop, now) is some(finding) { result.has(finding) }
+    if judge(policy, check, laptop, now, record) is some(finding) { result.has(finding) }
   }
 
   var findings = List<Finding>()
@@ -82,13 +83,13 @@ fn judge_all(policy: Policy, laptop: Laptop, now: Moment) -> List<Finding> {
         == if i < at and is_applicable(policy.definition, laptop, checks[i], now) { 1 } else { 0 }
     }
 
-    if judge(policy, check, laptop, now) is some(finding) { findings.push(finding) }
+    if judge(policy, check, laptop, now, record) is some(finding) { findings.push(finding) }
   }
 
   findings
 }
 
-pub fn assess(policy: Policy, laptop: Laptop, now: Moment) -> Assessment {
+pub fn assess(policy: Policy, laptop: Laptop, now: Moment, record: Record? = none) -> Assessment {
   spec definition = policy.definition
 
   // Every check that applies is listed exactly once, and nothing else is.
@@ -101,12 +102,12 @@ pub fn assess(policy: Policy, laptop: Laptop, now: Moment) -> Assessment {
     any check in definition.checks { check.id == finding.check }
   }
 
-  // Each finding has the status and the deadline that the policy and the report give its check.
+  // Each finding has the status and the deadline that the policy, report and record give its check.
   claim every finding in result.findings {
     every check in definition.checks {
       if check.id == finding.check {
-        has_status(definition, laptop, check, now, finding.status)
-          and has_deadline(definition, laptop, check, now, finding.deadline)
+        has_status(definition, laptop, record, check, now, finding.status)
+          and has_deadline(definition, laptop, record, check, now, finding.deadline)
       }
     }
   }
@@ -118,7 +119,8 @@ pub fn assess(policy: Policy, laptop: Laptop, now: Moment) -> Assessment {
   claim (result.standing is :compliant)
     == (is_within_policy(definition, laptop, now) and every check in definition.checks {
       if is_applicable(definition, laptop, check, now) {
-        is_satisfied(definition, laptop, check, now) or is_excused(definition, laptop, check, now)
+        is_satisfied(definition, laptop, record, check, now)
+          or is_excused(definition, laptop, check, now)
       }
     })
 
@@ -129,7 +131,7 @@ pub fn assess(policy: Policy, laptop: Laptop, now: Moment) -> Assessment {
       and is_within_policy(definition, laptop, now)
       and every check in definition.checks {
         if is_applicable(definition, laptop, check, now) {
-          is_acceptable(definition, laptop, check, now)
+          is_acceptable(definition, laptop, record, check, now)
         }
       })
 
@@ -148,7 +150,7 @@ pub fn assess(policy: Policy, laptop: Laptop, now: Moment) -> Assessment {
   // groups there are.
   claim every check in definition.checks {
     every due: Moment {
-      if has_missed(definition, laptop, check, now, due) {
+      if has_missed(definition, laptop, record, check, now, due) {
         result.standing is :blocked
           and result.next_deadline is some(deadline)
           and deadline.at <= due
@@ -159,7 +161,7 @@ pub fn assess(policy: Policy, laptop: Laptop, now: Moment) -> Assessment {
   // Nothing else blocks it.
   claim if result.standing is :blocked {
     any check in definition.checks {
-      any due: Moment { has_missed(definition, laptop, check, now, due) }
+      any due: Moment { has_missed(definition, laptop, record, check, now, due) }
     }
   }
 
@@ -169,7 +171,7 @@ pub fn assess(policy: Policy, laptop: Laptop, now: Moment) -> Assessment {
     every check in definition.checks {
       if check.id == finding.check {
         is_target(definition, laptop, check, now, finding.expected)
-          and if needs_change(definition, laptop, check, now) {
+          and if needs_change(definition, laptop, record, check, now) {
             any fix in result.fixes {
               fix.action.is_own_fix_for(finding) and fix.deadline == finding.deadline
             }
@@ -183,7 +185,7 @@ pub fn assess(policy: Policy, laptop: Laptop, now: Moment) -> Assessment {
     if fix.action is :change(change) {
       any check in definition.checks {
         check.id == change.check
-          and needs_change(definition, laptop, check, now)
+          and needs_change(definition, laptop, record, check, now)
           and is_target(definition, laptop, check, now, change.expected)
       }
     }
@@ -193,7 +195,8 @@ pub fn assess(policy: Policy, laptop: Laptop, now: Moment) -> Assessment {
   claim every fix in result.fixes {
     if fix.action is :change(change) {
       every exception in definition.exceptions {
-        if exception.check != change.check and is_relied_on(definition, laptop, exception, now) {
+        if exception.check != change.check
+            and is_relied_on(definition, laptop, record, exception, now) {
           change.is_safe_for(exception)
         }
       }
@@ -211,7 +214,7 @@ pub fn assess(policy: Policy, laptop: Laptop, now: Moment) -> Assessment {
   claim every fix in result.fixes {
     if fix.action is :restore_safeguard(step) {
       every check in definition.checks {
-        if check.id == step.covers { not has_good_value(definition, laptop, check, now) }
+        if check.id == step.covers { not has_good_value(definition, laptop, record, check, now) }
       }
     }
   }
@@ -231,13 +234,13 @@ pub fn assess(policy: Policy, laptop: Laptop, now: Moment) -> Assessment {
     }
   }
 
-  findings = judge_all(policy, laptop, now)
+  findings = judge_all(policy, laptop, now, record)
   prove every finding in findings {
     every check in definition.checks {
       if check.id == finding.check {
         is_applicable(definition, laptop, check, now)
           and (finding.status.standing is :compliant | :in_grace)
-            == is_acceptable(definition, laptop, check, now)
+            == is_acceptable(definition, laptop, record, check, now)
       }
     }
   }
@@ -245,7 +248,7 @@ pub fn assess(policy: Policy, laptop: Laptop, now: Moment) -> Assessment {
   prove if has_any(findings, :blocked) or has_any(findings, :unknown) {
     any check in definition.checks {
       is_applicable(definition, laptop, check, now)
-        and not is_acceptable(definition, laptop, check, now)
+        and not is_acceptable(definition, laptop, record, check, now)
     }
   }
 
@@ -256,13 +259,13 @@ pub fn assess(policy: Policy, laptop: Laptop, now: Moment) -> Assessment {
   in_use = covers_in_use(policy, laptop, findings, now)
   prove every check in definition.checks {
     if is_applicable(definition, laptop, check, now)
-        and not is_satisfied(definition, laptop, check, now) {
+        and not is_satisfied(definition, laptop, record, check, now) {
       any finding in findings { finding.check == check.id and finding.status is not :passed }
     }
   }
 
   prove every exception in definition.exceptions {
-    if is_relied_on(definition, laptop, exception, now) {
+    if is_relied_on(definition, laptop, record, exception, now) {
       any cover in in_use { cover.is_for(exception) }
     }
   }
@@ -300,23 +303,29 @@ pub fn assess(policy: Policy, laptop: Laptop, now: Moment) -> Assessment {
 }
 
 // Being in more groups never lifts a block, or makes a laptop that the policy covers compliant.
-pub proof fn more_groups_never_help(policy: Policy, laptop: Laptop, joined: Laptop, now: Moment) {
+pub proof fn more_groups_never_help(
+  policy: Policy,
+  laptop: Laptop,
+  joined: Laptop,
+  now: Moment,
+  record: Record?,
+) {
   require joined.id == laptop.id and identical(joined.report, laptop.report)
   require every group in laptop.groups { joined.groups.has(group) }
-  claim if assess(policy, laptop, now).standing is :blocked {
-    assess(policy, joined, now).standing is :blocked
+  claim if assess(policy, laptop, now, record).standing is :blocked {
+    assess(policy, joined, now, record).standing is :blocked
   }
 
-  claim if assess(policy, joined, now).standing is :compliant
+  claim if assess(policy, joined, now, record).standing is :compliant
       and is_within_policy(policy.definition, laptop, now) {
-    assess(policy, laptop, now).standing is :compliant
+    assess(policy, laptop, now, record).standing is :compliant
   }
 
   spec definition = policy.definition
   prove every check in definition.checks {
     every due: Moment {
-      if has_missed(definition, laptop, check, now, due) {
-        has_missed(definition, joined, check, now, due)
+      if has_missed(definition, laptop, record, check, now, due) {
+        has_missed(definition, joined, record, check, now, due)
       }
     }
   }
@@ -325,14 +334,14 @@ pub proof fn more_groups_never_help(policy: Policy, laptop: Laptop, joined: Lapt
     (if is_applicable(definition, laptop, check, now) {
       is_applicable(definition, joined, check, now)
     })
-      and (if is_satisfied(definition, joined, check, now) {
-        is_satisfied(definition, laptop, check, now)
+      and (if is_satisfied(definition, joined, record, check, now) {
+        is_satisfied(definition, laptop, record, check, now)
       })
       and (if is_excused(definition, joined, check, now) {
         is_excused(definition, laptop, check, now)
       })
   } by {
-    groups_only_add(definition, laptop, joined, check, now)
+    groups_only_add(definition, laptop, joined, record, check, now)
   }
 }
 
@@ -340,6 +349,7 @@ proof fn groups_only_add(
   definition: Definition,
   laptop: Laptop,
   joined: Laptop,
+  record: Record?,
   check: Check,
   now: Moment,
 ) {
@@ -349,14 +359,14 @@ proof fn groups_only_add(
     is_applicable(definition, joined, check, now)
   }
 
-  claim if is_satisfied(definition, joined, check, now) {
-    is_satisfied(definition, laptop, check, now)
+  claim if is_satisfied(definition, joined, record, check, now) {
+    is_satisfied(definition, laptop, record, check, now)
   }
 
   claim if is_excused(definition, joined, check, now) { is_excused(definition, laptop, check, now) }
   claim every due: Moment {
-    if has_missed(definition, laptop, check, now, due) {
-      has_missed(definition, joined, check, now, due)
+    if has_missed(definition, laptop, record, check, now, due) {
+      has_missed(definition, joined, record, check, now, due)
     }
   }
 }

@@ -1,4 +1,4 @@
-// What a laptop's latest report says about one check.
+// What a laptop's latest report, or else its record, says about one check.
 import json { Json }
 import ./definitions { Check }
 import ./laptops { Laptop, Span }
@@ -6,7 +6,12 @@ import ./policies { Policy }
 import ./terms { has_fresh_value, reported_value }
 import ./values { Expectation, Value }
 
-pub type Evidence = missing | unreadable | misdated(Value) | dated(Value, fresh: Span)
+pub type Evidence =
+  | missing
+  | unreadable
+  | misdated(Value)
+  | dated(Value, fresh: Span)
+  | kept(Value)  // This is from the record, so it's never fresh.
 
 pub type Freshness =
   | fresh
@@ -32,7 +37,7 @@ pub fn gather(policy: Policy, check: Check, laptop: Laptop) -> Evidence {
 
 fn Evidence.value(self) -> read Value? {
   match self {
-    :dated(value, _) | :misdated(value) => value
+    :dated(value, _) | :misdated(value) | :kept(value) => value
     :missing | :unreadable => none
   }
 }
@@ -56,6 +61,7 @@ pub fn Evidence.freshness(self, now: Moment) -> Freshness {
   match self {
     :dated(_, fresh) if fresh.has(now) => :fresh
     :dated(_, fresh) if fresh.from <= now => :stale
+    :kept(_) => :stale
     :dated(_, _) | :misdated(_) => :misdated
     :missing => :missing
     :unreadable => :unreadable

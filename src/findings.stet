@@ -4,6 +4,8 @@ import ./definitions { Check, Definition }
 import ./evidence { Evidence, Freshness, gather }
 import ./laptops { Laptop, Name }
 import ./policies { Policy }
+import ./records { Record }
+import ./slips { recall }
 import ./terms {
   breaks_demand, has_cover, has_deadline, has_fresh_value, has_good_value, has_missed, has_status,
   is_acceptable, is_applicable, is_excused, is_satisfied, is_target, needs_change,
@@ -30,7 +32,7 @@ pub table Status | standing: Standing {
 pub data Finding {
   check: Name,
   status: Status,
-  reported: json.Tree?,
+  reported: json.Tree?,  // This is the value that was judged, which may be from the record.
   freshness: Freshness,
   expected: Expectation?,  // This is all the demands in one, or none if they contradict.
   required_by: List<Name>,
@@ -104,11 +106,12 @@ fn Case.unknown_at(self, now: Moment) -> Moment? {
   @turning_points().filter(moment => moment > now and @status(moment) is :unknown).min()
 }
 
-// Whether this holds what the policy and the report say about the check.
+// Whether this holds what the policy, the report and the record say about the check.
 spec fn Case.is_about(
   self,
   definition: Definition,
   laptop: Laptop,
+  record: Record?,
   check: Check,
   now: Moment,
 ) -> Bool {
@@ -117,9 +120,11 @@ spec fn Case.is_about(
     and (every moment: Moment {
       @waivers.any(waiver => waiver.covers(moment)) == has_cover(definition, laptop, check, moment)
     })
-    and (if @due is some(first) { breaks_demand(definition, laptop, check, now, first) })
+    and (if @due is some(first) { breaks_demand(definition, laptop, record, check, now, first) })
     and every due: Moment {
-      if breaks_demand(definition, laptop, check, now, due) { @due is some(first) and first <= due }
+      if breaks_demand(definition, laptop, record, check, now, due) {
+        @due is some(first) and first <= due
+      }
     }
 }
 
@@ -128,50 +133,61 @@ proof fn status_is_right(
   case: Case,
   definition: Definition,
   laptop: Laptop,
+  record: Record?,
   check: Check,
   now: Moment,
 ) {
-  require case.is_about(definition, laptop, check, now)
-  claim has_status(definition, laptop, check, now, case.status(now))
+  require case.is_about(definition, laptop, record, check, now)
+  claim has_status(definition, laptop, record, check, now, case.status(now))
 }
 
 proof fn deadline_is_right(
   case: Case,
   definition: Definition,
   laptop: Laptop,
+  record: Record?,
   check: Check,
   now: Moment,
 ) {
-  require case.is_about(definition, laptop, check, now)
-  claim has_deadline(definition, laptop, check, now, case.deadline(now))
+  require case.is_about(definition, laptop, record, check, now)
+  claim has_deadline(definition, laptop, record, check, now, case.deadline(now))
 }
 
 // Returns none if the check doesn't apply to this laptop.
-pub fn judge(policy: Policy, check: Check, laptop: Laptop, now: Moment) -> Finding? {
+pub fn judge(
+  policy: Policy,
+  check: Check,
+  laptop: Laptop,
+  now: Moment,
+  record: Record? = none,
+) -> Finding? {
   spec definition = policy.definition
   claim (result is not none) == is_applicable(definition, laptop, check, now)
   claim if result is some(finding) { finding.check == check.id }
-  claim if result is some(finding) { has_status(definition, laptop, check, now, finding.status) }
   claim if result is some(finding) {
-    has_deadline(definition, laptop, check, now, finding.deadline)
+    has_status(definition, laptop, record, check, now, finding.status)
+  }
+
+  claim if result is some(finding) {
+    has_deadline(definition, laptop, record, check, now, finding.deadline)
   }
 
   claim if result is some(finding) { is_target(definition, laptop, check, now, finding.expected) }
   claim if result is some(finding) {
-    finding.unmet.is_empty() == not needs_change(definition, laptop, check, now)
+    finding.unmet.is_empty() == not needs_change(definition, laptop, record, check, now)
   }
 
   claim if result is some(finding) {
-    finding.is_good() == has_good_value(definition, laptop, check, now)
+    finding.is_good() == has_good_value(definition, laptop, record, check, now)
   }
 
   claim if result is some(finding) {
     (finding.status.standing is :compliant | :in_grace)
-      == is_acceptable(definition, laptop, check, now)
+      == is_acceptable(definition, laptop, record, check, now)
   }
 
   claim if result is some(finding) {
-    (finding.status is :passed) == is_satisfied(definition, laptop, check, now)
+    (finding.status is :passed) == is_satisfied(definition, laptop, record, check, now)
   }
 
   claim if result is some(finding) and finding.status is not :passed {
@@ -180,16 +196,16 @@ pub fn judge(policy: Policy, check: Check, laptop: Laptop, now: Moment) -> Findi
 
   claim if result is some(finding) and finding.status is :in_grace {
     has_fresh_value(definition, laptop, check, now) and every due: Moment {
-      if breaks_demand(definition, laptop, check, now, due) { due > now }
+      if breaks_demand(definition, laptop, record, check, now, due) { due > now }
     }
   }
 
   claim if result is some(finding) and finding.status is :overdue {
-    finding.deadline is some(due) and has_missed(definition, laptop, check, now, due)
+    finding.deadline is some(due) and has_missed(definition, laptop, record, check, now, due)
   }
 
   claim every due: Moment {
-    if has_missed(definition, laptop, check, now, due) {
+    if has_missed(definition, laptop, record, check, now, due) {
       result is some(finding)
         and finding.status is :overdue
         and finding.deadline is some(deadline)
@@ -200,7 +216,10 @@ pub fn judge(policy: Policy, check: Check, laptop: Laptop, now: Moment) -> Findi
   demands = policy.demands_on(check, laptop, now)
   if demands.is_empty() { return none }
 
-  evidence = gather(policy, check, laptop)
+  reported = gather(policy, check, laptop)
+  memory = record?.checks.get(check.id)
+  recalled = recall(check, demands, reported, memory, now)
+  evidence = recalled else reported
   broken = demands.filter(demand => evidence.breaks(demand.expected))
   case = Case {
     evidence,
@@ -208,13 +227,13 @@ pub fn judge(policy: Policy, check: Check, laptop: Laptop, now: Moment) -> Findi
     waivers: waivers_for(policy, check, laptop),
   }
 
-  proof status_is_right(case, definition, laptop, check, now)
-  proof deadline_is_right(case, definition, laptop, check, now)
+  proof status_is_right(case, definition, laptop, record, check, now)
+  proof deadline_is_right(case, definition, laptop, record, check, now)
 
   Finding {
     check: check.id,
     status: case.status(now),
-    reported: laptop.fact(check.id)?.value,
+    reported: if recalled is none { laptop.fact(check.id)?.value } else { memory?.value },
     freshness: evidence.freshness(now),
     expected: strictest(demands.map(demand => demand.expected)),
     required_by: Set.of(demands.map(demand => demand.source)).keys(),

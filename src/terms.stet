@@ -1,10 +1,11 @@
-// The terms that the claims are written in. They speak of a policy and a report just as those were
-// given, and are kept apart from the code that they judge. They call only `Kind.read` and
-// `check_named`, whose own claims say just what those return.
+// The terms that the claims are written in. They speak of a policy, a report and a record just as
+// those were given, and are kept apart from the code that they judge. They call only `Kind.read`
+// and `check_named`, whose own claims say just what those return.
 import json
 import ./definitions { Check, Definition, Exception, Groups, Rule }
 import ./findings { Status }
 import ./laptops { Laptop }
+import ./records { Memory, Record }
 import ./values { Expectation, Kind, Value }
 
 // Whether the text is whole numbers with dots between them.
@@ -170,17 +171,72 @@ pub spec fn has_fresh_value(
     and is_recent(definition, laptop, check, observed_at, now)
 }
 
-// Whether the reported value breaks a demand that has this deadline.
-pub spec fn breaks_demand(
+pub spec fn memory_of(record: Record?, check: Check) -> Memory? {
+  if record is some(given) { given.checks.get(check.id) } else { none }
+}
+
+pub spec fn kept_value(record: Record?, check: Check) -> Value? {
+  if memory_of(record, check) is some(memory) { check.kind.read(memory.value) } else { none }
+}
+
+// Whether there's a value, and it breaks a demand that has this deadline.
+pub spec fn would_break(
   definition: Definition,
   laptop: Laptop,
   check: Check,
   now: Moment,
+  candidate: Value?,
   due: Moment,
 ) -> Bool {
-  reported_value(laptop, check) is some(value) and any expected: Expectation {
+  candidate is some(value) and any expected: Expectation {
     is_demanded(definition, laptop, check, now, expected, due) and not meets(value, expected)
   }
+}
+
+// Whether the report has no fresh value, and the kept one breaks something that's due before all
+// that the report's own value breaks.
+pub spec fn is_recalled(
+  definition: Definition,
+  laptop: Laptop,
+  record: Record?,
+  check: Check,
+  now: Moment,
+) -> Bool {
+  not has_fresh_value(definition, laptop, check, now) and any due: Moment {
+    would_break(definition, laptop, check, now, kept_value(record, check), due)
+      and every own: Moment {
+        if would_break(definition, laptop, check, now, reported_value(laptop, check), own) {
+          due < own
+        }
+      }
+  }
+}
+
+pub spec fn judged_value(
+  definition: Definition,
+  laptop: Laptop,
+  record: Record?,
+  check: Check,
+  now: Moment,
+) -> Value? {
+  if is_recalled(definition, laptop, record, check, now) {
+    kept_value(record, check)
+  } else {
+    reported_value(laptop, check)
+  }
+}
+
+// Whether the judged value breaks a demand that has this deadline.
+pub spec fn breaks_demand(
+  definition: Definition,
+  laptop: Laptop,
+  record: Record?,
+  check: Check,
+  now: Moment,
+  due: Moment,
+) -> Bool {
+  value = judged_value(definition, laptop, record, check, now)
+  would_break(definition, laptop, check, now, value, due)
 }
 
 // Whether this value would meet every demand on the check.
@@ -212,36 +268,41 @@ pub spec fn is_target(
   }
 }
 
-// Whether the reported value breaks any demand, due or not.
+// Whether the judged value breaks any demand, due or not.
 pub spec fn needs_change(
   definition: Definition,
   laptop: Laptop,
+  record: Record?,
   check: Check,
   now: Moment,
 ) -> Bool {
   opaque
-  any due: Moment { breaks_demand(definition, laptop, check, now, due) }
+  any due: Moment { breaks_demand(definition, laptop, record, check, now, due) }
 }
 
 // Whether a value was reported and meets every demand, fresh or not.
 pub spec fn has_good_value(
   definition: Definition,
   laptop: Laptop,
+  record: Record?,
   check: Check,
   now: Moment,
 ) -> Bool {
-  reported_value(laptop, check) is not none and not needs_change(definition, laptop, check, now)
+  reported_value(laptop, check) is not none
+    and not needs_change(definition, laptop, record, check, now)
 }
 
 // Whether a fresh value meets every demand.
 pub spec fn is_satisfied(
   definition: Definition,
   laptop: Laptop,
+  record: Record?,
   check: Check,
   now: Moment,
 ) -> Bool {
-  has_fresh_value(definition, laptop, check, now)
-    and every due: Moment { not breaks_demand(definition, laptop, check, now, due) }
+  has_fresh_value(definition, laptop, check, now) and every due: Moment {
+    not breaks_demand(definition, laptop, record, check, now, due)
+  }
 }
 
 // Whether the exception is within its dates, and the report meets each of its safeguards.
@@ -290,13 +351,14 @@ pub spec fn has_cover(definition: Definition, laptop: Laptop, check: Check, now:
 pub spec fn is_relied_on(
   definition: Definition,
   laptop: Laptop,
+  record: Record?,
   exception: Exception,
   now: Moment,
 ) -> Bool {
   is_in_force(definition, laptop, exception, now) and any check in definition.checks {
     is_exception_for(exception, laptop, check)
       and is_applicable(definition, laptop, check, now)
-      and not is_satisfied(definition, laptop, check, now)
+      and not is_satisfied(definition, laptop, record, check, now)
   }
 }
 
@@ -324,21 +386,28 @@ pub spec fn could_cover(
 pub spec fn has_missed(
   definition: Definition,
   laptop: Laptop,
+  record: Record?,
   check: Check,
   now: Moment,
   due: Moment,
 ) -> Bool {
   due <= now
-    and breaks_demand(definition, laptop, check, now, due)
+    and breaks_demand(definition, laptop, record, check, now, due)
     and not has_cover(definition, laptop, check, now)
 }
 
 // Whether a fresh value breaks a demand, but none whose deadline has come.
-pub spec fn has_grace(definition: Definition, laptop: Laptop, check: Check, now: Moment) -> Bool {
+pub spec fn has_grace(
+  definition: Definition,
+  laptop: Laptop,
+  record: Record?,
+  check: Check,
+  now: Moment,
+) -> Bool {
   has_fresh_value(definition, laptop, check, now)
-    and (any due: Moment { breaks_demand(definition, laptop, check, now, due) })
+    and (any due: Moment { breaks_demand(definition, laptop, record, check, now, due) })
     and every due: Moment {
-      if breaks_demand(definition, laptop, check, now, due) { due > now }
+      if breaks_demand(definition, laptop, record, check, now, due) { due > now }
     }
 }
 
@@ -346,28 +415,30 @@ pub spec fn has_grace(definition: Definition, laptop: Laptop, check: Check, now:
 pub spec fn is_acceptable(
   definition: Definition,
   laptop: Laptop,
+  record: Record?,
   check: Check,
   now: Moment,
 ) -> Bool {
   opaque
-  is_satisfied(definition, laptop, check, now)
+  is_satisfied(definition, laptop, record, check, now)
     or is_excused(definition, laptop, check, now)
-    or has_grace(definition, laptop, check, now)
+    or has_grace(definition, laptop, record, check, now)
 }
 
 // Whether this is the status of a check that applies. Just one is.
 pub spec fn has_status(
   definition: Definition,
   laptop: Laptop,
+  record: Record?,
   check: Check,
   now: Moment,
   status: Status,
 ) -> Bool {
   opaque
-  is_met = is_satisfied(definition, laptop, check, now)
+  is_met = is_satisfied(definition, laptop, record, check, now)
   is_let_off = is_excused(definition, laptop, check, now)
-  has_time = has_grace(definition, laptop, check, now)
-  is_late = any due: Moment { has_missed(definition, laptop, check, now, due) }
+  has_time = has_grace(definition, laptop, record, check, now)
+  is_late = any due: Moment { has_missed(definition, laptop, record, check, now, due) }
   match status {
     :passed => is_met
     :waived => is_let_off and not is_met
@@ -381,12 +452,13 @@ pub spec fn has_status(
 pub spec fn is_overdue_at(
   definition: Definition,
   laptop: Laptop,
+  record: Record?,
   check: Check,
   now: Moment,
   moment: Moment,
 ) -> Bool {
   not has_cover(definition, laptop, check, moment) and any due: Moment {
-    due <= moment and breaks_demand(definition, laptop, check, now, due)
+    due <= moment and breaks_demand(definition, laptop, record, check, now, due)
   }
 }
 
@@ -394,6 +466,7 @@ pub spec fn is_overdue_at(
 pub spec fn has_deadline(
   definition: Definition,
   laptop: Laptop,
+  record: Record?,
   check: Check,
   now: Moment,
   deadline: Moment?,
@@ -401,27 +474,29 @@ pub spec fn has_deadline(
   opaque
 
   // If it's overdue, that's the first deadline that it missed.
-  if is_overdue_at(definition, laptop, check, now, now) {
+  if is_overdue_at(definition, laptop, record, check, now, now) {
     return deadline is some(at)
-      and has_missed(definition, laptop, check, now, at)
+      and has_missed(definition, laptop, record, check, now, at)
       and every due: Moment {
-        if has_missed(definition, laptop, check, now, due) { at <= due }
+        if has_missed(definition, laptop, record, check, now, due) { at <= due }
       }
   }
 
   // Any other bad value has until the first moment at which it would be overdue.
-  if any due: Moment { breaks_demand(definition, laptop, check, now, due) } {
+  if any due: Moment { breaks_demand(definition, laptop, record, check, now, due) } {
     return deadline is some(at)
       and at > now
-      and is_overdue_at(definition, laptop, check, now, at)
+      and is_overdue_at(definition, laptop, record, check, now, at)
       and every moment: Moment {
-        if now <= moment < at { not is_overdue_at(definition, laptop, check, now, moment) }
+        if now <= moment < at {
+          not is_overdue_at(definition, laptop, record, check, now, moment)
+        }
       }
   }
 
   // A value that isn't known, but is excused, has until no exception is in force.
   if is_excused(definition, laptop, check, now)
-      and not is_satisfied(definition, laptop, check, now) {
+      and not is_satisfied(definition, laptop, record, check, now) {
     return deadline is some(at)
       and at > now
       and not has_cover(definition, laptop, check, at)
