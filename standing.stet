@@ -79,5 +79,6 @@ pub type Conflict = fixes.Conflict
 // What `assess_with_record` takes and returns.
 pub type Record = records.Record
 pub type Memory = records.Memory
+pub type Grace = records.Grace
 pub type Judgment = judgments.Judgment
 pub type Mismatch = judgments.Mismatch

@@ -22,7 +22,8 @@ pub data Check {
   title: Text,
   kind: Kind,
   max_age_hours: Hours,
-  advice: Text? = none,  // This tells the employee how to fix it.
+  advice: Text? = none,        // This tells the employee how to fix it.
+  grace_hours: Hours? = none,  // A laptop that had passed gets this long to mend a slip.
 }
 
 pub data Baseline {

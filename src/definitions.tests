@@ -60,6 +60,12 @@ test "empty groups, an age limit of zero and a misspelled field are refused" {
   expect problem_after(`"money", "groups"`, `"money", "group"`).contains("group isn't allowed")
 }
 
+test "grace is a whole number of hours, from 1 up" {
+  expect problem_after("48", `48, "grace_hours": 1`) == "none"
+  expect problem_after("48", `48, "grace_hours": ` + each("0", "-1", "1.5"))
+    .contains("checks[0].grace_hours")
+}
+
 test "an update needs its own id, a version check and a deadline that isn't before its release" {
   expect problem_after(`"patch"`, `"money"`) == "the id money is used twice"
   expect problem_after(`"patch",`, `"patch", "groups": ["x"],`) == "patch: there's no group x"

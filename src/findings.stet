@@ -5,7 +5,7 @@ import ./evidence { Evidence, Freshness, gather }
 import ./laptops { Laptop, Name }
 import ./policies { Policy }
 import ./records { Record }
-import ./slips { recall }
+import ./slips { new_grace, recall }
 import ./terms {
   breaks_demand, has_cover, has_deadline, has_fresh_value, has_good_value, has_missed, has_status,
   is_acceptable, is_applicable, is_excused, is_satisfied, is_target, needs_change,
@@ -36,9 +36,10 @@ pub data Finding {
   freshness: Freshness,
   expected: Expectation?,  // This is all the demands in one, or none if they contradict.
   required_by: List<Name>,
-  unmet: List<Unmet>,   // The reported value breaks these demands. The earliest is first.
-  deadline: Moment?,    // It has to be fixed before this, which has passed if it's overdue.
-  unknown_at: Moment?,  // Without a new report, it turns unknown then.
+  unmet: List<Unmet>,    // The reported value breaks these demands. The earliest is first.
+  deadline: Moment?,     // It has to be fixed before this, which has passed if it's overdue.
+  unknown_at: Moment?,   // Without a new report, it turns unknown then.
+  grace_began: Moment?,  // This is given if a grace has moved the date of a rule that's unmet.
   exceptions: List<Review>,
 }
 
@@ -218,18 +219,20 @@ pub fn judge(
 
   reported = gather(policy, check, laptop)
   memory = record?.checks.get(check.id)
-  recalled = recall(check, demands, reported, memory, now)
+  grace = new_grace(check, demands, reported, memory, now) else memory?.grace
+  recalled = recall(check, demands, reported, memory, grace, now)
   evidence = recalled else reported
   broken = demands.filter(demand => evidence.breaks(demand.expected))
   case = Case {
     evidence,
-    due: broken.map(demand => demand.due).min(),
+    due: broken.map(demand => demand.due_with(grace)).min(),
     waivers: waivers_for(policy, check, laptop),
   }
 
   proof status_is_right(case, definition, laptop, record, check, now)
   proof deadline_is_right(case, definition, laptop, record, check, now)
 
+  is_moved = broken.any(demand => demand.due_with(grace) != demand.due)
   Finding {
     check: check.id,
     status: case.status(now),
@@ -238,10 +241,15 @@ pub fn judge(
     expected: strictest(demands.map(demand => demand.expected)),
     required_by: Set.of(demands.map(demand => demand.source)).keys(),
     unmet: broken
-      .map(demand => Unmet { source: demand.source, expected: demand.expected, due: demand.due })
+      .map(demand => Unmet {
+        source: demand.source,
+        expected: demand.expected,
+        due: demand.due_with(grace),
+      })
       .sorted_by(unmet => unmet.due),
     deadline: case.deadline(now),
     unknown_at: case.unknown_at(now),
+    grace_began: if is_moved { grace?.began } else { none },
     exceptions: case.waivers.map(waiver => waiver.review(now)),
   }
 }

@@ -14,9 +14,9 @@ fn needs_true(check: Name) -> Rule { Rule { check, expected: :equals(true) } }
 fn company() -> Definition {
   Definition {
     checks: [
-      Check { id: "firewall", title: "Firewall", kind: :flag, max_age_hours: 72 },
-      Check { id: "vpn", title: "VPN", kind: :flag, max_age_hours: 72 },
-      Check { id: "os", title: "OS", kind: :version, max_age_hours: 72 },
+      Check { id: "firewall", title: "Firewall", kind: :flag, max_age_hours: 72, grace_hours: 48 },
+      Check { id: "vpn", title: "VPN", kind: :flag, max_age_hours: 72, grace_hours: 48 },
+      Check { id: "os", title: "OS", kind: :version, max_age_hours: 72, grace_hours: 48 },
     ],
     baselines: [Baseline { id: "company", due: december(1), rules: [needs_true("firewall")] }],
   }
@@ -61,13 +61,29 @@ fn Caller.judge(edit self, day: Int, laptop: Laptop) -> Assessment {
 
 fn Caller.run(edit self, day: Int, values: Str) -> Assessment { @judge(day, sent(day, values)) }
 
+// L1 passed on January 1.
+fn after_passing(take definition: Definition = company()) -> Caller {
+  var caller = Caller { definition }
+  expect caller.run(1, `{"firewall": true, "vpn": true, "os": "15.2"}`).standing == :compliant
+  caller
+}
+
+// L1 passed on January 1, and its firewall went off on January 7.
+fn after_slipping() -> Caller {
+  var caller = after_passing()
+  expect summary(caller.run(7, off)) == ("in grace", noon(9))
+  caller
+}
+
 fn summary(assessment: Assessment) -> (Str, Moment?) {
   (assessment.standing.label, assessment.next_deadline?.at)
 }
 
 test "a block stays until there's a fresh value" {
-  var caller = Caller { definition: company() }
-  expect summary(caller.run(7, off)) == ("blocked", december(1))
+  had_passed = each(false, true)
+  var caller = if had_passed { after_passing() } else { Caller { definition: company() } }
+  due = if had_passed { noon(9) } else { december(1) }
+  expect summary(caller.run(7, off)) == (if had_passed { "in grace" } else { "blocked" }, due)
   laptop = each(
     sent(9, `{}`),
     sent(9, `{"firewall": "yes"}`),
@@ -77,7 +93,7 @@ test "a block stays until there's a fresh value" {
   )
   for day in 9..=10 {
     assessment = caller.judge(day, laptop)
-    expect summary(assessment) == ("blocked", december(1))
+    expect summary(assessment) == ("blocked", due)
     expect notice(Policy(company()), assessment).contains("overdue   Firewall: false (stale)")
   }
 
@@ -123,4 +139,113 @@ test "a record from a later time, or of another laptop, is refused" {
   expect caller.run(6, off) fails :later_time(noon(7))
   expect caller.judge(8, Laptop { ..sent(8, on), id: "L2" }) fails :other_laptop("L1")
   expect caller.run(7, off) == first
+}
+
+test "a slip gets one warning, whose deadline doesn't move" {
+  var caller = after_passing()
+  for day in [7, 7, 8] {
+    assessment = caller.run(day, off)
+    expect json.encode(assessment).contains(`"grace_began":"2027-01-07T12:00:00.000Z"`)
+    expect notice(Policy(company()), assessment).trim_end() == """
+      L1: in grace
+        Next deadline: 2027-01-09 12:00 UTC, for Firewall
+        To do:
+          1. Before 2027-01-09 12:00 UTC: Set Firewall to true.
+        Checks:
+          in grace  Firewall: false
+                    grace began 2027-01-07 12:00 UTC, and is given once in 30 days
+                    company needs true, due 2027-01-09 12:00 UTC
+      """
+  }
+
+  expect summary(caller.run(9, off)) == ("blocked", noon(9))
+}
+
+test "there's no grace without a pass, or without grace_hours" {
+  var caller = Caller { definition: company() }
+  expect caller.judge(6, sent(1, on)).standing == :unknown
+  expect summary(caller.run(7, off)) == ("blocked", december(1))
+
+  caller = after_passing()
+  caller.definition.checks[0].grace_hours = none
+  expect summary(caller.run(7, off)) == ("blocked", december(1))
+}
+
+test "grace can begin again just 30 days after it last began" {
+  var caller = after_slipping()
+  expect caller.run(9, off).standing == :blocked and caller.run(10, on).standing == :compliant
+  if each(true, false) {
+    for day in 36..=37 { expect summary(caller.run(day, off)) == ("blocked", noon(9)) }
+  } else {
+    expect summary(caller.run(37, off)) == ("in grace", noon(39))
+  }
+}
+
+test "a value that's left out during grace is stale, and keeps its deadline" {
+  var caller = after_slipping()
+  expect notice(Policy(company()), caller.run(8, `{}`)).trim_end() == """
+    L1: unknown
+      Next deadline: 2027-01-09 12:00 UTC, for Firewall
+      To do:
+        1. Now: Send a fresh report that includes Firewall.
+        2. Before 2027-01-09 12:00 UTC: Set Firewall to true.
+      Checks:
+        unknown   Firewall: false (stale)
+                  grace began 2027-01-07 12:00 UTC, and is given once in 30 days
+                  company needs true, due 2027-01-09 12:00 UTC
+    """
+}
+
+test "an update keeps its date" {
+  var caller = after_passing(Definition {
+    ..company(),
+    updates: [
+      Update { ..os_update("15.2", 1, 1), released: december(10), due: december(24) },
+      os_update("15.3", 7, 7),
+    ],
+  })
+
+  assessment = caller.run(7, each(`{"firewall": true, "os": "15.2"}`, on))
+  expect summary(assessment) == ("blocked", january(7))
+  expect assessment.findings[1].grace_began is none
+}
+
+test "grace doesn't stand in for a safeguard, and a lapse begins none" {
+  var caller = Caller { definition: company_with_exception() }
+  expect caller.run(1, `{"firewall": false, "vpn": true}`).standing == :compliant
+  assessment = caller.run(7, `{"firewall": false, "vpn": false}`)
+  expect summary(assessment) == ("blocked", december(1))
+  expect assessment.next_deadline?.check == "firewall"
+  expect assessment.findings[0].exceptions[0].state == :lapsed
+  expect assessment.findings[1].status == :in_grace and assessment.findings[1].deadline == noon(9)
+}
+
+test "a slip that an exception covers has its grace then, and none at the expiry" {
+  var caller = after_passing(company_with_exception())
+  values = `{"firewall": false, "vpn": true}`
+  expect caller.run(7, values).standing == :compliant
+  expect summary(caller.run(60, values)) == ("blocked", noon(9))
+}
+
+test "only a baseline that's due in less than grace_hours begins grace" {
+  (due, began) = each<(Moment, Moment?)>((noon(9) - 1us, noon(7)), (noon(9), none))
+  var caller = after_passing()
+  caller.definition.baselines[0].due = due
+  for day in 7..=8 {
+    assessment = caller.run(day, off)
+    expect summary(assessment) == ("in grace", noon(9))
+    expect assessment.findings[0].grace_began == began
+  }
+}
+
+test "a change to grace_hours leaves a grace that has begun" {
+  var caller = after_slipping()
+  caller.definition.checks[0].grace_hours = each(none, 1, 500)
+  expect summary(caller.run(8, off)) == ("in grace", noon(9))
+}
+
+test "the longest grace can be stored" {
+  var caller = after_passing()
+  caller.definition.checks[0].grace_hours = Int.max_value()
+  for day in [7, 1000] { expect caller.run(day, off).standing == :in_grace }
 }

@@ -7,6 +7,7 @@ import ./findings { Finding }
 import ./fixes { Action, Fix }
 import ./laptops { Name }
 import ./policies { Policy }
+import ./slips { days_between_graces }
 import ./values { Expectation }
 import ./waivers { Review }
 
@@ -132,6 +133,10 @@ fn finding_lines(policy: Policy, finding: Finding) -> List<Text> {
     "    {status}  {policy.own_check(finding.check).title}: {reported_text(finding)}",
   ]
   indent = " ".repeat(14)
+  if finding.grace_began is some(began) {
+    lines.push("{indent}grace began {when(began)}, and is given once in {days_between_graces} days")
+  }
+
   for unmet in finding.unmet {
     lines.push("{indent}{unmet.source} needs {wording(unmet.expected)}, due {when(unmet.due)}")
   }

@@ -4,7 +4,8 @@ import ./definitions {
   Baseline, Check, Definition, Exception, Groups, Hours, Problem, Rule, Update,
 }
 import ./laptops { Laptop, Name }
-import ./terms { is_applicable, is_demanded, is_exception_for, is_for, is_recent }
+import ./records { Grace }
+import ./terms { is_applicable, is_demanded, is_exception_for, is_for, is_in_baseline, is_recent }
 import ./values { Expectation }
 
 // One thing that's asked of some laptops. Layers and updates never replace each other: each demand
@@ -16,6 +17,13 @@ pub data Demand {
   expected: Expectation,
   released: Moment?,  // An update asks nothing before this.
   due: Moment,
+}
+
+internal fn Demand.is_rule(self) -> Bool { @released is none }
+
+// Grace moves a baseline's date, and never an update's.
+internal fn Demand.due_with(self, grace: Grace?) -> Moment {
+  if grace is some(given) and @is_rule() { max(@due, given.ends) } else { @due }
 }
 
 pub type Policy {
@@ -105,18 +113,28 @@ fn Demand.applies(self, laptop: Laptop, now: Moment) -> Bool {
   is_in(laptop, @groups)
 }
 
+// Whether these are just the demands on the check, with the dates that any grace gives them.
+pub spec fn are_demands(
+  demands: [Demand],
+  definition: Definition,
+  laptop: Laptop,
+  check: Check,
+  now: Moment,
+) -> Bool {
+  every grace: Grace?, expected: Expectation, due: Moment {
+    is_demanded(definition, laptop, check, now, grace, expected, due) == (any demand in demands {
+      demand.expected == expected and demand.due_with(grace) == due
+    })
+      and is_in_baseline(definition, laptop, check, grace, expected, due) == any demand in demands {
+        demand.is_rule() and demand.expected == expected and demand.due_with(grace) == due
+      }
+  }
+}
+
 // The check applies to the laptop if there are any.
 internal fn Policy.demands_on(self, check: Check, laptop: Laptop, now: Moment) -> List<Demand> {
   claim result.is_empty() == not is_applicable(@definition, laptop, check, now)
-  claim every demand in result {
-    is_demanded(@definition, laptop, check, now, demand.expected, demand.due)
-  }
-
-  claim every expected: Expectation, due: Moment {
-    if is_demanded(@definition, laptop, check, now, expected, due) {
-      any demand in result { demand.expected == expected and demand.due == due }
-    }
-  }
+  claim are_demands(result, @definition, laptop, check, now)
 
   prove every baseline in @definition.baselines {
     every rule in baseline.rules {

@@ -9,8 +9,13 @@ pub data Record {
 }
 
 pub data Memory {
-  value: json.Tree,  // This is the last readable value that the check was judged by.
+  value: json.Tree,      // This is the last readable value that the check was judged by.
+  is_passing: Bool,      // It has passed, and has had no bad value since.
+  grace: Grace? = none,  // This is its latest, which stays after it has ended.
 }
+
+// The end is kept, so that it's always the one that the employee was told.
+pub data Grace { began: Moment, ends: Moment }
 
 pub Record is Json { is_saved = true }
 

@@ -5,7 +5,7 @@ import json
 import ./definitions { Check, Definition, Exception, Groups, Rule }
 import ./findings { Status }
 import ./laptops { Laptop }
-import ./records { Memory, Record }
+import ./records { Grace, Memory, Record }
 import ./values { Expectation, Kind, Value }
 
 // Whether the text is whole numbers with dots between them.
@@ -66,6 +66,23 @@ pub spec fn is_for(groups: Groups?, laptop: Laptop) -> Bool {
   }
 }
 
+// Whether one of the laptop's baselines expects this of the check by this deadline, which is the
+// later of the baseline's own date and the end of the grace.
+pub spec fn is_in_baseline(
+  definition: Definition,
+  laptop: Laptop,
+  check: Check,
+  grace: Grace?,
+  expected: Expectation,
+  due: Moment,
+) -> Bool {
+  any baseline in definition.baselines {
+    is_for(baseline.groups, laptop)
+      and due == (if grace is some(given) { max(baseline.due, given.ends) } else { baseline.due })
+      and any rule in baseline.rules { rule.check == check.id and rule.expected == expected }
+  }
+}
+
 // Whether one of the laptop's baselines, or of its released updates, expects this of the check by
 // this deadline.
 pub spec fn is_demanded(
@@ -73,15 +90,11 @@ pub spec fn is_demanded(
   laptop: Laptop,
   check: Check,
   now: Moment,
+  grace: Grace?,
   expected: Expectation,
   due: Moment,
 ) -> Bool {
-  by_baseline = any baseline in definition.baselines {
-    is_for(baseline.groups, laptop)
-      and baseline.due == due
-      and any rule in baseline.rules { rule.check == check.id and rule.expected == expected }
-  }
-
+  by_baseline = is_in_baseline(definition, laptop, check, grace, expected, due)
   by_update = any update in definition.updates {
     is_for(update.groups, laptop)
       and update.due == due
@@ -185,11 +198,12 @@ pub spec fn would_break(
   laptop: Laptop,
   check: Check,
   now: Moment,
+  grace: Grace?,
   candidate: Value?,
   due: Moment,
 ) -> Bool {
   candidate is some(value) and any expected: Expectation {
-    is_demanded(definition, laptop, check, now, expected, due) and not meets(value, expected)
+    is_demanded(definition, laptop, check, now, grace, expected, due) and not meets(value, expected)
   }
 }
 
@@ -201,14 +215,13 @@ pub spec fn is_recalled(
   record: Record?,
   check: Check,
   now: Moment,
+  grace: Grace?,
 ) -> Bool {
+  (kept, reported) = (kept_value(record, check), reported_value(laptop, check))
   not has_fresh_value(definition, laptop, check, now) and any due: Moment {
-    would_break(definition, laptop, check, now, kept_value(record, check), due)
-      and every own: Moment {
-        if would_break(definition, laptop, check, now, reported_value(laptop, check), own) {
-          due < own
-        }
-      }
+    would_break(definition, laptop, check, now, grace, kept, due) and every own: Moment {
+      if would_break(definition, laptop, check, now, grace, reported, own) { due < own }
+    }
   }
 }
 
@@ -218,11 +231,58 @@ pub spec fn judged_value(
   record: Record?,
   check: Check,
   now: Moment,
+  grace: Grace?,
 ) -> Value? {
-  if is_recalled(definition, laptop, record, check, now) {
+  if is_recalled(definition, laptop, record, check, now, grace) {
     kept_value(record, check)
   } else {
     reported_value(laptop, check)
+  }
+}
+
+pub spec fn kept_grace(record: Record?, check: Check) -> Grace? {
+  if memory_of(record, check) is some(memory) { memory.grace } else { none }
+}
+
+// Whether the check has passed, and has had no bad value since.
+pub spec fn was_passing(record: Record?, check: Check) -> Bool {
+  memory_of(record, check) is some(memory) and memory.is_passing
+}
+
+// Whether the check's first bad value since it passed breaks a baseline that's due before `ends`,
+// and no grace began in the last 30 days.
+pub spec fn earns_grace(
+  definition: Definition,
+  laptop: Laptop,
+  record: Record?,
+  check: Check,
+  now: Moment,
+  ends: Moment,
+) -> Bool {
+  earlier = kept_grace(record, check)
+  was_passing(record, check)
+    and (if earlier is some(grace) { now - grace.began >= 720h })
+    and judged_value(definition, laptop, record, check, now, earlier) is some(value)
+    and any expected: Expectation, due: Moment {
+      is_in_baseline(definition, laptop, check, earlier, expected, due)
+        and due < ends
+        and not meets(value, expected)
+    }
+}
+
+// The grace that begins now, or else the one in the record.
+pub spec fn latest_grace(
+  definition: Definition,
+  laptop: Laptop,
+  record: Record?,
+  check: Check,
+  now: Moment,
+) -> Grace? {
+  if check.grace_hours is some(hours)
+      and earns_grace(definition, laptop, record, check, now, now + 1h * hours) {
+    Grace { began: now, ends: now + 1h * hours }
+  } else {
+    kept_grace(record, check)
   }
 }
 
@@ -235,8 +295,9 @@ pub spec fn breaks_demand(
   now: Moment,
   due: Moment,
 ) -> Bool {
-  value = judged_value(definition, laptop, record, check, now)
-  would_break(definition, laptop, check, now, value, due)
+  grace = latest_grace(definition, laptop, record, check, now)
+  value = judged_value(definition, laptop, record, check, now, grace)
+  would_break(definition, laptop, check, now, grace, value, due)
 }
 
 // Whether this value would meet every demand on the check.
@@ -249,7 +310,7 @@ pub spec fn meets_demands(
 ) -> Bool {
   opaque
   every expected: Expectation, due: Moment {
-    if is_demanded(definition, laptop, check, now, expected, due) { meets(value, expected) }
+    if is_demanded(definition, laptop, check, now, none, expected, due) { meets(value, expected) }
   }
 }
 

@@ -69,17 +69,17 @@ test "one laptop, as JSON" with scenarios {
     "findings":[
     {"check":"encryption","status":"passed","reported":true,"freshness":"fresh",
     "expected":{"equals":true},"required_by":["company"],"unmet":[],"deadline":null,
-    "unknown_at":"2027-01-14T08:00:00.000Z","exceptions":[]},
+    "unknown_at":"2027-01-14T08:00:00.000Z","grace_began":null,"exceptions":[]},
     {"check":"firewall","status":"overdue","reported":false,"freshness":"fresh",
     "expected":{"equals":true},"required_by":["company"],
     "unmet":[{"source":"company","expected":{"equals":true},"due":"2026-06-01T00:00:00.000Z"}],
-    "deadline":"2026-06-01T00:00:00.000Z","unknown_at":null,
+    "deadline":"2026-06-01T00:00:00.000Z","unknown_at":null,"grace_began":null,
     "exceptions":[{"id":"EX-8","state":"lapsed","expires":"2027-03-01T00:00:00.000Z",
     "failed_safeguards":[{"check":"vpn","expected":{"one_of":["always_on"]}}],
     "unconfirmed_safeguards":[]}]},
     {"check":"lock_minutes","status":"passed","reported":10,"freshness":"fresh",
     "expected":{"between":[1,15]},"required_by":["company"],"unmet":[],"deadline":null,
-    "unknown_at":"2027-01-10T08:00:00.000Z","exceptions":[]}]}
+    "unknown_at":"2027-01-10T08:00:00.000Z","grace_began":null,"exceptions":[]}]}
     `.replace("\n", "")
   with_tool(() => {
     expect run_command("policy laptops {at_noon} --json --laptop di-lab")
