@@ -41,11 +41,15 @@ pub data Finding {
   unknown_at: Moment?,   // Without a new report, it turns unknown then.
   grace_began: Moment?,  // This is given if a grace has moved the date of a rule that's unmet.
   exceptions: List<Review>,
+  is_only_kept: Bool = false,  // The value is from the record, and the report has no readable one.
 }
 
 pub data Unmet { source: Name, expected: Expectation, due: Moment }
 
-pub Finding is Json { writes_null = true }
+pub Finding is Json {
+  writes_null = true
+  skip is_only_kept
+}
 
 // Whether a value was reported and meets every demand, fresh or not.
 internal fn Finding.is_good(self) -> Bool {
@@ -251,5 +255,6 @@ pub fn judge(
     unknown_at: case.unknown_at(now),
     grace_began: if is_moved { grace?.began } else { none },
     exceptions: case.waivers.map(waiver => waiver.review(now)),
+    is_only_kept: recalled is not none and reported is :missing | :unreadable,
   }
 }

@@ -57,10 +57,15 @@ fn actions_for(finding: Finding, restores: [Restore], in_use: [Cover]) -> List<A
       check: finding.check,
       sources: finding.required_by,
     }))
-    some(expected) => if not finding.unmet.is_empty() {
-      actions.push(:change(Change(finding.check, expected, in_use)))
-    } else if finding.status is :waived {
-      actions.push(:send_report(Facts { checks: [finding.check] }))
+    some(expected) => {
+      if not finding.unmet.is_empty() {
+        actions.push(:change(Change(finding.check, expected, in_use)))
+      }
+
+      // A change that's never reported would leave the bad value in the record.
+      if finding.status is :waived and (finding.unmet.is_empty() or finding.is_only_kept) {
+        actions.push(:send_report(Facts { checks: [finding.check] }))
+      }
     }
   }
 

@@ -249,3 +249,13 @@ test "the longest grace can be stored" {
   caller.definition.checks[0].grace_hours = Int.max_value()
   for day in [7, 1000] { expect caller.run(day, off).standing == :in_grace }
 }
+
+test "a kept value that an exception covers has to be reported again" {
+  var caller = Caller { definition: company_with_exception() }
+  _ = caller.run(1, `{"firewall": false, "vpn": true}`)
+  text = notice(Policy(caller.definition), caller.run(7, `{"vpn": true}`))
+  expect text.lines().filter(line => line.contains(". Before")) == [
+    "    1. Before 2027-03-01 00:00 UTC: Set Firewall to true.",
+    "    2. Before 2027-03-01 00:00 UTC: Send a fresh report that includes Firewall.",
+  ]
+}

@@ -22,6 +22,9 @@ pub data Patch { teams: List<Team>, version: Int, released: Int, due: Int }
 pub data Pass { is_mine: Bool, topic: Topic, starts: Int, expires: Int, safeguards: List<Need> }
 pub data Reading { value: Int?, observed: Int }  // The value is none if it's unreadable.
 
+// What earlier runs left of a topic. A grace is the days on which it began and ends.
+pub data Past { value: Int, is_passing: Bool, grace: (Int, Int)? }
+
 pub data World {
   max_ages: Map<Topic, Int>,
   layers: List<Layer>,
@@ -31,6 +34,8 @@ pub data World {
   has_stray_team: Bool,  // The laptop is also on a team that the policy doesn't list.
   reported: Int?,
   readings: Map<Topic, Reading>,
+  grace_days: Map<Topic, Int> = Map(),
+  pasts: Map<Topic, Past> = Map(),
 }
 
 pub const today = 10
@@ -113,19 +118,47 @@ pub fn some_world(edit rng: Rng) -> World {
   }
 }
 
+// Any past will do, since the policy may have been different then.
+pub fn some_world_with_past(edit rng: Rng) -> World {
+  var world = some_world(edit rng)
+  for topic in Topic.all {
+    if rng.below(5) > 0 { world.grace_days[topic] = 1 + rng.below(3) }
+    if rng.below(8) == 0 { continue }
+    began = today - [0, 1, 3, 29, 30, 31][rng.below(6)]
+    world.pasts[topic] = Past {
+      value: rng.below(topic.count),
+      is_passing: rng.below(2) == 0,
+      grace: if rng.below(2) == 0 {
+        (began, max(began + 1, day_near_today(edit rng)))
+      } else {
+        none
+      },
+    }
+  }
+
+  world
+}
+
 fn World.is_on(self, teams: [Team]) -> Bool {
   teams.is_empty() or teams.any(team => @teams.has(team))
 }
 
-// What's asked of the laptop today, each with the day that it's due.
-fn World.asked(self, topic: Topic) -> List<(Need, Int)> {
-  var asked = List<(Need, Int)>()
+// What the laptop's layers ask, each with the day that it's due under this grace.
+fn World.rules(self, topic: Topic, grace: (Int, Int)?) -> List<(Need, Int)> {
+  var rules = List<(Need, Int)>()
   for layer in @layers {
+    due = if grace is some((_, ends)) and ends > layer.due { ends } else { layer.due }
     for need in layer.needs {
-      if need.topic == topic and @is_on(layer.teams) { asked.push((need, layer.due)) }
+      if need.topic == topic and @is_on(layer.teams) { rules.push((need, due)) }
     }
   }
 
+  rules
+}
+
+// What's asked of the laptop today, each with the day that it's due.
+fn World.asked(self, topic: Topic, grace: (Int, Int)? = none) -> List<(Need, Int)> {
+  var asked = @rules(topic, grace)
   for patch in @patches {
     if topic is :os and patch.released <= today and @is_on(patch.teams) {
       asked.push((at_least(topic, patch.version), patch.due))
@@ -167,9 +200,56 @@ fn World.is_fresh(self, topic: Topic, day: Int) -> Bool {
 }
 
 // The days on which the demands that the value breaks are due.
+fn broken(value: Int?, asked: [(Need, Int)]) -> List<Int> {
+  number = value else return []
+  asked.filter(((need, _)) => not need.allowed.has(number)).map(((_, due)) => due)
+}
+
+fn World.uses_past(self, topic: Topic, grace: (Int, Int)?) -> Bool {
+  first = broken(@pasts.get(topic)?.value, @asked(topic, grace)).min() else return false
+  not @is_fresh(topic, today)
+    and not broken(@value(topic), @asked(topic, grace)).any(due => due <= first)
+}
+
+pub fn World.judged(self, topic: Topic, grace: (Int, Int)?) -> Int? {
+  if @uses_past(topic, grace) { @pasts[topic].value } else { @value(topic) }
+}
+
+// The latest grace, which may begin today.
+pub fn World.grace(self, topic: Topic) -> (Int, Int)? {
+  past = try @pasts.get(topic)
+  days = @grace_days.get(topic) else return past.grace
+  is_rested = not (past.grace is some((began, _)) and began + 30 > today)
+  dues = broken(@judged(topic, past.grace), @rules(topic, past.grace))
+  if past.is_passing and is_rested and dues.any(due => due - today < days) {
+    (today, today + days)
+  } else {
+    past.grace
+  }
+}
+
 pub fn World.missed(self, topic: Topic) -> List<Int> {
-  if @value(topic) is none { return [] }
-  @asked(topic).filter(((need, _)) => not @meets(need)).map(((_, due)) => due)
+  grace = @grace(topic)
+  broken(@judged(topic, grace), @asked(topic, grace))
+}
+
+pub fn World.grace_began(self, topic: Topic) -> Int? {
+  grace = try @grace(topic)
+  if @missed(topic) == broken(@judged(topic, grace), @asked(topic)) { none } else { grace.0 }
+}
+
+// What today leaves for the next run.
+pub fn World.next_pasts(self) -> Map<Topic, Past> {
+  var pasts = @pasts
+  for topic in @topics() {
+    value = @judged(topic, @grace(topic)) else continue
+    var is_passing = @pasts.get(topic)?.is_passing else false
+    if @status(topic, today) == "passed" { is_passing = true }
+    if not @missed(topic).is_empty() { is_passing = false }
+    pasts[topic] = Past { value, is_passing, grace: @grace(topic) }
+  }
+
+  pasts
 }
 
 fn World.covering(self, topic: Topic, day: Int) -> List<Pass> {
@@ -198,6 +278,7 @@ pub fn World.status(self, topic: Topic, day: Int) -> Str {
 
 // Why today's value can or can't be believed.
 pub fn World.freshness(self, topic: Topic) -> Str {
+  if @uses_past(topic, @grace(topic)) { return "stale" }
   reported = @reported else return "missing"
   reading = @readings.get(topic) else return "missing"
   if reading.value is none { return "unreadable" }

@@ -6,10 +6,15 @@ import ./definitions { Baseline, Check, Definition, Exception, Groups, Hours, Ru
 import ./findings { Finding, Standing, Status }
 import ./fixes { Action }
 import ./helpers { january }
+import ./judgments { Judgment, assess_with_record }
 import ./laptops { Fact, Laptop, Name, Report }
-import ./model { Need, Pass, Reading, Team, Topic, World, some_patch, some_world, today }
+import ./model {
+  Need, Pass, Past, Reading, Team, Topic, World, some_patch, some_world, some_world_with_past,
+  today,
+}
 import ./notices { notice }
 import ./policies { Policy }
+import ./records { Grace, Memory, Record }
 import ./restorations { Restore }
 import ./values { Expectation, Kind, Version }
 
@@ -61,6 +66,7 @@ fn definition(world: World) -> Definition {
       title: topic.name,
       kind: kind(topic),
       max_age_hours: hours(days),
+      grace_hours: world.grace_days.get(topic).map(count => hours(count)),
     })
   }
 
@@ -114,18 +120,44 @@ fn fact(topic: Topic, reading: Reading) -> Fact {
   Fact { value, observed_at: january(reading.observed) }
 }
 
-fn assessed(world: World, now: Moment = january(today)) -> Assessment {
+fn laptop(world: World) -> Laptop {
   facts =
     Map.of_pairs(world.readings.map((topic, reading) => (copy topic.name, fact(topic, reading))))
   var names: List<Name> = world.teams.map(team => team.name)
   if world.has_stray_team { names.push("stray") }
-  laptop = Laptop {
+  Laptop {
     id: "mine",
     groups: names,
     report: world.reported.map(day => Report { reported_at: january(day), facts }),
   }
+}
 
-  assess(Policy(definition(world)), laptop, now)
+// A grace may have begun before January.
+fn midnight(day: Int) -> Moment { january(1) + 24h * (day - 1) }
+
+fn record(pasts: Map<Topic, Past>) -> Record {
+  var checks = Map<Name, Memory>()
+  for topic, past in pasts {
+    checks[topic.name] = Memory {
+      value: spelled(topic, past.value),
+      is_passing: past.is_passing,
+      grace: past.grace.map(((began, ends)) => Grace {
+        began: midnight(began),
+        ends: midnight(ends),
+      }),
+    }
+  }
+
+  Record { laptop: "mine", judged_at: january(today), checks }
+}
+
+fn judgment(world: World, now: Moment = january(today)) -> Judgment {
+  assess_with_record(Policy(definition(world)), laptop(world), now, record(world.pasts))
+}
+
+fn assessed(world: World, now: Moment = january(today)) -> Assessment {
+  if world.pasts.is_empty() { return assess(Policy(definition(world)), laptop(world), now) }
+  judgment(world, now).assessment
 }
 
 fn topic_named(name: Str) -> Topic { Topic.from_name(name) else panic("each check is a topic") }
@@ -149,6 +181,11 @@ fn expect_agreement(world: World) {
     expect finding.unknown_at == world.unknown_on(topic).map(january)
     expect finding.unmet.map(unmet => unmet.due) == world.missed(topic).sorted().map(january)
     expect finding.freshness.name == world.freshness(topic)
+    expect finding.grace_began == world.grace_began(topic).map(midnight)
+    if world.judged(topic, world.grace(topic)) is some(value) {
+      expect finding.reported == spelled(topic, value)
+    }
+
     passes = world.passes.filter(pass => pass.is_mine and pass.topic == topic)
     expect finding.exceptions.map(review => (review.state.name, review.expires))
       == passes.map(pass => (world.state(pass), january(pass.expires)))
@@ -158,15 +195,24 @@ fn expect_agreement(world: World) {
     }
   }
 
+  expect judgment(world).record == record(world.next_pasts())
   expect assessment.report_by == world.report_by().map(january)
   expect assessment.next_deadline?.at
     == topics.filter_map(topic => world.deadline(topic)).min().map(january)
 }
 
+// A test that calls this runs twice, and only the second time do its laptops have records.
+fn each_way() -> Bool { each(false, true) }
+
+fn drawn(has_record: Bool, edit rng: Rng) -> World {
+  if has_record { some_world_with_past(edit rng) } else { some_world(edit rng) }
+}
+
 // Takes the same worlds in every run.
 fn for_each_world(try_world: fn(World, edit Rng)) {
+  has_record = each_way()
   var rng = random.new(2027)
-  for _ in 0..3000 { try_world(some_world(edit rng), edit rng) }
+  for _ in 0..3000 { try_world(drawn(has_record, edit rng), edit rng) }
 }
 
 test "the library agrees with the model, in worlds that reach every status of every kind" {
@@ -186,7 +232,7 @@ test "the library agrees with the model, in worlds that reach every status of ev
 
 test "the library agrees with the model in new worlds" (seed: u32) {
   var rng = random.new(seed)
-  expect_agreement(some_world(edit rng))
+  expect_agreement(drawn(each_way(), edit rng))
 }
 
 test "a laptop doesn't lose its standing before the times that it was given" {
@@ -197,10 +243,20 @@ test "a laptop doesn't lose its standing before the times that it was given" {
       else panic("every report goes stale")
 
     // The times say nothing about updates that aren't out yet.
-    known = World { ..world, patches: world.patches.filter(patch => patch.released <= today) }
+    var known = World { ..world, patches: world.patches.filter(patch => patch.released <= today) }
+    if not world.pasts.is_empty() { known.pasts = world.next_pasts() }
     expect warned > january(today)
     expect assessed(known, warned - 1us).standing is :compliant | :in_grace
     expect assessed(known, warned).standing is :unknown | :blocked
+  })
+}
+
+test "judging again with the new record changes nothing" {
+  for_each_world((world, _) => {
+    first = judgment(world)
+    stored = Record.from_json(json.encode(first.record))
+    expect assess_with_record(Policy(definition(world)), laptop(world), january(today), stored)
+      == first
   })
 }
 
@@ -351,9 +407,9 @@ fn expect_restoring_to_be_no_worse_than_reporting(world: World, edit rng: Rng) {
 }
 
 // Few worlds have an exception to restore, so this draws until one does.
-fn world_with_offer(edit rng: Rng) -> World {
+fn world_with_offer(has_record: Bool, edit rng: Rng) -> World {
   for _ in 0..1000 {
-    world = some_world(edit rng)
+    world = drawn(has_record, edit rng)
     if not restores(assessed(world)).is_empty() { return world }
   }
 
@@ -362,9 +418,10 @@ fn world_with_offer(edit rng: Rng) -> World {
 
 test "restoring an exception will do in place of a check's own fix, and never makes a check worse" {
   set_time_limit(120s)
+  has_record = each_way()
   var rng = random.new(2027), left = 0
   for _ in 0..3000 {
-    world = world_with_offer(edit rng)
+    world = world_with_offer(has_record, edit rng)
     expect_restoring_to_do_no_harm(world, edit rng)
     expect_restoring_to_be_no_worse_than_reporting(world, edit rng)
     if expect_either_fix_to_do(world, edit rng) { left += 1 }
@@ -375,7 +432,7 @@ test "restoring an exception will do in place of a check's own fix, and never ma
 
 test "restoring an exception will do, and does no harm, in new worlds" (seed: u32) {
   var rng = random.new(seed)
-  world = world_with_offer(edit rng)
+  world = world_with_offer(each_way(), edit rng)
   expect_restoring_to_do_no_harm(world, edit rng)
   expect_restoring_to_be_no_worse_than_reporting(world, edit rng)
   _ = expect_either_fix_to_do(world, edit rng)
@@ -403,7 +460,7 @@ test "a lapsed exception for a good value makes no difference to the fixes" {
 
 test "a lapsed exception for a good value makes no difference in new worlds" (seed: u32) {
   var rng = random.new(seed)
-  expect_needless_exceptions_to_be_ignored(world_with_offer(edit rng))
+  expect_needless_exceptions_to_be_ignored(world_with_offer(each_way(), edit rng))
 }
 
 // What an "Or" line says. The fixes are numbered as in the notice.
@@ -457,9 +514,10 @@ fn expect_alternatives_to_do(world: World, edit rng: Rng) -> Int {
 
 test "the notice names each way round a check's own fix, and each makes the laptop compliant" {
   set_time_limit(120s)
+  has_record = each_way()
   var rng = random.new(2027), followed = 0
   for _ in 0..4000 {
-    followed += expect_alternatives_to_do(world_with_offer(edit rng), edit rng)
+    followed += expect_alternatives_to_do(world_with_offer(has_record, edit rng), edit rng)
   }
 
   expect followed >= 2000
@@ -467,7 +525,7 @@ test "the notice names each way round a check's own fix, and each makes the lapt
 
 test "the notice's alternatives will do in new worlds" (seed: u32) {
   var rng = random.new(seed)
-  _ = expect_alternatives_to_do(world_with_offer(edit rng), edit rng)
+  _ = expect_alternatives_to_do(world_with_offer(each_way(), edit rng), edit rng)
 }
 
 // Does each change by itself, with each value that it allows. Another check may get worse only if
@@ -510,9 +568,10 @@ fn expect_changes_to_warn(world: World, edit rng: Rng) -> Int {
 
 test "a check's own fix never makes another check worse without a warning" {
   set_time_limit(120s)
+  has_record = each_way()
   var rng = random.new(2027), harmed = 0
   for _ in 0..15_000 {
-    harmed += expect_changes_to_warn(some_world(edit rng), edit rng)
+    harmed += expect_changes_to_warn(drawn(has_record, edit rng), edit rng)
   }
 
   expect harmed >= 100
@@ -520,7 +579,7 @@ test "a check's own fix never makes another check worse without a warning" {
 
 test "a check's own fix gives its warnings in new worlds" (seed: u32) {
   var rng = random.new(seed)
-  _ = expect_changes_to_warn(some_world(edit rng), edit rng)
+  _ = expect_changes_to_warn(drawn(each_way(), edit rng), edit rng)
 }
 
 test "fixes are in order, and the next deadline has one" {
