@@ -98,4 +98,6 @@ These hold with a record or without one. The last two are about a laptop whose r
   isn't. A line with no report never ties with one that has a report.
 - If reading the laptops fails partway, none is printed, as a later report may have been missed.
   Nothing is saved then, or when `--laptop` names a laptop that isn't in the file.
+- If another run saves the history first, this run's save fails with 3, and it has to be run again.
+- The history's last save is the time that its run judged at, even if it printed no laptop.
 - Times are compared to the microsecond, so two reports that are closer than that can tie.

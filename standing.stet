@@ -31,6 +31,11 @@ pub fn assess(policy: Policy, laptop: Laptop, now: Moment) -> Assessment {
 // refuses a record of another laptop, or from after `now`.
 pub fn assess_with_record(policy: Policy, laptop: Laptop, now: Moment, record: Record?) -> Judgment
     fails Mismatch {
+  claim fails == (judgments.assess_with_record(policy, laptop, now, record) fails _)
+  claim if succeeds {
+    identical(result, judgments.assess_with_record(policy, laptop, now, record))
+  }
+
   judgments.assess_with_record(policy, laptop, now, record)
 }
 

@@ -1,5 +1,5 @@
 // Chooses the line to judge, when a laptop is on more than one.
-import standing { Laptop, Policy, Standing, assess }
+import standing { Judgment, Laptop, Policy, Record, Standing, assess_with_record }
 
 pub data Line { number: Int, laptop: Laptop }
 
@@ -35,16 +35,26 @@ spec fn is_worse(standing: Standing, other: Standing) -> Bool {
 
 fn Line.reported_at(self) -> Moment? { @laptop.report?.reported_at }
 
+pub fn Line.judge(self, policy: Policy, now: Moment, record: Record?) -> Judgment {
+  assess_with_record(policy, @laptop, now, record) catch _ {
+    panic("the history's ids and times were checked when it was read")
+  }
+}
+
+fn Line.standing(self, policy: Policy, now: Moment, record: Record?) -> Standing {
+  @judge(policy, now, record).assessment.standing
+}
+
 // Returns the index of the line with the latest report. Those from the future tie with each other,
 // and with the latest that isn't. Of those that tie, it's the first with the worst standing.
-pub fn line_to_judge(policy: Policy, lines: [Line], now: Moment) -> Int {
+pub fn line_to_judge(policy: Policy, lines: [Line], now: Moment, record: Record?) -> Int {
   require not lines.is_empty()
   claim 0 <= result < lines.size
   claim is_tied(lines[result], lines, now)
   claim every at, line in lines {
     if is_tied(line, lines, now) {
-      standing = assess(policy, line.laptop, now).standing
-      judged = assess(policy, lines[result].laptop, now).standing
+      standing = line.standing(policy, now, record)
+      judged = lines[result].standing(policy, now, record)
       is_worse(judged, standing) or (judged == standing and result <= at)
     }
   }
@@ -60,7 +70,7 @@ pub fn line_to_judge(policy: Policy, lines: [Line], now: Moment) -> Int {
 
   // Judging is slow, so a laptop is judged here only to break a tie.
   if tied is [only] { return only }
-  tied.max_by(at => Int(assess(policy, lines[at].laptop, now).standing))
+  tied.max_by(at => Int(lines[at].standing(policy, now, record)))
     else panic("some line is the latest")
 }
 
@@ -72,12 +82,18 @@ spec fn are_among(lines: [Line], others: [Line]) -> Bool {
 }
 
 // The order of a laptop's lines never changes its standing.
-pub proof fn order_is_ignored(policy: Policy, lines: [Line], others: [Line], now: Moment) {
+pub proof fn order_is_ignored(
+  policy: Policy,
+  lines: [Line],
+  others: [Line],
+  now: Moment,
+  record: Record?,
+) {
   require not lines.is_empty() and are_among(lines, others) and are_among(others, lines)
-  claim if line_to_judge(policy, lines, now) returns at
-      and line_to_judge(policy, others, now) returns other_at
-      and assess(policy, lines[at].laptop, now) returns judged
-      and assess(policy, others[other_at].laptop, now) returns other {
-    judged.standing == other.standing
+  claim if line_to_judge(policy, lines, now, record) returns at
+      and line_to_judge(policy, others, now, record) returns other_at
+      and lines[at].standing(policy, now, record) returns judged
+      and others[other_at].standing(policy, now, record) returns other {
+    judged == other
   }
 }

@@ -1,12 +1,14 @@
-// standing POLICY LAPTOPS [--at TIME] [--laptop ID] [--json]
+// standing POLICY LAPTOPS [--at TIME] [--laptop ID] [--json] [--history FILE [--save]]
 //
 // Judges each laptop in a file against a policy, and prints its standing.
 import cli
+import file_changes { Snapshot }
 import io
 import json
-import standing { Laptop, Policy, assess, notice }
+import standing { Assessment, Laptop, Policy, notice }
 import system
 import time
+import ./histories { History }
 import ./lines { Line, line_to_judge }
 
 // Says whether each laptop is compliant, in grace, blocked or unknown, and what to fix.
@@ -16,10 +18,16 @@ data Options {
   at: time.Timestamp?,      // judge at this time, such as 2027-01-07T12:00:00Z, and not now
   laptop: Text?,            // print only this laptop
   json: Bool,               // print a line of JSON for each laptop
-}
+  history: cli.File?,       // judge with the laptops' records in this file
+  save: Bool,               // update the records of the laptops that are printed
+} where history is not none or not save, "--save needs --history"
 
 Options is cli.Cli {
-  policy as "POLICY", laptops as "LAPTOPS", at as "--at TIME", laptop as "--laptop ID"
+  policy as "POLICY",
+  laptops as "LAPTOPS",
+  at as "--at TIME",
+  laptop as "--laptop ID",
+  history as "--history FILE"
 }
 
 const exit_bad_input = 2
@@ -37,16 +45,52 @@ fn read_policy(file: cli.File) -> Policy {
   Policy.from_json(source) catch e { fail Failure.bad_input("the policy is invalid: {e}") }
 }
 
-fn print_standing(policy: Policy, laptop: Laptop, now: Moment, as_json: Bool) {
-  assessment = assess(policy, laptop, now)
+fn read_snapshot(options: Options) -> Snapshot {
+  file = options.history else return Snapshot { bytes: none }
+  snapshot = file_changes.snapshot(file.path()) catch e { fail Failure.bad_input("{e}") }
+  if snapshot.bytes is none and not options.save {
+    fail Failure.bad_input("{io.error(file.path(), :missing)}")
+  }
+
+  snapshot
+}
+
+fn history_in(snapshot: Snapshot, now: Moment) -> History {
+  source = snapshot.bytes else return History { saved_at: now, records: Map() }
+  history = History.from_json(source) catch e {
+    fail Failure.bad_input("the history is damaged: {e}")
+  }
+
+  if now < history.saved_at {
+    fail Failure.bad_input("can't judge at {now}, as the history was saved at {history.saved_at}")
+  }
+
+  history
+}
+
+// If another run has saved since the snapshot, this fails, or it would erase that run's records.
+fn save_history(file: cli.File, snapshot: Snapshot, history: History) {
+  snapshot.replace_if_unchanged(file.path(), json.encode(history)) catch e {
+    fail Failure.output_lost("the history couldn't be saved: {e}")
+  }
+}
+
+fn print_standing(policy: Policy, assessment: Assessment, as_json: Bool) {
   text = if as_json { json.encode(assessment) } else { notice(policy, assessment) }
   io.write_stdout(text + "\n") catch e { fail Failure.output_lost("the output is incomplete: {e}") }
 }
 
 // One bad line mustn't hide the rest of the fleet, so it's reported and the run goes on.
 fn run(options: Options) -> u8 {
+  // Nothing is written without --save, or once output has been lost.
+  claim never uses files except [files.read, save_history]
+  claim if not options.save { save_history never called }
+  claim before save_history(_, _, _) { print_standing never failed }
+
   policy = read_policy(options.policy)
+  snapshot = read_snapshot(options)
   now = if options.at is some(at) { at.moment() } else { Clock.now() }
+  var history = history_in(snapshot, now)
 
   // Nothing is printed until the end, since any line may hold a laptop's latest report.
   var fleet = Map<Text, List<Line>>(), number = 0, exit_code: u8 = 0
@@ -64,7 +108,8 @@ fn run(options: Options) -> u8 {
   }
 
   for id, lines in fleet {
-    judged = lines[line_to_judge(policy, lines, now)]
+    record = history.records.get(id)
+    judged = lines[line_to_judge(policy, lines, now, record)]
     for line in lines {
       if line.number == judged.number { continue }
       message = "line {line.number} was set aside for line {judged.number}: both are {id}"
@@ -72,11 +117,18 @@ fn run(options: Options) -> u8 {
     }
 
     if options.laptop is some(wanted) and wanted != id { continue }
-    print_standing(policy, judged.laptop, now, options.json)
+    judgment = judged.judge(policy, now, record)
+    print_standing(policy, judgment.assessment, options.json)
+    if options.save { history.records[judged.laptop.id] = judgment.record }
   }
 
   if options.laptop is some(id) and not fleet.has(id) {
     fail Failure.bad_input("there's no laptop {id}")
+  }
+
+  if options.save and options.history is some(file) {
+    history.saved_at = now
+    save_history(file, snapshot, history)
   }
 
   exit_code

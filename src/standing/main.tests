@@ -1,7 +1,11 @@
 // These tests run the real main on a simulated machine.
 import random { Rng }
+import standing { assess }
 import tasks
-import server/scenarios { CommandResult, run_command, start_command }
+import server/scenarios {
+  CommandResult, check_all_or_nothing, check_concurrent, read_file, run_command, set_disk_fault,
+  start_command, write_file,
+}
 
 const policy_file: [u8] = embed "../../example/policy.json"
 const laptops_file: [u8] = embed "../../example/laptops.jsonl"
@@ -10,7 +14,8 @@ const laptops_file: [u8] = embed "../../example/laptops.jsonl"
 const small_policy = `
   {"groups": ["finance"],
    "checks": [
-    {"id": "firewall", "title": "Firewall", "kind": "flag", "max_age_hours": 72},
+    {"id": "firewall", "title": "Firewall", "kind": "flag", "max_age_hours": 72,
+     "grace_hours": 48},
     {"id": "lock", "title": "Lock", "kind": "number", "max_age_hours": 72}],
    "baselines": [
     {"id": "all", "due": "2026-12-01T00:00:00Z",
@@ -306,5 +311,164 @@ test "damaged input causes no panic and no hang" (position: u16, new_byte: u8?) 
   tasks.isolated(limits: tasks.Limits { cpu: :total(5s), memory: 1 << 28 }, () => {
     judge_if_valid(damaged(policy_file, position, new_byte), laptops_file)
     judge_if_valid(policy_file, damaged(laptops_file, position, new_byte))
+  })
+}
+
+const saving = "--history h --save"
+
+fn arguments_for(day: Int, options: Str, laptops: Str = "-") -> Text {
+  "small {laptops} --at 2027-01-{day.zero_pad(2)}T12:00:00Z {options}"
+}
+
+// L1 and L2 report at 11:00 on this day of January. Their firewalls are on only on the first.
+fn fleet_on(day: Int) -> Text {
+  ["L1", "L2"].map(id => reporting(id, "2027-01-{day.zero_pad(2)}T11:00:00Z", day == 1)).join("\n")
+}
+
+fn run_day(day: Int, options: Str = saving, more_input: Str = "") -> CommandResult {
+  run_command(arguments_for(day, options), input: "{fleet_on(day)}\n{more_input}")
+}
+
+// Each laptop's headline, with its deadline.
+fn deadlines(result: CommandResult) -> List<Text> {
+  times = result.stdout.lines().filter_map(line => line.cut_text(" deadline: ").1)
+  List.filled_by(times.size, i => "{headlines(result)[i]}, {times[i].first_bytes(16)}")
+}
+
+test "only a run that saves begins grace for good, and only for the laptops it prints"
+    with scenarios {
+  with_tool(() => {
+    expect headlines(run_day(1)) == ["L1: compliant", "L2: compliant"]
+    saved = read_file("h")
+    expect deadlines(run_day(7, ""))
+      == ["L1: blocked, 2026-12-01 00:00", "L2: blocked, 2026-12-01 00:00"]
+    expect deadlines(run_day(7, "--history h"))
+      == ["L1: in grace, 2027-01-09 12:00", "L2: in grace, 2027-01-09 12:00"]
+    expect read_file("h") == saved
+    expect deadlines(run_day(8, "{saving} --laptop L1")) == ["L1: in grace, 2027-01-10 12:00"]
+
+    result = run_day(9, more_input: "nonsense")
+    expect result.exit_code == 2
+    expect deadlines(result) == ["L1: in grace, 2027-01-10 12:00", "L2: in grace, 2027-01-11 12:00"]
+    expect deadlines(run_day(10))
+      == ["L1: blocked, 2027-01-10 12:00", "L2: in grace, 2027-01-11 12:00"]
+  })
+}
+
+test "a run can be repeated, but can't be from before the last save" with scenarios {
+  with_tool(() => {
+    _ = run_day(1)
+    first = run_day(7)
+    saved = read_file("h")
+    message = "can't judge at 2027-01-06T12:00:00.000Z, as the history was saved at 2027-01-07T12:00:00.000Z"
+    for options in [saving, "--history h"] {
+      expect run_day(6, options) == CommandResult { exit_code: 2, stderr: "standing: {message}\n" }
+      expect read_file("h") == saved
+    }
+
+    expect first.exit_code == 0 and run_day(7) == first and read_file("h") == saved
+  })
+}
+
+test "a save with no laptops keeps every record, and is still the last save" with scenarios {
+  with_tool(() => {
+    _ = run_day(1)
+    expect run_command(arguments_for(7, saving)) == CommandResult {}
+    expect run_day(6).exit_code == 2
+    expect headlines(run_day(8)) == ["L1: in grace", "L2: in grace"]
+  })
+}
+
+test "a tie is broken with the record, and the judged line is the one that's saved" with scenarios {
+  // Without the record, the first line would be the worse.
+  lines = [reporting("L1", today, false), reporting("L1", future, true)]
+  with_tool(() => {
+    _ = run_day(1)
+    result = run_on(lines, saving)
+    expect headlines(result) == ["L1: unknown"] and result.stderr == set_aside("L1", 1, 2)
+    expect deadlines(run_day(8))[0] == "L1: in grace, 2027-01-10 12:00"
+  })
+}
+
+// This is how a history is saved, so later versions have to read it too.
+const saved_history = `
+  {"saved_at":"2027-01-08T00:00:00.000Z","records":{"L1":{"laptop":"L1",
+  "judged_at":"2027-01-07T13:00:00.000Z","checks":{"firewall":{"value":false,"is_passing":false,
+  "grace":{"began":"2027-01-07T12:00:00.000Z","ends":"2027-01-09T12:00:00.000Z"}}}}}}
+  `
+
+test "a damaged history is refused, and left as it was" with scenarios {
+  with_tool(() => {
+    write_file("h", saved_history)
+    expect deadlines(run_day(8))[0] == "L1: in grace, 2027-01-09 12:00"
+    for (piece, replacement) in [
+      (saved_history, "not json"),
+      (saved_history, ""),
+      (saved_history, `{}`),
+      (`}}}}}}`, `}}}}`),
+      (`"laptop":"L1"`, `"laptop":"L2"`),
+      (`"grace"`, `"grease"`),
+      (`"value":false`, `"value":null`),
+      ("01-07T13", "01-08T13"),
+      ("01-07T12", "01-08T12"),
+      ("01-09T12", "01-06T12"),
+    ] {
+      contents = saved_history.replace(piece, replacement)
+      write_file("h", contents)
+      result = run_day(8)
+      expect result.exit_code == 2 and result.stdout == "" and read_file("h") == contents
+      expect result.stderr.starts_with("standing: the history is damaged: ")
+    }
+  })
+}
+
+test "--save needs a history, and only --save creates one" with scenarios {
+  with_tool(() => {
+    for options in ["--save", "--history h", "{saving} --laptop zed"] {
+      result = run_day(7, options)
+      expect result.exit_code == 2 and result.stdout == "" and read_file("h") is none
+    }
+  })
+}
+
+test "an invalid policy, lost output or a full disk leaves the history as it was" with scenarios {
+  with_tool(() => {
+    _ = run_day(1)
+    saved = read_file("h")
+
+    write_file("small", small_policy.replace("48", "0"))
+    refused = run_day(7)
+    expect refused.exit_code == 2 and refused.stdout == "" and read_file("h") == saved
+
+    write_file("small", small_policy)
+    write_file("fleet", fleet_on(7))
+    process = start_command(arguments_for(7, saving, "fleet"))
+    process.close_output()
+    expect process.wait_for_exit(1m) == 3 and read_file("h") == saved
+
+    set_disk_fault(:full)
+    expect run_day(7, more_input: "nonsense").exit_code == 3 and read_file("h") == saved
+  })
+}
+
+test "a save that's interrupted happens completely or not at all" with scenarios {
+  is_first = each(true, false)
+  with_tool(() => {
+    if not is_first { _ = run_day(1) }
+    check_all_or_nothing(arguments_for(7, saving), input: fleet_on(7))
+  })
+}
+
+test "two runs at once lose neither's records" with scenarios {
+  is_first = each(true, false)
+  with_tool(() => {
+    if not is_first { _ = run_day(1) }
+    check_concurrent(
+      arguments_for(7, "{saving} --laptop L1"),
+      arguments_for(7, "{saving} --laptop L2"),
+      busy: ["changed"],
+      first_input: fleet_on(7),
+      second_input: fleet_on(7),
+    )
   })
 }
