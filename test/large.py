@@ -8,7 +8,7 @@ import sys
 import tempfile
 import time
 
-LAPTOPS = int(sys.argv[1]) if len(sys.argv) > 1 else 20_000
+LAPTOPS = int(sys.argv[1]) if len(sys.argv) > 1 else 50_000
 SETTINGS, TEAMS, UPDATES = 50, 100, 200
 PAST, TODAY, FUTURE = "2026-12-01T00:00:00Z", "2027-01-07T00:00:00Z", "2027-02-01T00:00:00Z"
 YESTERDAY = "2027-01-06T00:00:00Z"
@@ -29,7 +29,7 @@ def rules(most):
 
 
 def check(name, kind):
-    return {"id": name, "title": name, "kind": kind, "max_age_hours": 72}
+    return {"id": name, "title": name, "kind": kind, "max_age_hours": 72, "grace_hours": 48}
 
 
 policy = {
@@ -67,19 +67,19 @@ def line_for(n, lock, version, reported_at):
     return json.dumps({"id": f"laptop{n}", "groups": groups, "report": report}) + "\n"
 
 
-def run(lines, exit_code):
+def run(lines, exit_code, at=TODAY, options=(), standings=tuple(kind[3] for kind in KINDS)):
     with open("laptops.jsonl", "w") as out:
         out.writelines(lines)
 
     started = time.monotonic()
-    command = [os.environ["PROGRAM"], "policy.json", "laptops.jsonl", "--at", TODAY, "--json"]
+    command = [os.environ["PROGRAM"], "policy.json", "laptops.jsonl", "--at", at, "--json", *options]
     judged = 0
     with open("errors", "w") as errors:
         with subprocess.Popen(command, stdout=subprocess.PIPE, stderr=errors) as program:
             for n, line in enumerate(program.stdout):
                 assessment = json.loads(line)
                 assert assessment["laptop"] == f"laptop{n}"
-                assert assessment["standing"] == KINDS[n % 6][3], assessment
+                assert assessment["standing"] == standings[n % 6], assessment
                 assert len(assessment["findings"]) == SETTINGS + 1
                 judged += 1
 
@@ -89,7 +89,8 @@ def run(lines, exit_code):
     assert program.returncode == exit_code and judged == LAPTOPS, complaints[:5]
     assert len(complaints) == len(lines) - LAPTOPS
     assert all("was set aside" in line for line in complaints)
-    print(f"judged {judged} laptops on {len(lines)} lines in {time.monotonic() - started:.1f} s")
+    seconds = time.monotonic() - started
+    print(f"judged {judged} laptops on {len(lines)} lines in {seconds:.1f} s", *options)
 
 
 fleet = [line_for(n, *KINDS[n % 6][:3]) for n in range(LAPTOPS)]
@@ -104,3 +105,9 @@ older = [
 ]
 ties = [line_for(2, 5, UPDATES, TODAY)] * (LAPTOPS // 10)
 run(older + ties + fleet, exit_code=2)
+
+# Every laptop passed yesterday, so the last kind's lock now gets grace. An update gets none.
+saving = ["--history", "history.json", "--save"]
+passing = [line_for(n, 5, UPDATES, YESTERDAY) for n in range(LAPTOPS)]
+run(passing, exit_code=0, at=YESTERDAY, options=saving, standings=["compliant"] * 6)
+run(fleet, exit_code=0, options=saving, standings=[kind[3] for kind in KINDS[:5]] + ["in_grace"])
