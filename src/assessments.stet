@@ -8,9 +8,11 @@ import ./laptops { Laptop, Name }
 import ./policies { Policy }
 import ./records { Record }
 import ./restorations { is_timely, restorations }
+import ./slips { worst_value_is_judged }
 import ./terms {
   has_deadline, has_fresh_report, has_fresh_value, has_good_value, has_missed, has_status,
   is_acceptable, is_applicable, is_excused, is_relied_on, is_satisfied, is_target, is_within_policy,
+  has_cover, judged_value, kept_grace, is_for, is_in_baseline, moved, latest_grace, would_break,
   meets, meets_demands, needs_change,
 }
 import ./values { Value }
@@ -325,9 +327,11 @@ pub proof fn more_groups_never_help(
   prove every check in definition.checks {
     every due: Moment {
       if has_missed(definition, laptop, record, check, now, due) {
-        has_missed(definition, joined, record, check, now, due)
+        any sooner: Moment { has_missed(definition, joined, record, check, now, sooner) }
       }
     }
+  } by {
+    groups_keep_missed_dates(definition, laptop, joined, record, check, now)
   }
 
   prove every check in definition.checks {
@@ -364,9 +368,70 @@ proof fn groups_only_add(
   }
 
   claim if is_excused(definition, joined, check, now) { is_excused(definition, laptop, check, now) }
+}
+
+// With a record, another value may be judged in the larger groups, but it's due no later.
+proof fn groups_keep_missed_dates(
+  definition: Definition,
+  laptop: Laptop,
+  joined: Laptop,
+  record: Record?,
+  check: Check,
+  now: Moment,
+) {
+  require joined.id == laptop.id and identical(joined.report, laptop.report)
+  require every group in laptop.groups { joined.groups.has(group) }
   claim every due: Moment {
     if has_missed(definition, laptop, record, check, now, due) {
-      has_missed(definition, joined, record, check, now, due)
+      any sooner: Moment {
+        has_missed(definition, joined, record, check, now, sooner)
+          and sooner <= due
+          and if record is none { sooner == due }
+      }
     }
   }
+
+  spec earlier = kept_grace(record, check)
+  spec grace = latest_grace(definition, laptop, record, check, now)
+  spec joined_grace = latest_grace(definition, joined, record, check, now)
+  spec value = judged_value(definition, laptop, record, check, now, grace)
+  prove if has_fresh_value(definition, joined, check, now) {
+    has_fresh_value(definition, laptop, check, now)
+  }
+
+  prove has_cover(definition, laptop, check, now) == has_cover(definition, joined, check, now)
+
+  // A group can't begin a grace that moves a missed date, as missing it would have begun one too.
+  prove every due: Moment {
+    if due <= now and would_break(definition, laptop, check, now, grace, value, due) {
+      any sooner: Moment {
+        sooner <= due and would_break(definition, laptop, check, now, joined_grace, value, sooner)
+      }
+    }
+  } by {
+    prove every baseline in definition.baselines {
+      every rule in baseline.rules {
+        if is_for(baseline.groups, laptop) and rule.check == check.id {
+          is_in_baseline(
+            definition,
+            laptop,
+            check,
+            joined_grace,
+            rule.expected,
+            moved(baseline.due, joined_grace),
+          )
+        }
+      }
+    }
+
+    cases grace == earlier, joined_grace == earlier
+  }
+
+  prove every due: Moment {
+    if would_break(definition, laptop, check, now, joined_grace, value, due) {
+      would_break(definition, joined, check, now, joined_grace, value, due)
+    }
+  }
+
+  worst_value_is_judged(definition, joined, record, check, now, value)
 }

@@ -35,7 +35,7 @@ pub fn gather(policy: Policy, check: Check, laptop: Laptop) -> Evidence {
   :dated(value, fresh)
 }
 
-fn Evidence.value(self) -> read Value? {
+pub fn Evidence.value(self) -> read Value? {
   match self {
     :dated(value, _) | :misdated(value) | :kept(value) => value
     :missing | :unreadable => none

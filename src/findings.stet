@@ -3,14 +3,15 @@ import json { Json }
 import ./definitions { Check, Definition }
 import ./evidence { Evidence, Freshness, gather }
 import ./laptops { Laptop, Name }
-import ./policies { Policy }
+import ./policies { Demand, Policy, are_demands }
 import ./records { Record }
-import ./slips { new_grace, recall }
+import ./slips { are_inputs, first_due, new_grace, recall }
 import ./terms {
   breaks_demand, has_cover, has_deadline, has_fresh_value, has_good_value, has_missed, has_status,
-  is_acceptable, is_applicable, is_excused, is_satisfied, is_target, needs_change,
+  is_acceptable, is_applicable, is_demanded, meets, meets_demands, is_excused, is_satisfied,
+  is_target, judged_value, latest_grace, needs_change,
 }
-import ./values { Expectation, strictest }
+import ./values { Expectation, Value, strictest }
 import ./waivers { Review, Waiver, end_of_cover, waivers_for }
 
 // These run from best to worst.
@@ -158,6 +159,27 @@ proof fn deadline_is_right(
   claim has_deadline(definition, laptop, record, check, now, case.deadline(now))
 }
 
+// All the demands in one, or none if they contradict each other.
+fn target(demands: [Demand]) -> Expectation? {
+  require not demands.is_empty()
+  claim every definition: Definition, laptop: Laptop, check: Check, now: Moment {
+    if are_demands(demands, definition, laptop, check, now) {
+      is_target(definition, laptop, check, now, result)
+    }
+  } by {
+    prove every demand in demands {
+      is_demanded(definition, laptop, check, now, none, demand.expected, demand.due_with(none))
+    }
+
+    prove every value: Value {
+      meets_demands(definition, laptop, check, now, value)
+        == every demand in demands { meets(value, demand.expected) }
+    }
+  }
+
+  strictest(demands.map(demand => demand.expected))
+}
+
 // Returns none if the check doesn't apply to this laptop.
 pub fn judge(
   policy: Policy,
@@ -223,13 +245,16 @@ pub fn judge(
 
   reported = gather(policy, check, laptop)
   memory = record?.checks.get(check.id)
+  prove are_inputs(demands, reported, memory, definition, laptop, record, check, now)
   grace = new_grace(check, demands, reported, memory, now) else memory?.grace
   recalled = recall(check, demands, reported, memory, grace, now)
   evidence = recalled else reported
+  prove grace == latest_grace(definition, laptop, record, check, now)
+  prove evidence.value() == judged_value(definition, laptop, record, check, now, grace)
   broken = demands.filter(demand => evidence.breaks(demand.expected))
   case = Case {
     evidence,
-    due: broken.map(demand => demand.due_with(grace)).min(),
+    due: first_due(evidence, demands, grace),
     waivers: waivers_for(policy, check, laptop),
   }
 
@@ -242,7 +267,7 @@ pub fn judge(
     status: case.status(now),
     reported: if recalled is none { laptop.fact(check.id)?.value } else { memory?.value },
     freshness: evidence.freshness(now),
-    expected: strictest(demands.map(demand => demand.expected)),
+    expected: target(demands),
     required_by: Set.of(demands.map(demand => demand.source)).keys(),
     unmet: broken
       .map(demand => Unmet {

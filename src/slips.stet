@@ -1,13 +1,42 @@
 // How a laptop's record bears on a check whose value has gone bad.
-import ./definitions { Check }
+import ./definitions { Check, Definition }
 import ./evidence { Evidence }
-import ./policies { Demand }
-import ./records { Grace, Memory }
+import ./laptops { Laptop }
+import ./policies { Demand, are_demands }
+import ./records { Grace, Memory, Record }
+import ./terms {
+  breaks_demand, would_break, has_fresh_value, is_first_broken, is_recalled, judged_value,
+  kept_grace, kept_value, latest_grace, memory_of, reported_value,
+}
+import ./values { Value }
 
 pub const days_between_graces = 30
 
+// Whether these hold what the policy, the report and the record say about the check.
+pub spec fn are_inputs(
+  demands: [Demand],
+  reported: Evidence,
+  memory: Memory?,
+  definition: Definition,
+  laptop: Laptop,
+  record: Record?,
+  check: Check,
+  now: Moment,
+) -> Bool {
+  are_demands(demands, definition, laptop, check, now)
+    and reported.value() == reported_value(laptop, check)
+    and reported.is_fresh(now) == has_fresh_value(definition, laptop, check, now)
+    and identical(memory, memory_of(record, check))
+}
+
 // The earliest deadline of the demands that the value breaks.
-fn first_due(evidence: Evidence, demands: [Demand], grace: Grace?) -> Moment? {
+pub fn first_due(evidence: Evidence, demands: [Demand], grace: Grace?) -> Moment? {
+  claim every definition: Definition, laptop: Laptop, check: Check, now: Moment {
+    if are_demands(demands, definition, laptop, check, now) {
+      is_first_broken(definition, laptop, check, now, grace, evidence.value(), result)
+    }
+  }
+
   demands
     .filter_map(demand => if evidence.breaks(demand.expected) {
       demand.due_with(grace)
@@ -26,6 +55,18 @@ pub fn recall(
   grace: Grace?,
   now: Moment,
 ) -> Evidence? {
+  claim if result is some(evidence) {
+    evidence is :kept(value) and memory is some(kept) and check.kind.read(kept.value) == value
+  }
+
+  claim every definition: Definition, laptop: Laptop, record: Record? {
+    if are_inputs(demands, reported, memory, definition, laptop, record, check, now) {
+      (result is not none) == is_recalled(definition, laptop, record, check, now, grace)
+        and (result else reported).value()
+          == judged_value(definition, laptop, record, check, now, grace)
+    }
+  }
+
   if reported.is_fresh(now) { return none }
   kept = Evidence.kept(try check.kind.read((try memory).value))
   due = try first_due(kept, demands, grace)
@@ -40,6 +81,13 @@ pub fn new_grace(
   memory: Memory?,
   now: Moment,
 ) -> Grace? {
+  claim every definition: Definition, laptop: Laptop, record: Record? {
+    if are_inputs(demands, reported, memory, definition, laptop, record, check, now) {
+      (result else kept_grace(record, check))
+        == latest_grace(definition, laptop, record, check, now)
+    }
+  }
+
   ends = now + 1h * try check.grace_hours
   if not (try memory).is_passing { return none }
   earlier = memory?.grace
@@ -51,4 +99,26 @@ pub fn new_grace(
   })
 
   if has_slipped { Grace { began: now, ends } } else { none }
+}
+
+// Whichever value is judged, it breaks something that's due as early as what the other breaks.
+pub proof fn worst_value_is_judged(
+  definition: Definition,
+  laptop: Laptop,
+  record: Record?,
+  check: Check,
+  now: Moment,
+  value: Value?,
+) {
+  require value == reported_value(laptop, check)
+    or (value == kept_value(record, check) and not has_fresh_value(definition, laptop, check, now))
+
+  spec grace = latest_grace(definition, laptop, record, check, now)
+  claim every due: Moment {
+    if would_break(definition, laptop, check, now, grace, value, due) {
+      any sooner: Moment {
+        sooner <= due and breaks_demand(definition, laptop, record, check, now, sooner)
+      }
+    }
+  }
 }

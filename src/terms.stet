@@ -66,8 +66,12 @@ pub spec fn is_for(groups: Groups?, laptop: Laptop) -> Bool {
   }
 }
 
-// Whether one of the laptop's baselines expects this of the check by this deadline, which is the
-// later of the baseline's own date and the end of the grace.
+// The later of a baseline's own date and the end of the grace.
+pub spec fn moved(due: Moment, grace: Grace?) -> Moment {
+  if grace is some(given) and given.ends > due { given.ends } else { due }
+}
+
+// Whether one of the laptop's baselines expects this of the check by this deadline.
 pub spec fn is_in_baseline(
   definition: Definition,
   laptop: Laptop,
@@ -78,7 +82,7 @@ pub spec fn is_in_baseline(
 ) -> Bool {
   any baseline in definition.baselines {
     is_for(baseline.groups, laptop)
-      and due == (if grace is some(given) { max(baseline.due, given.ends) } else { baseline.due })
+      and due == moved(baseline.due, grace)
       and any rule in baseline.rules { rule.check == check.id and rule.expected == expected }
   }
 }
@@ -205,6 +209,26 @@ pub spec fn would_break(
   candidate is some(value) and any expected: Expectation {
     is_demanded(definition, laptop, check, now, grace, expected, due) and not meets(value, expected)
   }
+}
+
+// Whether this is the earliest deadline of the demands that the value breaks, if it breaks any.
+pub spec fn is_first_broken(
+  definition: Definition,
+  laptop: Laptop,
+  check: Check,
+  now: Moment,
+  grace: Grace?,
+  candidate: Value?,
+  first: Moment?,
+) -> Bool {
+  (if first is some(due) {
+    would_break(definition, laptop, check, now, grace, candidate, due)
+  })
+    and every due: Moment {
+      if would_break(definition, laptop, check, now, grace, candidate, due) {
+        first is some(at) and at <= due
+      }
+    }
 }
 
 // Whether the report has no fresh value, and the kept one breaks something that's due before all

@@ -5,7 +5,7 @@ import cli
 import file_changes { Snapshot }
 import io
 import json
-import standing { Assessment, Laptop, Policy, notice }
+import standing { Assessment, Laptop, Policy, Record, notice }
 import system
 import time
 import ./histories { History }
@@ -108,7 +108,7 @@ fn run(options: Options) -> u8 {
   }
 
   for id, lines in fleet {
-    record = history.records.get(id)
+    record: read Record? = history.records.get(id)
     judged = lines[line_to_judge(policy, lines, now, record)]
     for line in lines {
       if line.number == judged.number { continue }
