@@ -104,6 +104,11 @@ pub fn assess(policy: Policy, laptop: Laptop, now: Moment, record: Record? = non
     any check in definition.checks { check.id == finding.check }
   }
 
+  // So all that's proved of `judge` holds of each finding.
+  claim every finding in result.findings {
+    any check in definition.checks { judge(policy, check, laptop, now, record) == finding }
+  }
+
   // Each finding has the status and the deadline that the policy, report and record give its check.
   claim every finding in result.findings {
     every check in definition.checks {

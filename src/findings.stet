@@ -57,6 +57,15 @@ internal fn Finding.is_good(self) -> Bool {
   @freshness is not :missing | :unreadable and @unmet.is_empty()
 }
 
+// Whether the finding shows this value, or with none, shows no readable one.
+internal spec fn Finding.shows(self, check: Check, value: Value?) -> Bool {
+  if @freshness is not :unreadable and @reported is some(shown) {
+    value is not none and check.kind.read(shown) == value
+  } else {
+    value is none
+  }
+}
+
 // All that the check's status depends on, at any moment.
 data Case {
   evidence: Evidence,
@@ -191,6 +200,11 @@ pub fn judge(
   spec definition = policy.definition
   claim (result is not none) == is_applicable(definition, laptop, check, now)
   claim if result is some(finding) { finding.check == check.id }
+  claim if result is some(finding) {
+    latest = latest_grace(definition, laptop, record, check, now)
+    finding.shows(check, judged_value(definition, laptop, record, check, now, latest))
+  }
+
   claim if result is some(finding) {
     has_status(definition, laptop, record, check, now, finding.status)
   }

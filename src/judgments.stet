@@ -1,11 +1,17 @@
 // Judges a laptop with its record, and makes its next one.
 import ./assessments { Assessment, assess }
+import ./definitions { Check, Definition }
 import ./evidence { gather }
-import ./findings { Finding }
+import ./findings { Finding, judge }
 import ./laptops { Laptop, Name }
 import ./policies { Policy }
 import ./records { Grace, Memory, Record }
-import ./slips { new_grace }
+import ./slips { are_inputs, new_grace, worst_value_is_judged }
+import ./terms {
+  has_cover, has_fresh_value, has_missed, is_for, meets, moved, has_status, is_applicable,
+  is_remembered, judged_value, kept_grace, kept_value, latest_grace, memory_of, needs_change,
+  would_break,
+}
 
 pub data Judgment { assessment: Assessment, record: Record }
 
@@ -24,36 +30,115 @@ pub Mismatch is Shown {
 // A finding shows a grace only where it moves a date, so this works it out again.
 fn grace_after(
   policy: Policy,
+  check: Check,
   laptop: Laptop,
-  finding: Finding,
-  before: Memory?,
   now: Moment,
+  record: Record?,
 ) -> Grace? {
-  if finding.unmet.is_empty() { return before?.grace }
-  check = policy.own_check(finding.check)
+  claim result == latest_grace(policy.definition, laptop, record, check, now)
+
   demands = policy.demands_on(check, laptop, now)
-  new_grace(check, demands, gather(policy, check, laptop), before, now) else before?.grace
+  reported = gather(policy, check, laptop)
+  before = record?.checks.get(check.id)
+  prove are_inputs(demands, reported, before, policy.definition, laptop, record, check, now)
+  new_grace(check, demands, reported, before, now) else before?.grace
+}
+
+proof fn only_a_bad_value_begins_grace(
+  definition: Definition,
+  laptop: Laptop,
+  record: Record?,
+  check: Check,
+  now: Moment,
+) {
+  claim needs_change(definition, laptop, record, check, now)
+    or latest_grace(definition, laptop, record, check, now) == kept_grace(record, check)
+
+  spec grace = latest_grace(definition, laptop, record, check, now)
+  spec value = judged_value(definition, laptop, record, check, now, kept_grace(record, check))
+  prove every baseline in definition.baselines {
+    every rule in baseline.rules {
+      if is_for(baseline.groups, laptop)
+          and rule.check == check.id
+          and value is some(bad)
+          and not meets(bad, rule.expected) {
+        would_break(definition, laptop, check, now, grace, value, moved(baseline.due, grace))
+      }
+    }
+  }
+
+  worst_value_is_judged(definition, laptop, record, check, now, value)
 }
 
 // Returns none if the check was judged by no value, which leaves what's kept as it was.
 fn memory_after(
   policy: Policy,
-  laptop: Laptop,
   finding: Finding,
-  before: Memory?,
+  laptop: Laptop,
   now: Moment,
+  record: Record?,
 ) -> Memory? {
-  if finding.freshness is :unreadable { return none }
-  Memory {
-    value: try finding.reported,
-    is_passing: finding.status is :passed
-      or (finding.unmet.is_empty() and before?.is_passing == true),
-    grace: grace_after(policy, laptop, finding, before, now),
+  spec definition = policy.definition
+  claim every check in definition.checks {
+    if judge(policy, check, laptop, now, record) == finding {
+      is_remembered(definition, laptop, record, check, now, result else memory_of(record, check))
+    }
+  } by {
+    only_a_bad_value_begins_grace(definition, laptop, record, check, now)
   }
+
+  if finding.freshness is :unreadable { return none }
+  value = try finding.reported
+  if not finding.unmet.is_empty() {
+    grace = grace_after(policy, policy.own_check(finding.check), laptop, now, record)
+    return Memory { value, is_passing: false, grace }
+  }
+
+  before = record?.checks.get(finding.check)
+  is_passing = finding.status is :passed or before?.is_passing == true
+  Memory { value, is_passing, grace: before?.grace }
 }
 
 pub fn assess_with_record(policy: Policy, laptop: Laptop, now: Moment, record: Record?) -> Judgment
     fails Mismatch {
+  spec definition = policy.definition
+  claim fails == (record is some(given) and (given.laptop != laptop.id or given.judged_at > now))
+
+  // So all that's proved of `assess` holds with a record too.
+  claim if succeeds {
+    identical(result.assessment, assess(policy, laptop, now, record))
+  }
+
+  claim if succeeds {
+    result.record.laptop == laptop.id and result.record.judged_at == now
+  }
+
+  claim if succeeds {
+    every check in definition.checks {
+      if is_blocked_by(result.assessment, check) {
+        has_status(definition, laptop, record, check, now, :overdue)
+      }
+    }
+  }
+
+  // Each check that applies is remembered, and all else that was kept stays as it was.
+  claim if succeeds {
+    every check in definition.checks {
+      if is_applicable(definition, laptop, check, now) {
+        is_remembered(definition, laptop, record, check, now, result.record.checks.get(check.id))
+      }
+    }
+  }
+
+  claim if succeeds {
+    every id: Name {
+      identical(result.record.checks.get(id), record?.checks.get(id))
+        or any check in definition.checks {
+          check.id == id and is_applicable(definition, laptop, check, now)
+        }
+    }
+  }
+
   if record is some(given) {
     if given.laptop != laptop.id { fail Mismatch.other_laptop(given.laptop) }
     if given.judged_at > now { fail Mismatch.later_time(given.judged_at) }
@@ -61,12 +146,109 @@ pub fn assess_with_record(policy: Policy, laptop: Laptop, now: Moment, record: R
 
   assessment = assess(policy, laptop, now, record)
   var checks = record?.checks else Map()
-  for finding in assessment.findings {
-    before = record?.checks.get(finding.check)
-    if memory_after(policy, laptop, finding, before, now) is some(memory) {
+  for at, finding in assessment.findings {
+    spec done = assessment.findings[..at]
+
+    invariant every id: Name {
+      identical(checks.get(id), record?.checks.get(id)) or any found in done { found.check == id }
+    }
+
+    invariant every check in definition.checks {
+      if any found in done { found.check == check.id } {
+        is_remembered(definition, laptop, record, check, now, checks.get(check.id))
+      }
+    }
+
+    prove every found in done { found.check != finding.check }
+    if memory_after(policy, finding, laptop, now, record) is some(memory) {
       checks[finding.check] = memory
     }
   }
 
   Judgment { assessment, record: Record { laptop: laptop.id, judged_at: now, checks } }
+}
+
+// A check that has blocked a laptop blocks it in the next run too, unless there's a fresh value or
+// an exception in force. That run's record then does the same for the one after.
+pub proof fn a_block_stays(
+  policy: Policy,
+  check: Check,
+  laptop: Laptop,
+  now: Moment,
+  record: Record?,
+  next_laptop: Laptop,
+  later: Moment,
+) {
+  spec definition = policy.definition
+
+  require definition.checks.has(check) and later >= now
+  require every group in laptop.groups { next_laptop.groups.has(group) }
+  require not has_fresh_value(definition, next_laptop, check, later)
+  require not has_cover(definition, next_laptop, check, later)
+
+  claim if assess_with_record(policy, laptop, now, record) returns first
+      and is_blocked_by(first.assessment, check)
+      and assess(policy, next_laptop, later, first.record) returns next {
+    next.standing is :blocked and is_blocked_by(next, check)
+  }
+
+  if assess_with_record(policy, laptop, now, record) returns first
+      and is_blocked_by(first.assessment, check)
+      and assess(policy, next_laptop, later, first.record) returns next {
+    prove has_status(definition, laptop, record, check, now, :overdue)
+    a_missed_date_stays(definition, check, laptop, now, record, next_laptop, later, first.record)
+    prove every finding in next.findings {
+      if finding.check == check.id {
+        has_status(definition, next_laptop, first.record, check, later, finding.status)
+          and finding.status is :overdue
+      }
+    }
+  }
+}
+
+spec fn is_blocked_by(assessment: Assessment, check: Check) -> Bool {
+  any finding in assessment.findings { finding.check == check.id and finding.status is :overdue }
+}
+
+proof fn a_missed_date_stays(
+  definition: Definition,
+  check: Check,
+  laptop: Laptop,
+  now: Moment,
+  record: Record?,
+  next_laptop: Laptop,
+  later: Moment,
+  next: Record?,
+) {
+  require later >= now
+  require every group in laptop.groups { next_laptop.groups.has(group) }
+  require not has_fresh_value(definition, next_laptop, check, later)
+  require not has_cover(definition, next_laptop, check, later)
+  require is_remembered(definition, laptop, record, check, now, memory_of(next, check))
+  require any due: Moment { has_missed(definition, laptop, record, check, now, due) }
+  claim any due: Moment { has_missed(definition, next_laptop, next, check, later, due) }
+  claim is_applicable(definition, next_laptop, check, later)
+
+  spec grace = latest_grace(definition, laptop, record, check, now)
+  spec value = judged_value(definition, laptop, record, check, now, grace)
+  prove needs_change(definition, laptop, record, check, now)
+  prove kept_value(next, check) == value
+  prove latest_grace(definition, next_laptop, next, check, later) == grace
+  prove every due: Moment {
+    if would_break(definition, laptop, check, now, grace, value, due) {
+      would_break(definition, next_laptop, check, later, grace, value, due)
+    }
+  }
+
+  worst_value_is_judged(definition, next_laptop, next, check, later, value)
+}
+
+// Whatever the policy and the report, a grace stays just as it was, unless a new one begins now and
+// 30 days have passed since it began.
+pub proof fn a_grace_stays(policy: Policy, laptop: Laptop, now: Moment, record: Record, id: Name) {
+  claim if assess_with_record(policy, laptop, now, record) returns next
+      and record.checks.get(id)?.grace is some(before) {
+    next.record.checks.get(id)?.grace is some(after)
+      and (after == before or (after.began == now and now - before.began >= 720h))
+  }
 }

@@ -592,3 +592,25 @@ pub spec fn has_deadline(
 
   deadline is none
 }
+
+// Whether this is what the next record should hold for a check that applies.
+pub spec fn is_remembered(
+  definition: Definition,
+  laptop: Laptop,
+  record: Record?,
+  check: Check,
+  now: Moment,
+  next: Memory?,
+) -> Bool {
+  opaque
+  grace = latest_grace(definition, laptop, record, check, now)
+  value = judged_value(definition, laptop, record, check, now, grace)
+    else return identical(next, memory_of(record, check))
+  next is some(memory)
+    and check.kind.read(memory.value) == value
+    and memory.grace == grace
+    and memory.is_passing
+      == (is_satisfied(definition, laptop, record, check, now)
+        or (was_passing(record, check)
+          and not needs_change(definition, laptop, record, check, now)))
+}
