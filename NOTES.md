@@ -6,7 +6,9 @@
   from today's policy, so that IT could cut it short or extend it.
 - **Should a line that ties, but is set aside, count toward the record?** It doesn't, as only the
   judged line is saved. So if two lines tie with the same standing and different bad values, their
-  order decides which is remembered, and that can show in a later run.
+  order decides which is remembered, and that can show in a later run. And a good line from the
+  future (unknown) is judged over today's slip (in grace), so that slip's grace doesn't begin, and
+  the laptop stays unknown for as long as it has such a line.
 
 ## Rules that must always hold
 These hold with a record or without one. The last two are about a laptop whose record is saved.

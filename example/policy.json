@@ -4,7 +4,7 @@
     {"id": "encryption", "title": "Disk encryption", "kind": "flag", "max_age_hours": 168},
     {"id": "macos", "title": "macOS", "kind": "version", "max_age_hours": 72,
      "advice": "Open System Settings > General > Software Update."},
-    {"id": "firewall", "title": "Firewall", "kind": "flag", "max_age_hours": 72},
+    {"id": "firewall", "title": "Firewall", "kind": "flag", "max_age_hours": 72, "grace_hours": 48},
     {"id": "lock_minutes", "title": "Screen lock (minutes)", "kind": "number", "max_age_hours": 72},
     {"id": "vpn", "title": "VPN", "kind": "choice", "max_age_hours": 24}
   ],

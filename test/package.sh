@@ -1,5 +1,5 @@
 #!/bin/sh
-# Adds the library to another program, as a user would, and runs README.md's example there.
+# Adds the library to another program, as a user would, and runs README.md's examples there.
 # That program also looks up a check that the policy has, and one that it doesn't.
 set -e
 
@@ -28,6 +28,12 @@ fn main() {
 
   noon = Moment.from_seconds(1_799_323_200)  // This is on 2027-01-07.
   Console.print(warning(policy_file, laptop_file, noon) else "nothing to fix")
+
+  // The laptop stays blocked when it stops reporting.
+  laptop = json.decode_strict<Laptop>(laptop_file)
+  (_, stored) = daily(policy, laptop, noon, none)
+  (text, _) = daily(policy, Laptop { ..laptop, report: none }, noon + 24h, stored)
+  Console.print(text.lines()[0])
 }
 END
 
@@ -35,4 +41,5 @@ stet run > out
 {
   printf 'Firewall\nno such check\n'
   sed -n '/^bo-mac/,/^$/p' "$library/example/notices.txt"
+  echo 'bo-mac: blocked'
 } | diff - out
