@@ -10,10 +10,10 @@ import ./records { Record }
 import ./restorations { is_timely, restorations }
 import ./slips { worst_value_is_judged }
 import ./terms {
-  has_deadline, has_fresh_report, has_fresh_value, has_good_value, has_missed, has_status,
-  is_acceptable, is_applicable, is_excused, is_relied_on, is_satisfied, is_target, is_within_policy,
-  has_cover, judged_value, kept_grace, is_for, is_in_baseline, moved, latest_grace, would_break,
-  meets, meets_demands, needs_change,
+  has_cover, has_deadline, has_fresh_report, has_fresh_value, has_good_value, has_missed,
+  has_status, is_acceptable, is_applicable, is_excused, is_for, is_in_baseline, is_relied_on,
+  is_satisfied, is_target, is_within_policy, judged_value, latest_grace, meets, meets_demands,
+  moved, needs_change, would_break,
 }
 import ./values { Value }
 
@@ -396,13 +396,9 @@ proof fn groups_keep_missed_dates(
     }
   }
 
-  spec earlier = kept_grace(record, check)
   spec grace = latest_grace(definition, laptop, record, check, now)
   spec joined_grace = latest_grace(definition, joined, record, check, now)
   spec value = judged_value(definition, laptop, record, check, now, grace)
-  prove if has_fresh_value(definition, joined, check, now) {
-    has_fresh_value(definition, laptop, check, now)
-  }
 
   prove has_cover(definition, laptop, check, now) == has_cover(definition, joined, check, now)
 
@@ -428,8 +424,6 @@ proof fn groups_keep_missed_dates(
         }
       }
     }
-
-    cases grace == earlier, joined_grace == earlier
   }
 
   prove every due: Moment {

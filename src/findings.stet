@@ -8,8 +8,8 @@ import ./records { Record }
 import ./slips { are_inputs, first_due, new_grace, recall }
 import ./terms {
   breaks_demand, has_cover, has_deadline, has_fresh_value, has_good_value, has_missed, has_status,
-  is_acceptable, is_applicable, is_demanded, meets, meets_demands, is_excused, is_satisfied,
-  is_target, judged_value, latest_grace, needs_change,
+  is_acceptable, is_applicable, is_demanded, is_excused, is_satisfied, is_target, judged_value,
+  latest_grace, meets, meets_demands, needs_change,
 }
 import ./values { Expectation, Value, strictest }
 import ./waivers { Review, Waiver, end_of_cover, waivers_for }

@@ -6,11 +6,10 @@ import ./findings { Finding, judge }
 import ./laptops { Laptop, Name }
 import ./policies { Policy }
 import ./records { Grace, Memory, Record }
-import ./slips { are_inputs, new_grace, worst_value_is_judged }
+import ./slips { new_grace }
 import ./terms {
-  has_cover, has_fresh_value, has_missed, is_for, meets, moved, has_status, is_applicable,
-  is_remembered, judged_value, kept_grace, kept_value, latest_grace, memory_of, needs_change,
-  would_break,
+  has_cover, has_fresh_value, has_missed, has_status, is_applicable, is_remembered, judged_value,
+  kept_grace, kept_value, latest_grace, memory_of, needs_change, would_break,
 }
 
 pub data Judgment { assessment: Assessment, record: Record }
@@ -40,7 +39,6 @@ fn grace_after(
   demands = policy.demands_on(check, laptop, now)
   reported = gather(policy, check, laptop)
   before = record?.checks.get(check.id)
-  prove are_inputs(demands, reported, before, policy.definition, laptop, record, check, now)
   new_grace(check, demands, reported, before, now) else before?.grace
 }
 
@@ -53,21 +51,6 @@ proof fn only_a_bad_value_begins_grace(
 ) {
   claim needs_change(definition, laptop, record, check, now)
     or latest_grace(definition, laptop, record, check, now) == kept_grace(record, check)
-
-  spec grace = latest_grace(definition, laptop, record, check, now)
-  spec value = judged_value(definition, laptop, record, check, now, kept_grace(record, check))
-  prove every baseline in definition.baselines {
-    every rule in baseline.rules {
-      if is_for(baseline.groups, laptop)
-          and rule.check == check.id
-          and value is some(bad)
-          and not meets(bad, rule.expected) {
-        would_break(definition, laptop, check, now, grace, value, moved(baseline.due, grace))
-      }
-    }
-  }
-
-  worst_value_is_judged(definition, laptop, record, check, now, value)
 }
 
 // Returns none if the check was judged by no value, which leaves what's kept as it was.
@@ -231,16 +214,15 @@ proof fn a_missed_date_stays(
 
   spec grace = latest_grace(definition, laptop, record, check, now)
   spec value = judged_value(definition, laptop, record, check, now, grace)
-  prove needs_change(definition, laptop, record, check, now)
+
+  // The bad value was kept, and no new grace can begin, since the check hasn't passed since.
   prove kept_value(next, check) == value
-  prove latest_grace(definition, next_laptop, next, check, later) == grace
+    and latest_grace(definition, next_laptop, next, check, later) == grace
   prove every due: Moment {
     if would_break(definition, laptop, check, now, grace, value, due) {
       would_break(definition, next_laptop, check, later, grace, value, due)
     }
   }
-
-  worst_value_is_judged(definition, next_laptop, next, check, later, value)
 }
 
 // Whatever the policy and the report, a grace stays just as it was, unless a new one begins now and

@@ -5,8 +5,8 @@ import ./laptops { Laptop }
 import ./policies { Demand, are_demands }
 import ./records { Grace, Memory, Record }
 import ./terms {
-  breaks_demand, would_break, has_fresh_value, is_first_broken, is_recalled, judged_value,
-  kept_grace, kept_value, latest_grace, memory_of, reported_value,
+  breaks_demand, has_fresh_value, is_first_broken, is_recalled, judged_value, kept_grace,
+  kept_value, latest_grace, memory_of, reported_value, would_break,
 }
 import ./values { Value }
 
