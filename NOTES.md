@@ -77,7 +77,7 @@ These hold with a record or without one. The last two are about a laptop whose r
 - An exception that hasn't started is shown as not started, even if a safeguard fails.
 - An exception's safeguards are offered as a fix only if it would then cover the check from now on,
   and past its deadline. So one that hasn't started is offered only as a renewal that leaves no gap.
-- No exception is offered for a check whose reported value meets all its rules and updates, fresh or
+- No exception is offered for a check whose judged value meets all its rules and updates, fresh or
   not, and its safeguards aren't asked for. The finding still shows that it has lapsed. A fact
   that's missing or unreadable does get offers.
 - A stale good value's next report is asked for the safeguards of an exception that's in use.

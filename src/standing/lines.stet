@@ -42,6 +42,8 @@ pub fn Line.judge(self, policy: Policy, now: Moment, record: Record?) -> Judgmen
 }
 
 fn Line.standing(self, policy: Policy, now: Moment, record: Record?) -> Standing {
+  claim result == assess_with_record(policy, @laptop, now, record).assessment.standing
+
   @judge(policy, now, record).assessment.standing
 }
 
