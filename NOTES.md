@@ -1,17 +1,18 @@
 # Notes
 
 ## Open questions about the spec
-- **Should a change to `grace_hours` reach a grace that has begun?** It doesn't. The end that the
-  employee was told stays, even if the field is taken out. The alternative is to work the end out
-  from today's policy, so that IT could cut it short or extend it.
-- **Should a line that ties, but is set aside, count toward the record?** It doesn't, as only the
-  judged line is saved. So if two lines tie with the same standing and different bad values, their
-  order decides which is remembered, and that can show in a later run. And a good line from the
-  future (unknown) is judged over today's slip (in grace), so that slip's grace doesn't begin, and
-  the laptop stays unknown for as long as it has such a line.
+- **Should an update that's released after the older one was due lift that one's block?** It
+  doesn't. The ticket for `replaces` says that a replaced update is no longer asked for, but SPEC.md
+  and rule 3 say that a newer update never restarts a missed deadline, and the ticket doesn't name
+  them. So a laptop that's below the older version keeps that update's line and date. That includes
+  one that an exception covers, which is blocked when the exception ends. For any other laptop the
+  older update is replaced, and so it is for all if the release is at the very moment that it's due.
+- **Should a `released` in the past be able to lift a block?** It can. If IT adds a replacement
+  late, with a release no later than the older update's date, that looks just like one that was
+  announced in time, even with a record. Rule 3 then relies on IT giving the day that it was added.
 
 ## Rules that must always hold
-These hold with a record or without one. The last two are about a laptop whose record is saved.
+These hold with a record or without one. Rules 12 and 13 are about a laptop whose record is saved.
 1. A stale report never shows my laptop as compliant, or in grace.
 2. An exception covers me only between its dates, and only while every safeguard that it relies on
    is seen to hold.
@@ -31,6 +32,8 @@ These hold with a record or without one. The last two are about a laptop whose r
     groups lifts the block.
 13. A check's grace begins at most once in 30 days, and neither judging again nor another report
     moves its end.
+14. Before its release, an update that replaces others changes nothing that I'm told.
+15. A policy with no `replaces` gives the same answers as it did before there was such a field.
 
 ## Other rules
 - Every baseline of a laptop's groups applies, so the strictest rule wins and only an exception
@@ -40,6 +43,7 @@ These hold with a record or without one. The last two are about a laptop whose r
 - Only a check's first bad value since it last passed can begin grace. That may be a stale one, one
   that an exception covers, or a kept one that a new policy or group has made bad. If it begins
   none, the check has to pass again first. Being waived, or good but stale, isn't passing.
+- A grace that has begun keeps its end, even if `grace_hours` is changed or taken out.
 - Whether a baseline is due soon enough to begin grace, and whether a kept value or the report's own
   is due first, both go by the dates as grace has moved them.
 - A stale bad value still blocks, and with a record so does one that a new report leaves out.
@@ -59,6 +63,12 @@ These hold with a record or without one. The last two are about a laptop whose r
   later than the old one ends carries the deadline on.
 - An update is met by its version or any higher one. To keep two major versions, give each a group.
   Taking an update out of the policy takes its deadline with it.
+- A replacement's date counts even if it's earlier than the older update's, with no warning before
+  its release. If two replace the same update, both are asked for, unless one replaces the other.
+- An update that was replaced after it was due is in `unmet` and `required_by` only while the judged
+  value is below its version. Reaching that version is enough to lift its block.
+- An id or a group that's repeated in an update's `replaces` or `groups` counts once. An update for
+  all laptops doesn't have the same groups as one that lists every group.
 - An exception for a version check also covers later updates. To set a floor, give it a safeguard
   on that same check.
 - A safeguard is tested only on what it expects, and no exception or grace stands in for it. If it's
@@ -98,6 +108,8 @@ These hold with a record or without one. The last two are about a laptop whose r
   lines that couldn't be read, a laptop at a time.
 - A repeated laptop's lines from the future tie with each other, and with its latest report that
   isn't. A line with no report never ties with one that has a report.
+- Only the judged line is saved. So the order of two lines that tie with the same standing can show
+  in a later run, and a good line from the future (unknown) keeps a slip's grace from beginning.
 - If reading the laptops fails partway, none is printed, as a later report may have been missed.
   Nothing is saved then, or when `--laptop` names a laptop that isn't in the file.
 - If another run saves the history first, this run's save fails with 3, and it has to be run again.
