@@ -53,6 +53,7 @@ pub type Exception = definitions.Exception
 pub type Groups = definitions.Groups
 pub type Hours = definitions.Hours
 pub type Problem = definitions.Problem
+pub type Obstacle = definitions.Obstacle
 pub type Kind = values.Kind
 pub type Expectation = values.Expectation
 pub type Version = values.Version

@@ -44,6 +44,7 @@ pub data Update {
   version: Version,
   released: Moment,
   due: Moment,
+  replaces: List<Name> = [],  // It takes over from these older updates at its release.
 }
 
 internal fn Update.rule(self) -> Rule { Rule { check: @check, expected: :min_version(@version) } }
@@ -69,6 +70,16 @@ pub type Problem =
   | impossible_rule(owner: Name, check: Name)
   | due_before_release(update: Name)
   | never_in_force(exception: Name)
+  | cannot_replace(update: Name, older: Name, obstacle: Obstacle)
+
+// Why an update can't replace what it names.
+pub table Obstacle | reason: Str {
+  not_an_update    | "isn't an update"
+  other_check      | "is for another check"
+  other_groups     | "is for other groups"
+  not_lower        | "doesn't have a lower version"
+  not_earlier      | "isn't released earlier"
+}
 
 pub Problem is Shown {
   fn text(self) -> Text {
@@ -80,6 +91,8 @@ pub Problem is Shown {
       :impossible_rule(owner, id) => "{owner}: no value could be what's expected of {id}"
       :due_before_release(update) => "{update}: it's due before it's released"
       :never_in_force(exception) => "{exception}: it has to start before it expires"
+      :cannot_replace(update, older, obstacle) =>
+        "{update}: it can't replace {older}, which {obstacle.reason}"
     }
   }
 }
@@ -116,6 +129,33 @@ fn Definition.validate_rule(self, owner: Name, rule: Rule) {
   kind = @check_named(rule.check)?.kind else fail Problem.unknown_check(owner, rule.check)
   if rule.expected.kind() != kind { fail Problem.wrong_kind(owner, rule.check, kind) }
   if not rule.expected.is_possible() { fail Problem.impossible_rule(owner, rule.check) }
+}
+
+fn are_same_groups(groups: Groups?, others: Groups?) -> Bool {
+  named = groups else return others is none
+  others is some(more)
+    and named.all(group => more.has(group))
+    and more.all(group => named.has(group))
+}
+
+fn Update.obstacle_to_replacing(self, older: Update) -> Obstacle? {
+  if older.check != @check { return :other_check }
+  if not are_same_groups(older.groups, @groups) { return :other_groups }
+  if older.version.is_at_least(@version) { return :not_lower }
+  if older.released >= @released { return :not_earlier }
+  none
+}
+
+fn validate_replacements(updates: [Update]) {
+  positions = Map.of_pairs(List.filled_by(updates.size, at => (updates[at].id, at)))
+  for update in updates {
+    for id in update.replaces {
+      at = positions.get(id) else fail Problem.cannot_replace(update.id, id, :not_an_update)
+      if update.obstacle_to_replacing(updates[at]) is some(obstacle) {
+        fail Problem.cannot_replace(update.id, id, obstacle)
+      }
+    }
+  }
 }
 
 internal spec fn Definition.has_unique_checks(self) -> Bool {
@@ -169,6 +209,7 @@ internal fn Definition.validate(self) {
     if update.due < update.released { fail Problem.due_before_release(update.id) }
   }
 
+  validate_replacements(@updates)
   for exception in @exceptions {
     if @check_named(exception.check) is none {
       fail Problem.unknown_check(exception.id, exception.check)

@@ -24,11 +24,11 @@ const valid = `
   }
   `
 
-// What's wrong with the valid policy after one piece of its text is replaced.
-fn problem_after(piece: Str, replacement: Str) -> Text {
-  require valid.count(piece) == 1
+// What's wrong with a valid policy after one piece of its text is replaced.
+fn problem_after(piece: Str, replacement: Str, policy: Str = valid) -> Text {
+  require policy.count(piece) == 1
 
-  json.decode_strict<Definition>(valid.replace(piece, replacement)).validate() catch e {
+  json.decode_strict<Definition>(policy.replace(piece, replacement)).validate() catch e {
     return "{e}"
   }
 
@@ -82,4 +82,61 @@ test "an exception needs an approver, dates in order, and checks that exist" {
   expect problem_after(`"firewall", "approved_by"`, `"wall", "approved_by"`)
     == "EX-1: there's no check wall"
   expect problem_after(`"check":"lock"`, `"check":"look"`) == "EX-1: there's no check look"
+}
+
+const replacing = `
+  {
+    "groups": ["mac", "lab"],
+    "checks": [
+      {"id": "os", "title": "OS", "kind": "version", "max_age_hours": 72},
+      {"id": "browser", "title": "Browser", "kind": "version", "max_age_hours": 72}
+    ],
+    "baselines": [
+      {"id": "company", "due": "2026-12-01T00:00:00Z",
+       "rules": [{"check": "os", "expected": {"min_version": "15.0"}}]}
+    ],
+    "updates": [
+      {"id": "os-15.3", "check": "os", "version": "15.3", "replaces": ["os-15.2"],
+       "released": "2027-01-05T00:00:00Z", "due": "2027-01-19T00:00:00Z"},
+      {"id": "os-15.2", "check": "os", "version": "15.2",
+       "released": "2026-12-28T00:00:00Z", "due": "2027-01-11T00:00:00Z"}
+    ]
+  }
+  `
+
+fn problem_replacing(ids: Str) -> Text { problem_after(`["os-15.2"]`, ids, replacing) }
+
+test "an update can replace only other updates, wherever they're listed" {
+  expect problem_replacing(each(`["os-15.2"]`, `["os-15.2", "os-15.2"]`, "[]")) == "none"
+  expect problem_replacing(`["os-15.2", "os-15.9"]`)
+    == "os-15.3: it can't replace os-15.9, which isn't an update"
+  expect problem_replacing(`["company"]`)
+    == "os-15.3: it can't replace company, which isn't an update"
+  expect problem_replacing(`["os-15.3"]`)
+    == "os-15.3: it can't replace os-15.3, which doesn't have a lower version"
+}
+
+const refusal = "os-15.3: it can't replace os-15.2, which "
+
+test "a replaced update has the same check, a lower version and an earlier release" {
+  expect problem_after(`"os", "version": "15.2"`, `"browser", "version": "15.2"`, replacing)
+    == refusal + "is for another check"
+  expect problem_after(`"15.2"`, each(`"15.3.0"`, `"15.10"`), replacing)
+    == refusal + "doesn't have a lower version"
+  expect problem_after("2026-12-28", each("2027-01-05", "2027-01-06"), replacing)
+    == refusal + "isn't released earlier"
+  expect problem_after("2026-12-28T00:00:00Z", "2027-01-04T23:59:59Z", replacing) == "none"
+}
+
+fn problem_with_groups(newer: Str, older: Str) -> Text {
+  policy = replacing.replace(`"15.3",`, `"15.3", "groups": ` + newer + ",")
+  problem_after(`"15.2",`, `"15.2", "groups": ` + older + ",", policy)
+}
+
+test "a replaced update has the same groups, in any order" {
+  both = `["mac", "lab"]`
+  expect problem_with_groups(both, each(`["lab", "mac"]`, `["mac", "lab", "mac"]`)) == "none"
+  (some_groups, others) = each(("null", `["mac"]`), ("null", both), (`["mac"]`, both))
+  expect problem_with_groups(some_groups, others) == refusal + "is for other groups"
+  expect problem_with_groups(others, some_groups) == refusal + "is for other groups"
 }
