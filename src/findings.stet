@@ -275,6 +275,12 @@ pub fn judge(
   proof status_is_right(case, definition, laptop, record, check, now)
   proof deadline_is_right(case, definition, laptop, record, check, now)
 
+  // An update that was replaced too late is named only to a laptop that has missed it.
+  sources = demands.filter_map(demand => {
+    if demand.is_replaced(now) and not evidence.breaks(demand.expected) { return none }
+    demand.source
+  })
+
   is_moved = broken.any(demand => demand.due_with(grace) != demand.due)
   Finding {
     check: check.id,
@@ -282,7 +288,7 @@ pub fn judge(
     reported: if recalled is none { laptop.fact(check.id)?.value } else { memory?.value },
     freshness: evidence.freshness(now),
     expected: target(demands),
-    required_by: Set.of(demands.map(demand => demand.source)).keys(),
+    required_by: Set.of(sources).keys(),
     unmet: broken
       .map(demand => Unmet {
         source: demand.source,

@@ -8,18 +8,23 @@ import ./records { Grace }
 import ./terms { is_applicable, is_demanded, is_exception_for, is_for, is_in_baseline, is_recent }
 import ./values { Expectation }
 
-// One thing that's asked of some laptops. Layers and updates never replace each other: each demand
-// keeps its own deadline, so that adding one can't loosen or postpone another.
+// One thing that's asked of some laptops. Each demand keeps its own deadline, so adding one can't
+// loosen or postpone another, unless it's an update that replaces it.
 pub data Demand {
   source: Name,  // This is the id of the baseline or the update.
   check: Name,
   groups: Groups?,
   expected: Expectation,
   released: Moment?,  // An update asks nothing before this.
+  replaced: Moment?,  // This is the first release of an update that replaces it.
   due: Moment,
 }
 
 internal fn Demand.is_rule(self) -> Bool { @released is none }
+
+internal fn Demand.is_replaced(self, now: Moment) -> Bool {
+  @replaced is some(replaced) and replaced <= now
+}
 
 // Grace moves a baseline's date, and never an update's.
 internal fn Demand.due_with(self, grace: Grace?) -> Moment {
@@ -49,7 +54,10 @@ spec fn is_filed<T: Equal>(index: Map<Name, List<T>>, id: Name, item: T) -> Bool
 spec fn is_listed(definition: Definition, demand: Demand) -> Bool {
   (any baseline in definition.baselines {
     any rule in baseline.rules { demand == demand_of_rule(baseline, rule) }
-  }) or any update in definition.updates { demand == demand_of_update(update) }
+  })
+    or any update in definition.updates {
+      demand == demand_of_update(update, replacement_times(definition.updates))
+    }
 }
 
 pub fn Policy.new(take definition: Definition) -> Policy fails Problem {
@@ -72,17 +80,31 @@ fn demand_of_rule(baseline: Baseline, rule: Rule) -> Demand {
     groups: baseline.groups,
     expected: rule.expected,
     released: none,
+    replaced: none,
     due: baseline.due,
   }
 }
 
-fn demand_of_update(update: Update) -> Demand {
+// For each update that's replaced, the first release of one that replaces it.
+fn replacement_times(updates: [Update]) -> Map<Name, Moment> {
+  var times = Map<Name, Moment>()
+  for update in updates {
+    for id in update.replaces {
+      times[id] = min(times.get(id) else update.released, update.released)
+    }
+  }
+
+  times
+}
+
+fn demand_of_update(update: Update, replaced_at: Map<Name, Moment>) -> Demand {
   Demand {
     source: update.id,
     check: update.check,
     groups: update.groups,
     expected: update.rule().expected,
     released: update.released,
+    replaced: replaced_at.get(update.id),
     due: update.due,
   }
 }
@@ -98,7 +120,9 @@ fn demands_of_baseline(baseline: Baseline) -> List<Demand> {
 fn all_demands(definition: Definition) -> List<Demand> {
   claim every demand: Demand { result.has(demand) == is_listed(definition, demand) }
 
-  definition.baselines.flat_map(demands_of_baseline) + definition.updates.map(demand_of_update)
+  replaced_at = replacement_times(definition.updates)
+  definition.baselines.flat_map(demands_of_baseline)
+    + definition.updates.map(update => demand_of_update(update, replaced_at))
 }
 
 fn is_in(laptop: Laptop, groups: Groups?) -> Bool {
@@ -110,6 +134,9 @@ fn is_in(laptop: Laptop, groups: Groups?) -> Bool {
 
 fn Demand.applies(self, laptop: Laptop, now: Moment) -> Bool {
   if @released is some(released) and now < released { return false }
+
+  // One that was already overdue when it was replaced stays, or its deadline would start again.
+  if @replaced is some(replaced) and replaced <= min(now, @due) { return false }
   is_in(laptop, @groups)
 }
 
@@ -142,8 +169,9 @@ internal fn Policy.demands_on(self, check: Check, laptop: Laptop, now: Moment) -
     }
   }
 
+  spec replaced_at = replacement_times(@definition.updates)
   prove every update in @definition.updates {
-    is_filed(@demands_by_check, update.check, demand_of_update(update))
+    is_filed(@demands_by_check, update.check, demand_of_update(update, replaced_at))
   }
 
   demands = @demands_by_check.get(check.id) else return []
