@@ -472,3 +472,71 @@ test "two runs at once lose neither's records" with scenarios {
     )
   })
 }
+
+const updates_policy = `
+  {"checks": [{"id": "os", "title": "OS", "kind": "version", "max_age_hours": 72}],
+   "updates": [
+    {"id": "os-15.2", "check": "os", "version": "15.2",
+     "released": "2026-12-28T00:00:00Z", "due": "2027-01-11T00:00:00Z"},
+    {"id": "os-15.3", "check": "os", "version": "15.3", "replaces": ["os-15.2"],
+     "released": "2027-01-05T00:00:00Z", "due": "2027-01-19T00:00:00Z"}]}
+  `
+
+const old_os = `{"os": {"value": "15.1"}}`
+
+// Judges L1 by the file `updates`, at noon on this day of January, with these facts from 11:00.
+fn run_updates(day: Int, facts: Str, options: Str = "") -> CommandResult {
+  date = "2027-01-{day.zero_pad(2)}"
+  line = `{"id": "L1", "groups": [], "report": {"reported_at": "DATET11:00:00Z", "facts": FACTS}}`
+  run_command(
+    "updates - --at {date}T12:00:00Z {options}",
+    input: line.replace("DATE", date).replace("FACTS", facts),
+  )
+}
+
+test "the JSON names only the update that has taken over" with scenarios {
+  expected = `
+    {"laptop":"L1","judged_at":"2027-01-07T12:00:00.000Z","standing":"in_grace",
+    "next_deadline":{"at":"2027-01-19T00:00:00.000Z","check":"os"},
+    "report_by":"2027-01-10T11:00:00.000Z","unknown_groups":[],"fixes":[
+    {"deadline":"2027-01-19T00:00:00.000Z",
+    "action":{"type":"change","check":"os","expected":{"min_version":"15.3"},"risks":[]}}],
+    "findings":[{"check":"os","status":"in_grace","reported":"15.1","freshness":"fresh",
+    "expected":{"min_version":"15.3"},"required_by":["os-15.3"],"unmet":[
+    {"source":"os-15.3","expected":{"min_version":"15.3"},"due":"2027-01-19T00:00:00.000Z"}],
+    "deadline":"2027-01-19T00:00:00.000Z","unknown_at":"2027-01-10T11:00:00.000Z",
+    "grace_began":null,"exceptions":[]}]}
+    `.replace("\n", "")
+  with_tool(() => {
+    write_file("updates", updates_policy)
+    expect run_updates(7, old_os, "--json") == CommandResult { stdout: expected + "\n" }
+  })
+}
+
+test "a value from the history goes by the update that has taken over" with scenarios {
+  with_tool(() => {
+    write_file("updates", updates_policy)
+    expect deadlines(run_updates(4, old_os, saving)) == ["L1: in grace, 2027-01-11 00:00"]
+    result = run_updates(12, `{}`, saving)
+    expect deadlines(result) == ["L1: unknown, 2027-01-19 00:00"]
+    expect result.stdout.contains(`OS: "15.1" (stale)`) and not result.stdout.contains("15.2")
+  })
+}
+
+test "with replaces empty or left out, each update has its line" with scenarios {
+  policy = updates_policy.replace(`"replaces": ["os-15.2"],`, each(`"replaces": [],`, ""))
+  with_tool(() => {
+    write_file("updates", policy)
+    result = run_updates(7, old_os)
+    expect deadlines(result) == ["L1: in grace, 2027-01-11 00:00"]
+    expect result.stdout.contains("os-15.2 needs") and result.stdout.contains("os-15.3 needs")
+  })
+}
+
+test "a policy that replaces what it can't is refused, with both ids" with scenarios {
+  message = "the policy is invalid: os-15.3: it can't replace os-15.9, which isn't an update"
+  with_tool(() => {
+    write_file("updates", updates_policy.replace(`["os-15.2"]`, `["os-15.9"]`))
+    expect run_updates(7, old_os) == CommandResult { exit_code: 2, stderr: "standing: {message}\n" }
+  })
+}
