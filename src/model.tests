@@ -18,7 +18,16 @@ pub data Need { topic: Topic, allowed: List<Int> }
 
 // With no teams, a layer or a patch is for everyone.
 pub data Layer { teams: List<Team>, due: Int, max_age: Int?, needs: List<Need> }
-pub data Patch { teams: List<Team>, version: Int, released: Int, due: Int }
+
+pub data Patch {
+  id: Int,
+  teams: List<Team>,
+  version: Int,
+  released: Int,
+  due: Int,
+  replaces: List<Int> = [],
+}
+
 pub data Pass { is_mine: Bool, topic: Topic, starts: Int, expires: Int, safeguards: List<Need> }
 pub data Reading { value: Int?, observed: Int }  // The value is none if it's unreadable.
 
@@ -64,14 +73,45 @@ fn some_need(topics: [Topic], edit rng: Rng) -> Need {
   }
 }
 
-pub fn some_patch(edit rng: Rng) -> Patch {
+pub fn some_patch(id: Int, edit rng: Rng) -> Patch {
   released = day_near_today(edit rng)
   Patch {
+    id,
     teams: some_teams(edit rng),
     version: rng.below(4),
     released,
     due: released + rng.below(4),
   }
+}
+
+pub fn Patch.can_replace(self, older: Patch) -> Bool {
+  Team.all.all(team => @teams.has(team) == older.teams.has(team))
+    and older.version < @version
+    and older.released < @released
+}
+
+// Some of these follow another for the same teams, and may replace it. They're in any order.
+fn some_patches(edit rng: Rng) -> List<Patch> {
+  var patches = List.filled_by(rng.below(3), id => some_patch(id, edit rng))
+  for _ in 0..[0, 0, 1, 3][rng.below(4)] {
+    older = rng.choice(patches) else break
+    if older.version + 1 == Topic.os.count { continue }
+    released = older.released + 1 + rng.below(2)
+    var newer = Patch {
+      id: patches.size,
+      teams: older.teams.reversed(),
+      version: older.version + 1,
+      released,
+      due: released + rng.below(4),
+    }
+
+    newer.replaces =
+      patches.filter(patch => newer.can_replace(patch) and rng.below(4) > 0).map(patch => patch.id)
+    patches.push(newer)
+  }
+
+  rng.shuffle(edit patches)
+  patches
 }
 
 pub fn some_world(edit rng: Rng) -> World {
@@ -109,7 +149,7 @@ pub fn some_world(edit rng: Rng) -> World {
   World {
     max_ages,
     layers,
-    patches: List.filled_by(rng.below(3), _ => some_patch(edit rng)),
+    patches: some_patches(edit rng),
     passes,
     teams: Team.all.filter(_ => rng.below(2) == 0),
     has_stray_team: rng.below(12) == 0,
@@ -156,14 +196,25 @@ fn World.rules(self, topic: Topic, grace: (Int, Int)?) -> List<(Need, Int)> {
   rules
 }
 
+pub fn World.is_replaced(self, patch: Patch, day: Int) -> Bool {
+  @patches.any(newer => newer.replaces.has(patch.id) and newer.released <= day)
+}
+
+// The laptop's patches that are out, and are either not replaced or were overdue before they were.
+pub fn World.live_patches(self) -> List<Patch> {
+  @patches.filter(patch => {
+    was_overdue = patch.due <= today and not @is_replaced(patch, patch.due)
+    patch.released <= today
+      and @is_on(patch.teams)
+      and (was_overdue or not @is_replaced(patch, today))
+  })
+}
+
 // What's asked of the laptop today, each with the day that it's due.
 fn World.asked(self, topic: Topic, grace: (Int, Int)? = none) -> List<(Need, Int)> {
   var asked = @rules(topic, grace)
-  for patch in @patches {
-    if topic is :os and patch.released <= today and @is_on(patch.teams) {
-      asked.push((at_least(topic, patch.version), patch.due))
-    }
-  }
+  if topic is not :os { return asked }
+  for patch in @live_patches() { asked.push((at_least(topic, patch.version), patch.due)) }
 
   asked
 }
@@ -231,6 +282,16 @@ pub fn World.grace(self, topic: Topic) -> (Int, Int)? {
 pub fn World.missed(self, topic: Topic) -> List<Int> {
   grace = @grace(topic)
   broken(@judged(topic, grace), @asked(topic, grace))
+}
+
+pub fn World.broken_patches(self) -> List<Patch> {
+  value = @judged(:os, @grace(:os)) else return []
+  @live_patches().filter(patch => value < patch.version)
+}
+
+// A patch that's replaced is named only if the laptop has missed it.
+pub fn World.named_patches(self) -> List<Patch> {
+  @live_patches().filter(patch => not @is_replaced(patch, today) or @broken_patches().has(patch))
 }
 
 pub fn World.grace_began(self, topic: Topic) -> Int? {

@@ -9,8 +9,8 @@ import ./helpers { january }
 import ./judgments { Judgment, assess_with_record }
 import ./laptops { Fact, Laptop, Name, Report }
 import ./model {
-  Need, Pass, Past, Reading, Team, Topic, World, some_patch, some_world, some_world_with_past,
-  today,
+  Need, Pass, Past, Patch, Reading, Team, Topic, World, last_day, some_patch, some_world,
+  some_world_with_past, today,
 }
 import ./notices { notice }
 import ./policies { Policy }
@@ -58,6 +58,8 @@ fn groups(teams: [Team]) -> Groups? {
 
 fn hours(days: Int) -> Hours { days * 24 }
 
+fn update_id(patch_id: Int) -> Name { "update {patch_id}" }
+
 fn definition(world: World) -> Definition {
   var built = Definition { groups: Team.all.map(team => team.name), checks: [] }
   for topic, days in world.max_ages {
@@ -80,14 +82,15 @@ fn definition(world: World) -> Definition {
     })
   }
 
-  for index, patch in world.patches {
+  for patch in world.patches {
     built.updates.push(Update {
-      id: "update {index}",
+      id: update_id(patch.id),
       groups: groups(patch.teams),
       check: "os",
       version: version(patch.version),
       released: january(patch.released),
       due: january(patch.due),
+      replaces: patch.replaces.map(update_id),
     })
   }
 
@@ -169,6 +172,13 @@ fn values_meeting(topic: Topic, expected: Expectation) -> List<Int> {
   })
 }
 
+fn expect_updates_to_be_named(world: World, finding: Finding) {
+  expect finding.required_by.filter(source => source.starts_with("update"))
+    == world.named_patches().map(patch => update_id(patch.id))
+  expect finding.unmet.map(unmet => unmet.source).filter(source => source.starts_with("update"))
+    == world.broken_patches().sorted_by(patch => patch.due).map(patch => update_id(patch.id))
+}
+
 fn expect_agreement(world: World) {
   assessment = assessed(world)
   topics = world.topics()
@@ -186,6 +196,7 @@ fn expect_agreement(world: World) {
       expect finding.reported == spelled(topic, value)
     }
 
+    if topic is :os { expect_updates_to_be_named(world, finding) }
     passes = world.passes.filter(pass => pass.is_mine and pass.topic == topic)
     expect finding.exceptions.map(review => (review.state.name, review.expires))
       == passes.map(pass => (world.state(pass), january(pass.expires)))
@@ -275,12 +286,82 @@ test "one more update never lifts a block or postpones its deadline" {
   for_each_world((world, rng) => {
     before = assessed(world)
     if before.standing is not :blocked { return }
-    after = assessed(World { ..world, patches: world.patches + [some_patch(edit rng)] })
+    patch = some_patch(world.patches.size, edit rng)
+    after = assessed(World { ..world, patches: world.patches + [patch] })
     expect after.standing == :blocked
     expect after.next_deadline is some(now)
       and before.next_deadline is some(then)
       and now.at <= then.at
   })
+}
+
+// Few worlds have a patch that's replaced, now or later, so this skips the rest.
+fn for_each_world_with_replacement(try_world: fn(World)) {
+  has_record = each_way()
+  var rng = random.new(2027), tried = 0
+  while tried < 2000 {
+    world = drawn(has_record, edit rng)
+    if not world.patches.any(patch => world.is_replaced(patch, last_day)) { continue }
+    try_world(world)
+    tried += 1
+  }
+}
+
+test "the library agrees with the model on updates that are replaced in time, and too late" {
+  var in_time = 0, too_late = 0
+  for_each_world_with_replacement(world => {
+    expect_agreement(world)
+    if world.missed(:os) != without_replacing(world).missed(:os) { in_time += 1 }
+    if world.broken_patches().any(patch => world.is_replaced(patch, today)) { too_late += 1 }
+  })
+
+  expect in_time >= 50 and too_late >= 25
+}
+
+fn without_replacing(world: World) -> World {
+  World { ..world, patches: world.patches.map(patch => Patch { ..patch, replaces: [] }) }
+}
+
+test "before its release, an update changes nothing in the assessment or the record" {
+  for_each_world_with_replacement(world => {
+    released = world.patches.filter(patch => patch.released <= today)
+    expect judgment(world) == judgment(World { ..world, patches: released })
+  })
+}
+
+test "replacing an update never changes which checks apply, or which values will do" {
+  for_each_world_with_replacement(world => {
+    expect assessed(world).findings.map(finding => (finding.check, finding.expected))
+      == assessed(without_replacing(world)).findings.map(found => (found.check, found.expected))
+  })
+}
+
+test "a laptop that's blocked stays blocked by that date, as replacements come out" {
+  var outlasted = 0
+  for_each_world_with_replacement(drawn_world => {
+    var world = World { ..drawn_world, passes: [] }
+    before = assessed(world)
+    if before.standing is not :blocked { return }
+    if not world.pasts.is_empty() {
+      world.pasts = world.next_pasts()
+
+      // Tomorrow's report would turn into a fresh value, which may lift a kept value's block.
+      if world.reported == today + 1 { world.reported = none }
+    }
+
+    for day in today..=last_day {
+      after = assessed(world, january(day))
+      expect after.standing == :blocked
+      expect after.next_deadline is some(now)
+        and before.next_deadline is some(then)
+        and now.at <= then.at
+    }
+
+    missed = drawn_world.broken_patches().filter(patch => patch.due <= today)
+    if missed.any(patch => world.is_replaced(patch, last_day)) { outlasted += 1 }
+  })
+
+  expect outlasted >= 50
 }
 
 fn restores(assessment: Assessment) -> List<Restore> {
