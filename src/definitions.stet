@@ -1,6 +1,7 @@
 // A policy as the IT department writes it, and the mistakes that it's refused for.
 import json { Json }
 import ./laptops { Name }
+import ./terms { is_older }
 import ./values { Expectation, Kind, Version }
 
 pub type Hours = Int where it >= 1
@@ -131,6 +132,33 @@ fn Definition.validate_rule(self, owner: Name, rule: Rule) {
   if not rule.expected.is_possible() { fail Problem.impossible_rule(owner, rule.check) }
 }
 
+spec fn lists_group(groups: Groups?, group: Name) -> Bool {
+  groups is some(named) and named.has(group)
+}
+
+// Whether the older one has the same check and groups, a lower version and an earlier release.
+internal spec fn Update.may_replace(self, older: Update) -> Bool {
+  older.check == @check
+    and (older.groups is none) == (@groups is none)
+    and (every group: Name {
+      lists_group(older.groups, group) == lists_group(@groups, group)
+    })
+    and is_older(older.version.spelling, @version.spelling)
+    and older.released < @released
+}
+
+// Whether each id that's replaced is that of an update, and only of one that may be.
+pub spec fn are_replacements_valid(updates: [Update]) -> Bool {
+  opaque
+  every update in updates {
+    every id in update.replaces {
+      (any older in updates { older.id == id }) and every older in updates {
+        if older.id == id { update.may_replace(older) }
+      }
+    }
+  }
+}
+
 fn are_same_groups(groups: Groups?, others: Groups?) -> Bool {
   named = groups else return others is none
   others is some(more)
@@ -139,6 +167,8 @@ fn are_same_groups(groups: Groups?, others: Groups?) -> Bool {
 }
 
 fn Update.obstacle_to_replacing(self, older: Update) -> Obstacle? {
+  claim (result is none) == @may_replace(older)
+
   if older.check != @check { return :other_check }
   if not are_same_groups(older.groups, @groups) { return :other_groups }
   if older.version.is_at_least(@version) { return :not_lower }
@@ -147,6 +177,12 @@ fn Update.obstacle_to_replacing(self, older: Update) -> Obstacle? {
 }
 
 fn validate_replacements(updates: [Update]) {
+  claim if every i in 0..updates.size {
+    every j in 0..i { updates[i].id != updates[j].id }
+  } {
+    succeeds == are_replacements_valid(updates)
+  }
+
   positions = Map.of_pairs(List.filled_by(updates.size, at => (updates[at].id, at)))
   for update in updates {
     for id in update.replaces {
@@ -194,6 +230,7 @@ internal spec fn Definition.lists_all_names(self) -> Bool {
 internal fn Definition.validate(self) {
   claim if succeeds { @has_unique_checks() }
   claim if succeeds { @lists_all_names() }
+  claim if succeeds { are_replacements_valid(@updates) }
 
   validate_ids(@checks.map(check => check.id))
   validate_ids(@baselines.map(baseline => baseline.id) + @updates.map(update => update.id))
@@ -209,7 +246,6 @@ internal fn Definition.validate(self) {
     if update.due < update.released { fail Problem.due_before_release(update.id) }
   }
 
-  validate_replacements(@updates)
   for exception in @exceptions {
     if @check_named(exception.check) is none {
       fail Problem.unknown_check(exception.id, exception.check)
@@ -218,4 +254,7 @@ internal fn Definition.validate(self) {
     for safeguard in exception.safeguards { @validate_rule(exception.id, safeguard) }
     if exception.expires <= exception.starts { fail Problem.never_in_force(exception.id) }
   }
+
+  prove @lists_all_names()
+  validate_replacements(@updates)
 }

@@ -219,7 +219,7 @@ proof fn a_missed_date_stays(
   prove kept_value(next, check) == value
     and latest_grace(definition, next_laptop, next, check, later) == grace
   prove every due: Moment {
-    if would_break(definition, laptop, check, now, grace, value, due) {
+    if due <= now and would_break(definition, laptop, check, now, grace, value, due) {
       would_break(definition, next_laptop, check, later, grace, value, due)
     }
   }

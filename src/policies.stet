@@ -2,10 +2,14 @@
 import json
 import ./definitions {
   Baseline, Check, Definition, Exception, Groups, Hours, Problem, Rule, Update,
+  are_replacements_valid,
 }
 import ./laptops { Laptop, Name }
 import ./records { Grace }
-import ./terms { is_applicable, is_demanded, is_exception_for, is_for, is_in_baseline, is_recent }
+import ./terms {
+  is_applicable, is_asked_for, is_demanded, is_exception_for, is_for, is_in_baseline, is_recent,
+  is_replaced,
+}
 import ./values { Expectation }
 
 // One thing that's asked of some laptops. Each demand keeps its own deadline, so adding one can't
@@ -38,6 +42,7 @@ pub type Policy {
 }
   claim @definition.has_unique_checks()
   claim @definition.lists_all_names()
+  claim are_replacements_valid(@definition.updates)
   claim every id: Name, demand: Demand {
     is_filed(@demands_by_check, id, demand)
       == (demand.check == id and is_listed(@definition, demand))
@@ -56,7 +61,7 @@ spec fn is_listed(definition: Definition, demand: Demand) -> Bool {
     any rule in baseline.rules { demand == demand_of_rule(baseline, rule) }
   })
     or any update in definition.updates {
-      demand == demand_of_update(update, replacement_times(definition.updates))
+      demand == demand_of_update(update, first_replacement(definition.updates, update.id))
     }
 }
 
@@ -85,11 +90,35 @@ fn demand_of_rule(baseline: Baseline, rule: Rule) -> Demand {
   }
 }
 
-// For each update that's replaced, the first release of one that replaces it.
+// The first release of an update that replaces this id.
+spec fn first_replacement(updates: [Update], id: Name) -> Moment? {
+  claim every moment: Moment {
+    (result is some(first) and first <= moment) == is_replaced(updates, id, moment)
+  }
+
+  last = updates.last() else return none
+  before = first_replacement(updates[..updates.size - 1], id)
+  if last.replaces.has(id) { min(before else last.released, last.released) } else { before }
+}
+
 fn replacement_times(updates: [Update]) -> Map<Name, Moment> {
+  claim every id: Name { result.get(id) == first_replacement(updates, id) }
+
   var times = Map<Name, Moment>()
-  for update in updates {
-    for id in update.replaces {
+  for at, update in updates {
+    invariant every id: Name { times.get(id) == first_replacement(updates[..at], id) }
+
+    for done, id in update.replaces {
+      invariant every other: Name {
+        before = first_replacement(updates[..at], other)
+        times.get(other)
+          == if update.replaces[..done].has(other) {
+            min(before else update.released, update.released)
+          } else {
+            before
+          }
+      }
+
       times[id] = min(times.get(id) else update.released, update.released)
     }
   }
@@ -97,14 +126,14 @@ fn replacement_times(updates: [Update]) -> Map<Name, Moment> {
   times
 }
 
-fn demand_of_update(update: Update, replaced_at: Map<Name, Moment>) -> Demand {
+fn demand_of_update(update: Update, replaced: Moment?) -> Demand {
   Demand {
     source: update.id,
     check: update.check,
     groups: update.groups,
     expected: update.rule().expected,
     released: update.released,
-    replaced: replaced_at.get(update.id),
+    replaced,
     due: update.due,
   }
 }
@@ -122,7 +151,7 @@ fn all_demands(definition: Definition) -> List<Demand> {
 
   replaced_at = replacement_times(definition.updates)
   definition.baselines.flat_map(demands_of_baseline)
-    + definition.updates.map(update => demand_of_update(update, replaced_at))
+    + definition.updates.map(update => demand_of_update(update, replaced_at.get(update.id)))
 }
 
 fn is_in(laptop: Laptop, groups: Groups?) -> Bool {
@@ -158,6 +187,31 @@ pub spec fn are_demands(
   }
 }
 
+// Whether an update that's released and isn't replaced stands for this one. It may be the same one.
+spec fn has_successor(definition: Definition, update: Update, laptop: Laptop, now: Moment) -> Bool {
+  any newest in definition.updates {
+    newest.check == update.check
+      and is_for(newest.groups, laptop) == is_for(update.groups, laptop)
+      and newest.released <= now
+      and not is_replaced(definition.updates, newest.id, now)
+  }
+}
+
+// Each replacement is released later than what it replaces, so following them comes to an end.
+proof fn a_successor_stands(definition: Definition, update: Update, laptop: Laptop, now: Moment) {
+  require are_replacements_valid(definition.updates)
+  require definition.updates.has(update) and update.released <= now
+  claim has_successor(definition, update, laptop, now)
+  decreases (now - update.released).micros()
+
+  newer = definition.updates.first_where(other => {
+    other.replaces.has(update.id) and other.released <= now
+  }) else return
+
+  prove newer.may_replace(update)
+  a_successor_stands(definition, newer, laptop, now)
+}
+
 // The check applies to the laptop if there are any.
 internal fn Policy.demands_on(self, check: Check, laptop: Laptop, now: Moment) -> List<Demand> {
   claim result.is_empty() == not is_applicable(@definition, laptop, check, now)
@@ -169,13 +223,49 @@ internal fn Policy.demands_on(self, check: Check, laptop: Laptop, now: Moment) -
     }
   }
 
-  spec replaced_at = replacement_times(@definition.updates)
   prove every update in @definition.updates {
-    is_filed(@demands_by_check, update.check, demand_of_update(update, replaced_at))
+    replaced = first_replacement(@definition.updates, update.id)
+    demand = demand_of_update(update, replaced)
+    is_filed(@demands_by_check, update.check, demand)
+      and demand.applies(laptop, now)
+        == (is_for(update.groups, laptop) and is_asked_for(@definition, update, now))
+  }
+
+  prove every update in @definition.updates {
+    if update.released <= now { has_successor(@definition, update, laptop, now) }
+  } by {
+    if update.released <= now { a_successor_stands(@definition, update, laptop, now) }
   }
 
   demands = @demands_by_check.get(check.id) else return []
-  demands.filter(demand => demand.applies(laptop, now))
+  applying = demands.filter(demand => demand.applies(laptop, now))
+  prove every demand in applying {
+    every grace: Grace? {
+      due = demand.due_with(grace)
+      is_demanded(@definition, laptop, check, now, grace, demand.expected, due)
+        and if demand.is_rule() {
+          is_in_baseline(@definition, laptop, check, grace, demand.expected, due)
+        }
+    }
+  }
+
+  prove every grace: Grace?, expected: Expectation, due: Moment {
+    if is_in_baseline(@definition, laptop, check, grace, expected, due) {
+      any demand in applying {
+        demand.is_rule() and demand.expected == expected and demand.due_with(grace) == due
+      }
+    }
+  }
+
+  prove every grace: Grace?, expected: Expectation, due: Moment {
+    if is_demanded(@definition, laptop, check, now, grace, expected, due) {
+      any demand in applying {
+        demand.expected == expected and demand.due_with(grace) == due
+      }
+    }
+  }
+
+  applying
 }
 
 // These include the ones that have expired or haven't started.

@@ -2,9 +2,9 @@
 // those were given, and are kept apart from the code that they judge. They call only `Kind.read`
 // and `check_named`, whose own claims say just what those return.
 import json
-import ./definitions { Check, Definition, Exception, Groups, Rule }
+import ./definitions { Check, Definition, Exception, Groups, Rule, Update }
 import ./findings { Status }
-import ./laptops { Laptop }
+import ./laptops { Laptop, Name }
 import ./records { Grace, Memory, Record }
 import ./values { Expectation, Kind, Value }
 
@@ -87,8 +87,20 @@ pub spec fn is_in_baseline(
   }
 }
 
-// Whether one of the laptop's baselines, or of its released updates, expects this of the check by
-// this deadline.
+// Whether an update that replaces this id has been released by this moment.
+pub spec fn is_replaced(updates: [Update], id: Name, moment: Moment) -> Bool {
+  any newer in updates { newer.replaces.has(id) and newer.released <= moment }
+}
+
+// Whether the update is released, and either isn't replaced or was overdue before it was.
+pub spec fn is_asked_for(definition: Definition, update: Update, now: Moment) -> Bool {
+  update.released <= now
+    and not (is_replaced(definition.updates, update.id, now)
+      and is_replaced(definition.updates, update.id, update.due))
+}
+
+// Whether one of the laptop's baselines, or of its updates that are asked for, expects this of the
+// check by this deadline.
 pub spec fn is_demanded(
   definition: Definition,
   laptop: Laptop,
@@ -102,7 +114,7 @@ pub spec fn is_demanded(
   by_update = any update in definition.updates {
     is_for(update.groups, laptop)
       and update.due == due
-      and update.released <= now
+      and is_asked_for(definition, update, now)
       and update.check == check.id
       and expected is :min_version(version)
       and version == update.version
