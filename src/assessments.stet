@@ -354,6 +354,44 @@ pub proof fn more_groups_never_help(
   }
 }
 
+// A laptop that has missed a deadline stays blocked by it while its report is the same and no
+// exception is in force, whatever updates are released later and whatever they replace.
+pub proof fn newer_updates_restart_nothing(
+  policy: Policy,
+  next_policy: Policy,
+  laptop: Laptop,
+  check: Check,
+  now: Moment,
+  later: Moment,
+) {
+  spec definition = policy.definition
+  spec next = next_policy.definition
+
+  require later >= now and definition.checks.has(check)
+  require identical(next, Definition { ..definition, updates: next.updates })
+  require every update in definition.updates { next.updates.has(update) }
+  require every update in next.updates { definition.updates.has(update) or update.released > now }
+  require not has_cover(next, laptop, check, later)
+
+  claim if assess(policy, laptop, now) returns before
+      and assess(next_policy, laptop, later) returns after {
+    every finding in before.findings {
+      if finding.check == check.id and finding.status is :overdue {
+        after.standing is :blocked
+          and finding.deadline is some(missed)
+          and after.next_deadline is some(deadline)
+          and deadline.at <= missed
+      }
+    }
+  }
+
+  prove every due: Moment {
+    if has_missed(definition, laptop, none, check, now, due) {
+      has_missed(next, laptop, none, check, later, due)
+    }
+  }
+}
+
 proof fn groups_only_add(
   definition: Definition,
   laptop: Laptop,
