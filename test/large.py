@@ -1,6 +1,6 @@
 #!/usr/bin/env python3
 # Runs the built program on a large company's fleet, and checks every laptop's standing.
-# The number of laptops can be given as an argument.
+# The number of laptops can be given as an argument, as slow/large.sh does.
 import json
 import os
 import subprocess
@@ -8,7 +8,7 @@ import sys
 import tempfile
 import time
 
-LAPTOPS = int(sys.argv[1]) if len(sys.argv) > 1 else 50_000
+LAPTOPS = int(sys.argv[1]) if len(sys.argv) > 1 else 20_000
 SETTINGS, TEAMS, UPDATES = 50, 100, 200
 PAST, TODAY, FUTURE = "2026-12-01T00:00:00Z", "2027-01-07T00:00:00Z", "2027-02-01T00:00:00Z"
 YESTERDAY = "2027-01-06T00:00:00Z"
@@ -111,3 +111,17 @@ saving = ["--history", "history.json", "--save"]
 passing = [line_for(n, 5, UPDATES, YESTERDAY) for n in range(LAPTOPS)]
 run(passing, exit_code=0, at=YESTERDAY, options=saving, standings=["compliant"] * 6)
 run(fleet, exit_code=0, options=saving, standings=[kind[3] for kind in KINDS[:5]] + ["in_grace"])
+
+# Each update now comes out a minute after the last, and replaces all before it. Only the newest's
+# date counts, so an old OS is in grace.
+for n, update in enumerate(policy["updates"]):
+    update["released"] = f"2026-12-01T{n // 60:02}:{n % 60:02}:00Z"
+    update["due"] = FUTURE if n == UPDATES - 1 else YESTERDAY
+    update["replaces"] = [earlier["id"] for earlier in policy["updates"][:n]]
+
+with open("policy.json", "w") as out:
+    json.dump(policy, out)
+
+replaced = [kind[3] for kind in KINDS]
+replaced[2] = "in_grace"
+run(fleet, exit_code=0, standings=replaced)
