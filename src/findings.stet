@@ -180,6 +180,7 @@ fn target(demands: [Demand]) -> Expectation? {
       is_demanded(definition, laptop, check, now, none, demand.expected, demand.due_with(none))
     }
 
+    // So the policy and this list allow the same values.
     prove every value: Value {
       meets_demands(definition, laptop, check, now, value)
         == every demand in demands { meets(value, demand.expected) }

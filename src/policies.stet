@@ -106,6 +106,7 @@ fn replacement_times(updates: [Update]) -> Map<Name, Moment> {
 
   var times = Map<Name, Moment>()
   for at, update in updates {
+    // The claim holds of the updates so far. The inner loop extends it an id at a time.
     invariant every id: Name { times.get(id) == first_replacement(updates[..at], id) }
 
     for done, id in update.replaces {
