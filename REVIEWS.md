@@ -58,3 +58,90 @@ hours. `os-15.2` is due on January 11 at 00:00, and a baseline that's past due n
    exception until March 1. It stays compliant after an update that's due at its release.
 9. **A clock that's one second fast makes a good laptop unknown.** NOTES.md says to use the
    receiving server's time for `reported_at`, but README.md doesn't.
+
+## 2027-01-07, a second look, at e07bc19
+**One bug found,** in the list of fixes. No standing or deadline was wrong.
+
+### The bug: a fix that has to end an exception doesn't say so
+A new baseline moves L1 off the legacy VPN. Each VPN that it allows keeps only one of L1's two
+exceptions. Judge this policy and laptop with `--at 2027-01-07T12:00:00Z`:
+
+```json
+{"checks": [
+  {"id": "fw", "title": "Firewall", "kind": "flag", "max_age_hours": 72},
+  {"id": "av", "title": "Antivirus", "kind": "flag", "max_age_hours": 72},
+  {"id": "vpn", "title": "VPN", "kind": "choice", "max_age_hours": 72}],
+ "baselines": [
+  {"id": "company", "due": "2026-12-01T00:00:00Z", "rules": [
+    {"check": "fw", "expected": {"equals": true}}, {"check": "av", "expected": {"equals": true}}]},
+  {"id": "new-vpn", "due": "2027-01-10T00:00:00Z", "rules": [
+    {"check": "vpn", "expected": {"one_of": ["tunnel", "proxy"]}}]}],
+ "exceptions": [
+  {"id": "E1", "laptop": "L1", "check": "fw", "approved_by": "security",
+   "starts": "2026-12-01T00:00:00Z", "expires": "2027-03-01T00:00:00Z",
+   "safeguards": [{"check": "vpn", "expected": {"one_of": ["legacy", "tunnel"]}}]},
+  {"id": "E2", "laptop": "L1", "check": "av", "approved_by": "security",
+   "starts": "2026-12-01T00:00:00Z", "expires": "2027-03-01T00:00:00Z",
+   "safeguards": [{"check": "vpn", "expected": {"one_of": ["legacy", "proxy"]}}]}]}
+```
+
+```json
+{"id": "L1", "groups": [], "report": {"reported_at": "2027-01-07T11:00:00Z", "facts": {"fw": {"value": false}, "av": {"value": false}, "vpn": {"value": "legacy"}}}}
+```
+
+**The right answer** warns that step 1 ends one of the exceptions whichever value is chosen, so
+Firewall or Antivirus has to be fixed with it. NOTES.md says: "When a check's own fix has to end an
+exception, it warns that both checks have to be fixed at once."
+
+**The program** says that each exception can be kept, and that the other fixes can wait until March:
+
+```text
+    1. Before 2027-01-10 00:00 UTC: Set VPN to tunnel or proxy.
+       To keep E1, which covers Firewall, set it to tunnel.
+       To keep E2, which covers Antivirus, set it to proxy.
+    2. Before 2027-03-01 00:00 UTC: Set Firewall to true.
+    3. Before 2027-03-01 00:00 UTC: Set Antivirus to true.
+```
+
+Neither `kept_by` is null in the JSON. L1 is in grace, but once it reports "tunnel" it's blocked for
+Antivirus, and with "proxy" it's blocked for Firewall.
+
+### What else was tried
+- Whether the dates that an employee is told come true: 30,000 drawn laptops with up to seven
+  exceptions each, on 150 policies, judged 15 more times on the same report with a history. None was
+  blocked before its next deadline. Each that was compliant or in grace stayed one of those until
+  just that date or its next report's. Shuffling the policy's lists changed no standing or date.
+- Doing each fix at its own deadline, or its "Or" steps, for 12,456 of those laptops. None was
+  blocked or turned unknown while the exceptions that it chose lasted.
+- Malformed expectations and dates, numbers at the 53-bit and 64-bit limits (saved and read back),
+  and a policy built from a `Definition` in another program, a microsecond before and at each date.
+- Input and a history through pipes, odd history paths, a hard link, the file's mode across a save,
+  and SIGINT, SIGTERM and SIGHUP while reading.
+- 5,000 laptops with 400 checks, or in 20 of 500 groups with age limits, or with four lapsed
+  exceptions each. Also 1,000 checks, and one laptop with 400 lapsed exceptions. None took 3 s.
+
+### More for the owner to decide
+Each of these was seen, and the worst is first. Times are UTC, in 2027.
+
+10. **"Next report needed" can be too late to avoid a block.** L1 is told to fix Firewall before
+    January 9 at 12:00, and to report before January 10 at 11:00. With no new report it's blocked on
+    January 9, even if its user has made the fix. Should the notice ask for a report by the deadline?
+11. **One mistyped `--at` with `--save` locks the history.** A run at 2072-01-07 saves and exits with
+    0. Runs at the real time are then refused, until the file is restored, edited or deleted.
+    Should a save at a time that's well ahead of the clock be refused?
+12. **Announcing a stricter baseline takes away grace for a slip.** Lock has 48 `grace_hours` and
+    must be at most 15. L1 passes with 10. IT adds "at most 5", due in June, and L1 is saved as in
+    grace. Its first slip, to 30 on January 7, blocks it at once. Should that slip get grace?
+13. **A fact that no check names can drop a laptop from the output,** though NOTES.md says that such
+    facts are ignored. With an extra fact whose value is `"\ud83d"` (a cut emoji) or Latin-1 text,
+    or that has a `unit`, a blocked laptop's line is skipped. The exit code is 2, and the message
+    names neither the laptop nor the fact. Should the rest of the line be judged?
+14. **The clock is read before the laptops are.** Without `--at`, a good report that's dated a second
+    after the run starts and then piped in is misdated, and its laptop is unknown. So a live export
+    can hit gap 9 even when every clock is right.
+15. **A version with a suffix, such as macOS's "13.3.1 (a)", is unreadable.** With 15.2 overdue, that
+    laptop is unknown and not blocked, and is told only to report again. One that was saved with
+    "15.1" stays blocked on "15.2 (a)", and its notice shows only the old value.
+16. **A way back in can go unoffered.** E1 covers Firewall if VPN is "always_on", as the baseline also
+    asks. E2 lets VPN be "on_demand". With that value L1 is blocked, and is told to set Firewall now
+    and VPN by March 1. Setting VPN alone makes it compliant, but there's no "Or" line.
