@@ -8,6 +8,7 @@ import ./judgments { assess_with_record }
 import ./laptops { Laptop, Name }
 import ./notices { notice }
 import ./policies { Policy }
+import ./records { Record }
 
 fn noon(day: Int) -> Moment { january(day) + 12h }
 
@@ -168,23 +169,83 @@ test "a release at the very moment of the deadline is in time" {
   expect judged(tied, "15.1", noon(11)) == blocked(january(11), ["os-15.2", "os-15.3"])
 }
 
-test "when an exception ends, a laptop has the date that it would have had without one" {
-  exceptions: List<Exception> = [
-    Exception {
-      id: "EX-1",
-      laptop: "L1",
-      check: "os",
-      approved_by: "ann",
-      starts: january(1),
-      expires: january(15),
-      safeguards: [],
-    },
-  ]
+// Lets L1 off the OS from December 1 to this day of January.
+fn os_exception(expires: Int) -> Exception {
+  Exception {
+    id: "EX-1",
+    laptop: "L1",
+    check: "os",
+    approved_by: "ann",
+    starts: december(1),
+    expires: january(expires),
+    safeguards: [],
+  }
+}
 
+test "when an exception ends, a laptop has the date that it would have had without one" {
+  exceptions: List<Exception> = [os_exception(15)]
   expect judged(Definition { ..in_time(), exceptions }, "15.1", noon(14))
     == Outcome { standing: :compliant, deadline: january(19), unmet: ["os-15.3"] }
   late = Definition { ..too_late(), exceptions }
   expect judged(late, "15.1", noon(14))
     == Outcome { standing: :compliant, deadline: january(15), unmet: ["os-15.2", "os-15.3"] }
   expect judged(late, "15.1", noon(15)) == blocked(january(11), ["os-15.2", "os-15.3"])
+}
+
+// A program that stores L1's record as JSON, while the policy changes.
+data Caller { stored: Text? = none }
+
+fn Caller.run(edit self, definition: Definition, version: Str?, day: Int) -> Outcome {
+  record = @stored.map(text => Record.from_json(text))
+  judgment = assess_with_record(Policy(definition), sent(version, noon(day)), noon(day), record)
+  @stored = json.encode(judgment.record)
+  outcome(judgment.assessment)
+}
+
+fn still_blocked() -> Outcome { blocked(january(11), ["os-15.2", "os-15.3"]) }
+
+test "a replacement that's added after a saved miss doesn't restart the deadline" {
+  before = followed_by(each<List<Update>>([], [os_update("15.3", 5, 19)]))
+  after = followed_by([replacing("os-15.2", "15.3", each(5, 11), 19)])
+  var caller = Caller {}
+  expect caller.run(before, "15.1", 12).standing == :blocked
+  expect caller.run(after, "15.1", 13) == still_blocked()
+  expect caller.run(after, none, 14) == still_blocked()
+  expect caller.run(after, "15.2", 15) == in_grace(19, ["os-15.3"])
+  expect caller.run(after, "15.1", 16) == still_blocked()
+}
+
+test "a replacement that was there in time still takes over from a saved run" {
+  var caller = Caller {}
+  expect caller.run(in_time(), "15.1", 4) == in_grace(11, ["os-15.2"])
+  for day in 12..=13 {
+    expect caller.run(in_time(), "15.1", day) == in_grace(19, ["os-15.3"])
+  }
+}
+
+test "a miss under an exception counts when the exception ends" {
+  exceptions: List<Exception> = [os_exception(14)]
+  (before, after) =
+    (Definition { ..followed_by([]), exceptions }, Definition { ..in_time(), exceptions })
+  var caller = Caller {}
+  expect caller.run(before, "15.1", 12).standing == :compliant
+  expect caller.run(after, "15.1", 13).standing == :compliant
+  expect caller.run(after, "15.1", 14) == still_blocked()
+}
+
+test "a missed update asks nothing while it's out of the policy" {
+  var caller = Caller {}
+  expect caller.run(followed_by([]), "15.1", 12).standing == :blocked
+  only_newer = Definition { checks: [os()], updates: [os_update("15.3", 5, 19)] }
+  expect caller.run(only_newer, "15.1", 13) == in_grace(19, ["os-15.3"])
+  expect caller.run(in_time(), "15.1", 14) == still_blocked()
+}
+
+test "a record from before misses were kept has seen none" {
+  stored = `
+    {"laptop": "L1", "judged_at": "2027-01-12T12:00:00Z",
+     "checks": {"os": {"value": "15.1", "is_passing": false}}}
+    `
+  var caller = Caller { stored }
+  expect caller.run(in_time(), "15.1", 13) == in_grace(19, ["os-15.3"])
 }

@@ -484,13 +484,13 @@ const updates_policy = `
 
 const old_os = `{"os": {"value": "15.1"}}`
 
-// Judges L1 by the file `updates`, at noon on this day of January, with these facts from 11:00.
-fn run_updates(day: Int, facts: Str, options: Str = "") -> CommandResult {
+// Judges a laptop by the file `updates`, at noon on this day of January, with facts from 11:00.
+fn run_updates(day: Int, facts: Str, options: Str = "", id: Str = "L1") -> CommandResult {
   date = "2027-01-{day.zero_pad(2)}"
-  line = `{"id": "L1", "groups": [], "report": {"reported_at": "DATET11:00:00Z", "facts": FACTS}}`
+  line = `{"id": "ID", "groups": [], "report": {"reported_at": "DATET11:00:00Z", "facts": FACTS}}`
   run_command(
     "updates - --at {date}T12:00:00Z {options}",
-    input: line.replace("DATE", date).replace("FACTS", facts),
+    input: line.replace("ID", id).replace("DATE", date).replace("FACTS", facts),
   )
 }
 
@@ -520,6 +520,29 @@ test "a value from the history goes by the update that has taken over" with scen
     result = run_updates(12, `{}`, saving)
     expect deadlines(result) == ["L1: unknown, 2027-01-19 00:00"]
     expect result.stdout.contains(`OS: "15.1" (stale)`) and not result.stdout.contains("15.2")
+  })
+}
+
+test "a laptop that was saved as blocked stays so when its update is replaced" with scenarios {
+  with_tool(() => {
+    write_file("updates", updates_policy.replace(`"replaces": ["os-15.2"],`, ""))
+    expect headlines(run_updates(12, old_os, saving)) == ["L1: blocked"]
+    write_file("updates", updates_policy)
+    expect run_updates(13, old_os, saving).stdout.trim_end() == """
+      L1: blocked
+        Missed deadline: 2027-01-11 00:00 UTC, for OS
+        To do:
+          1. Overdue: Update OS to 15.3 or later.
+        Checks:
+          overdue   OS: "15.1"
+                    os-15.2 needs 15.2 or later, due 2027-01-11 00:00 UTC
+                    os-15.3 needs 15.3 or later, due 2027-01-19 00:00 UTC
+      """
+    expect deadlines(run_updates(13, old_os, saving, "L2")) == ["L2: in grace, 2027-01-19 00:00"]
+    expect deadlines(run_updates(14, `{}`, saving)) == ["L1: blocked, 2027-01-11 00:00"]
+    result = run_updates(15, old_os.replace("15.1", "15.2"), saving)
+    expect deadlines(result) == ["L1: in grace, 2027-01-19 00:00"]
+    expect result.stdout.contains("os-15.3 needs") and not result.stdout.contains("os-15.2")
   })
 }
 
