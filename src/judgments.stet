@@ -1,6 +1,6 @@
 // Judges a laptop with its record, and makes its next one.
 import ./assessments { Assessment, assess }
-import ./definitions { Check, Definition }
+import ./definitions { Check, Definition, Update }
 import ./evidence { gather }
 import ./findings { Finding, judge }
 import ./laptops { Laptop, Name }
@@ -8,8 +8,9 @@ import ./policies { Policy }
 import ./records { Grace, Memory, Record }
 import ./slips { new_grace }
 import ./terms {
-  has_cover, has_fresh_value, has_missed, has_status, is_applicable, is_remembered, judged_value,
-  kept_grace, kept_value, latest_grace, memory_of, needs_change, would_break,
+  has_cover, has_fresh_value, has_missed, has_status, is_applicable, is_below, is_late_for,
+  is_remembered, judged_value, kept_grace, kept_value, latest_grace, memory_of, needs_change,
+  reported_value, would_break,
 }
 
 pub data Judgment { assessment: Assessment, record: Record }
@@ -222,6 +223,36 @@ proof fn a_missed_date_stays(
     if due <= now and would_break(definition, laptop, check, now, grace, value, due) {
       would_break(definition, next_laptop, check, later, grace, value, due)
     }
+  }
+}
+
+// Once a run has seen a laptop miss an update, that date holds under any policy that still has the
+// update, whatever replaces it there.
+pub proof fn a_missed_update_stays(
+  policy: Policy,
+  check: Check,
+  update: Update,
+  laptop: Laptop,
+  now: Moment,
+  record: Record?,
+  next_policy: Policy,
+  next_laptop: Laptop,
+  later: Moment,
+) {
+  spec definition = policy.definition
+  spec next = next_policy.definition
+
+  require definition.checks.has(check) and definition.updates.has(update)
+  require is_late_for(definition, laptop, record, check, now, update)
+  require later >= now and next.checks.has(check) and next.updates.has(update)
+  require is_below(update, next_laptop, check, reported_value(next_laptop, check))
+  require not has_cover(next, next_laptop, check, later)
+
+  claim if assess_with_record(policy, laptop, now, record) returns first
+      and assess(next_policy, next_laptop, later, first.record) returns after {
+    after.standing is :blocked
+      and after.next_deadline is some(deadline)
+      and deadline.at <= update.due
   }
 }
 

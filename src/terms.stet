@@ -493,6 +493,29 @@ pub spec fn has_missed(
     and not has_cover(definition, laptop, check, now)
 }
 
+// Whether the update is for this laptop and check, and the value is below its version.
+pub spec fn is_below(update: Update, laptop: Laptop, check: Check, candidate: Value?) -> Bool {
+  is_for(update.groups, laptop)
+    and update.check == check.id
+    and candidate is some(value)
+    and not meets(value, :min_version(update.version))
+}
+
+// Whether the judged value is below an update that's due and asked for, whatever the exceptions.
+pub spec fn is_late_for(
+  definition: Definition,
+  laptop: Laptop,
+  record: Record?,
+  check: Check,
+  now: Moment,
+  update: Update,
+) -> Bool {
+  grace = latest_grace(definition, laptop, record, check, now)
+  update.due <= now
+    and is_asked_for(definition, update, now)
+    and is_below(update, laptop, check, judged_value(definition, laptop, record, check, now, grace))
+}
+
 // Whether a fresh value breaks a demand, but none whose deadline has come.
 pub spec fn has_grace(
   definition: Definition,

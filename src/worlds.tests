@@ -364,6 +364,47 @@ test "a laptop that's blocked stays blocked by that date, as replacements come o
   expect outlasted >= 50
 }
 
+// IT hasn't added some of the patches yet, or some of their `replaces`.
+fn half_written(world: World, edit rng: Rng) -> World {
+  var patches = world.patches.filter(_ => rng.below(4) > 0)
+  ids = patches.map(patch => patch.id)
+  for edit patch in patches {
+    patch.replaces.retain(id => ids.has(id) and rng.below(2) == 0)
+  }
+
+  World { ..world, patches }
+}
+
+test "no edit to the replacements restarts a date that an earlier run saw missed" {
+  var rng = random.new(11), kept = 0
+  for_each_world_with_replacement(whole => {
+    var stored = judgment(whole).record, seen = Set<Name>()
+    for day in today..today + 5 {
+      var world = World { ..half_written(whole, edit rng), reported: day }
+      value = rng.below(Topic.os.count)
+      world.readings[:os] = Reading { value, observed: day }
+      if rng.below(2) == 0 { world.passes = [] }
+      run = assess_with_record(Policy(definition(world)), laptop(world), january(day), stored)
+      stored = Record.from_json(json.encode(run.record))
+
+      finding = run.assessment.findings.first_where(found => found.check == "os") else continue
+      for patch in world.patches {
+        if not seen.has(update_id(patch.id)) or value >= patch.version { continue }
+        missed = (update_id(patch.id), january(patch.due))
+        expect finding.unmet.any(unmet => (unmet.source, unmet.due) == missed)
+        if world.passes.is_empty() { expect run.assessment.standing == :blocked }
+        if world.is_replaced(patch, patch.due) { kept += 1 }
+      }
+
+      for unmet in finding.unmet {
+        if unmet.due <= january(day) { seen.add(unmet.source) }
+      }
+    }
+  })
+
+  expect kept >= 50
+}
+
 fn restores(assessment: Assessment) -> List<Restore> {
   assessment.fixes.filter_map(fix => {
     :restore_safeguard(restore) = fix.action else return none
