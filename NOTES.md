@@ -1,18 +1,11 @@
 # Notes
 
 ## Open questions about the spec
-- **Should an update that's released after the older one was due lift that one's block?** It
-  doesn't. The ticket for `replaces` says that a replaced update is no longer asked for, but SPEC.md
-  and rule 3 say that a newer update never restarts a missed deadline, and the ticket doesn't name
-  them. So a laptop that's below the older version keeps that update's line and date. That includes
-  one that an exception covers, which is blocked when the exception ends. For any other laptop the
-  older update is replaced, and so it is for all if the release is at the very moment that it's due.
-- **Should a `released` in the past be able to lift a block?** It can. If IT adds a replacement
-  late, with a release no later than the older update's date, that looks just like one that was
-  announced in time, even with a record. Rule 3 then relies on IT giving the day that it was added.
+None.
 
 ## Rules that must always hold
-These hold with a record or without one. Rules 12 and 13 are about a laptop whose record is saved.
+These hold with a record or without one. Rules 12, 13 and 16 are about a laptop whose record is
+saved.
 1. A stale report never shows my laptop as compliant, or in grace.
 2. An exception covers me only between its dates, and only while every safeguard that it relies on
    is seen to hold.
@@ -34,6 +27,8 @@ These hold with a record or without one. Rules 12 and 13 are about a laptop whos
     moves its end.
 14. Before its release, an update that replaces others changes nothing that I'm told.
 15. A policy with no `replaces` gives the same answers as it did before there was such a field.
+16. Once my record has seen me miss an update's deadline, no replacement restarts it, whenever it's
+    added and however it's dated.
 
 ## Other rules
 - Every baseline of a laptop's groups applies, so the strictest rule wins and only an exception
@@ -65,8 +60,12 @@ These hold with a record or without one. Rules 12 and 13 are about a laptop whos
   Taking an update out of the policy takes its deadline with it.
 - A replacement's date counts even if it's earlier than the older update's, with no warning before
   its release. If two replace the same update, both are asked for, unless one replaces the other.
+- A replacement that's released at the very moment that the older update is due is in time.
 - An update that was replaced after it was due is in `unmet` and `required_by` only while the judged
   value is below its version. Reaching that version is enough to lift its block.
+- A record keeps a missed update by its id, for good. So the miss counts again if the laptop goes
+  back to an older version, or the update is taken out and put back. If IT edits that update, its
+  new version and date count. A stale, misdated or kept value can miss an update too.
 - An id or a group that's repeated in an update's `replaces` or `groups` counts once. An update for
   all laptops doesn't have the same groups as one that lists every group.
 - An exception for a version check also covers later updates. To set a floor, give it a safeguard

@@ -177,7 +177,7 @@ pub fn assess(policy: Policy, laptop: Laptop, now: Moment, record: Record? = non
   claim every finding in result.findings {
     every check in definition.checks {
       if check.id == finding.check {
-        is_target(definition, laptop, check, now, finding.expected)
+        is_target(definition, laptop, record, check, now, finding.expected)
           and if needs_change(definition, laptop, record, check, now) {
             any fix in result.fixes {
               fix.action.is_own_fix_for(finding) and fix.deadline == finding.deadline
@@ -193,7 +193,7 @@ pub fn assess(policy: Policy, laptop: Laptop, now: Moment, record: Record? = non
       any check in definition.checks {
         check.id == change.check
           and needs_change(definition, laptop, record, check, now)
-          and is_target(definition, laptop, check, now, change.expected)
+          and is_target(definition, laptop, record, check, now, change.expected)
       }
     }
   }
@@ -233,7 +233,7 @@ pub fn assess(policy: Policy, laptop: Laptop, now: Moment, record: Record? = non
         if check.id == step.safeguard.check and is_applicable(definition, laptop, check, now) {
           every value: Value {
             if meets(value, step.safeguard.expected) {
-              meets_demands(definition, laptop, check, now, value)
+              meets_demands(definition, laptop, record, check, now, value)
             }
           }
         }
@@ -284,10 +284,10 @@ pub fn assess(policy: Policy, laptop: Laptop, now: Moment, record: Record? = non
           and check.id == step.safeguard.check
           and is_applicable(definition, laptop, check, now) {
         findings.first_where(found => found.check == step.safeguard.check) is some(finding)
-          and is_target(definition, laptop, check, now, finding.expected)
+          and is_target(definition, laptop, record, check, now, finding.expected)
           and every value: Value {
             if meets(value, step.safeguard.expected) {
-              meets_demands(definition, laptop, check, now, value)
+              meets_demands(definition, laptop, record, check, now, value)
             }
           }
       }
@@ -442,9 +442,10 @@ proof fn groups_keep_missed_dates(
 
   // A group can't begin a grace that moves a missed date, as missing it would have begun one too.
   prove every due: Moment {
-    if due <= now and would_break(definition, laptop, check, now, grace, value, due) {
+    if due <= now and would_break(definition, laptop, record, check, now, grace, value, due) {
       any sooner: Moment {
-        sooner <= due and would_break(definition, laptop, check, now, joined_grace, value, sooner)
+        sooner <= due
+          and would_break(definition, laptop, record, check, now, joined_grace, value, sooner)
       }
     }
   } by {
@@ -465,8 +466,8 @@ proof fn groups_keep_missed_dates(
   }
 
   prove every due: Moment {
-    if would_break(definition, laptop, check, now, joined_grace, value, due) {
-      would_break(definition, joined, check, now, joined_grace, value, due)
+    if would_break(definition, laptop, record, check, now, joined_grace, value, due) {
+      would_break(definition, joined, record, check, now, joined_grace, value, due)
     }
   }
 

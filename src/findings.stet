@@ -8,8 +8,8 @@ import ./records { Record }
 import ./slips { are_inputs, first_due, new_grace, recall }
 import ./terms {
   breaks_demand, has_cover, has_deadline, has_fresh_value, has_good_value, has_missed, has_status,
-  is_acceptable, is_applicable, is_demanded, is_excused, is_satisfied, is_target, judged_value,
-  latest_grace, meets, meets_demands, needs_change,
+  is_acceptable, is_applicable, is_demanded, is_excused, is_late_for, is_satisfied, is_target,
+  judged_value, latest_grace, meets, meets_demands, needs_change,
 }
 import ./values { Expectation, Value, strictest }
 import ./waivers { Review, Waiver, end_of_cover, waivers_for }
@@ -43,6 +43,7 @@ pub data Finding {
   grace_began: Moment?,  // This is given if a grace has moved the date of a rule that's unmet.
   exceptions: List<Review>,
   is_only_kept: Bool = false,  // The value is from the record, and the report has no readable one.
+  missed_updates: List<Name> = [],  // These are the updates in `unmet` that are due.
 }
 
 pub data Unmet { source: Name, expected: Expectation, due: Moment }
@@ -50,6 +51,7 @@ pub data Unmet { source: Name, expected: Expectation, due: Moment }
 pub Finding is Json {
   writes_null = true
   skip is_only_kept
+  skip missed_updates
 }
 
 // Whether a value was reported and meets every demand, fresh or not.
@@ -171,18 +173,27 @@ proof fn deadline_is_right(
 // All the demands in one, or none if they contradict each other.
 fn target(demands: [Demand]) -> Expectation? {
   require not demands.is_empty()
-  claim every definition: Definition, laptop: Laptop, check: Check, now: Moment {
-    if are_demands(demands, definition, laptop, check, now) {
-      is_target(definition, laptop, check, now, result)
+  claim every definition: Definition, laptop: Laptop, record: Record?, check: Check, now: Moment {
+    if are_demands(demands, definition, laptop, record, check, now) {
+      is_target(definition, laptop, record, check, now, result)
     }
   } by {
     prove every demand in demands {
-      is_demanded(definition, laptop, check, now, none, demand.expected, demand.due_with(none))
+      is_demanded(
+        definition,
+        laptop,
+        record,
+        check,
+        now,
+        none,
+        demand.expected,
+        demand.due_with(none),
+      )
     }
 
     // So the policy and this list allow the same values.
     prove every value: Value {
-      meets_demands(definition, laptop, check, now, value)
+      meets_demands(definition, laptop, record, check, now, value)
         == every demand in demands { meets(value, demand.expected) }
     }
   }
@@ -214,7 +225,10 @@ pub fn judge(
     has_deadline(definition, laptop, record, check, now, finding.deadline)
   }
 
-  claim if result is some(finding) { is_target(definition, laptop, check, now, finding.expected) }
+  claim if result is some(finding) {
+    is_target(definition, laptop, record, check, now, finding.expected)
+  }
+
   claim if result is some(finding) {
     finding.unmet.is_empty() == not needs_change(definition, laptop, record, check, now)
   }
@@ -255,7 +269,15 @@ pub fn judge(
     }
   }
 
-  demands = policy.demands_on(check, laptop, now)
+  claim if result is some(finding) {
+    every id: Name {
+      finding.missed_updates.has(id) == any update in definition.updates {
+        update.id == id and is_late_for(definition, laptop, record, check, now, update)
+      }
+    }
+  }
+
+  demands = policy.demands_on(check, laptop, now, record)
   if demands.is_empty() { return none }
 
   reported = gather(policy, check, laptop)
@@ -302,5 +324,8 @@ pub fn judge(
     grace_began: if is_moved { grace?.began } else { none },
     exceptions: case.waivers.map(waiver => waiver.review(now)),
     is_only_kept: recalled is not none and reported is :missing | :unreadable,
+    missed_updates: broken.filter_map(demand => {
+      if demand.is_missed_update(evidence.value(), now) { demand.source } else { none }
+    }),
   }
 }

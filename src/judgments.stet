@@ -6,11 +6,11 @@ import ./findings { Finding, judge }
 import ./laptops { Laptop, Name }
 import ./policies { Policy }
 import ./records { Grace, Memory, Record }
-import ./slips { new_grace }
+import ./slips { new_grace, worst_value_is_judged }
 import ./terms {
-  has_cover, has_fresh_value, has_missed, has_status, is_applicable, is_below, is_late_for,
-  is_remembered, judged_value, kept_grace, kept_value, latest_grace, memory_of, needs_change,
-  reported_value, would_break,
+  has_cover, has_fresh_value, has_missed, has_status, is_applicable, is_below, is_demanded,
+  is_late_for, is_remembered, judged_value, kept_grace, kept_value, latest_grace, memory_of,
+  needs_change, reported_value, was_missed, would_break,
 }
 
 pub data Judgment { assessment: Assessment, record: Record }
@@ -37,7 +37,7 @@ fn grace_after(
 ) -> Grace? {
   claim result == latest_grace(policy.definition, laptop, record, check, now)
 
-  demands = policy.demands_on(check, laptop, now)
+  demands = policy.demands_on(check, laptop, now, record)
   reported = gather(policy, check, laptop)
   before = record?.checks.get(check.id)
   new_grace(check, demands, reported, before, now) else before?.grace
@@ -83,6 +83,18 @@ fn memory_after(
   Memory { value, is_passing, grace: before?.grace }
 }
 
+// A miss is never forgotten, as a laptop can go back to an older version.
+fn missed_after(findings: [Finding], record: Record?) -> Set<Name> {
+  claim every id: Name {
+    result.has(id)
+      == (was_missed(record, id) or any finding in findings { finding.missed_updates.has(id) })
+  }
+
+  var missed = record?.missed_updates else Set()
+  missed.extend(findings.flat_map(finding => finding.missed_updates))
+  missed
+}
+
 pub fn assess_with_record(policy: Policy, laptop: Laptop, now: Moment, record: Record?) -> Judgment
     fails Mismatch {
   spec definition = policy.definition
@@ -123,6 +135,18 @@ pub fn assess_with_record(policy: Policy, laptop: Laptop, now: Moment, record: R
     }
   }
 
+  // The record has just the updates that were missed, in this run or an earlier one.
+  claim if succeeds {
+    every id: Name {
+      was_missed(result.record, id)
+        == (was_missed(record, id) or any check in definition.checks {
+          any update in definition.updates {
+            update.id == id and is_late_for(definition, laptop, record, check, now, update)
+          }
+        })
+    }
+  }
+
   if record is some(given) {
     if given.laptop != laptop.id { fail Mismatch.other_laptop(given.laptop) }
     if given.judged_at > now { fail Mismatch.later_time(given.judged_at) }
@@ -149,7 +173,11 @@ pub fn assess_with_record(policy: Policy, laptop: Laptop, now: Moment, record: R
     }
   }
 
-  Judgment { assessment, record: Record { laptop: laptop.id, judged_at: now, checks } }
+  missed_updates = missed_after(assessment.findings, record)
+  Judgment {
+    assessment,
+    record: Record { laptop: laptop.id, judged_at: now, checks, missed_updates },
+  }
 }
 
 // A check that has blocked a laptop blocks it in the next run too, unless there's a fresh value or
@@ -209,6 +237,10 @@ proof fn a_missed_date_stays(
   require not has_fresh_value(definition, next_laptop, check, later)
   require not has_cover(definition, next_laptop, check, later)
   require is_remembered(definition, laptop, record, check, now, memory_of(next, check))
+  require every id: Name {
+    if was_missed(record, id) { was_missed(next, id) }
+  }
+
   require any due: Moment { has_missed(definition, laptop, record, check, now, due) }
   claim any due: Moment { has_missed(definition, next_laptop, next, check, later, due) }
   claim is_applicable(definition, next_laptop, check, later)
@@ -220,8 +252,8 @@ proof fn a_missed_date_stays(
   prove kept_value(next, check) == value
     and latest_grace(definition, next_laptop, next, check, later) == grace
   prove every due: Moment {
-    if due <= now and would_break(definition, laptop, check, now, grace, value, due) {
-      would_break(definition, next_laptop, check, later, grace, value, due)
+    if due <= now and would_break(definition, laptop, record, check, now, grace, value, due) {
+      would_break(definition, next_laptop, next, check, later, grace, value, due)
     }
   }
 }
@@ -253,6 +285,27 @@ pub proof fn a_missed_update_stays(
     after.standing is :blocked
       and after.next_deadline is some(deadline)
       and deadline.at <= update.due
+  }
+
+  if assess_with_record(policy, laptop, now, record) returns first {
+    prove was_missed(first.record, update.id)
+    spec value = reported_value(next_laptop, check)
+    spec grace = latest_grace(next, next_laptop, first.record, check, later)
+    prove is_demanded(
+      next,
+      next_laptop,
+      first.record,
+      check,
+      later,
+      grace,
+      :min_version(update.version),
+      update.due,
+    )
+    prove would_break(next, next_laptop, first.record, check, later, grace, value, update.due)
+    worst_value_is_judged(next, next_laptop, first.record, check, later, value)
+    prove any due: Moment {
+      due <= update.due and has_missed(next, next_laptop, first.record, check, later, due)
+    }
   }
 }
 

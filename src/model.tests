@@ -45,6 +45,7 @@ pub data World {
   readings: Map<Topic, Reading>,
   grace_days: Map<Topic, Int> = Map(),
   pasts: Map<Topic, Past> = Map(),
+  seen_missed: List<Int> = [],  // Earlier runs saw the laptop miss the patches with these ids.
 }
 
 pub const today = 10
@@ -176,6 +177,7 @@ pub fn some_world_with_past(edit rng: Rng) -> World {
     }
   }
 
+  world.seen_missed = List.filled_by(5, id => id).filter(_ => rng.below(5) == 0)
   world
 }
 
@@ -201,9 +203,11 @@ pub fn World.is_replaced(self, patch: Patch, day: Int) -> Bool {
 }
 
 // The laptop's patches that are out, and are either not replaced or were overdue before they were.
+// One that an earlier run saw missed counts as overdue before it was replaced.
 pub fn World.live_patches(self) -> List<Patch> {
   @patches.filter(patch => {
-    was_overdue = patch.due <= today and not @is_replaced(patch, patch.due)
+    was_overdue =
+      @seen_missed.has(patch.id) or (patch.due <= today and not @is_replaced(patch, patch.due))
     patch.released <= today
       and @is_on(patch.teams)
       and (was_overdue or not @is_replaced(patch, today))
@@ -300,7 +304,7 @@ pub fn World.grace_began(self, topic: Topic) -> Int? {
 }
 
 // What today leaves for the next run.
-pub fn World.next_pasts(self) -> Map<Topic, Past> {
+fn World.next_pasts(self) -> Map<Topic, Past> {
   var pasts = @pasts
   for topic in @topics() {
     value = @judged(topic, @grace(topic)) else continue
@@ -312,6 +316,14 @@ pub fn World.next_pasts(self) -> Map<Topic, Past> {
 
   pasts
 }
+
+// This world, with the record that today leaves.
+pub fn World.saved(self) -> World {
+  missed = @broken_patches().filter(patch => patch.due <= today).map(patch => patch.id)
+  World { ..self, pasts: @next_pasts(), seen_missed: @seen_missed + missed }
+}
+
+pub fn World.has_record(self) -> Bool { not (@pasts.is_empty() and @seen_missed.is_empty()) }
 
 fn World.covering(self, topic: Topic, day: Int) -> List<Pass> {
   @passes.filter(pass => {

@@ -5,12 +5,12 @@ import ./definitions {
   are_replacements_valid,
 }
 import ./laptops { Laptop, Name }
-import ./records { Grace }
+import ./records { Grace, Record }
 import ./terms {
-  is_applicable, is_asked_for, is_demanded, is_exception_for, is_for, is_in_baseline, is_recent,
-  is_replaced,
+  is_applicable, is_asked_for, is_below, is_demanded, is_exception_for, is_for, is_in_baseline,
+  is_recent, is_replaced,
 }
-import ./values { Expectation }
+import ./values { Expectation, Value }
 
 // One thing that's asked of some laptops. Each demand keeps its own deadline, so adding one can't
 // loosen or postpone another, unless it's an update that replaces it.
@@ -28,6 +28,11 @@ internal fn Demand.is_rule(self) -> Bool { @released is none }
 
 internal fn Demand.is_replaced(self, now: Moment) -> Bool {
   @replaced is some(replaced) and replaced <= now
+}
+
+// Whether this is an update that's due, and the value is below it.
+internal fn Demand.is_missed_update(self, value: read Value?, now: Moment) -> Bool {
+  not @is_rule() and @due <= now and value is some(given) and not @expected.is_met_by(given)
 }
 
 // Grace moves a baseline's date, and never an update's.
@@ -162,11 +167,15 @@ fn is_in(laptop: Laptop, groups: Groups?) -> Bool {
   named.any(group => laptop.groups.has(group))
 }
 
-fn Demand.applies(self, laptop: Laptop, now: Moment) -> Bool {
+fn Demand.applies(self, laptop: Laptop, now: Moment, record: Record?) -> Bool {
   if @released is some(released) and now < released { return false }
 
-  // One that was already overdue when it was replaced stays, or its deadline would start again.
-  if @replaced is some(replaced) and replaced <= min(now, @due) { return false }
+  // One that was already overdue when it was replaced stays, or its deadline would start again. The
+  // policy's dates don't show when a replacement was added, so one that was seen missed stays too.
+  if @replaced is some(replaced) and replaced <= min(now, @due) {
+    if record?.missed_updates.has(@source) != true { return false }
+  }
+
   is_in(laptop, @groups)
 }
 
@@ -175,13 +184,15 @@ pub spec fn are_demands(
   demands: [Demand],
   definition: Definition,
   laptop: Laptop,
+  record: Record?,
   check: Check,
   now: Moment,
 ) -> Bool {
   every grace: Grace?, expected: Expectation, due: Moment {
-    is_demanded(definition, laptop, check, now, grace, expected, due) == (any demand in demands {
-      demand.expected == expected and demand.due_with(grace) == due
-    })
+    is_demanded(definition, laptop, record, check, now, grace, expected, due)
+        == (any demand in demands {
+          demand.expected == expected and demand.due_with(grace) == due
+        })
       and is_in_baseline(definition, laptop, check, grace, expected, due) == any demand in demands {
         demand.is_rule() and demand.expected == expected and demand.due_with(grace) == due
       }
@@ -214,9 +225,24 @@ proof fn a_successor_stands(definition: Definition, update: Update, laptop: Lapt
 }
 
 // The check applies to the laptop if there are any.
-internal fn Policy.demands_on(self, check: Check, laptop: Laptop, now: Moment) -> List<Demand> {
+internal fn Policy.demands_on(
+  self,
+  check: Check,
+  laptop: Laptop,
+  now: Moment,
+  record: Record? = none,
+) -> List<Demand> {
   claim result.is_empty() == not is_applicable(@definition, laptop, check, now)
-  claim are_demands(result, @definition, laptop, check, now)
+  claim are_demands(result, @definition, laptop, record, check, now)
+  claim every id: Name, value: Value? {
+    (any demand in result { demand.source == id and demand.is_missed_update(value, now) })
+      == any update in @definition.updates {
+        update.id == id
+          and update.due <= now
+          and is_asked_for(@definition, record, update, now)
+          and is_below(update, laptop, check, value)
+      }
+  }
 
   prove every baseline in @definition.baselines {
     every rule in baseline.rules {
@@ -228,8 +254,8 @@ internal fn Policy.demands_on(self, check: Check, laptop: Laptop, now: Moment) -
     replaced = first_replacement(@definition.updates, update.id)
     demand = demand_of_update(update, replaced)
     is_filed(@demands_by_check, update.check, demand)
-      and demand.applies(laptop, now)
-        == (is_for(update.groups, laptop) and is_asked_for(@definition, update, now))
+      and demand.applies(laptop, now, record)
+        == (is_for(update.groups, laptop) and is_asked_for(@definition, record, update, now))
   }
 
   prove every update in @definition.updates {
@@ -239,11 +265,11 @@ internal fn Policy.demands_on(self, check: Check, laptop: Laptop, now: Moment) -
   }
 
   demands = @demands_by_check.get(check.id) else return []
-  applying = demands.filter(demand => demand.applies(laptop, now))
+  applying = demands.filter(demand => demand.applies(laptop, now, record))
   prove every demand in applying {
     every grace: Grace? {
       due = demand.due_with(grace)
-      is_demanded(@definition, laptop, check, now, grace, demand.expected, due)
+      is_demanded(@definition, laptop, record, check, now, grace, demand.expected, due)
         and if demand.is_rule() {
           is_in_baseline(@definition, laptop, check, grace, demand.expected, due)
         }
@@ -259,7 +285,7 @@ internal fn Policy.demands_on(self, check: Check, laptop: Laptop, now: Moment) -
   }
 
   prove every grace: Grace?, expected: Expectation, due: Moment {
-    if is_demanded(@definition, laptop, check, now, grace, expected, due) {
+    if is_demanded(@definition, laptop, record, check, now, grace, expected, due) {
       any demand in applying {
         demand.expected == expected and demand.due_with(grace) == due
       }

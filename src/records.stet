@@ -6,6 +6,7 @@ pub data Record {
   laptop: Name,
   judged_at: Moment,
   checks: Map<Name, Memory>,  // A check is here once it has been judged by a readable value.
+  missed_updates: Set<Name> = Set(),  // It was judged to be below these when they were due.
 } where not checks.any((_, memory) => memory.has_grace_after(judged_at)), "has a later grace"
 
 pub data Memory {

@@ -23,7 +23,7 @@ pub spec fn are_inputs(
   check: Check,
   now: Moment,
 ) -> Bool {
-  are_demands(demands, definition, laptop, check, now)
+  are_demands(demands, definition, laptop, record, check, now)
     and reported.value() == reported_value(laptop, check)
     and reported.is_fresh(now) == has_fresh_value(definition, laptop, check, now)
     and identical(memory, memory_of(record, check))
@@ -31,9 +31,9 @@ pub spec fn are_inputs(
 
 // The earliest deadline of the demands that the value breaks.
 pub fn first_due(evidence: Evidence, demands: [Demand], grace: Grace?) -> Moment? {
-  claim every definition: Definition, laptop: Laptop, check: Check, now: Moment {
-    if are_demands(demands, definition, laptop, check, now) {
-      is_first_broken(definition, laptop, check, now, grace, evidence.value(), result)
+  claim every definition: Definition, laptop: Laptop, record: Record?, check: Check, now: Moment {
+    if are_demands(demands, definition, laptop, record, check, now) {
+      is_first_broken(definition, laptop, record, check, now, grace, evidence.value(), result)
     }
   }
 
@@ -115,7 +115,7 @@ pub proof fn worst_value_is_judged(
 
   spec grace = latest_grace(definition, laptop, record, check, now)
   claim every due: Moment {
-    if would_break(definition, laptop, check, now, grace, value, due) {
+    if would_break(definition, laptop, record, check, now, grace, value, due) {
       any sooner: Moment {
         sooner <= due and breaks_demand(definition, laptop, record, check, now, sooner)
       }

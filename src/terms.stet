@@ -92,11 +92,21 @@ pub spec fn is_replaced(updates: [Update], id: Name, moment: Moment) -> Bool {
   any newer in updates { newer.replaces.has(id) and newer.released <= moment }
 }
 
-// Whether the update is released, and either isn't replaced or was overdue before it was.
-pub spec fn is_asked_for(definition: Definition, update: Update, now: Moment) -> Bool {
-  update.released <= now
-    and not (is_replaced(definition.updates, update.id, now)
-      and is_replaced(definition.updates, update.id, update.due))
+// Whether an earlier run saw the laptop miss the update with this id.
+pub spec fn was_missed(record: Record?, id: Name) -> Bool {
+  record is some(given) and given.missed_updates.has(id)
+}
+
+// Whether the update is released, and isn't replaced, was overdue before it was, or was missed.
+pub spec fn is_asked_for(
+  definition: Definition,
+  record: Record?,
+  update: Update,
+  now: Moment,
+) -> Bool {
+  is_replaced_in_time = is_replaced(definition.updates, update.id, now)
+    and is_replaced(definition.updates, update.id, update.due)
+  update.released <= now and (not is_replaced_in_time or was_missed(record, update.id))
 }
 
 // Whether one of the laptop's baselines, or of its updates that are asked for, expects this of the
@@ -104,6 +114,7 @@ pub spec fn is_asked_for(definition: Definition, update: Update, now: Moment) ->
 pub spec fn is_demanded(
   definition: Definition,
   laptop: Laptop,
+  record: Record?,
   check: Check,
   now: Moment,
   grace: Grace?,
@@ -114,7 +125,7 @@ pub spec fn is_demanded(
   by_update = any update in definition.updates {
     is_for(update.groups, laptop)
       and update.due == due
-      and is_asked_for(definition, update, now)
+      and is_asked_for(definition, record, update, now)
       and update.check == check.id
       and expected is :min_version(version)
       and version == update.version
@@ -212,6 +223,7 @@ pub spec fn kept_value(record: Record?, check: Check) -> Value? {
 pub spec fn would_break(
   definition: Definition,
   laptop: Laptop,
+  record: Record?,
   check: Check,
   now: Moment,
   grace: Grace?,
@@ -219,7 +231,8 @@ pub spec fn would_break(
   due: Moment,
 ) -> Bool {
   candidate is some(value) and any expected: Expectation {
-    is_demanded(definition, laptop, check, now, grace, expected, due) and not meets(value, expected)
+    is_demanded(definition, laptop, record, check, now, grace, expected, due)
+      and not meets(value, expected)
   }
 }
 
@@ -227,6 +240,7 @@ pub spec fn would_break(
 pub spec fn is_first_broken(
   definition: Definition,
   laptop: Laptop,
+  record: Record?,
   check: Check,
   now: Moment,
   grace: Grace?,
@@ -234,10 +248,10 @@ pub spec fn is_first_broken(
   first: Moment?,
 ) -> Bool {
   (if first is some(due) {
-    would_break(definition, laptop, check, now, grace, candidate, due)
+    would_break(definition, laptop, record, check, now, grace, candidate, due)
   })
     and every due: Moment {
-      if would_break(definition, laptop, check, now, grace, candidate, due) {
+      if would_break(definition, laptop, record, check, now, grace, candidate, due) {
         first is some(at) and at <= due
       }
     }
@@ -255,8 +269,8 @@ pub spec fn is_recalled(
 ) -> Bool {
   (kept, reported) = (kept_value(record, check), reported_value(laptop, check))
   not has_fresh_value(definition, laptop, check, now) and any due: Moment {
-    would_break(definition, laptop, check, now, grace, kept, due) and every own: Moment {
-      if would_break(definition, laptop, check, now, grace, reported, own) { due < own }
+    would_break(definition, laptop, record, check, now, grace, kept, due) and every own: Moment {
+      if would_break(definition, laptop, record, check, now, grace, reported, own) { due < own }
     }
   }
 }
@@ -333,20 +347,23 @@ pub spec fn breaks_demand(
 ) -> Bool {
   grace = latest_grace(definition, laptop, record, check, now)
   value = judged_value(definition, laptop, record, check, now, grace)
-  would_break(definition, laptop, check, now, grace, value, due)
+  would_break(definition, laptop, record, check, now, grace, value, due)
 }
 
 // Whether this value would meet every demand on the check.
 pub spec fn meets_demands(
   definition: Definition,
   laptop: Laptop,
+  record: Record?,
   check: Check,
   now: Moment,
   value: Value,
 ) -> Bool {
   opaque
   every expected: Expectation, due: Moment {
-    if is_demanded(definition, laptop, check, now, none, expected, due) { meets(value, expected) }
+    if is_demanded(definition, laptop, record, check, now, none, expected, due) {
+      meets(value, expected)
+    }
   }
 }
 
@@ -354,6 +371,7 @@ pub spec fn meets_demands(
 pub spec fn is_target(
   definition: Definition,
   laptop: Laptop,
+  record: Record?,
   check: Check,
   now: Moment,
   target: Expectation?,
@@ -361,7 +379,7 @@ pub spec fn is_target(
   opaque
   every value: Value {
     (target is some(expected) and meets(value, expected))
-      == meets_demands(definition, laptop, check, now, value)
+      == meets_demands(definition, laptop, record, check, now, value)
   }
 }
 
@@ -512,7 +530,7 @@ pub spec fn is_late_for(
 ) -> Bool {
   grace = latest_grace(definition, laptop, record, check, now)
   update.due <= now
-    and is_asked_for(definition, update, now)
+    and is_asked_for(definition, record, update, now)
     and is_below(update, laptop, check, judged_value(definition, laptop, record, check, now, grace))
 }
 

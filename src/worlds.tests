@@ -9,7 +9,7 @@ import ./helpers { january }
 import ./judgments { Judgment, assess_with_record }
 import ./laptops { Fact, Laptop, Name, Report }
 import ./model {
-  Need, Pass, Past, Patch, Reading, Team, Topic, World, last_day, some_patch, some_world,
+  Need, Pass, Patch, Reading, Team, Topic, World, last_day, some_patch, some_world,
   some_world_with_past, today,
 }
 import ./notices { notice }
@@ -138,9 +138,9 @@ fn laptop(world: World) -> Laptop {
 // A grace may have begun before January.
 fn midnight(day: Int) -> Moment { january(1) + 24h * (day - 1) }
 
-fn record(pasts: Map<Topic, Past>) -> Record {
+fn record(world: World) -> Record {
   var checks = Map<Name, Memory>()
-  for topic, past in pasts {
+  for topic, past in world.pasts {
     checks[topic.name] = Memory {
       value: spelled(topic, past.value),
       is_passing: past.is_passing,
@@ -151,15 +151,20 @@ fn record(pasts: Map<Topic, Past>) -> Record {
     }
   }
 
-  Record { laptop: "mine", judged_at: january(today), checks }
+  Record {
+    laptop: "mine",
+    judged_at: january(today),
+    checks,
+    missed_updates: Set.of(world.seen_missed.map(update_id)),
+  }
 }
 
 fn judgment(world: World, now: Moment = january(today)) -> Judgment {
-  assess_with_record(Policy(definition(world)), laptop(world), now, record(world.pasts))
+  assess_with_record(Policy(definition(world)), laptop(world), now, record(world))
 }
 
 fn assessed(world: World, now: Moment = january(today)) -> Assessment {
-  if world.pasts.is_empty() { return assess(Policy(definition(world)), laptop(world), now) }
+  if not world.has_record() { return assess(Policy(definition(world)), laptop(world), now) }
   judgment(world, now).assessment
 }
 
@@ -206,7 +211,7 @@ fn expect_agreement(world: World) {
     }
   }
 
-  expect judgment(world).record == record(world.next_pasts())
+  expect judgment(world).record == record(world.saved())
   expect assessment.report_by == world.report_by().map(january)
   expect assessment.next_deadline?.at
     == topics.filter_map(topic => world.deadline(topic)).min().map(january)
@@ -255,7 +260,7 @@ test "a laptop doesn't lose its standing before the times that it was given" {
 
     // The times say nothing about updates that aren't out yet.
     var known = World { ..world, patches: world.patches.filter(patch => patch.released <= today) }
-    if not world.pasts.is_empty() { known.pasts = world.next_pasts() }
+    if world.has_record() { known = known.saved() }
     expect warned > january(today)
     expect assessed(known, warned - 1us).standing is :compliant | :in_grace
     expect assessed(known, warned).standing is :unknown | :blocked
@@ -342,8 +347,8 @@ test "a laptop that's blocked stays blocked by that date, as replacements come o
     var world = World { ..drawn_world, passes: [] }
     before = assessed(world)
     if before.standing is not :blocked { return }
-    if not world.pasts.is_empty() {
-      world.pasts = world.next_pasts()
+    if world.has_record() {
+      world = world.saved()
 
       // Tomorrow's report would turn into a fresh value, which may lift a kept value's block.
       if world.reported == today + 1 { world.reported = none }
