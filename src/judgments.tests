@@ -141,6 +141,25 @@ test "a record from a later time, or of another laptop, is refused" {
   expect caller.run(7, off) == first
 }
 
+test "a report that's older than the record's latest is refused" {
+  var caller = Caller { definition: company() }
+  expect caller.run(7, off).standing == :blocked
+  expect caller.judge(7, sent(6, on)) fails _
+  expect caller.judge(8, Laptop { id: "L1", groups: [] }).standing == :blocked
+
+  // The record's time of judging has moved on, but its latest report hasn't.
+  var laptop = sent(7, on)
+  if edit laptop.report is some(report) { report.reported_at -= 1us }
+  expect caller.judge(9, laptop) fails _
+  expect caller.judge(9, sent(7, on)).standing == :compliant
+}
+
+test "a report from the future isn't the record's latest, even once its date has come" {
+  var caller = Caller { definition: company() }
+  expect caller.judge(7, sent(9, on)).standing == :unknown
+  expect caller.judge(10, sent(8, on)).standing == :compliant
+}
+
 test "a slip gets one warning, whose deadline doesn't move" {
   var caller = after_passing()
   for day in [7, 7, 8] {

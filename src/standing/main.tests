@@ -390,12 +390,64 @@ test "a tie is broken with the record, and the judged line is the one that's sav
   })
 }
 
+// Saves a run on these lines, at this hour on this day of January.
+fn run_at(day: Int, hour: Int, lines: [Text], options: Str = saving) -> CommandResult {
+  at = "2027-01-{day.zero_pad(2)}T{hour}:00:00Z"
+  run_command("small - --at {at} {options}", input: lines.join("\n"))
+}
+
+// The laptop reports at 11:00 on this day of January.
+fn sent_on(day: Int, firewall: Bool, id: Str = "L1") -> Text {
+  reporting(id, "2027-01-{day.zero_pad(2)}T11:00:00Z", firewall)
+}
+
+fn leftover(firewall: Bool = true) -> Text { reporting("L1", "2051-01-01T00:00:00Z", firewall) }
+
+test "an old export doesn't lift a block" with scenarios {
+  skipped = "standing: line 1 was skipped: for L1, the report of 2027-01-06T11:00:00.000Z"
+    + " is older than the record's, of 2027-01-07T11:00:00.000Z\n"
+  with_tool(() => {
+    expect headlines(run_at(7, 12, [sent_on(7, false)])) == ["L1: blocked"]
+    for options in ["--history h", "{saving} --laptop L2", saving] {
+      result = run_at(7, 13, [sent_on(6, true), sent_on(6, true, "L2")], options)
+      expect headlines(result) == ["L2: compliant"]
+      expect result.exit_code == 2 and result.stderr == skipped
+    }
+
+    for (day, hour, line) in [(7, 14, sent_on(7, false)), (8, 12, never_reported("L1"))] {
+      result = run_at(day, hour, [line])
+      expect result.exit_code == 0 and headlines(result) == ["L1: blocked"]
+    }
+  })
+}
+
+test "an old export uses up no grace, and a line from the future shuts out no report"
+    with scenarios {
+  with_tool(() => {
+    _ = run_at(7, 12, [sent_on(7, true)])
+    old_export = run_at(7, 13, [reporting("L1", "2026-11-07T11:00:00Z", false)])
+    expect old_export.exit_code == 2 and old_export.stdout == ""
+    expect deadlines(run_at(20, 12, [sent_on(20, false)])) == ["L1: in grace, 2027-01-22 12:00"]
+    expect headlines(run_at(21, 12, [leftover()])) == ["L1: unknown"]
+    result = run_at(22, 12, [sent_on(22, true)])
+    expect result.exit_code == 0 and headlines(result) == ["L1: compliant"]
+  })
+}
+
 // This is how a history is saved, so later versions have to read it too.
 const saved_history = `
   {"saved_at":"2027-01-08T00:00:00.000Z","records":{"L1":{"laptop":"L1",
   "judged_at":"2027-01-07T13:00:00.000Z","checks":{"firewall":{"value":false,"is_passing":false,
   "grace":{"began":"2027-01-07T12:00:00.000Z","ends":"2027-01-09T12:00:00.000Z"}}}}}}
   `
+
+test "a history from before reports' dates were kept shuts out no report" with scenarios {
+  with_tool(() => {
+    write_file("h", saved_history)
+    result = run_at(8, 12, [sent_on(6, true)])
+    expect result.exit_code == 0 and headlines(result) == ["L1: compliant"]
+  })
+}
 
 test "a damaged history is refused, and left as it was" with scenarios {
   with_tool(() => {
