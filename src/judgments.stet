@@ -309,6 +309,25 @@ pub proof fn a_missed_update_stays(
   }
 }
 
+// Once a run has taken in a report, an older one gets no standing and no record, under any policy.
+pub proof fn an_older_report_changes_nothing(
+  policy: Policy,
+  laptop: Laptop,
+  now: Moment,
+  record: Record?,
+  next_policy: Policy,
+  next_laptop: Laptop,
+  later: Moment,
+) {
+  require laptop.report is some(report)
+    and next_laptop.report is some(older)
+    and older.reported_at < report.reported_at <= now
+
+  claim if assess_with_record(policy, laptop, now, record) returns first {
+    assess_with_record(next_policy, next_laptop, later, first.record) fails _
+  }
+}
+
 // Whatever the policy and the report, a grace stays just as it was, unless a new one begins now and
 // 30 days have passed since it began.
 pub proof fn a_grace_stays(policy: Policy, laptop: Laptop, now: Moment, record: Record, id: Name) {

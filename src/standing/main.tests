@@ -434,6 +434,39 @@ test "an old export uses up no grace, and a line from the future shuts out no re
   })
 }
 
+// A line of L1's, and the day of its report if it has one.
+data Dated { day: Int?, text: Text }
+
+fn some_dated_line(day: Int, edit rng: Rng) -> Dated {
+  if rng.below(8) == 0 { return Dated { day: none, text: never_reported("L1") } }
+  sent = day - rng.below(4)
+  Dated { day: sent, text: sent_on(sent, rng.below(2) == 0) }
+}
+
+// Keeps two histories for a week, and leaves the old reports out of the second's files.
+fn expect_old_reports_to_change_nothing(edit rng: Rng, name: Str) {
+  var latest = 0
+  for day in 5..12 {
+    lines = List.filled_by(1 + rng.below(3), _ => some_dated_line(day, edit rng))
+    kept: List<Text> =
+      lines.map(line => if line.day is some(sent) and sent < latest { "" } else { line.text })
+    result = run_at(day, 12, lines.map(line => line.text), "--history all-{name} --save")
+    expected = run_at(day, 12, kept, "--history new-{name} --save")
+    expect result.stdout == expected.stdout and read_file("all-{name}") == read_file("new-{name}")
+    expect result.stderr.count("was skipped") == kept.count(line => line.is_empty())
+    expect not expected.stderr.contains("was skipped")
+    latest =
+      max(latest, lines.filter_map(line => line.day).filter(sent => sent <= day).max() else 0)
+  }
+}
+
+test "no report that's older than a saved one changes a notice or the history" with scenarios {
+  var rng = random.new(2027)
+  with_tool(() => {
+    for week in 0..40 { expect_old_reports_to_change_nothing(edit rng, "{week}") }
+  })
+}
+
 // This is how a history is saved, so later versions have to read it too.
 const saved_history = `
   {"saved_at":"2027-01-08T00:00:00.000Z","records":{"L1":{"laptop":"L1",
