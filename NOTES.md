@@ -4,7 +4,7 @@
 None.
 
 ## Rules that must always hold
-These hold with a record or without one. Rules 12, 13 and 16 are about a laptop whose record is
+These hold with a record or without one. Rules 12, 13, 16 and 17 are about a laptop whose record is
 saved.
 1. A stale report never shows my laptop as compliant, or in grace.
 2. An exception covers me only between its dates, and only while every safeguard that it relies on
@@ -29,6 +29,7 @@ saved.
 15. A policy with no `replaces` gives the same answers as it did before there was such a field.
 16. Once my record has seen me miss an update's deadline, no replacement restarts it, whenever it's
     added and however it's dated.
+17. A report that's older than one in my record never changes my standing or my record.
 
 ## Other rules
 - Every baseline of a laptop's groups applies, so the strictest rule wins and only an exception
@@ -103,6 +104,9 @@ saved.
 - A time after the year 9999, as from a huge age limit, is shown as the end of 9999 in a notice. In
   the JSON it has a sign and a six-digit year, which isn't RFC 3339.
 - An exception for a laptop that isn't in the file is ignored.
+- A line that's skipped for an old report counts as one that couldn't be read, in the order of the
+  messages and the laptops, and for `--laptop`. A laptop with no other line isn't printed.
+- A report counts as the record's latest even if it has no fact that can be read.
 - A line that's set aside is named even if `--laptop` asks for another laptop. These come after the
   lines that couldn't be read, a laptop at a time.
 - A repeated laptop's lines from the future tie with each other, and with its latest report that

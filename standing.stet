@@ -28,7 +28,8 @@ pub fn assess(policy: Policy, laptop: Laptop, now: Moment) -> Assessment {
 }
 
 // Like `assess`, but with the laptop's record if it has one, and also gives its next record. It
-// refuses a record of another laptop, or from after `now`.
+// refuses a record of another laptop or from after `now`, and a report that's older than the
+// record's latest.
 pub fn assess_with_record(policy: Policy, laptop: Laptop, now: Moment, record: Record?) -> Judgment
     fails Mismatch {
   claim fails == (judgments.assess_with_record(policy, laptop, now, record) fails _)
@@ -87,4 +88,4 @@ pub type Record = records.Record
 pub type Memory = records.Memory
 pub type Grace = records.Grace
 pub type Judgment = judgments.Judgment
-pub type Mismatch = judgments.Mismatch
+pub type Mismatch = records.Mismatch

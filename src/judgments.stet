@@ -5,27 +5,15 @@ import ./evidence { gather }
 import ./findings { Finding, judge }
 import ./laptops { Laptop, Name }
 import ./policies { Policy }
-import ./records { Grace, Memory, Record }
+import ./records { Grace, Memory, Mismatch, Record }
 import ./slips { new_grace, worst_value_is_judged }
 import ./terms {
   has_cover, has_fresh_value, has_missed, has_status, is_applicable, is_below, is_demanded,
-  is_late_for, is_remembered, judged_value, kept_grace, kept_value, latest_grace, memory_of,
-  needs_change, reported_value, was_missed, would_break,
+  is_late_for, is_outdated, is_remembered, judged_value, kept_grace, kept_value, latest_grace,
+  memory_of, needs_change, reported_value, was_missed, would_break,
 }
 
 pub data Judgment { assessment: Assessment, record: Record }
-
-// Why a record was refused. Each case holds what the record says.
-pub type Mismatch = other_laptop(Name) | later_time(Moment)
-
-pub Mismatch is Shown {
-  fn text(self) -> Text {
-    match self {
-      :other_laptop(id) => "the record is of another laptop, {id}"
-      :later_time(judged_at) => "the record is from a later time, {judged_at}"
-    }
-  }
-}
 
 // A finding shows a grace only where it moves a date, so this works it out again.
 fn grace_after(
@@ -95,10 +83,21 @@ fn missed_after(findings: [Finding], record: Record?) -> Set<Name> {
   missed
 }
 
+// A report from the future doesn't count, or it would shut out every real one until its date.
+fn latest_report(laptop: Laptop, now: Moment, record: Record?) -> Moment? {
+  if laptop.report is some(report) and report.reported_at <= now {
+    report.reported_at
+  } else {
+    record?.reported_at
+  }
+}
+
 pub fn assess_with_record(policy: Policy, laptop: Laptop, now: Moment, record: Record?) -> Judgment
     fails Mismatch {
   spec definition = policy.definition
-  claim fails == (record is some(given) and (given.laptop != laptop.id or given.judged_at > now))
+  claim fails
+    == (record is some(given)
+      and (given.laptop != laptop.id or given.judged_at > now or is_outdated(laptop, given)))
 
   // So all that's proved of `assess` holds with a record too.
   claim if succeeds {
@@ -107,6 +106,21 @@ pub fn assess_with_record(policy: Policy, laptop: Laptop, now: Moment, record: R
 
   claim if succeeds {
     result.record.laptop == laptop.id and result.record.judged_at == now
+  }
+
+  // The record has the date of its latest report that wasn't from the future, which never goes
+  // back.
+  claim if succeeds {
+    result.record.reported_at
+      == if laptop.report is some(report) and report.reported_at <= now {
+        report.reported_at
+      } else {
+        record?.reported_at
+      }
+  }
+
+  claim if succeeds and record?.reported_at is some(before) {
+    result.record.reported_at is some(after) and after >= before
   }
 
   claim if succeeds {
@@ -147,10 +161,7 @@ pub fn assess_with_record(policy: Policy, laptop: Laptop, now: Moment, record: R
     }
   }
 
-  if record is some(given) {
-    if given.laptop != laptop.id { fail Mismatch.other_laptop(given.laptop) }
-    if given.judged_at > now { fail Mismatch.later_time(given.judged_at) }
-  }
+  if record is some(given) { given.check_against(laptop, now) }
 
   assessment = assess(policy, laptop, now, record)
   var checks = record?.checks else Map()
@@ -173,11 +184,15 @@ pub fn assess_with_record(policy: Policy, laptop: Laptop, now: Moment, record: R
     }
   }
 
-  missed_updates = missed_after(assessment.findings, record)
-  Judgment {
-    assessment,
-    record: Record { laptop: laptop.id, judged_at: now, checks, missed_updates },
+  next = Record {
+    laptop: laptop.id,
+    judged_at: now,
+    reported_at: latest_report(laptop, now, record),
+    checks,
+    missed_updates: missed_after(assessment.findings, record),
   }
+
+  Judgment { assessment, record: next }
 }
 
 // A check that has blocked a laptop blocks it in the next run too, unless there's a fresh value or
@@ -324,7 +339,7 @@ pub proof fn an_older_report_changes_nothing(
     and older.reported_at < report.reported_at <= now
 
   claim if assess_with_record(policy, laptop, now, record) returns first {
-    assess_with_record(next_policy, next_laptop, later, first.record) fails _
+    not (assess_with_record(next_policy, next_laptop, later, first.record) returns _)
   }
 }
 

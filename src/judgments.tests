@@ -49,6 +49,16 @@ fn sent(day: Int, values: Str) -> Laptop {
   laptop
 }
 
+// L1, with a report from January 7 whose values were observed on January 1.
+fn sent_stale(values: Str) -> Laptop {
+  var laptop = sent(7, values)
+  if edit laptop.report is some(report) {
+    for _, edit fact in report.facts { fact.observed_at = noon(1) }
+  }
+
+  laptop
+}
+
 // A program that stores L1's record as JSON between calls.
 data Caller { definition: Definition, stored: Text? = none }
 
@@ -89,7 +99,7 @@ test "a block stays until there's a fresh value" {
     sent(9, `{"firewall": "yes"}`),
     Laptop { id: "L1", groups: [] },
     sent(20, on),
-    sent(1, on),
+    sent_stale(on),
   )
   for day in 9..=10 {
     assessment = caller.judge(day, laptop)
@@ -106,7 +116,7 @@ test "the report's own stale value is judged if what it breaks is due at least a
   var caller = Caller { definition: Definition { ..company(), baselines: [], updates } }
   _ = caller.run(7, `{"os": "14.5"}`)
   (own, judged) = each(("13", "13"), ("14.9", "14.9"), ("15", "14.5"), ("16", "14.5"))
-  laptop = sent(1, `{"os": "OWN"}`.replace("OWN", own))
+  laptop = sent_stale(`{"os": "OWN"}`.replace("OWN", own))
   expect caller.judge(8, laptop).findings[0].reported?.as_text() == judged
   expect caller.run(9, `{}`).findings[0].reported?.as_text() == judged
 }
@@ -144,13 +154,13 @@ test "a record from a later time, or of another laptop, is refused" {
 test "a report that's older than the record's latest is refused" {
   var caller = Caller { definition: company() }
   expect caller.run(7, off).standing == :blocked
-  expect caller.judge(7, sent(6, on)) fails _
+  expect caller.judge(7, sent(6, on)) fails :later_report(noon(7) - 1h, noon(6) - 1h)
   expect caller.judge(8, Laptop { id: "L1", groups: [] }).standing == :blocked
 
   // The record's time of judging has moved on, but its latest report hasn't.
   var laptop = sent(7, on)
   if edit laptop.report is some(report) { report.reported_at -= 1us }
-  expect caller.judge(9, laptop) fails _
+  expect caller.judge(9, laptop) fails :later_report(_, _)
   expect caller.judge(9, sent(7, on)).standing == :compliant
 }
 

@@ -46,6 +46,7 @@ pub data World {
   grace_days: Map<Topic, Int> = Map(),
   pasts: Map<Topic, Past> = Map(),
   seen_missed: List<Int> = [],  // Earlier runs saw the laptop miss the patches with these ids.
+  last_reported: Int? = none,   // This is the day of the latest report that they took in.
 }
 
 pub const today = 10
@@ -178,6 +179,10 @@ pub fn some_world_with_past(edit rng: Rng) -> World {
   }
 
   world.seen_missed = List.filled_by(5, id => id).filter(_ => rng.below(5) == 0)
+  if rng.below(4) > 0 {
+    world.last_reported = min(world.reported else today, today) - rng.below(2)
+  }
+
   world
 }
 
@@ -320,10 +325,13 @@ fn World.next_pasts(self) -> Map<Topic, Past> {
 // This world, with the record that today leaves.
 pub fn World.saved(self) -> World {
   missed = @broken_patches().filter(patch => patch.due <= today).map(patch => patch.id)
-  World { ..self, pasts: @next_pasts(), seen_missed: @seen_missed + missed }
+  last_reported = if @reported is some(day) and day <= today { day } else { @last_reported }
+  World { ..self, pasts: @next_pasts(), seen_missed: @seen_missed + missed, last_reported }
 }
 
-pub fn World.has_record(self) -> Bool { not (@pasts.is_empty() and @seen_missed.is_empty()) }
+pub fn World.has_record(self) -> Bool {
+  not (@pasts.is_empty() and @seen_missed.is_empty() and @last_reported is none)
+}
 
 fn World.covering(self, topic: Topic, day: Int) -> List<Pass> {
   @passes.filter(pass => {

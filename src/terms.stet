@@ -211,6 +211,13 @@ pub spec fn has_fresh_value(
     and is_recent(definition, laptop, check, observed_at, now)
 }
 
+// Whether the laptop's report is dated before the latest that the record has taken in.
+pub spec fn is_outdated(laptop: Laptop, record: Record) -> Bool {
+  laptop.report is some(report)
+    and record.reported_at is some(latest)
+    and report.reported_at < latest
+}
+
 pub spec fn memory_of(record: Record?, check: Check) -> Memory? {
   if record is some(given) { given.checks.get(check.id) } else { none }
 }

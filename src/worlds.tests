@@ -154,6 +154,7 @@ fn record(world: World) -> Record {
   Record {
     laptop: "mine",
     judged_at: january(today),
+    reported_at: world.last_reported.map(january),
     checks,
     missed_updates: Set.of(world.seen_missed.map(update_id)),
   }

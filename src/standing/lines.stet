@@ -37,7 +37,7 @@ fn Line.reported_at(self) -> Moment? { @laptop.report?.reported_at }
 
 pub fn Line.judge(self, policy: Policy, now: Moment, record: Record?) -> Judgment {
   assess_with_record(policy, @laptop, now, record) catch _ {
-    panic("the history's ids and times were checked when it was read")
+    panic("each line was checked against its record when it was read")
   }
 }
 

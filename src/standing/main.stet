@@ -102,6 +102,13 @@ fn run(options: Options) -> u8 {
       return
     }
 
+    if history.records.get(laptop.id) is some(record) {
+      record.check_against(laptop, now) catch e {
+        exit_code = complain(exit_bad_input, "line {number} was skipped: for {laptop.id}, {e}")
+        return
+      }
+    }
+
     fleet.get_or_insert(laptop.id, []).push(Line { number, laptop })
   }) catch io.Error(e) {
     fail Failure.bad_input("{e}")

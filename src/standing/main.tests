@@ -421,6 +421,20 @@ test "an old export doesn't lift a block" with scenarios {
   })
 }
 
+test "an old report's line counts as one that can't be read" with scenarios {
+  with_tool(() => {
+    _ = run_at(7, 12, [sent_on(7, false)])
+    saved = read_file("h")
+    alone = run_at(8, 12, [sent_on(6, true)], "{saving} --laptop L1")
+    expect alone.exit_code == 2 and alone.stderr.ends_with("there's no laptop L1\n")
+    expect read_file("h") == saved
+
+    result = run_at(8, 12, [sent_on(6, true), sent_on(8, true, "L2"), sent_on(8, false)])
+    expect headlines(result) == ["L2: compliant", "L1: blocked"]
+    expect result.stderr.lines().size == 1
+  })
+}
+
 test "an old export uses up no grace, and a line from the future shuts out no report"
     with scenarios {
   with_tool(() => {
@@ -493,6 +507,7 @@ test "a damaged history is refused, and left as it was" with scenarios {
       (`}}}}}}`, `}}}}`),
       (`"laptop":"L1"`, `"laptop":"L2"`),
       (`"grace"`, `"grease"`),
+      (`"checks"`, `"reported_at":"2027-01-07T14:00:00Z","checks"`),
       (`"value":false`, `"value":null`),
       ("01-07T13", "01-08T13"),
       ("01-07T12", "01-08T12"),
