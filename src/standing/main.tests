@@ -481,6 +481,38 @@ test "no report that's older than a saved one changes a notice or the history" w
   })
 }
 
+test "a leftover line from the future hides neither a slip nor its fix" with scenarios {
+  in_grace = """
+    L1: unknown
+      Next deadline: 2027-01-09 12:00 UTC, for Firewall
+      To do:
+        1. Now: Send a fresh report that includes Firewall.
+        2. Before 2027-01-09 12:00 UTC: Set Firewall to true.
+      Checks:
+        unknown   Firewall: false (stale)
+                  grace began 2027-01-07 12:00 UTC, and is given once in 30 days
+                  company needs true, due 2027-01-09 12:00 UTC
+    """
+  with_tool(() => {
+    write_file("small", small_policy.replace(`"all"`, `"company"`))
+    _ = run_at(1, 12, [sent_on(1, true)])
+    saved = read_file("h")
+    expect deadlines(run_at(7, 12, [sent_on(7, false), leftover()], ""))
+      == ["L1: blocked, 2026-12-01 00:00"]
+    for (day, options) in [(7, "--history h"), (7, saving), (8, saving)] {
+      expect run_at(day, 12, [sent_on(day, false), leftover()], options)
+        == CommandResult { exit_code: 2, stdout: in_grace + "\n\n", stderr: set_aside("L1", 1, 2) }
+      expect (read_file("h") == saved) == (options != saving)
+    }
+
+    expect deadlines(run_at(9, 12, [sent_on(9, false), leftover()]))
+      == ["L1: blocked, 2027-01-09 12:00"]
+    fixed = run_at(10, 12, [sent_on(10, true), leftover()])
+    expect fixed.exit_code == 2 and headlines(fixed) == ["L1: unknown"] and deadlines(fixed) == []
+    expect fixed.stdout.contains("Firewall: true (misdated)")
+  })
+}
+
 // This is how a history is saved, so later versions have to read it too.
 const saved_history = `
   {"saved_at":"2027-01-08T00:00:00.000Z","records":{"L1":{"laptop":"L1",
