@@ -513,6 +513,30 @@ test "a leftover line from the future hides neither a slip nor its fix" with sce
   })
 }
 
+// Keeps two histories for a fortnight, and puts a good line from the future in the second's files.
+fn expect_leftovers_to_hide_nothing(edit rng: Rng, name: Str) {
+  for day in 5..19 {
+    var lines = List.filled_by(1 + rng.below(3), _ => some_dated_line(day, edit rng).text)
+    real = run_at(day, 12, lines, "--history real-{name} --save")
+    lines.insert(rng.below(lines.size + 1), leftover())
+    mixed = run_at(day, 12, lines, "--history mixed-{name} --save")
+    expect mixed.stderr.count("was skipped") == real.stderr.count("was skipped")
+
+    // The leftover can't show that the laptop is good, so at best it's unknown.
+    [headline] = headlines(real) else continue
+    expect headlines(mixed) == [if headline == "L1: blocked" { headline } else { "L1: unknown" }]
+    expect mixed.stdout.lines().filter(line => line.contains(" deadline: "))
+      == real.stdout.lines().filter(line => line.contains(" deadline: "))
+  }
+}
+
+test "a good line from the future changes no block and no deadline" with scenarios {
+  var rng = random.new(2027)
+  with_tool(() => {
+    for name in 0..30 { expect_leftovers_to_hide_nothing(edit rng, "{name}") }
+  })
+}
+
 // This is how a history is saved, so later versions have to read it too.
 const saved_history = `
   {"saved_at":"2027-01-08T00:00:00.000Z","records":{"L1":{"laptop":"L1",
