@@ -111,8 +111,11 @@ saved.
   lines that couldn't be read, a laptop at a time.
 - A repeated laptop's lines from the future tie with each other, and with its latest report that
   isn't. A line with no report never ties with one that has a report.
-- Only the judged line is saved. So the order of two lines that tie with the same standing can show
-  in a later run, and a good line from the future (unknown) keeps a slip's grace from beginning.
+- Of lines that tie with the same standing, only one is saved, so their order can show in a later
+  run.
+- A line with no report isn't from the future, so the record can be brought up to date from it.
+- A line from the future is still judged with what the real line left. So a bad one can use up a
+  grace, and one that lacks an exception's safeguard can be blocked by the real line's bad value.
 - If reading the laptops fails partway, none is printed, as a later report may have been missed.
   Nothing is saved then, or when `--laptop` names a laptop that isn't in the file.
 - If another run saves the history first, this run's save fails with 3, and it has to be run again.

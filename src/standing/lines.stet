@@ -11,12 +11,12 @@ spec fn is_newer(line: Line, other: Line) -> Bool {
     }
 }
 
-spec fn is_from_future(line: Line, now: Moment) -> Bool {
+pub spec fn is_from_future(line: Line, now: Moment) -> Bool {
   line.laptop.report is some(report) and report.reported_at > now
 }
 
 // Whether no line is newer than this one, or it has a report and only lines from the future are.
-spec fn is_tied(line: Line, lines: [Line], now: Moment) -> Bool {
+pub spec fn is_tied(line: Line, lines: [Line], now: Moment) -> Bool {
   every other in lines {
     if is_newer(other, line) {
       line.laptop.report is not none and is_from_future(other, now)
@@ -24,7 +24,7 @@ spec fn is_tied(line: Line, lines: [Line], now: Moment) -> Bool {
   }
 }
 
-spec fn is_worse(standing: Standing, other: Standing) -> Bool {
+pub spec fn is_worse(standing: Standing, other: Standing) -> Bool {
   match standing {
     :blocked => other is not :blocked
     :unknown => other is :in_grace | :compliant
@@ -36,19 +36,32 @@ spec fn is_worse(standing: Standing, other: Standing) -> Bool {
 fn Line.reported_at(self) -> Moment? { @laptop.report?.reported_at }
 
 pub fn Line.judge(self, policy: Policy, now: Moment, record: Record?) -> Judgment {
+  claim assess_with_record(policy, @laptop, now, record) returns judgment
+    and identical(result, judgment)
+
   assess_with_record(policy, @laptop, now, record) catch _ {
     panic("each line was checked against its record when it was read")
   }
 }
 
-fn Line.standing(self, policy: Policy, now: Moment, record: Record?) -> Standing {
+pub fn Line.standing(self, policy: Policy, now: Moment, record: Record?) -> Standing {
   claim result == assess_with_record(policy, @laptop, now, record).assessment.standing
 
   @judge(policy, now, record).assessment.standing
 }
 
-// Returns the index of the line with the latest report. Those from the future tie with each other,
-// and with the latest that isn't. Of those that tie, it's the first with the worst standing.
+// The indexes of the lines with the latest report. Those from the future tie with each other, and
+// with the latest that isn't.
+pub fn tied_lines(lines: [Line], now: Moment) -> List<Int> {
+  has_report = lines.any(line => line.laptop.report is not none)
+  latest = lines.filter_map(line => line.reported_at()).filter(sent => sent <= now).max()
+  List.filled_by(lines.size, at => at).filter(at => match lines[at].reported_at() {
+    some(sent) => sent > now or sent == latest
+    none => not has_report
+  })
+}
+
+// Of the lines that tie, returns the index of the first with the worst standing.
 pub fn line_to_judge(policy: Policy, lines: [Line], now: Moment, record: Record?) -> Int {
   require not lines.is_empty()
   claim 0 <= result < lines.size
@@ -61,23 +74,16 @@ pub fn line_to_judge(policy: Policy, lines: [Line], now: Moment, record: Record?
     }
   }
 
-  has_report = lines.any(line => line.laptop.report is not none)
-  latest = lines.filter_map(line => line.reported_at()).filter(sent => sent <= now).max()
-  tied = List.filled_by(lines.size, at => at).filter(at => match lines[at].reported_at() {
-    some(sent) => sent > now or sent == latest
-    none => not has_report
-  })
-
-  prove every at, line in lines { tied.has(at) == is_tied(line, lines, now) }
-
   // Judging is slow, so a laptop is judged here only to break a tie.
+  tied = tied_lines(lines, now)
+  prove every at, line in lines { tied.has(at) == is_tied(line, lines, now) }
   if tied is [only] { return only }
   tied.max_by(at => Int(lines[at].standing(policy, now, record)))
     else panic("some line is the latest")
 }
 
 // Whether each of these lines says the same as one of the others.
-spec fn are_among(lines: [Line], others: [Line]) -> Bool {
+pub spec fn are_among(lines: [Line], others: [Line]) -> Bool {
   every line in lines {
     any other in others { identical(line.laptop, other.laptop) }
   }

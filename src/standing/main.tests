@@ -379,14 +379,14 @@ test "a save with no laptops keeps every record, and is still the last save" wit
   })
 }
 
-test "a tie is broken with the record, and the judged line is the one that's saved" with scenarios {
+test "a tie is broken with the record, which keeps what the real line began" with scenarios {
   // Without the record, the first line would be the worse.
   lines = [reporting("L1", today, false), reporting("L1", future, true)]
   with_tool(() => {
     _ = run_day(1)
     result = run_on(lines, saving)
     expect headlines(result) == ["L1: unknown"] and result.stderr == set_aside("L1", 1, 2)
-    expect deadlines(run_day(8))[0] == "L1: in grace, 2027-01-10 12:00"
+    expect deadlines(run_day(8))[0] == "L1: in grace, 2027-01-09 12:00"
   })
 }
 
@@ -461,7 +461,11 @@ fn some_dated_line(day: Int, edit rng: Rng) -> Dated {
 fn expect_old_reports_to_change_nothing(edit rng: Rng, name: Str) {
   var latest = 0
   for day in 5..12 {
-    lines = List.filled_by(1 + rng.below(3), _ => some_dated_line(day, edit rng))
+    var lines = List.filled_by(1 + rng.below(3), _ => some_dated_line(day, edit rng))
+    if rng.below(4) == 0 {
+      lines.push(Dated { day: day + 2, text: sent_on(day + 2, true) })
+    }
+
     kept: List<Text> =
       lines.map(line => if line.day is some(sent) and sent < latest { "" } else { line.text })
     result = run_at(day, 12, lines.map(line => line.text), "--history all-{name} --save")
@@ -534,6 +538,61 @@ test "a good line from the future changes no block and no deadline" with scenari
   var rng = random.new(2027)
   with_tool(() => {
     for name in 0..30 { expect_leftovers_to_hide_nothing(edit rng, "{name}") }
+  })
+}
+
+// L1 needs no firewall while its lock is at most 5 minutes.
+const exception = `
+  "exceptions": [{"id": "E1", "laptop": "L1", "check": "firewall", "approved_by": "ann",
+    "starts": "2026-12-01T00:00:00Z", "expires": "2027-03-01T00:00:00Z",
+    "safeguards": [{"check": "lock", "expected": {"at_most": 5}}]}],
+  `
+
+fn add_exception() {
+  write_file("small", small_policy.replace(`"baselines"`, exception + `"baselines"`))
+}
+
+fn with_lock(line: Str, minutes: Int) -> Text {
+  line.replace(`"value": 10`, "\"value\": {minutes}")
+}
+
+test "of two real lines that tie, the one whose record leads to the worse standing is taken in"
+    with scenarios {
+  // Both are compliant, but only the second leaves a bad value, which the leftover doesn't cover.
+  (on, covered) = (sent_on(7, true), with_lock(sent_on(7, false), 5))
+  lines = each([on, covered, leftover()], [covered, on, leftover()])
+  with_tool(() => {
+    add_exception()
+    expect headlines(run_at(7, 12, lines)) == ["L1: blocked"]
+  })
+}
+
+test "if either leads to the same standing, the first is taken in" with scenarios {
+  (on, covered) = (sent_on(7, true), with_lock(sent_on(7, false), 5))
+  (lines, shown) = each(([on, covered], "true (misdated)"), ([covered, on], "false (stale)"))
+  with_tool(() => {
+    add_exception()
+    result = run_at(7, 12, [lines[0], lines[1], with_lock(leftover(), 5)])
+    expect headlines(result) == ["L1: unknown"] and result.stdout.contains("Firewall: {shown}")
+  })
+}
+
+test "with a history, the order of a laptop's lines never changes its standing" with scenarios {
+  var rng = random.new(2027)
+  with_tool(() => {
+    add_exception()
+    for name in 0..100 {
+      _ = run_at(1, 12, [with_lock(sent_on(1, rng.below(2) == 0), 5)], "--history {name} --save")
+      var lines = List.filled_by(2 + rng.below(4), _ => {
+        is_on = rng.below(2) == 0
+        line = if rng.below(3) == 0 { leftover(is_on) } else { sent_on(7, is_on) }
+        with_lock(line, if rng.below(2) == 0 { 5 } else { 10 })
+      })
+
+      first = headlines(run_at(7, 12, lines, "--history {name}"))
+      lines.reverse()
+      expect headlines(run_at(7, 12, lines, "--history {name}")) == first
+    }
   })
 }
 
