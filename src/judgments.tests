@@ -190,6 +190,27 @@ test "a slip gets one warning, whose deadline doesn't move" {
   expect summary(caller.run(9, off)) == ("blocked", noon(9))
 }
 
+test "the next report is needed by the next deadline, whether or not a fact goes stale" {
+  var caller = Caller { definition: company() }
+  needs_vpn = each(true, false)
+  if needs_vpn { caller.definition.baselines[0].rules.push(needs_true("vpn")) }
+  expect caller.run(1, `{"firewall": true, "vpn": true}`).report_by == noon(4) - 1h
+
+  values = `{"firewall": false, "vpn": true}`
+  assessment = caller.run(7, values)
+  expect notice(Policy(caller.definition), assessment).lines()[..3] == [
+    "L1: in grace",
+    "  Next deadline: 2027-01-09 12:00 UTC, for Firewall",
+    "  Next report needed before 2027-01-09 12:00 UTC",
+  ]
+  expect json.encode(assessment).contains(`"report_by":"2027-01-09T12:00:00.000Z"`)
+  expect assessment.findings[0].unknown_at is none
+  if needs_vpn { expect assessment.findings[1].unknown_at == noon(10) - 1h }
+
+  expect caller.run(8, `{}`) is Assessment { standing: :unknown, report_by: none, .. }
+  expect caller.run(9, values) is Assessment { standing: :blocked, report_by: none, .. }
+}
+
 test "there's no grace without a pass, or without grace_hours" {
   var caller = Caller { definition: company() }
   expect caller.judge(6, sent(1, on)).standing == :unknown
