@@ -122,6 +122,12 @@ pub fn assess(policy: Policy, laptop: Laptop, now: Moment, record: Record? = non
   // The next deadline is the earliest of those.
   claim is_earliest(result.next_deadline, result.findings)
 
+  // Just a laptop that's compliant or in grace is told when to report, and never after a deadline.
+  claim if result.standing is :unknown | :blocked { result.report_by is none }
+  claim if result.standing is :compliant | :in_grace and result.next_deadline is some(deadline) {
+    result.report_by is some(moment) and moment <= deadline.at
+  }
+
   // A laptop is compliant just when the policy covers it, and each check is met or excused.
   claim (result.standing is :compliant)
     == (is_within_policy(definition, laptop, now) and every check in definition.checks {

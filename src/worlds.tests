@@ -252,12 +252,12 @@ test "the library agrees with the model in new worlds" (seed: u32) {
   expect_agreement(drawn(each_way(), edit rng))
 }
 
-test "a laptop doesn't lose its standing before the times that it was given" {
+test "a laptop doesn't lose its standing before its next report is needed, and then does" {
   for_each_world((world, _) => {
     assessment = assessed(world)
     if assessment.standing is :unknown | :blocked { return }
-    warned = [assessment.next_deadline?.at, assessment.report_by].filter_map(moment => moment).min()
-      else panic("every report goes stale")
+    expect assessment.report_by is not none
+    warned = assessment.report_by else return
 
     // The times say nothing about updates that aren't out yet.
     var known = World { ..world, patches: world.patches.filter(patch => patch.released <= today) }
