@@ -26,10 +26,11 @@ saved.
 13. A check's grace begins at most once in 30 days, and neither judging again nor another report
     moves its end.
 14. Before its release, an update that replaces others changes nothing that I'm told.
-15. A policy with no `replaces` gives the same answers as it did before there was such a field.
+15. A policy with no `replaces` gives the same answers as it would if there were no such field.
 16. Once my record has seen me miss an update's deadline, no replacement restarts it, whenever it's
     added and however it's dated.
 17. A report that's older than one in my record never changes my standing or my record.
+18. I'm never told that my next report can wait until after my next deadline.
 
 ## Other rules
 - Every baseline of a laptop's groups applies, so the strictest rule wins and only an exception
@@ -90,6 +91,8 @@ saved.
 - No exception is offered for a check whose judged value meets all its rules and updates, fresh or
   not, and its safeguards aren't asked for. The finding still shows that it has lapsed. A fact
   that's missing or unreadable does get offers.
+- A fix that asks for a waived fact in a report keeps that check's own date. It says when that fact
+  is needed, and the next report may be needed sooner.
 - A stale good value's next report is asked for the safeguards of an exception that's in use.
 - A fix that restores a safeguard asks for a value that also meets that check's own rules, unless
   it's the check that's covered, and every safeguard that's in use or offered. If there's no such

@@ -63,6 +63,13 @@ fn earliest_deadline(findings: [Finding]) -> Deadline? {
     .min_by(deadline => deadline.at)
 }
 
+// A fix counts only once it's reported, so a deadline calls for a report just as a stale fact does.
+fn report_by(findings: [Finding], next_deadline: Deadline?) -> Moment? {
+  var moments = findings.filter_map(finding => finding.unknown_at)
+  if next_deadline is some(deadline) { moments.push(deadline.at) }
+  moments.min()
+}
+
 fn judge_all(policy: Policy, laptop: Laptop, now: Moment, record: Record?) -> List<Finding> {
   spec checks = policy.definition.checks
   claim every check in checks {
@@ -300,13 +307,14 @@ pub fn assess(policy: Policy, laptop: Laptop, now: Moment, record: Record? = non
     }
   }
 
+  next_deadline = earliest_deadline(findings)
   Assessment {
     laptop: laptop.id,
     judged_at: now,
     standing,
-    next_deadline: earliest_deadline(findings),
+    next_deadline,
     report_by: match standing {
-      :compliant | :in_grace => findings.filter_map(finding => finding.unknown_at).min()
+      :compliant | :in_grace => report_by(findings, next_deadline)
       :unknown | :blocked => none
     },
     unknown_groups,

@@ -178,6 +178,7 @@ test "a slip gets one warning, whose deadline doesn't move" {
     expect notice(Policy(company()), assessment).trim_end() == """
       L1: in grace
         Next deadline: 2027-01-09 12:00 UTC, for Firewall
+        Next report needed before 2027-01-09 12:00 UTC
         To do:
           1. Before 2027-01-09 12:00 UTC: Set Firewall to true.
         Checks:

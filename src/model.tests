@@ -406,5 +406,7 @@ pub fn World.standing(self) -> Str {
 
 pub fn World.report_by(self) -> Int? {
   if @standing() == "blocked" or @standing() == "unknown" { return none }
-  first_day(day => @topics().any(topic => @status(topic, day) == "unknown"))
+  first_day(
+    day => @topics().any(topic => @status(topic, day) == "unknown" or @deadline(topic) == day)
+  )
 }
