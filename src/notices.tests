@@ -150,6 +150,93 @@ test "only a fix that sets or updates the check has steps that will do instead" 
     """
 }
 
+fn vpn_among(choices: [Text]) -> Rule { Rule { check: "vpn", expected: :one_of(copy choices) } }
+
+// From January 10, the VPN has to be one of `allowed`. Until March, E1, E2 and E3 cover the first
+// of Firewall, Antivirus and Disk, each while the VPN is legacy or one of its list in `keeping`.
+fn leaving_legacy(allowed: [Text], keeping: [List<Text>]) -> Definition {
+  var definition = Definition {
+    checks: [Check { id: "vpn", title: "VPN", kind: :choice, max_age_hours: 72 }],
+    baselines: [
+      Baseline { id: "company", due: january(1), rules: [] },
+      Baseline { id: "new-vpn", due: january(10), rules: [vpn_among(allowed)] },
+    ],
+  }
+
+  for index, choices in keeping {
+    id = ["Firewall", "Antivirus", "Disk"][index]
+    definition.checks.push(Check { id, title: id, kind: :flag, max_age_hours: 72 })
+    definition.baselines[0].rules.push(Rule { check: id, expected: :equals(true) })
+    definition.exceptions.push(Exception {
+      ..lock_exception("E{index + 1}", 1, 2),
+      check: id,
+      expires: january(1) + 24h * 59,
+      safeguards: [vpn_among(choices + ["legacy"])],
+    })
+  }
+
+  definition
+}
+
+// L1's notice on January 7, when its flags are all off.
+fn notice_on_vpn(definition: Definition, vpn: Str = "legacy") -> Text {
+  values = `{"Firewall": false, "Antivirus": false, "Disk": false, "vpn": "VPN"}`
+  policy = Policy(definition)
+  notice(policy, assess(policy, reporting(7, values.replace("VPN", vpn)), january(7) + 12h))
+}
+
+const no_value =
+  "No value keeps all of these. Fix each check that loses its exception at the same time."
+
+test "a fix that can keep either of two exceptions, but not both, says so" {
+  text = notice_on_vpn(leaving_legacy(["tunnel", "proxy"], [["tunnel"], ["proxy"]]))
+  expect text.starts_with("""
+    L1: in grace
+      Next deadline: 2027-01-10 00:00 UTC, for VPN
+      Next report needed before 2027-01-10 00:00 UTC
+    """)
+  expect to_do(text) == """
+    1. Before 2027-01-10 00:00 UTC: Set VPN to tunnel or proxy.
+       To keep E1, which covers Firewall, set it to tunnel.
+       To keep E2, which covers Antivirus, set it to proxy.
+       {no_value}
+    2. Before 2027-03-01 00:00 UTC: Set Firewall to true.
+    3. Before 2027-03-01 00:00 UTC: Set Antivirus to true.
+    """
+}
+
+test "an exception that the fix has to end doesn't count against keeping the others" {
+  expect to_do(notice_on_vpn(leaving_legacy(["tunnel", "proxy"], [["tunnel"], []]))).lines()[1..4]
+    == [
+      "   To keep E1, which covers Firewall, set it to tunnel.",
+      "   This ends E2, which covers Antivirus, so fix both at once.",
+      "2. Before 2027-03-01 00:00 UTC: Set Firewall to true.",
+    ]
+}
+
+test "it says so too if any two of three can be kept" {
+  allowed: List<Text> = ["tunnel", "proxy", "mesh"]
+  var keeping: List<List<Text>> = [["tunnel", "mesh"], ["proxy", "mesh"]]
+  expect not notice_on_vpn(leaving_legacy(allowed, keeping)).contains("No value")
+  keeping.push(["tunnel", "proxy"])
+  expect to_do(notice_on_vpn(leaving_legacy(allowed, keeping))).lines()[1..5] == [
+    "   To keep E1, which covers Firewall, set it to tunnel or mesh.",
+    "   To keep E2, which covers Antivirus, set it to proxy or mesh.",
+    "   To keep E3, which covers Disk, set it to tunnel or proxy.",
+    "   {no_value}",
+  ]
+}
+
+test "that line comes after the other warnings, and before the advice" {
+  var definition = leaving_legacy(["tunnel", "proxy"], [["tunnel"], ["proxy"], []])
+  definition.checks[0].advice = "Look in Settings."
+  expect to_do(notice_on_vpn(definition)).lines()[3..6] == [
+    "   This ends E3, which covers Disk, so fix both at once.",
+    "   {no_value}",
+    "   Look in Settings.",
+  ]
+}
+
 test "a good value that's stale needs just a fresh report, though its exception has lapsed" {
   laptop = reporting(6, `{"firewall": true, "vpn": false}`)
   expect notice_for(excepting([("E1", [vpn_on()])]), laptop) == """
