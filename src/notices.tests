@@ -237,6 +237,39 @@ test "that line comes after the other warnings, and before the advice" {
   ]
 }
 
+// Each number from 0 to 7 gives another set of VPNs.
+fn some_vpns(number: Int) -> List<Text> {
+  var vpns = List<Text>()
+  for bit, vpn in ["tunnel", "proxy", "mesh"] {
+    if ((number >> bit) & 1) == 1 { vpns.push(vpn) }
+  }
+
+  vpns
+}
+
+// This finds out what each value does by reporting it, and not from the fix's risks.
+fn expect_warnings_to_be_enough(allowed: [Text], keeping: [List<Text>]) {
+  definition = leaving_legacy(allowed, keeping)
+  text = notice_on_vpn(definition)
+  outcomes = allowed.map(vpn => notice_on_vpn(definition, vpn))
+  offered = ["E1", "E2", "E3"].filter(id => text.contains("To keep {id}"))
+  can_keep_all = outcomes.any(after => offered.all(id => after.contains("{id} is active")))
+  expect text.count(no_value) == if can_keep_all { 0 } else { 1 }
+
+  // A fix that's bound to block the laptop says that other checks have to be fixed with it.
+  expect outcomes.all(after => after.starts_with("L1: blocked"))
+    == (text.contains("fix both at once") or text.contains(no_value))
+}
+
+test "a fix's warnings never promise more than one of its values can keep" {
+  for allowed in 1..8 {
+    for number in 0..512 {
+      keeping = [number % 8, number / 8 % 8, number / 64].map(some_vpns)
+      expect_warnings_to_be_enough(some_vpns(allowed), keeping)
+    }
+  }
+}
+
 test "a good value that's stale needs just a fresh report, though its exception has lapsed" {
   laptop = reporting(6, `{"firewall": true, "vpn": false}`)
   expect notice_for(excepting([("E1", [vpn_on()])]), laptop) == """
