@@ -50,7 +50,8 @@ saved.
   for a report of it. Changing the setting alone would leave the bad value in the record.
 - A lapse isn't permanent. An unexpired exception counts again once its safeguards hold.
 - When a check's own fix has to end an exception, it warns that both checks have to be fixed at
-  once. The covered check keeps its own date.
+  once. The covered check keeps its own date. The warning that no value keeps them all goes by the
+  "To keep" lines alone, even if two of those exceptions cover the same check.
 - An update isn't announced before its release, even if it's due at that very moment.
 - A deadline, an expiry and an age limit each take effect at their very moment. A release and an
   exception's start do too.

@@ -74,3 +74,9 @@ internal fn Change.new(check: Name, expected: Expectation, in_use: [Cover]) -> C
 
   Change { check, expected, risks: in_use.filter_map(cover => risk_to(cover, check, expected)) }
 }
+
+// Whether some of its risks can each be avoided, but no one value avoids all of those.
+internal fn Change.has_conflicting_risks(self) -> Bool {
+  kept_by = @risks.filter_map(risk => risk.kept_by)
+  not kept_by.is_empty() and strictest(kept_by) is none
+}

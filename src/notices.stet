@@ -60,6 +60,9 @@ fn risk_text(policy: Policy, risk: Risk) -> Text {
   }
 }
 
+const conflict_warning =
+  "No value keeps all of these. Fix each check that loses its exception at the same time."
+
 fn fix_lines(policy: Policy, fix: Fix, number: Int, now: Moment) -> List<Text> {
   timing: Text = match fix.deadline {
     some(deadline) if deadline <= now => "Overdue"
@@ -70,6 +73,7 @@ fn fix_lines(policy: Policy, fix: Fix, number: Int, now: Moment) -> List<Text> {
   var lines: List<Text> = ["    {number}. {timing}: {action_text(policy, fix.action)}"]
   if fix.action is :change(change) {
     for risk in change.risks { lines.push("       {risk_text(policy, risk)}") }
+    if change.has_conflicting_risks() { lines.push("       {conflict_warning}") }
   }
 
   advice = match fix.action {
