@@ -11,7 +11,7 @@ import time
 LAPTOPS = int(sys.argv[1]) if len(sys.argv) > 1 else 20_000
 SETTINGS, TEAMS, UPDATES = 50, 100, 200
 PAST, TODAY, FUTURE = "2026-12-01T00:00:00Z", "2027-01-07T00:00:00Z", "2027-02-01T00:00:00Z"
-YESTERDAY = "2027-01-06T00:00:00Z"
+YESTERDAY, LEFTOVER = "2027-01-06T00:00:00Z", "2051-01-01T00:00:00Z"
 
 # Laptop n is of the kind n % 6: its lock, its OS, the date of its report, and then its standing.
 KINDS = [
@@ -67,7 +67,8 @@ def line_for(n, lock, version, reported_at):
     return json.dumps({"id": f"laptop{n}", "groups": groups, "report": report}) + "\n"
 
 
-def run(lines, exit_code, at=TODAY, options=(), standings=tuple(kind[3] for kind in KINDS)):
+def run(lines, exit_code, at=TODAY, options=(), standings=tuple(kind[3] for kind in KINDS),
+        skipped=0):
     with open("laptops.jsonl", "w") as out:
         out.writelines(lines)
 
@@ -88,7 +89,8 @@ def run(lines, exit_code, at=TODAY, options=(), standings=tuple(kind[3] for kind
 
     assert program.returncode == exit_code and judged == LAPTOPS, complaints[:5]
     assert len(complaints) == len(lines) - LAPTOPS
-    assert all("was set aside" in line for line in complaints)
+    assert all("is older than the record's" in line for line in complaints[:skipped])
+    assert all("was set aside" in line for line in complaints[skipped:])
     seconds = time.monotonic() - started
     print(f"judged {judged} laptops on {len(lines)} lines in {seconds:.1f} s", *options)
 
@@ -106,10 +108,12 @@ older = [
 ties = [line_for(2, 5, UPDATES, TODAY)] * (LAPTOPS // 10)
 run(older + ties + fleet, exit_code=2)
 
-# Every laptop passed yesterday, so the last kind's lock now gets grace. An update gets none.
+# Every laptop that still reports passed yesterday, so the last kind's lock now gets grace. An update
+# gets none.
 saving = ["--history", "history.json", "--save"]
-passing = [line_for(n, 5, UPDATES, YESTERDAY) for n in range(LAPTOPS)]
-run(passing, exit_code=0, at=YESTERDAY, options=saving, standings=["compliant"] * 6)
+passing = [line_for(n, 5, UPDATES, min(YESTERDAY, KINDS[n % 6][2])) for n in range(LAPTOPS)]
+passed = ["unknown" if kind[2] == PAST else "compliant" for kind in KINDS]
+run(passing, exit_code=0, at=YESTERDAY, options=saving, standings=passed)
 run(fleet, exit_code=0, options=saving, standings=[kind[3] for kind in KINDS[:5]] + ["in_grace"])
 
 # Each update now comes out a minute after the last, and replaces all before it. Only the newest's
@@ -125,3 +129,13 @@ with open("policy.json", "w") as out:
 replaced = [kind[3] for kind in KINDS]
 replaced[2] = "in_grace"
 run(fleet, exit_code=0, standings=replaced)
+
+# But the history saw that OS miss them all, so it stays blocked. Every laptop also has a report
+# that's too old, and a good one from the future. One has many copies of its real line.
+too_old = [line_for(n, 5, UPDATES, "2026-11-01T00:00:00Z") for n in range(LAPTOPS)]
+leftovers = [line_for(n, 5, UPDATES, LEFTOVER) for n in range(LAPTOPS)]
+copies = [fleet[1]] * (LAPTOPS // 10)
+mixed = ["unknown"] * 6
+mixed[2] = "blocked"
+lines = too_old + fleet + copies + leftovers
+run(lines, exit_code=2, options=saving, standings=mixed, skipped=LAPTOPS)
