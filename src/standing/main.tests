@@ -596,7 +596,7 @@ test "with a history, the order of a laptop's lines never changes its standing" 
   })
 }
 
-// This is how a history is saved, so later versions have to read it too.
+// This is how a history was first saved, so later versions have to read it too.
 const saved_history = `
   {"saved_at":"2027-01-08T00:00:00.000Z","records":{"L1":{"laptop":"L1",
   "judged_at":"2027-01-07T13:00:00.000Z","checks":{"firewall":{"value":false,"is_passing":false,
@@ -758,6 +758,21 @@ test "a laptop that was saved as blocked stays so when its update is replaced" w
     result = run_updates(15, old_os.replace("15.1", "15.2"), saving)
     expect deadlines(result) == ["L1: in grace, 2027-01-19 00:00"]
     expect result.stdout.contains("os-15.3 needs") and not result.stdout.contains("os-15.2")
+  })
+}
+
+// Later versions have to read this too.
+const history_with_miss = `
+  {"saved_at":"2027-01-12T12:00:00.000Z","records":{"L1":{"laptop":"L1",
+  "judged_at":"2027-01-12T12:00:00.000Z","reported_at":"2027-01-12T11:00:00.000Z",
+  "checks":{"os":{"value":"15.1","is_passing":false}},"missed_updates":["os-15.2"]}}}
+  `
+
+test "a history is saved with each laptop's latest report and missed updates" with scenarios {
+  with_tool(() => {
+    write_file("updates", updates_policy.replace(`"replaces": ["os-15.2"],`, ""))
+    _ = run_updates(12, old_os, saving)
+    expect read_file("h") == history_with_miss.replace("\n", "")
   })
 }
 
