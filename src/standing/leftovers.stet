@@ -111,8 +111,12 @@ fn records_left_by(policy: Policy, lines: [Line], now: Moment, record: Record?) 
   worst = standing_with(policy, lines, now, record)
   tied = tied_lines(lines, now)
   prove every at, line in lines { tied.has(at) == is_tied(line, lines, now) }
+  prove is_worst(worst, policy, lines, now, record)
+  prove any i in tied { gets(lines[i].laptop, worst, policy, now, record) }
   var records = List<Record>()
   for done, at in tied {
+    invariant not records.is_empty()
+      or every i in tied[..done] { not gets(lines[i].laptop, worst, policy, now, record) }
     invariant every next: Record {
       is_listed(next, records) == any i in tied[..done] {
         gets(lines[i].laptop, worst, policy, now, record)
