@@ -304,7 +304,6 @@ pub proof fn a_missed_update_stays(
 
   if assess_with_record(policy, laptop, now, record) returns first {
     prove was_missed(first.record, update.id)
-    spec value = reported_value(next_laptop, check)
     spec grace = latest_grace(next, next_laptop, first.record, check, later)
     prove is_demanded(
       next,
@@ -316,8 +315,16 @@ pub proof fn a_missed_update_stays(
       :min_version(update.version),
       update.due,
     )
-    prove would_break(next, next_laptop, first.record, check, later, grace, value, update.due)
-    worst_value_is_judged(next, next_laptop, first.record, check, later, value)
+
+    // A kept value may be judged in place of the report's, but only if it's due even earlier.
+    worst_value_is_judged(
+      next,
+      next_laptop,
+      first.record,
+      check,
+      later,
+      reported_value(next_laptop, check),
+    )
     prove any due: Moment {
       due <= update.due and has_missed(next, next_laptop, first.record, check, later, due)
     }

@@ -3,6 +3,7 @@
 import standing { Laptop, Policy, Record, Standing, assess_with_record }
 import ./lines { Line, are_among, is_from_future, is_tied, is_worse, line_to_judge, tied_lines }
 
+// Whether the laptop is judged to have this standing.
 spec fn gets(
   laptop: Laptop,
   standing: Standing,
@@ -15,6 +16,7 @@ spec fn gets(
     and judgment.assessment.standing == standing
 }
 
+// Whether judging the laptop gives `next` as its new record.
 spec fn leaves(laptop: Laptop, next: Record, policy: Policy, now: Moment, record: Record?) -> Bool {
   opaque
   assess_with_record(policy, laptop, now, record) returns judgment
@@ -70,6 +72,8 @@ fn is_ahead(line: Line, now: Moment) -> Bool {
 }
 
 fn present_lines(lines: [Line], now: Moment) -> List<Line> {
+  claim identical(result, lines.filter(line => not is_from_future(line, now)))
+
   lines.filter(line => not is_ahead(line, now))
 }
 
@@ -100,7 +104,7 @@ fn are_same(record: Record, other: Record) -> Bool {
 }
 
 // The record that's left by each line that ties with the worst standing, in their order and
-// without repeats.
+// without repeats, since each is then tried against all the lines.
 fn records_left_by(policy: Policy, lines: [Line], now: Moment, record: Record?) -> List<Record> {
   require not lines.is_empty()
   claim not result.is_empty()
@@ -160,14 +164,7 @@ pub fn updated_record(policy: Policy, lines: [Line], now: Moment, record: Record
   // their order decide the laptop's standing, so this takes the first that leads to the worst.
   records = records_left_by(policy, present, now, record)
   if records is [only] { return only }
-  standings = records.map(next => standing_with(policy, lines, now, next))
-  prove every at, next in records {
-    every standing: Standing {
-      is_worst(standing, policy, lines, now, next) == (standing == standings[at])
-    }
-  }
-
-  records[standings.find_max_by(standing => Int(standing)) else panic("some line leaves a record")]
+  records.max_by(next => Int(standing_with(policy, lines, now, next)))
 }
 
 // The order of a laptop's lines never changes its standing, though its record is updated from them.
@@ -198,7 +195,6 @@ pub proof fn order_is_still_ignored(
   order_keeps_worst(policy, lines, others, now)
   if updated_record(policy, lines, now, record) returns updated
       and updated_record(policy, others, now, record) returns other_updated {
-    prove (updated is none) == (other_updated is none)
     if updated is some(next) and other_updated is some(other_next) {
       order_keeps_records(next, policy, present, other_present, now, record)
       order_keeps_records(other_next, policy, other_present, present, now, record)
@@ -206,9 +202,6 @@ pub proof fn order_is_still_ignored(
           and standing_with(policy, others, now, other_next) returns other {
         prove is_worst(judged, policy, others, now, next)
           and is_worst(other, policy, others, now, other_next)
-        prove is_worst(other, policy, lines, now, other_next)
-          and is_worst(judged, policy, lines, now, next)
-        prove not is_worse(judged, other) and not is_worse(other, judged)
       }
     }
   }
@@ -235,11 +228,4 @@ proof fn order_keeps_records(
   claim is_left_by(next, policy, others, now, record)
 
   order_keeps_worst(policy, lines, others, now)
-  prove every line in lines {
-    if is_tied(line, lines, now) {
-      any other in others {
-        identical(line.laptop, other.laptop) and is_tied(other, others, now)
-      }
-    }
-  }
 }
