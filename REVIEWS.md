@@ -1,4 +1,6 @@
 # Reviews
+The owner has since decided on all that these two reviews list. The bug and gaps 1, 2, 3 and 10 were
+fixed, and the other gaps are settled as built.
 
 ## 2027-01-07, at 5792dd4
 **No bug found.** Some answers follow the written rules and could still hurt. Those are listed below

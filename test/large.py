@@ -108,8 +108,8 @@ older = [
 ties = [line_for(2, 5, UPDATES, TODAY)] * (LAPTOPS // 10)
 run(older + ties + fleet, exit_code=2)
 
-# Every laptop that still reports passed yesterday, so the last kind's lock now gets grace. An update
-# gets none.
+# Every laptop that still reports passed yesterday, so the last kind's lock now gets grace.
+# An update gets none.
 saving = ["--history", "history.json", "--save"]
 passing = [line_for(n, 5, UPDATES, min(YESTERDAY, KINDS[n % 6][2])) for n in range(LAPTOPS)]
 passed = ["unknown" if kind[2] == PAST else "compliant" for kind in KINDS]
