@@ -4,33 +4,27 @@
 None.
 
 ## Rules that must always hold
-These hold with a record or without one. Rules 12, 13, 16 and 17 are about a laptop whose record is
-saved.
+These hold with a record or without one, except where they speak of a record.
 1. A stale report never shows my laptop as compliant, or in grace.
 2. An exception covers me only between its dates, and only while every safeguard that it relies on
    is seen to hold.
-3. A newer update never restarts a deadline that I have already missed.
-4. Every check that applies to my laptop is in its report exactly once.
-5. I'm never blocked unless my laptop reported something that breaks a rule whose deadline has come.
-6. Being in one more group never gets me out of a rule.
-7. If I do what the list of fixes says, my laptop is compliant. That holds if I restore an exception
-   that it offers in place of the check's own fix.
-8. Restoring an exception as the list says never makes any check worse, or leaves one worse than a
-   fresh report alone would.
-9. A check's own fix never makes another check worse without warning me.
+3. A newer update never restarts a deadline that I have already missed. Once my record has seen the
+   miss, that holds whenever a replacement is added and however it's dated.
+4. Before its release, an update changes nothing that I'm told, even if it replaces others.
+5. Every check that applies to my laptop is in its report exactly once.
+6. I'm never blocked unless my laptop reported something that breaks a rule whose deadline has come.
+7. Being in one more group never gets me out of a rule.
+8. If I do what the list of fixes says, my laptop is compliant. That holds if I restore an exception
+   that it offers in place of a check's own fix, as by the steps that an "Or" line names.
+9. A check's own fix never makes another check worse without warning me. Restoring an exception as
+   the list says never makes any check worse, or leaves one worse than a fresh report alone would.
 10. My laptop is printed once, and the order of its lines never changes its standing.
-11. If I do the steps that an "Or" line names in place of the fix above it, and the rest of the
-    list, my laptop is compliant.
-12. Once a check has blocked me, only a fresh value, an exception, or a change to the policy or my
-    groups lifts the block.
-13. A check's grace begins at most once in 30 days, and neither judging again nor another report
-    moves its end.
-14. Before its release, an update that replaces others changes nothing that I'm told.
-15. A policy with no `replaces` gives the same answers as it would if there were no such field.
-16. Once my record has seen me miss an update's deadline, no replacement restarts it, whenever it's
-    added and however it's dated.
-17. A report that's older than one in my record never changes my standing or my record.
-18. I'm never told that my next report can wait until after my next deadline.
+11. I'm never told that my next report can wait until after my next deadline.
+12. Once my record has seen a check block me, only a fresh value, an exception, or a change to the
+    policy or my groups lifts the block.
+13. While my record is kept, a check's grace begins at most once in 30 days, and neither judging
+    again nor another report moves its end.
+14. A report that's older than one in my record never changes my standing or my record.
 
 ## Other rules
 - Every baseline of a laptop's groups applies, so the strictest rule wins and only an exception
