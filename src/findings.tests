@@ -1,5 +1,8 @@
 import ./definitions { Baseline, Definition, Exception, Rule, Update }
-import ./helpers { firewall, january, lock, lock_exception, office, os, os_update, reporting }
+import ./helpers {
+  firewall, firewall_exception, january, lock, lock_exception, lock_within, office, os, os_at,
+  os_update, reporting,
+}
 
 fn finding(
   check: Check,
@@ -79,7 +82,7 @@ fn patched() -> Definition {
 }
 
 fn os_finding(version: Str, day: Int) -> Finding {
-  finding(os(), reporting(day, json.object().put("os", version).finish()), january(day), patched())
+  finding(os(), reporting(day, os_at(version)), january(day), patched())
 }
 
 test "an update asks nothing before its release" {
@@ -170,11 +173,6 @@ test "a check that passes doesn't need its exception" {
 
 test "two exceptions can't hold each other up" {
   for_lock = lock_exception("EX-1", 5, 20)
-  for_firewall = Exception {
-    ..lock_exception("EX-2", 5, 20),
-    check: "firewall",
-    safeguards: [Rule { check: "lock", expected: :at_most(15) }],
-  }
-
+  for_firewall = firewall_exception("EX-2", [lock_within(15)], 5, 20)
   expect excepted(`{"lock": 60, "firewall": false}`, [for_lock, for_firewall]).status == :overdue
 }

@@ -1,7 +1,10 @@
 import json
 import ./assessments { assess }
 import ./definitions { Baseline, Definition, Exception, Rule }
-import ./helpers { january, lock_exception, office, os_update, reporting }
+import ./helpers {
+  firewall_exception, firewall_on, january, lock_exception, lock_within, office, os_update,
+  reporting,
+}
 import ./laptops { Laptop }
 import ./policies { Policy }
 
@@ -18,10 +21,6 @@ fn change(rule: Rule, day: Int) -> Fix { Fix { deadline: january(day), action: c
 fn report_now(take checks: List<Name>) -> Fix {
   Fix { deadline: none, action: :send_report(Facts { checks }) }
 }
-
-fn firewall_on() -> Rule { Rule { check: "firewall", expected: :equals(true) } }
-
-fn lock_within(minutes: Int) -> Rule { Rule { check: "lock", expected: :at_most(minutes) } }
 
 test "a laptop that passes everything has nothing to fix" {
   expect fixes(office(), reporting(10, `{"firewall": true, "lock": 5}`, ["travel"])) == []
@@ -85,12 +84,7 @@ test "a stale safeguard is asked for, even if no baseline needs it" {
 }
 
 test "a change warns only of an exception that another check is using" {
-  exception = Exception {
-    ..lock_exception("EX-1", 1, 25),
-    check: "firewall",
-    safeguards: [Rule { check: "lock", expected: :at_least(8) }],
-  }
-
+  exception = firewall_exception("EX-1", [Rule { check: "lock", expected: :at_least(8) }])
   laptop = reporting(10, `{"firewall": false, "lock": 9}`, ["travel"])
   expect json.encode(fixes(Definition { ..office(), exceptions: [exception] }, laptop)[0])
     .ends_with(`"risks":[{"exception":"EX-1","covers":"firewall","kept_by":null}]}}`)

@@ -1,14 +1,10 @@
 import json
-import ./definitions { Baseline, Check, Definition, Exception, Rule, Update }
-import ./helpers { january, os_update, reporting }
+import ./definitions { Baseline, Check, Definition, Update }
+import ./helpers {
+  Caller, december, exception_for, firewall_on, january, march, morning, noon, os_at, os_update,
+  reporting_at, sent, vpn_on,
+}
 import ./notices { notice }
-
-// Days count from the start of 2027, so day 36 is February 5.
-fn noon(day: Int) -> Moment { january(1) + 24h * (day - 1) + 12h }
-
-fn december(day: Int) -> Moment { january(day) - 24h * 31 }
-
-fn needs_true(check: Name) -> Rule { Rule { check, expected: :equals(true) } }
 
 // Since December 1, every laptop needs a firewall.
 fn company() -> Definition {
@@ -18,36 +14,20 @@ fn company() -> Definition {
       Check { id: "vpn", title: "VPN", kind: :flag, max_age_hours: 72, grace_hours: 48 },
       Check { id: "os", title: "OS", kind: :version, max_age_hours: 72, grace_hours: 48 },
     ],
-    baselines: [Baseline { id: "company", due: december(1), rules: [needs_true("firewall")] }],
+    baselines: [Baseline { id: "company", due: december(1), rules: [firewall_on()] }],
   }
 }
 
 // Every laptop needs a VPN too, and L1 needs no firewall while it has one.
 fn company_with_exception() -> Definition {
   var definition = company()
-  definition.baselines[0].rules.push(needs_true("vpn"))
-  definition.exceptions.push(Exception {
-    id: "E1",
-    laptop: "L1",
-    check: "firewall",
-    approved_by: "ann",
-    starts: december(1),
-    expires: january(1) + 24h * 59,  // This is March 1.
-    safeguards: [needs_true("vpn")],
-  })
-
+  definition.baselines[0].rules.push(vpn_on())
+  definition.exceptions.push(exception_for("firewall", "E1", december(1), march(1), [vpn_on()]))
   definition
 }
 
 const on = `{"firewall": true}`
 const off = `{"firewall": false}`
-
-// L1, with a report from 11:00 on this day.
-fn sent(day: Int, values: Str) -> Laptop {
-  var laptop = reporting(1, values)
-  if edit laptop.report is some(report) { report.reported_at = noon(day) - 1h }
-  laptop
-}
 
 // L1, with a report from January 7 whose values were observed on January 1.
 fn sent_stale(values: Str) -> Laptop {
@@ -58,18 +38,6 @@ fn sent_stale(values: Str) -> Laptop {
 
   laptop
 }
-
-// A program that stores L1's record as JSON between calls.
-data Caller { definition: Definition, stored: Text? = none }
-
-fn Caller.judge(edit self, day: Int, laptop: Laptop) -> Assessment {
-  record = @stored.map(text => Record.from_json(text))
-  judgment = assess_with_record(Policy(@definition), laptop, noon(day), record)
-  @stored = json.encode(judgment.record)
-  judgment.assessment
-}
-
-fn Caller.run(edit self, day: Int, values: Str) -> Assessment { @judge(day, sent(day, values)) }
 
 // L1 passed on January 1.
 fn after_passing(take definition: Definition = company()) -> Caller {
@@ -116,7 +84,7 @@ test "the report's own stale value is judged if what it breaks is due at least a
   var caller = Caller { definition: Definition { ..company(), baselines: [], updates } }
   _ = caller.run(7, `{"os": "14.5"}`)
   (own, judged) = each(("13", "13"), ("14.9", "14.9"), ("15", "14.5"), ("16", "14.5"))
-  laptop = sent_stale(`{"os": "OWN"}`.replace("OWN", own))
+  laptop = sent_stale(os_at(own))
   expect caller.judge(8, laptop).findings[0].reported?.as_text() == judged
   expect caller.run(9, `{}`).findings[0].reported?.as_text() == judged
 }
@@ -154,13 +122,11 @@ test "a record from a later time, or of another laptop, is refused" {
 test "a report that's older than the record's latest is refused" {
   var caller = Caller { definition: company() }
   expect caller.run(7, off).standing == :blocked
-  expect caller.judge(7, sent(6, on)) fails :later_report(noon(7) - 1h, noon(6) - 1h)
+  expect caller.judge(7, sent(6, on)) fails :later_report(morning(7), morning(6))
   expect caller.judge(8, Laptop { id: "L1", groups: [] }).standing == :blocked
 
   // The record's time of judging has moved on, but its latest report hasn't.
-  var laptop = sent(7, on)
-  if edit laptop.report is some(report) { report.reported_at -= 1us }
-  expect caller.judge(9, laptop) fails :later_report(_, _)
+  expect caller.judge(9, reporting_at(morning(7) - 1us, on)) fails :later_report(_, _)
   expect caller.judge(9, sent(7, on)).standing == :compliant
 }
 
@@ -194,8 +160,8 @@ test "a slip gets one warning, whose deadline doesn't move" {
 test "the next report is needed by the next deadline, whether or not a fact goes stale" {
   var caller = Caller { definition: company() }
   needs_vpn = each(true, false)
-  if needs_vpn { caller.definition.baselines[0].rules.push(needs_true("vpn")) }
-  expect caller.run(1, `{"firewall": true, "vpn": true}`).report_by == noon(4) - 1h
+  if needs_vpn { caller.definition.baselines[0].rules.push(vpn_on()) }
+  expect caller.run(1, `{"firewall": true, "vpn": true}`).report_by == morning(4)
 
   values = `{"firewall": false, "vpn": true}`
   assessment = caller.run(7, values)
@@ -206,7 +172,7 @@ test "the next report is needed by the next deadline, whether or not a fact goes
   ]
   expect json.encode(assessment).contains(`"report_by":"2027-01-09T12:00:00.000Z"`)
   expect assessment.findings[0].unknown_at is none
-  if needs_vpn { expect assessment.findings[1].unknown_at == noon(10) - 1h }
+  if needs_vpn { expect assessment.findings[1].unknown_at == morning(10) }
 
   expect caller.run(8, `{}`) is Assessment { standing: :unknown, report_by: none, .. }
   expect caller.run(9, values) is Assessment { standing: :blocked, report_by: none, .. }

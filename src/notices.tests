@@ -1,6 +1,9 @@
 import ./assessments { assess }
 import ./definitions { Baseline, Check, Definition, Exception, Rule }
-import ./helpers { january, lock_exception, office, os_update, reporting }
+import ./helpers {
+  exception_for, firewall_exception, january, lock_exception, lock_within, march, noon, office,
+  os_update, reporting, vpn, vpn_on,
+}
 import ./laptops { Laptop, Name }
 
 fn notice_for(take definition: Definition, laptop: Laptop) -> Text {
@@ -56,12 +59,7 @@ test "a fix that could end an exception says how to keep it, or that there's no 
     (3, "To keep EX-1, which covers Firewall, set it to between 3 and 5."),
     (8, "This ends EX-1, which covers Firewall, so fix both at once."),
   )
-  exception = Exception {
-    ..lock_exception("EX-1", 1, 25),
-    check: "firewall",
-    safeguards: [Rule { check: "lock", expected: :at_least(shortest) }],
-  }
-
+  exception = firewall_exception("EX-1", [Rule { check: "lock", expected: :at_least(shortest) }])
   laptop = reporting(10, `{"firewall": false, "lock": 9}`, ["travel"])
   expect notice_for(Definition { ..office(), exceptions: [exception] }, laptop).lines()[3..7] == [
     "  To do:",
@@ -75,16 +73,10 @@ test "a fix that could end an exception says how to keep it, or that there's no 
 fn excepting(exceptions: [(Name, List<Rule>)]) -> Definition {
   Definition {
     ..office(),
-    checks: office().checks + [Check { id: "vpn", title: "VPN", kind: :flag, max_age_hours: 72 }],
-    exceptions: exceptions.map(((id, safeguards)) => {
-      Exception { ..lock_exception(id, 1, 25), check: "firewall", safeguards }
-    }),
+    checks: office().checks + [vpn()],
+    exceptions: exceptions.map(((id, safeguards)) => firewall_exception(id, safeguards)),
   }
 }
-
-fn vpn_on() -> Rule { Rule { check: "vpn", expected: :equals(true) } }
-
-fn short_lock() -> Rule { Rule { check: "lock", expected: :at_most(5) } }
 
 fn new_os() -> Rule { os_update("3", 1, 1).rule() }
 
@@ -98,7 +90,7 @@ fn to_do(notice: Str) -> Text {
 }
 
 test "a check's own fix says which steps will do instead, for each exception that's offered" {
-  definition = excepting([("E1", [vpn_on(), short_lock()]), ("E2", [new_os()])])
+  definition = excepting([("E1", [vpn_on(), lock_within(5)]), ("E2", [new_os()])])
   text = notice_for(definition, reporting(10, all_wrong))
   expect text.starts_with("L1: blocked") and to_do(text) == """
     1. Overdue: Set VPN to true, so that E1 can cover Firewall.
@@ -111,7 +103,7 @@ test "a check's own fix says which steps will do instead, for each exception tha
 }
 
 test "three steps are listed with a comma" {
-  definition = excepting([("E1", [vpn_on(), short_lock(), new_os()])])
+  definition = excepting([("E1", [vpn_on(), lock_within(5), new_os()])])
   expect to_do(notice_for(definition, reporting(10, all_wrong)))
     .ends_with("Or do steps 1, 2 and 3 instead, to be covered by E1.")
 }
@@ -167,12 +159,8 @@ fn leaving_legacy(allowed: [Text], keeping: [List<Text>]) -> Definition {
     id = ["Firewall", "Antivirus", "Disk"][index]
     definition.checks.push(Check { id, title: id, kind: :flag, max_age_hours: 72 })
     definition.baselines[0].rules.push(Rule { check: id, expected: :equals(true) })
-    definition.exceptions.push(Exception {
-      ..lock_exception("E{index + 1}", 1, 2),
-      check: id,
-      expires: january(1) + 24h * 59,
-      safeguards: [vpn_among(choices + ["legacy"])],
-    })
+    safeguard = vpn_among(choices + ["legacy"])
+    definition.exceptions.push(exception_for(id, "E{index + 1}", january(1), march(1), [safeguard]))
   }
 
   definition
@@ -182,7 +170,7 @@ fn leaving_legacy(allowed: [Text], keeping: [List<Text>]) -> Definition {
 fn notice_on_vpn(definition: Definition, vpn: Str = "legacy") -> Text {
   values = `{"Firewall": false, "Antivirus": false, "Disk": false, "vpn": "VPN"}`
   policy = Policy(definition)
-  notice(policy, assess(policy, reporting(7, values.replace("VPN", vpn)), january(7) + 12h))
+  notice(policy, assess(policy, reporting(7, values.replace("VPN", vpn)), noon(7)))
 }
 
 const no_value =

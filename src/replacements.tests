@@ -3,16 +3,12 @@ import json
 import ./assessments { Assessment, assess }
 import ./definitions { Baseline, Definition, Exception, Rule, Update }
 import ./findings { Standing }
-import ./helpers { january, os, os_update, reporting }
-import ./judgments { assess_with_record }
-import ./laptops { Laptop, Name }
+import ./helpers {
+  Caller, december, exception_for, january, noon, os, os_at, os_update, reporting_at,
+}
+import ./laptops { Name }
 import ./notices { notice }
 import ./policies { Policy }
-import ./records { Record }
-
-fn noon(day: Int) -> Moment { january(day) + 12h }
-
-fn december(day: Int) -> Moment { january(day) - 24h * 31 }
 
 fn replacing(older: Name, version: Str, released: Int, due: Int) -> Update {
   Update { ..os_update(version, released, due), replaces: [older] }
@@ -29,15 +25,9 @@ fn in_time() -> Definition { followed_by([replacing("os-15.2", "15.3", 5, 19)]) 
 
 fn too_late() -> Definition { followed_by([replacing("os-15.2", "15.3", 13, 27)]) }
 
-// L1, with a report from an hour before `now`. With no version, it leaves OS out.
-fn sent(version: Str?, now: Moment) -> Laptop {
-  var laptop = reporting(1, if version is some(text) { "\{\"os\": \"{text}\"}" } else { `{}` })
-  if edit laptop.report is some(report) { report.reported_at = now - 1h }
-  laptop
-}
-
-fn assessed(definition: Definition, version: Str?, now: Moment) -> Assessment {
-  assess(Policy(definition), sent(version, now), now)
+// Judges L1 with no record, by a report from an hour before.
+fn assessed(definition: Definition, version: Str, now: Moment) -> Assessment {
+  assess(Policy(definition), reporting_at(now - 1h, os_at(version)), now)
 }
 
 // The standing, the next deadline, and the sources in `unmet`.
@@ -128,14 +118,14 @@ test "an update that names none replaces none" {
 }
 
 // L1 reports 15.1 on one day, and is judged with that record on a later one.
-fn remembered(definition: Definition, first: Int, later: Int, version: Str?) -> Assessment {
-  policy = Policy(definition)
-  record = assess_with_record(policy, sent("15.1", noon(first)), noon(first), none).record
-  assess_with_record(policy, sent(version, noon(later)), noon(later), record).assessment
+fn remembered(take definition: Definition, first: Int, later: Int, values: Str) -> Assessment {
+  var caller = Caller { definition }
+  _ = caller.run(first, os_at("15.1"))
+  caller.run(later, values)
 }
 
 test "a kept value goes by the newer update too" {
-  expect outcome(remembered(in_time(), 4, 12, none))
+  expect outcome(remembered(in_time(), 4, 12, `{}`))
     == Outcome { standing: :unknown, deadline: january(19), unmet: ["os-15.3"] }
 }
 
@@ -144,8 +134,8 @@ test "a replacement doesn't restart a deadline that was already missed" {
   expect judged(too_late(), "15.1", noon(12)) == blocked(january(11), ["os-15.2"])
   expect judged(too_late(), "15.1", each(january(13), noon(14), noon(28))) == missed
   expect assessed(too_late(), "15.1", noon(14)).findings[0].required_by == ["os-15.2", "os-15.3"]
-  expect outcome(remembered(too_late(), 12, 14, none)) == missed
-  expect outcome(remembered(too_late(), 12, 14, "15.1")) == missed
+  expect outcome(remembered(too_late(), 12, 14, `{}`)) == missed
+  expect outcome(remembered(too_late(), 12, 14, os_at("15.1"))) == missed
 }
 
 test "nor does a later one, which replaces that replacement in time" {
@@ -171,15 +161,7 @@ test "a release at the very moment of the deadline is in time" {
 
 // Lets L1 off the OS from December 1 to this day of January.
 fn os_exception(expires: Int) -> Exception {
-  Exception {
-    id: "EX-1",
-    laptop: "L1",
-    check: "os",
-    approved_by: "ann",
-    starts: december(1),
-    expires: january(expires),
-    safeguards: [],
-  }
+  exception_for("os", "EX-1", december(1), january(expires), [])
 }
 
 test "when an exception ends, a laptop has the date that it would have had without one" {
@@ -192,53 +174,47 @@ test "when an exception ends, a laptop has the date that it would have had witho
   expect judged(late, "15.1", noon(15)) == blocked(january(11), ["os-15.2", "os-15.3"])
 }
 
-// A program that stores L1's record as JSON, while the policy changes.
-data Caller { stored: Text? = none }
-
-fn Caller.run(edit self, definition: Definition, version: Str?, day: Int) -> Outcome {
-  record = @stored.map(text => Record.from_json(text))
-  judgment = assess_with_record(Policy(definition), sent(version, noon(day)), noon(day), record)
-  @stored = json.encode(judgment.record)
-  outcome(judgment.assessment)
-}
-
 fn still_blocked() -> Outcome { blocked(january(11), ["os-15.2", "os-15.3"]) }
 
 test "a replacement that's added after a saved miss doesn't restart the deadline" {
-  before = followed_by(each<List<Update>>([], [os_update("15.3", 5, 19)]))
-  after = followed_by([replacing("os-15.2", "15.3", each(5, 11), 19)])
-  var caller = Caller {}
-  expect caller.run(before, "15.1", 12).standing == :blocked
-  expect caller.run(after, "15.1", 13) == still_blocked()
-  expect caller.run(after, none, 14) == still_blocked()
-  expect caller.run(after, "15.2", 15) == in_grace(19, ["os-15.3"])
-  expect caller.run(after, "15.1", 16) == still_blocked()
+  var caller = Caller {
+    definition: followed_by(each<List<Update>>([], [os_update("15.3", 5, 19)])),
+  }
+
+  expect caller.run(12, os_at("15.1")).standing == :blocked
+  caller.definition = followed_by([replacing("os-15.2", "15.3", each(5, 11), 19)])
+  expect outcome(caller.run(13, os_at("15.1"))) == still_blocked()
+  expect outcome(caller.run(14, `{}`)) == still_blocked()
+  expect outcome(caller.run(15, os_at("15.2"))) == in_grace(19, ["os-15.3"])
+  expect outcome(caller.run(16, os_at("15.1"))) == still_blocked()
 }
 
 test "a replacement that was there in time still takes over from a saved run" {
-  var caller = Caller {}
-  expect caller.run(in_time(), "15.1", 4) == in_grace(11, ["os-15.2"])
+  var caller = Caller { definition: in_time() }
+  expect outcome(caller.run(4, os_at("15.1"))) == in_grace(11, ["os-15.2"])
   for day in 12..=13 {
-    expect caller.run(in_time(), "15.1", day) == in_grace(19, ["os-15.3"])
+    expect outcome(caller.run(day, os_at("15.1"))) == in_grace(19, ["os-15.3"])
   }
 }
 
 test "a miss under an exception counts when the exception ends" {
-  exceptions: List<Exception> = [os_exception(14)]
-  (before, after) =
-    (Definition { ..followed_by([]), exceptions }, Definition { ..in_time(), exceptions })
-  var caller = Caller {}
-  expect caller.run(before, "15.1", 12).standing == :compliant
-  expect caller.run(after, "15.1", 13).standing == :compliant
-  expect caller.run(after, "15.1", 14) == still_blocked()
+  var caller = Caller {
+    definition: Definition { ..followed_by([]), exceptions: [os_exception(14)] },
+  }
+
+  expect caller.run(12, os_at("15.1")).standing == :compliant
+  caller.definition.updates = in_time().updates
+  expect caller.run(13, os_at("15.1")).standing == :compliant
+  expect outcome(caller.run(14, os_at("15.1"))) == still_blocked()
 }
 
 test "a missed update asks nothing while it's out of the policy" {
-  var caller = Caller {}
-  expect caller.run(followed_by([]), "15.1", 12).standing == :blocked
-  only_newer = Definition { checks: [os()], updates: [os_update("15.3", 5, 19)] }
-  expect caller.run(only_newer, "15.1", 13) == in_grace(19, ["os-15.3"])
-  expect caller.run(in_time(), "15.1", 14) == still_blocked()
+  var caller = Caller { definition: followed_by([]) }
+  expect caller.run(12, os_at("15.1")).standing == :blocked
+  caller.definition.updates = [os_update("15.3", 5, 19)]
+  expect outcome(caller.run(13, os_at("15.1"))) == in_grace(19, ["os-15.3"])
+  caller.definition = in_time()
+  expect outcome(caller.run(14, os_at("15.1"))) == still_blocked()
 }
 
 test "a record from before misses were kept has seen none" {
@@ -246,6 +222,6 @@ test "a record from before misses were kept has seen none" {
     {"laptop": "L1", "judged_at": "2027-01-12T12:00:00Z",
      "checks": {"os": {"value": "15.1", "is_passing": false}}}
     `
-  var caller = Caller { stored }
-  expect caller.run(in_time(), "15.1", 13) == in_grace(19, ["os-15.3"])
+  var caller = Caller { definition: in_time(), stored }
+  expect outcome(caller.run(13, os_at("15.1"))) == in_grace(19, ["os-15.3"])
 }

@@ -135,9 +135,6 @@ fn laptop(world: World) -> Laptop {
   }
 }
 
-// A grace may have begun before January.
-fn midnight(day: Int) -> Moment { january(1) + 24h * (day - 1) }
-
 fn record(world: World) -> Record {
   var checks = Map<Name, Memory>()
   for topic, past in world.pasts {
@@ -145,8 +142,8 @@ fn record(world: World) -> Record {
       value: spelled(topic, past.value),
       is_passing: past.is_passing,
       grace: past.grace.map(((began, ends)) => Grace {
-        began: midnight(began),
-        ends: midnight(ends),
+        began: january(began),
+        ends: january(ends),
       }),
     }
   }
@@ -197,7 +194,7 @@ fn expect_agreement(world: World) {
     expect finding.unknown_at == world.unknown_on(topic).map(january)
     expect finding.unmet.map(unmet => unmet.due) == world.missed(topic).sorted().map(january)
     expect finding.freshness.name == world.freshness(topic)
-    expect finding.grace_began == world.grace_began(topic).map(midnight)
+    expect finding.grace_began == world.grace_began(topic).map(january)
     if world.judged(topic, world.grace(topic)) is some(value) {
       expect finding.reported == spelled(topic, value)
     }
