@@ -1,54 +1,40 @@
 // These tests run the real main on a simulated machine.
 import random { Rng }
-import standing { assess }
+import standing { Definition, Name, Update, assess }
 import tasks
 import server/scenarios {
   CommandResult, check_all_or_nothing, check_concurrent, read_file, run_command, set_disk_fault,
   start_command, write_file,
 }
+import ../helpers {
+  december, exception_for, january, lock_within, march, morning, noon, os, os_update,
+}
+import ./runs {
+  arguments_at, company, deadlines, headlines, in_2051, line_at, run_at, saving, set_aside,
+  write_policy,
+}
 
 const policy_file: [u8] = embed "../../example/policy.json"
 const laptops_file: [u8] = embed "../../example/laptops.jsonl"
 
-// Every laptop needs a firewall. Those in finance will need a lock of at most 5 minutes too.
-const small_policy = `
-  {"groups": ["finance"],
-   "checks": [
-    {"id": "firewall", "title": "Firewall", "kind": "flag", "max_age_hours": 72,
-     "grace_hours": 48},
-    {"id": "lock", "title": "Lock", "kind": "number", "max_age_hours": 72}],
-   "baselines": [
-    {"id": "all", "due": "2026-12-01T00:00:00Z",
-     "rules": [{"check": "firewall", "expected": {"equals": true}}]},
-    {"id": "money", "groups": ["finance"], "due": "2027-02-01T00:00:00Z",
-     "rules": [{"check": "lock", "expected": {"at_most": 5}}]}]}
-  `
-
 const at_noon = "--at 2027-01-07T12:00:00Z"
 
-fn with_tool(scene: fn()) {
-  scenarios.run(
-    main,
-    autostart: false,
-    files: [
-      ("policy", policy_file),
-      ("laptops", laptops_file),
-      ("small", small_policy),
-      ("empty", `{}`),
-    ],
-    scene,
-  )
+// Plays the scene on a machine that has the example's policy and laptops.
+pub fn with_example(scene: fn()) {
+  files = [("policy", policy_file), ("laptops", laptops_file)]
+  scenarios.run(main, autostart: false, files: files, scene)
 }
 
-// The first line of each notice.
-fn headlines(result: CommandResult) -> List<Text> {
-  result.stdout.lines()
-    .filter(line => not line.is_empty() and not line.starts_with(" "))
-    .map(line => copy line)
+// The same, with this policy in place of the example's.
+pub fn with_policy(definition: Definition, scene: fn()) {
+  with_example(() => {
+    write_policy(definition)
+    scene()
+  })
 }
 
 test "each laptop of the example gets its standing, in order" with scenarios {
-  with_tool(() => {
+  with_example(() => {
     result = run_command("policy laptops {at_noon}")
     expect result.exit_code == 0 and result.stderr == ""
     expect headlines(result) == [
@@ -86,14 +72,14 @@ test "one laptop, as JSON" with scenarios {
     "expected":{"between":[1,15]},"required_by":["company"],"unmet":[],"deadline":null,
     "unknown_at":"2027-01-10T08:00:00.000Z","grace_began":null,"exceptions":[]}]}
     `.replace("\n", "")
-  with_tool(() => {
+  with_example(() => {
     expect run_command("policy laptops {at_noon} --json --laptop di-lab")
       == CommandResult { stdout: expected + "\n" }
   })
 }
 
 test "without --at, it judges by the clock" with scenarios {
-  with_tool(() => {
+  with_example(() => {
     before = Clock.now()
     output = json.parse(run_command("policy laptops --json --laptop bo-mac").stdout)
     expect before <= output.at("judged_at").decode<Moment>() <= Clock.now()
@@ -108,7 +94,7 @@ test "a bad or repeated line is reported, and the other laptops are still judged
     {"id": "a", "groups": ["mac"]}
     {"id": "b", "groups": []}
     `
-  with_tool(() => {
+  with_example(() => {
     result = run_command("policy - {at_noon}", input: input)
     expect result.exit_code == 2 and headlines(result) == ["a: unknown", "b: unknown"]
     expect result.stderr.lines() == [
@@ -118,83 +104,59 @@ test "a bad or repeated line is reported, and the other laptops are still judged
   })
 }
 
-const yesterday = "2027-01-06T06:00:00Z"
-const today = "2027-01-07T11:00:00Z"
-
-// The line of a laptop whose lock is 10 minutes.
-fn reporting(id: Str, at: Str, firewall: Bool, groups: Str = "[]") -> Text {
-  `{"id": "ID", "groups": GROUPS, "report": {"reported_at": "AT", "facts": FACTS}}`
-    .replace("FACTS", `{"firewall": {"value": FIREWALL}, "lock": {"value": 10}}`)
-    .replace("FIREWALL", "{firewall}")
-    .replace("GROUPS", groups)
-    .replace("AT", at)
-    .replace("ID", id)
-}
-
-fn never_reported(id: Str) -> Text { json.encode(Laptop { id, groups: [] }) }
-
-fn run_on(lines: [Text], options: Str = "") -> CommandResult {
-  run_command("small - {at_noon} {options}", input: lines.join("\n"))
-}
-
-fn set_aside(id: Str, line: Int, judged: Int) -> Text {
-  "standing: line {line} was set aside for line {judged}: both are {id}\n"
-}
-
 test "a laptop's latest report is judged, in the place of its first line" with scenarios {
-  (older, newer) = (reporting("L1", yesterday, true), reporting("L1", today, false))
-  other = reporting("L2", today, true)
+  (older, newer) = (line_at(morning(6), firewall: true), line_at(morning(7), firewall: false))
+  other = line_at(morning(7), firewall: true, id: "L2")
   (first, last, stderr) =
     each((older, newer, set_aside("L1", 1, 3)), (newer, older, set_aside("L1", 3, 1)))
-  with_tool(() => {
-    expect headlines(run_on([first, other, last])) == ["L1: blocked", "L2: compliant"]
-    expect headlines(run_on([first, other, last], "--laptop L1")) == ["L1: blocked"]
+  with_policy(company(), () => {
+    expect headlines(run_at(noon(7), [first, other, last])) == ["L1: blocked", "L2: compliant"]
+    expect headlines(run_at(noon(7), [first, other, last], "--laptop L1")) == ["L1: blocked"]
     for options in ["", "--json", "--laptop L1", "--laptop L2"] {
-      expect run_on([first, other, last], options)
-        == CommandResult { exit_code: 2, stdout: run_on([newer, other], options).stdout, stderr }
+      expect run_at(noon(7), [first, other, last], options) == CommandResult {
+        exit_code: 2,
+        stdout: run_at(noon(7), [newer, other], options).stdout,
+        stderr,
+      }
     }
   })
 }
 
 test "a line with no report is older than any that has one" with scenarios {
-  lines = [reporting("L1", today, true), never_reported("L1"), reporting("L1", yesterday, false)]
-  with_tool(() => {
-    result = run_on(lines)
+  lines = [line_at(morning(7), firewall: true), line_at(none), line_at(morning(6), firewall: false)]
+  with_policy(company(), () => {
+    result = run_at(noon(7), lines)
     expect result.exit_code == 2 and headlines(result) == ["L1: compliant"]
     expect result.stderr == set_aside("L1", 2, 1) + set_aside("L1", 3, 1)
   })
 }
 
 test "of two reports from one moment, the worse is judged" with scenarios {
-  (good, bad) = (reporting("L1", "2027-01-07T12:00:00+01:00", true), reporting("L1", today, false))
+  // The good one gives that moment in another time zone.
+  good = `{"id": "L1", "groups": [], "report": {"reported_at": "2027-01-07T12:00:00+01:00",`
+    + ` "facts": {"firewall": {"value": true}}}}`
+  bad = line_at(morning(7), firewall: false)
   lines = each([good, bad], [bad, good])
-  with_tool(() => { expect headlines(run_on(lines)) == ["L1: blocked"] })
+  with_policy(company(), () => { expect headlines(run_at(noon(7), lines)) == ["L1: blocked"] })
 }
-
-const future = "2027-01-20T00:00:00Z"
 
 test "a report from the future ties with the latest one that isn't" with scenarios {
   (later, current, headline) =
     each((true, false, "L1: blocked"), (false, true, "L1: blocked"), (true, true, "L1: unknown"))
-  lines = [reporting("L1", future, later), reporting("L1", today, current)]
-  with_tool(() => {
-    expect headlines(run_on(lines)) == [headline]
-    expect headlines(run_on(lines.reversed())) == [headline]
+  lines = [line_at(january(20), firewall: later), line_at(morning(7), firewall: current)]
+  with_policy(company(), () => {
+    expect headlines(run_at(noon(7), lines)) == [headline]
+    expect headlines(run_at(noon(7), lines.reversed())) == [headline]
   })
 }
 
 // A drawn line, whose `sent` is its place in `report_times`, or -1 if it has no report.
-data Drawn { id: Text, sent: Int, firewall: Bool, is_finance: Bool }
+data Drawn { id: Name, sent: Int, firewall: Bool, is_finance: Bool }
 
 // These are in order. The first is stale, the fourth is at noon, and the last two are after it.
-const report_times: List<Text> = [
-  "2027-01-01T00:00:00Z",
-  yesterday,
-  today,
-  "2027-01-07T12:00:00Z",
-  "2027-01-08T00:00:00Z",
-  future,
-]
+fn report_times() -> List<Moment> {
+  [january(1), morning(6), morning(7), noon(7), january(8), january(20)]
+}
 
 // These run from worst to best.
 const standings: List<Text> = ["blocked", "unknown", "in grace", "compliant"]
@@ -209,8 +171,8 @@ fn some_line(edit rng: Rng) -> Drawn {
 }
 
 fn Drawn.text(self) -> Text {
-  at = report_times.get(@sent) else return never_reported(@id)
-  reporting(@id, at, @firewall, if @is_finance { `["finance"]` } else { "[]" })
+  groups: List<Name> = if @is_finance { ["finance"] } else { [] }
+  line_at(report_times().get(@sent), firewall: @firewall, lock: 10, id: @id, groups: groups)
 }
 
 fn Drawn.standing(self) -> Str {
@@ -247,26 +209,26 @@ fn expect_one_standing_each(edit rng: Rng) {
 
   // The output is what the judged lines would get by themselves.
   options = ["", "--json", "--laptop {lines[0].id}"][rng.below(3)]
-  result = run_on(lines.map(line => line.text()), options)
-  expect result.stdout == run_on(judged.map(line => line.text()), options).stdout
+  result = run_at(noon(7), lines.map(line => line.text()), options)
+  expect result.stdout == run_at(noon(7), judged.map(line => line.text()), options).stdout
   expect result.stderr.lines().map(line => copy line).sorted() == complaints.sorted()
   expect result.exit_code == if complaints.is_empty() { 0 } else { 2 }
 
   rng.shuffle(edit lines)
-  expect headlines(run_on(lines.map(line => line.text()))).sorted()
+  expect headlines(run_at(noon(7), lines.map(line => line.text()))).sorted()
     == judged.map(line => "{line.id}: {line.standing()}").sorted()
 }
 
 test "each laptop gets one standing, whatever the order of its lines" with scenarios {
   var rng = random.new(2027)
-  with_tool(() => {
+  with_policy(company(), () => {
     for _ in 0..200 { expect_one_standing_each(edit rng) }
   })
 }
 
 test "each laptop gets one standing in new fleets" (seed: u32) with scenarios {
   var rng = random.new(seed)
-  with_tool(() => expect_one_standing_each(edit rng))
+  with_policy(company(), () => expect_one_standing_each(edit rng))
 }
 
 test "a missing file, a missing laptop or an invalid policy prints no standing" with scenarios {
@@ -276,13 +238,14 @@ test "a missing file, a missing laptop or an invalid policy prints no standing" 
     ("policy laptops --laptop zed", "there's no laptop zed"),
     ("empty laptops", `the policy is invalid: "checks": is needed`),
   )
-  with_tool(() => {
+  with_example(() => {
+    write_file("empty", `{}`)
     expect run_command(arguments) == CommandResult { exit_code: 2, stderr: "standing: {message}\n" }
   })
 }
 
 test "output that's lost is reported" with scenarios {
-  with_tool(() => {
+  with_example(() => {
     process = start_command("policy laptops")
     process.close_output()
     expect process.wait_for_exit(1m) == 3
@@ -302,7 +265,7 @@ fn judge_if_valid(policy_source: [u8], laptops_source: [u8]) {
   policy = Policy.from_json(policy_source) catch _ { return }
   for line in laptops_source.split('\n') {
     laptop = json.decode_strict<Laptop>(line) catch _ { continue }
-    assessment = assess(policy, laptop, Moment.from_seconds(1_799_323_200))
+    assessment = assess(policy, laptop, noon(7))
     expect not notice(policy, assessment).is_empty() and not json.encode(assessment).is_empty()
   }
 }
@@ -314,122 +277,101 @@ test "damaged input causes no panic and no hang" (position: u16, new_byte: u8?) 
   })
 }
 
-const saving = "--history h --save"
-
-fn arguments_for(day: Int, options: Str, laptops: Str = "-") -> Text {
-  "small {laptops} --at 2027-01-{day.zero_pad(2)}T12:00:00Z {options}"
-}
-
-// L1 and L2 report at 11:00 on this day of January. Their firewalls are on only on the first.
-fn fleet_on(day: Int) -> Text {
-  ["L1", "L2"].map(id => reporting(id, "2027-01-{day.zero_pad(2)}T11:00:00Z", day == 1)).join("\n")
-}
-
-fn run_day(day: Int, options: Str = saving, more_input: Str = "") -> CommandResult {
-  run_command(arguments_for(day, options), input: "{fleet_on(day)}\n{more_input}")
-}
-
-// Each laptop's headline, with its deadline.
-fn deadlines(result: CommandResult) -> List<Text> {
-  times = result.stdout.lines().filter_map(line => line.cut_text(" deadline: ").1)
-  List.filled_by(times.size, i => "{headlines(result)[i]}, {times[i].first_bytes(16)}")
+// L1 and L2 report in the morning of this day. Their firewalls are on only on January 1.
+fn fleet_on(day: Int) -> List<Text> {
+  ["L1", "L2"].map(id => line_at(morning(day), firewall: day == 1, id: id))
 }
 
 test "only a run that saves begins grace for good, and only for the laptops it prints"
     with scenarios {
-  with_tool(() => {
-    expect headlines(run_day(1)) == ["L1: compliant", "L2: compliant"]
+  with_policy(company(), () => {
+    expect headlines(run_at(noon(1), fleet_on(1), saving)) == ["L1: compliant", "L2: compliant"]
     saved = read_file("h")
-    expect deadlines(run_day(7, ""))
+    expect deadlines(run_at(noon(7), fleet_on(7)))
       == ["L1: blocked, 2026-12-01 00:00", "L2: blocked, 2026-12-01 00:00"]
-    expect deadlines(run_day(7, "--history h"))
+    expect deadlines(run_at(noon(7), fleet_on(7), "--history h"))
       == ["L1: in grace, 2027-01-09 12:00", "L2: in grace, 2027-01-09 12:00"]
     expect read_file("h") == saved
-    expect deadlines(run_day(8, "{saving} --laptop L1")) == ["L1: in grace, 2027-01-10 12:00"]
+    expect deadlines(run_at(noon(8), fleet_on(8), "{saving} --laptop L1"))
+      == ["L1: in grace, 2027-01-10 12:00"]
 
-    result = run_day(9, more_input: "nonsense")
+    result = run_at(noon(9), fleet_on(9) + ["nonsense"], saving)
     expect result.exit_code == 2
     expect deadlines(result) == ["L1: in grace, 2027-01-10 12:00", "L2: in grace, 2027-01-11 12:00"]
-    expect deadlines(run_day(10))
+    expect deadlines(run_at(noon(10), fleet_on(10), saving))
       == ["L1: blocked, 2027-01-10 12:00", "L2: in grace, 2027-01-11 12:00"]
   })
 }
 
 test "a run can be repeated, but can't be from before the last save" with scenarios {
-  with_tool(() => {
-    _ = run_day(1)
-    first = run_day(7)
+  with_policy(company(), () => {
+    _ = run_at(noon(1), fleet_on(1), saving)
+    first = run_at(noon(7), fleet_on(7), saving)
     saved = read_file("h")
     message = "can't judge at 2027-01-06T12:00:00.000Z, as the history was saved at 2027-01-07T12:00:00.000Z"
     for options in [saving, "--history h"] {
-      expect run_day(6, options) == CommandResult { exit_code: 2, stderr: "standing: {message}\n" }
+      expect run_at(noon(6), fleet_on(6), options)
+        == CommandResult { exit_code: 2, stderr: "standing: {message}\n" }
       expect read_file("h") == saved
     }
 
-    expect first.exit_code == 0 and run_day(7) == first and read_file("h") == saved
+    expect first.exit_code == 0
+      and run_at(noon(7), fleet_on(7), saving) == first
+      and read_file("h") == saved
   })
 }
 
 test "a save with no laptops keeps every record, and is still the last save" with scenarios {
-  with_tool(() => {
-    _ = run_day(1)
-    expect run_command(arguments_for(7, saving)) == CommandResult {}
-    expect run_day(6).exit_code == 2
-    expect headlines(run_day(8)) == ["L1: in grace", "L2: in grace"]
+  with_policy(company(), () => {
+    _ = run_at(noon(1), fleet_on(1), saving)
+    expect run_at(noon(7), [], saving) == CommandResult {}
+    expect run_at(noon(6), fleet_on(6), saving).exit_code == 2
+    expect headlines(run_at(noon(8), fleet_on(8), saving)) == ["L1: in grace", "L2: in grace"]
   })
 }
 
 test "a tie is broken with the record, which keeps what the real line began" with scenarios {
   // Without the record, the first line would be the worse.
-  lines = [reporting("L1", today, false), reporting("L1", future, true)]
-  with_tool(() => {
-    _ = run_day(1)
-    result = run_on(lines, saving)
+  lines = [line_at(morning(7), firewall: false), line_at(january(20), firewall: true)]
+  with_policy(company(), () => {
+    _ = run_at(noon(1), fleet_on(1), saving)
+    result = run_at(noon(7), lines, saving)
     expect headlines(result) == ["L1: unknown"] and result.stderr == set_aside("L1", 1, 2)
-    expect deadlines(run_day(8))[0] == "L1: in grace, 2027-01-09 12:00"
+    expect deadlines(run_at(noon(8), fleet_on(8), saving))[0] == "L1: in grace, 2027-01-09 12:00"
   })
 }
-
-// Saves a run on these lines, at this hour on this day of January.
-fn run_at(day: Int, hour: Int, lines: [Text], options: Str = saving) -> CommandResult {
-  at = "2027-01-{day.zero_pad(2)}T{hour}:00:00Z"
-  run_command("small - --at {at} {options}", input: lines.join("\n"))
-}
-
-// The laptop reports at 11:00 on this day of January.
-fn sent_on(day: Int, firewall: Bool, id: Str = "L1") -> Text {
-  reporting(id, "2027-01-{day.zero_pad(2)}T11:00:00Z", firewall)
-}
-
-fn leftover(firewall: Bool = true) -> Text { reporting("L1", "2051-01-01T00:00:00Z", firewall) }
 
 test "an old export doesn't lift a block" with scenarios {
   skipped = "standing: line 1 was skipped: for L1, the report of 2027-01-06T11:00:00.000Z"
     + " is older than the record's, of 2027-01-07T11:00:00.000Z\n"
-  with_tool(() => {
-    expect headlines(run_at(7, 12, [sent_on(7, false)])) == ["L1: blocked"]
+  off = line_at(morning(7), firewall: false)
+  old_export = ["L1", "L2"].map(id => line_at(morning(6), firewall: true, id: id))
+  with_policy(company(), () => {
+    expect headlines(run_at(noon(7), [off], saving)) == ["L1: blocked"]
     for options in ["--history h", "{saving} --laptop L2", saving] {
-      result = run_at(7, 13, [sent_on(6, true), sent_on(6, true, "L2")], options)
+      result = run_at(noon(7) + 1h, old_export, options)
       expect headlines(result) == ["L2: compliant"]
       expect result.exit_code == 2 and result.stderr == skipped
     }
 
-    for (day, hour, line) in [(7, 14, sent_on(7, false)), (8, 12, never_reported("L1"))] {
-      result = run_at(day, hour, [line])
+    for (now, line) in [(noon(7) + 2h, off), (noon(8), line_at(none))] {
+      result = run_at(now, [line], saving)
       expect result.exit_code == 0 and headlines(result) == ["L1: blocked"]
     }
   })
 }
 
 test "an old report's line counts as one that can't be read" with scenarios {
-  with_tool(() => {
-    _ = run_at(7, 12, [sent_on(7, false)])
+  with_policy(company(), () => {
+    _ = run_at(noon(7), [line_at(morning(7), firewall: false)], saving)
     saved = read_file("h")
-    alone = run_at(8, 12, [sent_on(6, true)], "{saving} --laptop L1")
+    too_old = line_at(morning(6), firewall: true)
+    alone = run_at(noon(8), [too_old], "{saving} --laptop L1")
     expect alone.exit_code == 2 and alone.stderr.ends_with("there's no laptop L1\n")
     expect read_file("h") == saved
 
-    result = run_at(8, 12, [sent_on(6, true), sent_on(8, true, "L2"), sent_on(8, false)])
+    other = line_at(morning(8), firewall: true, id: "L2")
+    result = run_at(noon(8), [too_old, other, line_at(morning(8), firewall: false)], saving)
     expect headlines(result) == ["L2: compliant", "L1: blocked"]
     expect result.stderr.lines().size == 1
   })
@@ -437,13 +379,15 @@ test "an old report's line counts as one that can't be read" with scenarios {
 
 test "an old export uses up no grace, and a line from the future shuts out no report"
     with scenarios {
-  with_tool(() => {
-    _ = run_at(7, 12, [sent_on(7, true)])
-    old_export = run_at(7, 13, [reporting("L1", "2026-11-07T11:00:00Z", false)])
+  with_policy(company(), () => {
+    _ = run_at(noon(7), [line_at(morning(7), firewall: true)], saving)
+    old_export = run_at(noon(7) + 1h, [line_at(morning(7) - 24h * 61, firewall: false)], saving)
     expect old_export.exit_code == 2 and old_export.stdout == ""
-    expect deadlines(run_at(20, 12, [sent_on(20, false)])) == ["L1: in grace, 2027-01-22 12:00"]
-    expect headlines(run_at(21, 12, [leftover()])) == ["L1: unknown"]
-    result = run_at(22, 12, [sent_on(22, true)])
+    expect deadlines(run_at(noon(20), [line_at(morning(20), firewall: false)], saving))
+      == ["L1: in grace, 2027-01-22 12:00"]
+    expect headlines(run_at(noon(21), [line_at(in_2051(), firewall: true)], saving))
+      == ["L1: unknown"]
+    result = run_at(noon(22), [line_at(morning(22), firewall: true)], saving)
     expect result.exit_code == 0 and headlines(result) == ["L1: compliant"]
   })
 }
@@ -452,9 +396,9 @@ test "an old export uses up no grace, and a line from the future shuts out no re
 data Dated { day: Int?, text: Text }
 
 fn some_dated_line(day: Int, edit rng: Rng) -> Dated {
-  if rng.below(8) == 0 { return Dated { day: none, text: never_reported("L1") } }
+  if rng.below(8) == 0 { return Dated { day: none, text: line_at(none) } }
   sent = day - rng.below(4)
-  Dated { day: sent, text: sent_on(sent, rng.below(2) == 0) }
+  Dated { day: sent, text: line_at(morning(sent), firewall: rng.below(2) == 0) }
 }
 
 // Keeps two histories for a week, and leaves the old reports out of the second's files.
@@ -463,13 +407,13 @@ fn expect_old_reports_to_change_nothing(edit rng: Rng, name: Str) {
   for day in 5..12 {
     var lines = List.filled_by(1 + rng.below(3), _ => some_dated_line(day, edit rng))
     if rng.below(4) == 0 {
-      lines.push(Dated { day: day + 2, text: sent_on(day + 2, true) })
+      lines.push(Dated { day: day + 2, text: line_at(morning(day + 2), firewall: true) })
     }
 
     kept: List<Text> =
       lines.map(line => if line.day is some(sent) and sent < latest { "" } else { line.text })
-    result = run_at(day, 12, lines.map(line => line.text), "--history all-{name} --save")
-    expected = run_at(day, 12, kept, "--history new-{name} --save")
+    result = run_at(noon(day), lines.map(line => line.text), "--history all-{name} --save")
+    expected = run_at(noon(day), kept, "--history new-{name} --save")
     expect result.stdout == expected.stdout and read_file("all-{name}") == read_file("new-{name}")
     expect result.stderr.count("was skipped") == kept.count(line => line.is_empty())
     expect not expected.stderr.contains("was skipped")
@@ -480,9 +424,14 @@ fn expect_old_reports_to_change_nothing(edit rng: Rng, name: Str) {
 
 test "no report that's older than a saved one changes a notice or the history" with scenarios {
   var rng = random.new(2027)
-  with_tool(() => {
+  with_policy(company(), () => {
     for week in 0..40 { expect_old_reports_to_change_nothing(edit rng, "{week}") }
   })
+}
+
+// L1's line from the morning of this day, and then a good one from the future.
+fn with_leftover(day: Int, firewall: Bool) -> List<Text> {
+  [line_at(morning(day), firewall: firewall), line_at(in_2051(), firewall: true)]
 }
 
 test "a leftover line from the future hides neither a slip nor its fix" with scenarios {
@@ -497,21 +446,20 @@ test "a leftover line from the future hides neither a slip nor its fix" with sce
                   grace began 2027-01-07 12:00 UTC, and is given once in 30 days
                   company needs true, due 2027-01-09 12:00 UTC
     """
-  with_tool(() => {
-    write_file("small", small_policy.replace(`"all"`, `"company"`))
-    _ = run_at(1, 12, [sent_on(1, true)])
+  with_policy(company(), () => {
+    _ = run_at(noon(1), [line_at(morning(1), firewall: true)], saving)
     saved = read_file("h")
-    expect deadlines(run_at(7, 12, [sent_on(7, false), leftover()], ""))
+    expect deadlines(run_at(noon(7), with_leftover(7, firewall: false)))
       == ["L1: blocked, 2026-12-01 00:00"]
     for (day, options) in [(7, "--history h"), (7, saving), (8, saving)] {
-      expect run_at(day, 12, [sent_on(day, false), leftover()], options)
+      expect run_at(noon(day), with_leftover(day, firewall: false), options)
         == CommandResult { exit_code: 2, stdout: in_grace + "\n\n", stderr: set_aside("L1", 1, 2) }
       expect (read_file("h") == saved) == (options != saving)
     }
 
-    expect deadlines(run_at(9, 12, [sent_on(9, false), leftover()]))
+    expect deadlines(run_at(noon(9), with_leftover(9, firewall: false), saving))
       == ["L1: blocked, 2027-01-09 12:00"]
-    fixed = run_at(10, 12, [sent_on(10, true), leftover()])
+    fixed = run_at(noon(10), with_leftover(10, firewall: true), saving)
     expect fixed.exit_code == 2 and headlines(fixed) == ["L1: unknown"] and deadlines(fixed) == []
     expect fixed.stdout.contains("Firewall: true (misdated)")
   })
@@ -521,9 +469,9 @@ test "a leftover line from the future hides neither a slip nor its fix" with sce
 fn expect_leftovers_to_hide_nothing(edit rng: Rng, name: Str) {
   for day in 5..19 {
     var lines = List.filled_by(1 + rng.below(3), _ => some_dated_line(day, edit rng).text)
-    real = run_at(day, 12, lines, "--history real-{name} --save")
-    lines.insert(rng.below(lines.size + 1), leftover())
-    mixed = run_at(day, 12, lines, "--history mixed-{name} --save")
+    real = run_at(noon(day), lines, "--history real-{name} --save")
+    lines.insert(rng.below(lines.size + 1), line_at(in_2051(), firewall: true))
+    mixed = run_at(noon(day), lines, "--history mixed-{name} --save")
     expect mixed.stderr.count("was skipped") == real.stderr.count("was skipped")
 
     // The leftover can't show that the laptop is good, so at best it's unknown.
@@ -536,62 +484,55 @@ fn expect_leftovers_to_hide_nothing(edit rng: Rng, name: Str) {
 
 test "a good line from the future changes no block and no deadline" with scenarios {
   var rng = random.new(2027)
-  with_tool(() => {
+  with_policy(company(), () => {
     for name in 0..30 { expect_leftovers_to_hide_nothing(edit rng, "{name}") }
   })
 }
 
 // L1 needs no firewall while its lock is at most 5 minutes.
-const exception = `
-  "exceptions": [{"id": "E1", "laptop": "L1", "check": "firewall", "approved_by": "ann",
-    "starts": "2026-12-01T00:00:00Z", "expires": "2027-03-01T00:00:00Z",
-    "safeguards": [{"check": "lock", "expected": {"at_most": 5}}]}],
-  `
-
-fn add_exception() {
-  write_file("small", small_policy.replace(`"baselines"`, exception + `"baselines"`))
-}
-
-fn with_lock(line: Str, minutes: Int) -> Text {
-  line.replace(`"value": 10`, "\"value\": {minutes}")
+fn company_with_exception() -> Definition {
+  exception = exception_for("firewall", "E1", december(1), march(1), [lock_within(5)])
+  Definition { ..company(), exceptions: [exception] }
 }
 
 test "of two real lines that tie, the one whose record leads to the worse standing is taken in"
     with scenarios {
   // Both are compliant, but only the second leaves a bad value, which the leftover doesn't cover.
-  (on, covered) = (sent_on(7, true), with_lock(sent_on(7, false), 5))
-  lines = each([on, covered, leftover()], [covered, on, leftover()])
-  with_tool(() => {
-    add_exception()
-    expect headlines(run_at(7, 12, lines)) == ["L1: blocked"]
+  (on, covered) =
+    (line_at(morning(7), firewall: true, lock: 10), line_at(morning(7), firewall: false, lock: 5))
+  leftover = line_at(in_2051(), firewall: true, lock: 10)
+  lines = each([on, covered, leftover], [covered, on, leftover])
+  with_policy(company_with_exception(), () => {
+    expect headlines(run_at(noon(7), lines, saving)) == ["L1: blocked"]
   })
 }
 
 test "if either leads to the same standing, the first is taken in" with scenarios {
-  (on, covered) = (sent_on(7, true), with_lock(sent_on(7, false), 5))
+  (on, covered) =
+    (line_at(morning(7), firewall: true, lock: 10), line_at(morning(7), firewall: false, lock: 5))
   (lines, shown) = each(([on, covered], "true (misdated)"), ([covered, on], "false (stale)"))
-  with_tool(() => {
-    add_exception()
-    result = run_at(7, 12, [lines[0], lines[1], with_lock(leftover(), 5)])
+  with_policy(company_with_exception(), () => {
+    result =
+      run_at(noon(7), [lines[0], lines[1], line_at(in_2051(), firewall: true, lock: 5)], saving)
     expect headlines(result) == ["L1: unknown"] and result.stdout.contains("Firewall: {shown}")
   })
 }
 
 test "with a history, the order of a laptop's lines never changes its standing" with scenarios {
   var rng = random.new(2027)
-  with_tool(() => {
-    add_exception()
+  with_policy(company_with_exception(), () => {
     for name in 0..100 {
-      _ = run_at(1, 12, [with_lock(sent_on(1, rng.below(2) == 0), 5)], "--history {name} --save")
+      earlier = line_at(morning(1), firewall: rng.below(2) == 0, lock: 5)
+      _ = run_at(noon(1), [earlier], "--history {name} --save")
       var lines = List.filled_by(2 + rng.below(4), _ => {
         is_on = rng.below(2) == 0
-        line = if rng.below(3) == 0 { leftover(is_on) } else { sent_on(7, is_on) }
-        with_lock(line, if rng.below(2) == 0 { 5 } else { 10 })
+        at = if rng.below(3) == 0 { in_2051() } else { morning(7) }
+        line_at(at, firewall: is_on, lock: if rng.below(2) == 0 { 5 } else { 10 })
       })
 
-      first = headlines(run_at(7, 12, lines, "--history {name}"))
+      first = headlines(run_at(noon(7), lines, "--history {name}"))
       lines.reverse()
-      expect headlines(run_at(7, 12, lines, "--history {name}")) == first
+      expect headlines(run_at(noon(7), lines, "--history {name}")) == first
     }
   })
 }
@@ -604,17 +545,17 @@ const saved_history = `
   `
 
 test "a history from before reports' dates were kept shuts out no report" with scenarios {
-  with_tool(() => {
+  with_policy(company(), () => {
     write_file("h", saved_history)
-    result = run_at(8, 12, [sent_on(6, true)])
+    result = run_at(noon(8), [line_at(morning(6), firewall: true)], saving)
     expect result.exit_code == 0 and headlines(result) == ["L1: compliant"]
   })
 }
 
 test "a damaged history is refused, and left as it was" with scenarios {
-  with_tool(() => {
+  with_policy(company(), () => {
     write_file("h", saved_history)
-    expect deadlines(run_day(8))[0] == "L1: in grace, 2027-01-09 12:00"
+    expect deadlines(run_at(noon(8), fleet_on(8), saving))[0] == "L1: in grace, 2027-01-09 12:00"
     for (piece, replacement) in [
       (saved_history, "not json"),
       (saved_history, ""),
@@ -630,7 +571,7 @@ test "a damaged history is refused, and left as it was" with scenarios {
     ] {
       contents = saved_history.replace(piece, replacement)
       write_file("h", contents)
-      result = run_day(8)
+      result = run_at(noon(8), fleet_on(8), saving)
       expect result.exit_code == 2 and result.stdout == "" and read_file("h") == contents
       expect result.stderr.starts_with("standing: the history is damaged: ")
     }
@@ -638,75 +579,72 @@ test "a damaged history is refused, and left as it was" with scenarios {
 }
 
 test "--save needs a history, and only --save creates one" with scenarios {
-  with_tool(() => {
+  with_policy(company(), () => {
     for options in ["--save", "--history h", "{saving} --laptop zed"] {
-      result = run_day(7, options)
+      result = run_at(noon(7), fleet_on(7), options)
       expect result.exit_code == 2 and result.stdout == "" and read_file("h") is none
     }
   })
 }
 
+// This is invalid, as a grace lasts at least an hour.
+const zero_grace_hours = `
+  {"checks": [
+    {"id": "firewall", "title": "Firewall", "kind": "flag", "max_age_hours": 72, "grace_hours": 0}]}
+  `
+
 test "an invalid policy, lost output or a full disk leaves the history as it was" with scenarios {
-  with_tool(() => {
-    _ = run_day(1)
+  with_policy(company(), () => {
+    _ = run_at(noon(1), fleet_on(1), saving)
     saved = read_file("h")
 
-    write_file("small", small_policy.replace("48", "0"))
-    refused = run_day(7)
+    write_file("policy", zero_grace_hours)
+    refused = run_at(noon(7), fleet_on(7), saving)
     expect refused.exit_code == 2 and refused.stdout == "" and read_file("h") == saved
 
-    write_file("small", small_policy)
-    write_file("fleet", fleet_on(7))
-    process = start_command(arguments_for(7, saving, "fleet"))
+    write_policy(company())
+    write_file("fleet", fleet_on(7).join("\n"))
+    process = start_command(arguments_at(noon(7), saving, "fleet"))
     process.close_output()
     expect process.wait_for_exit(1m) == 3 and read_file("h") == saved
 
     set_disk_fault(:full)
-    expect run_day(7, more_input: "nonsense").exit_code == 3 and read_file("h") == saved
+    expect run_at(noon(7), fleet_on(7) + ["nonsense"], saving).exit_code == 3
+      and read_file("h") == saved
   })
 }
 
 test "a save that's interrupted happens completely or not at all" with scenarios {
   is_first = each(true, false)
-  with_tool(() => {
-    if not is_first { _ = run_day(1) }
-    check_all_or_nothing(arguments_for(7, saving), input: fleet_on(7))
+  with_policy(company(), () => {
+    if not is_first { _ = run_at(noon(1), fleet_on(1), saving) }
+    check_all_or_nothing(arguments_at(noon(7), saving), input: fleet_on(7).join("\n"))
   })
 }
 
 test "two runs at once lose neither's records" with scenarios {
   is_first = each(true, false)
-  with_tool(() => {
-    if not is_first { _ = run_day(1) }
+  with_policy(company(), () => {
+    if not is_first { _ = run_at(noon(1), fleet_on(1), saving) }
     check_concurrent(
-      arguments_for(7, "{saving} --laptop L1"),
-      arguments_for(7, "{saving} --laptop L2"),
+      arguments_at(noon(7), "{saving} --laptop L1"),
+      arguments_at(noon(7), "{saving} --laptop L2"),
       busy: ["changed"],
-      first_input: fleet_on(7),
-      second_input: fleet_on(7),
+      first_input: fleet_on(7).join("\n"),
+      second_input: fleet_on(7).join("\n"),
     )
   })
 }
 
-const updates_policy = `
-  {"checks": [{"id": "os", "title": "OS", "kind": "version", "max_age_hours": 72}],
-   "updates": [
-    {"id": "os-15.2", "check": "os", "version": "15.2",
-     "released": "2026-12-28T00:00:00Z", "due": "2027-01-11T00:00:00Z"},
-    {"id": "os-15.3", "check": "os", "version": "15.3", "replaces": ["os-15.2"],
-     "released": "2027-01-05T00:00:00Z", "due": "2027-01-19T00:00:00Z"}]}
-  `
-
-const old_os = `{"os": {"value": "15.1"}}`
-
-// Judges a laptop by the file `updates`, at noon on this day of January, with facts from 11:00.
-fn run_updates(day: Int, facts: Str, options: Str = "", id: Str = "L1") -> CommandResult {
-  date = "2027-01-{day.zero_pad(2)}"
-  line = `{"id": "ID", "groups": [], "report": {"reported_at": "DATET11:00:00Z", "facts": FACTS}}`
-  run_command(
-    "updates - --at {date}T12:00:00Z {options}",
-    input: line.replace("ID", id).replace("DATE", date).replace("FACTS", facts),
-  )
+// The update os-15.2 is due on January 11. On January 5 comes os-15.3, which replaces these.
+fn updates(take replaces: List<Name>) -> Definition {
+  Definition {
+    checks: [os()],
+    updates: [
+      Update { ..os_update("15.2", 1, 11), released: december(28) },
+      Update { ..os_update("15.3", 5, 19), replaces },
+    ],
+  }
 }
 
 test "the JSON names only the update that has taken over" with scenarios {
@@ -722,28 +660,28 @@ test "the JSON names only the update that has taken over" with scenarios {
     "deadline":"2027-01-19T00:00:00.000Z","unknown_at":"2027-01-10T11:00:00.000Z",
     "grace_began":null,"exceptions":[]}]}
     `.replace("\n", "")
-  with_tool(() => {
-    write_file("updates", updates_policy)
-    expect run_updates(7, old_os, "--json") == CommandResult { stdout: expected + "\n" }
+  with_policy(updates(["os-15.2"]), () => {
+    expect run_at(noon(7), [line_at(morning(7), os: "15.1")], "--json")
+      == CommandResult { stdout: expected + "\n" }
   })
 }
 
 test "a value from the history goes by the update that has taken over" with scenarios {
-  with_tool(() => {
-    write_file("updates", updates_policy)
-    expect deadlines(run_updates(4, old_os, saving)) == ["L1: in grace, 2027-01-11 00:00"]
-    result = run_updates(12, `{}`, saving)
+  with_policy(updates(["os-15.2"]), () => {
+    expect deadlines(run_at(noon(4), [line_at(morning(4), os: "15.1")], saving))
+      == ["L1: in grace, 2027-01-11 00:00"]
+    result = run_at(noon(12), [line_at(morning(12))], saving)
     expect deadlines(result) == ["L1: unknown, 2027-01-19 00:00"]
     expect result.stdout.contains(`OS: "15.1" (stale)`) and not result.stdout.contains("15.2")
   })
 }
 
 test "a laptop that was saved as blocked stays so when its update is replaced" with scenarios {
-  with_tool(() => {
-    write_file("updates", updates_policy.replace(`"replaces": ["os-15.2"],`, ""))
-    expect headlines(run_updates(12, old_os, saving)) == ["L1: blocked"]
-    write_file("updates", updates_policy)
-    expect run_updates(13, old_os, saving).stdout.trim_end() == """
+  with_policy(updates([]), () => {
+    expect headlines(run_at(noon(12), [line_at(morning(12), os: "15.1")], saving))
+      == ["L1: blocked"]
+    write_policy(updates(["os-15.2"]))
+    expect run_at(noon(13), [line_at(morning(13), os: "15.1")], saving).stdout.trim_end() == """
       L1: blocked
         Missed deadline: 2027-01-11 00:00 UTC, for OS
         To do:
@@ -753,9 +691,11 @@ test "a laptop that was saved as blocked stays so when its update is replaced" w
                     os-15.2 needs 15.2 or later, due 2027-01-11 00:00 UTC
                     os-15.3 needs 15.3 or later, due 2027-01-19 00:00 UTC
       """
-    expect deadlines(run_updates(13, old_os, saving, "L2")) == ["L2: in grace, 2027-01-19 00:00"]
-    expect deadlines(run_updates(14, `{}`, saving)) == ["L1: blocked, 2027-01-11 00:00"]
-    result = run_updates(15, old_os.replace("15.1", "15.2"), saving)
+    expect deadlines(run_at(noon(13), [line_at(morning(13), os: "15.1", id: "L2")], saving))
+      == ["L2: in grace, 2027-01-19 00:00"]
+    expect deadlines(run_at(noon(14), [line_at(morning(14))], saving))
+      == ["L1: blocked, 2027-01-11 00:00"]
+    result = run_at(noon(15), [line_at(morning(15), os: "15.2")], saving)
     expect deadlines(result) == ["L1: in grace, 2027-01-19 00:00"]
     expect result.stdout.contains("os-15.3 needs") and not result.stdout.contains("os-15.2")
   })
@@ -769,18 +709,29 @@ const history_with_miss = `
   `
 
 test "a history is saved with each laptop's latest report and missed updates" with scenarios {
-  with_tool(() => {
-    write_file("updates", updates_policy.replace(`"replaces": ["os-15.2"],`, ""))
-    _ = run_updates(12, old_os, saving)
+  with_policy(updates([]), () => {
+    _ = run_at(noon(12), [line_at(morning(12), os: "15.1")], saving)
     expect read_file("h") == history_with_miss.replace("\n", "")
   })
 }
 
+// This is `updates([])` as IT would write it, with no `replaces` at all.
+const without_replaces = `
+  {"checks": [{"id": "os", "title": "OS", "kind": "version", "max_age_hours": 72}],
+   "updates": [
+    {"id": "os-15.2", "check": "os", "version": "15.2",
+     "released": "2026-12-28T00:00:00Z", "due": "2027-01-11T00:00:00Z"},
+    {"id": "os-15.3", "check": "os", "version": "15.3",
+     "released": "2027-01-05T00:00:00Z", "due": "2027-01-19T00:00:00Z"}]}
+  `
+
 test "with replaces empty or left out, each update has its line" with scenarios {
-  policy = updates_policy.replace(`"replaces": ["os-15.2"],`, each(`"replaces": [],`, ""))
-  with_tool(() => {
-    write_file("updates", policy)
-    result = run_updates(7, old_os)
+  with_empty_list = json.encode(updates([]))
+  expect with_empty_list.contains(`"replaces":[]`)
+  policy = each<Text>(with_empty_list, without_replaces)
+  with_example(() => {
+    write_file("policy", policy)
+    result = run_at(noon(7), [line_at(morning(7), os: "15.1")])
     expect deadlines(result) == ["L1: in grace, 2027-01-11 00:00"]
     expect result.stdout.contains("os-15.2 needs") and result.stdout.contains("os-15.3 needs")
   })
@@ -788,8 +739,8 @@ test "with replaces empty or left out, each update has its line" with scenarios 
 
 test "a policy that replaces what it can't is refused, with both ids" with scenarios {
   message = "the policy is invalid: os-15.3: it can't replace os-15.9, which isn't an update"
-  with_tool(() => {
-    write_file("updates", updates_policy.replace(`["os-15.2"]`, `["os-15.9"]`))
-    expect run_updates(7, old_os) == CommandResult { exit_code: 2, stderr: "standing: {message}\n" }
+  with_policy(updates(["os-15.9"]), () => {
+    expect run_at(noon(7), [line_at(morning(7), os: "15.1")])
+      == CommandResult { exit_code: 2, stderr: "standing: {message}\n" }
   })
 }
