@@ -1,9 +1,10 @@
-// What the command's tests share: their policies, and one way each to write a line and to run it.
+// What the command's tests share: a policy, and one way each to write a line and to run it.
 import json
+import random { Rng }
 import standing { Baseline, Check, Definition, Fact, Laptop, Name, Report }
 import time
 import server/scenarios { CommandResult, run_command, write_file }
-import ../helpers { december, firewall_on, january, lock, lock_within, os }
+import ../helpers { december, firewall_on, january, lock, lock_within, morning }
 
 // Every laptop needs a firewall. From February 1, those in finance need a lock of at most 5
 // minutes.
@@ -39,6 +40,20 @@ pub fn line_at(
   if lock is some(minutes) { facts["lock"] = Fact { value: json.from_int(minutes) } }
   if os is some(version) { facts["os"] = Fact { value: :text(version) } }
   json.encode(Laptop { id, groups, report: at.map(reported_at => Report { reported_at, facts }) })
+}
+
+// L1 and L2 report in the morning of this day. Their firewalls are on only on January 1.
+pub fn fleet_on(day: Int) -> List<Text> {
+  ["L1", "L2"].map(id => line_at(morning(day), firewall: day == 1, id: id))
+}
+
+// A line of L1's, and the day of its report if it has one.
+pub data Dated { day: Int?, text: Text }
+
+pub fn some_dated_line(day: Int, edit rng: Rng) -> Dated {
+  if rng.below(8) == 0 { return Dated { day: none, text: line_at(none) } }
+  sent = day - rng.below(4)
+  Dated { day: sent, text: line_at(morning(sent), firewall: rng.below(2) == 0) }
 }
 
 // This dates a leftover line.
