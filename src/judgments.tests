@@ -130,6 +130,14 @@ test "a report that's older than the record's latest is refused" {
   expect caller.judge(9, sent(7, on)).standing == :compliant
 }
 
+test "a caller can check a laptop against a record without judging it" {
+  record = assess_with_record(Policy(company()), sent(7, on), noon(7), none).record
+  expect record.check_against(each(sent(7, on), Laptop { id: "L1", groups: [] }), noon(7)) succeeds
+  expect record.check_against(sent(6, on), noon(7)) fails :later_report(morning(7), morning(6))
+  expect record.check_against(Laptop { ..sent(7, on), id: "L2" }, noon(7)) fails :other_laptop("L1")
+  expect record.check_against(sent(7, on), noon(7) - 30m) fails :later_time(noon(7))
+}
+
 test "a report from the future isn't the record's latest, even once its date has come" {
   var caller = Caller { definition: company() }
   expect caller.judge(7, sent(9, on)).standing == :unknown

@@ -1,9 +1,10 @@
 // Reading and saving a history.
+import standing { Baseline, Check, Definition }
 import server/scenarios {
   CommandResult, check_all_or_nothing, check_concurrent, read_file, set_disk_fault, start_command,
   write_file,
 }
-import ../helpers { morning, noon }
+import ../helpers { december, lock, lock_within, march, morning, noon }
 import ./main { with_policy }
 import ./runs {
   arguments_at, company, deadlines, fleet_on, headlines, line_at, run_at, saving, write_policy,
@@ -153,5 +154,28 @@ test "two runs at once lose neither's records" with scenarios {
       first_input: fleet_on(7).join("\n"),
       second_input: fleet_on(7).join("\n"),
     )
+  })
+}
+
+test "a laptop that was saved as short of a baseline that isn't due gets no grace for a slip"
+    with scenarios {
+  first = Definition {
+    checks: [Check { ..lock(), grace_hours: 48 }],
+    baselines: [Baseline { id: "company", due: december(1), rules: [lock_within(15)] }],
+  }
+
+  (is_saved_as_short, after_slip) =
+    each((true, "L1: blocked, 2026-12-01 00:00"), (false, "L1: in grace, 2027-01-09 12:00"))
+  with_policy(first, () => {
+    _ = run_at(noon(1), [line_at(morning(1), lock: 10)], saving)
+    june_1 = march(1) + 24h * 92
+    strict = Baseline { id: "strict", due: june_1, rules: [lock_within(5)] }
+    write_policy(Definition { ..first, baselines: first.baselines + [strict] })
+    if is_saved_as_short {
+      expect deadlines(run_at(noon(2), [line_at(morning(2), lock: 10)], saving))
+        == ["L1: in grace, 2027-06-01 00:00"]
+    }
+
+    expect deadlines(run_at(noon(7), [line_at(morning(7), lock: 30)], saving)) == [after_slip]
   })
 }

@@ -127,3 +127,18 @@ test "with a history, the order of a laptop's lines never changes its standing" 
     }
   })
 }
+
+test "a bad line from the future uses up a grace" with scenarios {
+  with_policy(company(), () => {
+    _ = run_at(noon(1), [line_at(morning(1), firewall: true)], saving)
+    lines = [line_at(morning(7), firewall: true), line_at(in_2051(), firewall: false)]
+    result = run_at(noon(7), lines, saving)
+    expect result.stderr == set_aside("L1", 1, 2)
+    expect deadlines(result) == ["L1: unknown, 2027-01-09 12:00"]
+    expect result.stdout.contains("Firewall: false (misdated)")
+    expect headlines(run_at(noon(8), [line_at(morning(8), firewall: true)], saving))
+      == ["L1: compliant"]
+    expect deadlines(run_at(noon(20), [line_at(morning(20), firewall: false)], saving))
+      == ["L1: blocked, 2027-01-09 12:00"]
+  })
+}

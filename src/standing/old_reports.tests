@@ -85,3 +85,14 @@ test "no report that's older than a saved one changes a notice or the history" w
     for week in 0..40 { expect_old_reports_to_change_nothing(edit rng, "{week}") }
   })
 }
+
+test "a report with no facts still shuts out an older one" with scenarios {
+  with_policy(company(), () => {
+    _ = run_at(noon(6), [line_at(morning(6), firewall: true)], saving)
+    empty = run_at(noon(8), [line_at(morning(8))], saving)
+    expect headlines(empty) == ["L1: unknown"] and empty.stdout.contains("Firewall: not reported")
+    older = run_at(noon(8) + 1h, [line_at(morning(7), firewall: true)], saving)
+    expect older.exit_code == 2 and older.stdout == ""
+    expect older.stderr.starts_with("standing: line 1 was skipped: ")
+  })
+}
