@@ -10,7 +10,7 @@ import ./records { Record }
 import ./restorations { is_timely, restorations }
 import ./slips { worst_value_is_judged }
 import ./terms {
-  has_cover, has_deadline, has_fresh_report, has_fresh_value, has_good_value, has_missed,
+  has_cover, has_deadline, has_fresh_report, has_fresh_value, has_good_value, is_blocked_by,
   has_status, is_acceptable, is_applicable, is_excused, is_for, is_in_baseline, is_relied_on,
   is_satisfied, is_target, is_within_policy, judged_value, latest_grace, meets, meets_demands,
   moved, needs_change, would_break,
@@ -23,7 +23,7 @@ pub data Assessment {
   standing: Standing,
   next_deadline: Deadline?,    // This is the earliest open one, so a blocked laptop's has passed.
   report_by: Moment?,          // A laptop that's compliant or in grace needs a new report by then.
-  unknown_groups: List<Name>,  // The policy doesn't list these, so rules may have been missed.
+  unknown_groups: List<Name>,  // The policy doesn't list these, so rules may be overlooked.
   fixes: List<Fix>,            // The most urgent is first.
   findings: List<Finding>,     // These are in the order of the policy's checks.
 }
@@ -36,10 +36,10 @@ fn has_any(findings: [Finding], standing: Standing) -> Bool {
   findings.any(finding => finding.status.standing == standing)
 }
 
-// The worst of the findings. If some rules may have been missed, it's unknown at best.
-fn overall(findings: [Finding], is_covered: Bool) -> Standing {
+// The worst of the findings. If some rules may have been overlooked, it's unknown at best.
+fn overall(findings: [Finding], is_in_scope: Bool) -> Standing {
   if has_any(findings, :blocked) { return :blocked }
-  if has_any(findings, :unknown) or not is_covered { return :unknown }
+  if has_any(findings, :unknown) or not is_in_scope { return :unknown }
   if has_any(findings, :in_grace) { :in_grace } else { :compliant }
 }
 
@@ -135,7 +135,7 @@ pub fn assess(policy: Policy, laptop: Laptop, now: Moment, record: Record? = non
     result.report_by is some(moment) and moment <= deadline.at
   }
 
-  // A laptop is compliant just when the policy covers it, and each check is met or excused.
+  // A laptop is compliant just when it's within the policy, and each check is met or excused.
   claim (result.standing is :compliant)
     == (is_within_policy(definition, laptop, now) and every check in definition.checks {
       if is_applicable(definition, laptop, check, now) {
@@ -170,7 +170,7 @@ pub fn assess(policy: Policy, laptop: Laptop, now: Moment, record: Record? = non
   // groups there are.
   claim every check in definition.checks {
     every due: Moment {
-      if has_missed(definition, laptop, record, check, now, due) {
+      if is_blocked_by(definition, laptop, record, check, now, due) {
         result.standing is :blocked
           and result.next_deadline is some(deadline)
           and deadline.at <= due
@@ -181,7 +181,7 @@ pub fn assess(policy: Policy, laptop: Laptop, now: Moment, record: Record? = non
   // Nothing else blocks it.
   claim if result.standing is :blocked {
     any check in definition.checks {
-      any due: Moment { has_missed(definition, laptop, record, check, now, due) }
+      any due: Moment { is_blocked_by(definition, laptop, record, check, now, due) }
     }
   }
 
@@ -273,9 +273,9 @@ pub fn assess(policy: Policy, laptop: Laptop, now: Moment, record: Record? = non
   }
 
   unknown_groups = laptop.groups.filter(group => not policy.definition.groups.has(group))
-  is_covered = unknown_groups.is_empty() and not findings.is_empty()
-  prove is_covered == is_within_policy(definition, laptop, now)
-  standing = overall(findings, is_covered)
+  is_in_scope = unknown_groups.is_empty() and not findings.is_empty()
+  prove is_in_scope == is_within_policy(definition, laptop, now)
+  standing = overall(findings, is_in_scope)
   in_use = covers_in_use(policy, laptop, findings, now)
   prove every check in definition.checks {
     if is_applicable(definition, laptop, check, now)
@@ -318,12 +318,12 @@ pub fn assess(policy: Policy, laptop: Laptop, now: Moment, record: Record? = non
       :unknown | :blocked => none
     },
     unknown_groups,
-    fixes: plan(findings, restorable, in_use, is_covered, now),
+    fixes: plan(findings, restorable, in_use, is_in_scope, now),
     findings,
   }
 }
 
-// Being in more groups never lifts a block, or makes a laptop that the policy covers compliant.
+// Being in more groups never lifts a block, or makes compliant a laptop that was within the policy.
 pub proof fn more_groups_never_help(
   policy: Policy,
   laptop: Laptop,
@@ -345,12 +345,14 @@ pub proof fn more_groups_never_help(
   spec definition = policy.definition
   prove every check in definition.checks {
     every due: Moment {
-      if has_missed(definition, laptop, record, check, now, due) {
-        any sooner: Moment { has_missed(definition, joined, record, check, now, sooner) }
+      if is_blocked_by(definition, laptop, record, check, now, due) {
+        any sooner: Moment {
+          is_blocked_by(definition, joined, record, check, now, sooner)
+        }
       }
     }
   } by {
-    groups_keep_missed_dates(definition, laptop, joined, record, check, now)
+    groups_keep_blocks(definition, laptop, joined, record, check, now)
   }
 
   prove every check in definition.checks {
@@ -400,8 +402,8 @@ pub proof fn newer_updates_restart_nothing(
   }
 
   prove every due: Moment {
-    if has_missed(definition, laptop, none, check, now, due) {
-      has_missed(next, laptop, none, check, later, due)
+    if is_blocked_by(definition, laptop, none, check, now, due) {
+      is_blocked_by(next, laptop, none, check, later, due)
     }
   }
 }
@@ -428,7 +430,7 @@ proof fn groups_only_add(
 }
 
 // With a record, another value may be judged in the larger groups, but it's due no later.
-proof fn groups_keep_missed_dates(
+proof fn groups_keep_blocks(
   definition: Definition,
   laptop: Laptop,
   joined: Laptop,
@@ -439,9 +441,9 @@ proof fn groups_keep_missed_dates(
   require joined.id == laptop.id and identical(joined.report, laptop.report)
   require every group in laptop.groups { joined.groups.has(group) }
   claim every due: Moment {
-    if has_missed(definition, laptop, record, check, now, due) {
+    if is_blocked_by(definition, laptop, record, check, now, due) {
       any sooner: Moment {
-        has_missed(definition, joined, record, check, now, sooner)
+        is_blocked_by(definition, joined, record, check, now, sooner)
           and sooner <= due
           and if record is none { sooner == due }
       }

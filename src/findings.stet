@@ -7,9 +7,9 @@ import ./policies { Demand, Policy, are_demands }
 import ./records { Record }
 import ./slips { are_inputs, first_due, new_grace, recall }
 import ./terms {
-  breaks_demand, has_cover, has_deadline, has_fresh_value, has_good_value, has_missed, has_status,
-  is_acceptable, is_applicable, is_demanded, is_excused, is_late_for, is_satisfied, is_target,
-  judged_value, latest_grace, meets, meets_demands, needs_change,
+  breaks_demand, has_cover, has_deadline, has_fresh_value, has_good_value, is_blocked_by,
+  has_status, is_acceptable, is_applicable, is_demanded, is_excused, misses_update, is_satisfied,
+  is_target, judged_value, latest_grace, meets, meets_demands, needs_change,
 }
 import ./values { Expectation, Value, strictest }
 import ./waivers { Review, Waiver, end_of_cover, waivers_for }
@@ -257,11 +257,11 @@ pub fn judge(
   }
 
   claim if result is some(finding) and finding.status is :overdue {
-    finding.deadline is some(due) and has_missed(definition, laptop, record, check, now, due)
+    finding.deadline is some(due) and is_blocked_by(definition, laptop, record, check, now, due)
   }
 
   claim every due: Moment {
-    if has_missed(definition, laptop, record, check, now, due) {
+    if is_blocked_by(definition, laptop, record, check, now, due) {
       result is some(finding)
         and finding.status is :overdue
         and finding.deadline is some(deadline)
@@ -272,7 +272,7 @@ pub fn judge(
   claim if result is some(finding) {
     every id: Name {
       finding.missed_updates.has(id) == any update in definition.updates {
-        update.id == id and is_late_for(definition, laptop, record, check, now, update)
+        update.id == id and misses_update(definition, laptop, record, check, now, update)
       }
     }
   }

@@ -89,7 +89,7 @@ pub fn plan(
   findings: [Finding],
   restorations: Restorations,
   in_use: [Cover],
-  is_covered: Bool,
+  is_in_scope: Bool,
   now: Moment,
 ) -> List<Fix> {
   claim every finding in findings {
@@ -124,6 +124,6 @@ pub fn plan(
     fixes.push(Fix { deadline: none, action: :send_report(Facts { checks }) })
   }
 
-  if not is_covered { fixes.push(Fix { deadline: none, action: :review_groups }) }
+  if not is_in_scope { fixes.push(Fix { deadline: none, action: :review_groups }) }
   fixes.sorted_by(fix => fix.urgency(now))
 }

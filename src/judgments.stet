@@ -8,9 +8,9 @@ import ./policies { Policy }
 import ./records { Grace, Memory, Mismatch, Record }
 import ./slips { new_grace, worst_value_is_judged }
 import ./terms {
-  has_cover, has_fresh_value, has_missed, has_status, is_applicable, is_below, is_demanded,
-  is_late_for, is_outdated, is_remembered, judged_value, kept_grace, kept_value, latest_grace,
-  memory_of, needs_change, reported_value, was_missed, would_break,
+  has_cover, has_fresh_value, is_blocked_by, has_status, is_applicable, is_below, is_demanded,
+  misses_update, is_outdated, is_remembered, judged_value, kept_grace, kept_value, latest_grace,
+  memory_of, needs_change, reported_value, has_recorded_miss, would_break,
 }
 
 pub data Judgment { assessment: Assessment, record: Record }
@@ -75,7 +75,8 @@ fn memory_after(
 fn missed_after(findings: [Finding], record: Record?) -> Set<Name> {
   claim every id: Name {
     result.has(id)
-      == (was_missed(record, id) or any finding in findings { finding.missed_updates.has(id) })
+      == (has_recorded_miss(record, id)
+        or any finding in findings { finding.missed_updates.has(id) })
   }
 
   var missed = record?.missed_updates else Set()
@@ -125,7 +126,7 @@ pub fn assess_with_record(policy: Policy, laptop: Laptop, now: Moment, record: R
 
   claim if succeeds {
     every check in definition.checks {
-      if is_blocked_by(result.assessment, check) {
+      if shows_overdue(result.assessment, check) {
         has_status(definition, laptop, record, check, now, :overdue)
       }
     }
@@ -152,10 +153,10 @@ pub fn assess_with_record(policy: Policy, laptop: Laptop, now: Moment, record: R
   // The record has just the updates that were missed, in this run or an earlier one.
   claim if succeeds {
     every id: Name {
-      was_missed(result.record, id)
-        == (was_missed(record, id) or any check in definition.checks {
+      has_recorded_miss(result.record, id)
+        == (has_recorded_miss(record, id) or any check in definition.checks {
           any update in definition.updates {
-            update.id == id and is_late_for(definition, laptop, record, check, now, update)
+            update.id == id and misses_update(definition, laptop, record, check, now, update)
           }
         })
     }
@@ -214,16 +215,16 @@ pub proof fn a_block_stays(
   require not has_cover(definition, next_laptop, check, later)
 
   claim if assess_with_record(policy, laptop, now, record) returns first
-      and is_blocked_by(first.assessment, check)
+      and shows_overdue(first.assessment, check)
       and assess(policy, next_laptop, later, first.record) returns next {
-    next.standing is :blocked and is_blocked_by(next, check)
+    next.standing is :blocked and shows_overdue(next, check)
   }
 
   if assess_with_record(policy, laptop, now, record) returns first
-      and is_blocked_by(first.assessment, check)
+      and shows_overdue(first.assessment, check)
       and assess(policy, next_laptop, later, first.record) returns next {
     prove has_status(definition, laptop, record, check, now, :overdue)
-    a_missed_date_stays(definition, check, laptop, now, record, next_laptop, later, first.record)
+    a_blocking_date_stays(definition, check, laptop, now, record, next_laptop, later, first.record)
     prove every finding in next.findings {
       if finding.check == check.id {
         has_status(definition, next_laptop, first.record, check, later, finding.status)
@@ -233,11 +234,11 @@ pub proof fn a_block_stays(
   }
 }
 
-spec fn is_blocked_by(assessment: Assessment, check: Check) -> Bool {
+spec fn shows_overdue(assessment: Assessment, check: Check) -> Bool {
   any finding in assessment.findings { finding.check == check.id and finding.status is :overdue }
 }
 
-proof fn a_missed_date_stays(
+proof fn a_blocking_date_stays(
   definition: Definition,
   check: Check,
   laptop: Laptop,
@@ -253,11 +254,14 @@ proof fn a_missed_date_stays(
   require not has_cover(definition, next_laptop, check, later)
   require is_remembered(definition, laptop, record, check, now, memory_of(next, check))
   require every id: Name {
-    if was_missed(record, id) { was_missed(next, id) }
+    if has_recorded_miss(record, id) { has_recorded_miss(next, id) }
   }
 
-  require any due: Moment { has_missed(definition, laptop, record, check, now, due) }
-  claim any due: Moment { has_missed(definition, next_laptop, next, check, later, due) }
+  require any due: Moment { is_blocked_by(definition, laptop, record, check, now, due) }
+  claim any due: Moment {
+    is_blocked_by(definition, next_laptop, next, check, later, due)
+  }
+
   claim is_applicable(definition, next_laptop, check, later)
 
   spec grace = latest_grace(definition, laptop, record, check, now)
@@ -290,7 +294,7 @@ pub proof fn a_missed_update_stays(
   spec next = next_policy.definition
 
   require definition.checks.has(check) and definition.updates.has(update)
-  require is_late_for(definition, laptop, record, check, now, update)
+  require misses_update(definition, laptop, record, check, now, update)
   require later >= now and next.checks.has(check) and next.updates.has(update)
   require is_below(update, next_laptop, check, reported_value(next_laptop, check))
   require not has_cover(next, next_laptop, check, later)
@@ -303,7 +307,7 @@ pub proof fn a_missed_update_stays(
   }
 
   if assess_with_record(policy, laptop, now, record) returns first {
-    prove was_missed(first.record, update.id)
+    prove has_recorded_miss(first.record, update.id)
     spec grace = latest_grace(next, next_laptop, first.record, check, later)
     prove is_demanded(
       next,
@@ -326,7 +330,7 @@ pub proof fn a_missed_update_stays(
       reported_value(next_laptop, check),
     )
     prove any due: Moment {
-      due <= update.due and has_missed(next, next_laptop, first.record, check, later, due)
+      due <= update.due and is_blocked_by(next, next_laptop, first.record, check, later, due)
     }
   }
 }

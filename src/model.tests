@@ -45,8 +45,8 @@ pub data World {
   readings: Map<Topic, Reading>,
   grace_days: Map<Topic, Int> = Map(),
   pasts: Map<Topic, Past> = Map(),
-  seen_missed: List<Int> = [],  // Earlier runs saw the laptop miss the patches with these ids.
-  last_reported: Int? = none,   // This is the day of the latest report that they took in.
+  recorded_misses: List<Int> = [],  // Earlier runs saw the laptop miss the patches with these ids.
+  last_reported: Int? = none,       // This is the day of the latest report that they took in.
 }
 
 pub const today = 10
@@ -178,7 +178,7 @@ pub fn some_world_with_past(edit rng: Rng) -> World {
     }
   }
 
-  world.seen_missed = List.filled_by(5, id => id).filter(_ => rng.below(5) == 0)
+  world.recorded_misses = List.filled_by(5, id => id).filter(_ => rng.below(5) == 0)
   if rng.below(4) > 0 {
     world.last_reported = min(world.reported else today, today) - rng.below(2)
   }
@@ -212,7 +212,7 @@ pub fn World.is_replaced(self, patch: Patch, day: Int) -> Bool {
 pub fn World.live_patches(self) -> List<Patch> {
   @patches.filter(patch => {
     was_overdue =
-      @seen_missed.has(patch.id) or (patch.due <= today and not @is_replaced(patch, patch.due))
+      @recorded_misses.has(patch.id) or (patch.due <= today and not @is_replaced(patch, patch.due))
     patch.released <= today
       and @is_on(patch.teams)
       and (was_overdue or not @is_replaced(patch, today))
@@ -288,7 +288,8 @@ pub fn World.grace(self, topic: Topic) -> (Int, Int)? {
   }
 }
 
-pub fn World.missed(self, topic: Topic) -> List<Int> {
+// The days on which the demands that the judged value breaks are due, whether or not they've come.
+pub fn World.unmet_dues(self, topic: Topic) -> List<Int> {
   grace = @grace(topic)
   broken(@judged(topic, grace), @asked(topic, grace))
 }
@@ -305,7 +306,7 @@ pub fn World.named_patches(self) -> List<Patch> {
 
 pub fn World.grace_began(self, topic: Topic) -> Int? {
   grace = try @grace(topic)
-  if @missed(topic) == broken(@judged(topic, grace), @asked(topic)) { none } else { grace.0 }
+  if @unmet_dues(topic) == broken(@judged(topic, grace), @asked(topic)) { none } else { grace.0 }
 }
 
 // What today leaves for the next run.
@@ -315,7 +316,7 @@ fn World.next_pasts(self) -> Map<Topic, Past> {
     value = @judged(topic, @grace(topic)) else continue
     var is_passing = @pasts.get(topic)?.is_passing else false
     if @status(topic, today) == "passed" { is_passing = true }
-    if not @missed(topic).is_empty() { is_passing = false }
+    if not @unmet_dues(topic).is_empty() { is_passing = false }
     pasts[topic] = Past { value, is_passing, grace: @grace(topic) }
   }
 
@@ -326,11 +327,11 @@ fn World.next_pasts(self) -> Map<Topic, Past> {
 pub fn World.saved(self) -> World {
   missed = @broken_patches().filter(patch => patch.due <= today).map(patch => patch.id)
   last_reported = if @reported is some(day) and day <= today { day } else { @last_reported }
-  World { ..self, pasts: @next_pasts(), seen_missed: @seen_missed + missed, last_reported }
+  World { ..self, pasts: @next_pasts(), recorded_misses: @recorded_misses + missed, last_reported }
 }
 
 pub fn World.has_record(self) -> Bool {
-  not (@pasts.is_empty() and @seen_missed.is_empty() and @last_reported is none)
+  not (@pasts.is_empty() and @recorded_misses.is_empty() and @last_reported is none)
 }
 
 fn World.covering(self, topic: Topic, day: Int) -> List<Pass> {
@@ -344,15 +345,15 @@ fn World.covering(self, topic: Topic, day: Int) -> List<Pass> {
 
 // What today's demands and report come to on this day.
 pub fn World.status(self, topic: Topic, day: Int) -> Str {
-  missed = @missed(topic)
-  is_late = missed.any(due => due <= day)
+  dues = @unmet_dues(topic)
+  is_late = dues.any(due => due <= day)
   covering = @covering(topic, day)
   is_waived = @reported is some(reported)
     and @is_young(topic, day - reported)
     and covering.any(pass => pass.safeguards.all(need => @is_fresh(need.topic, day)))
 
   if is_late and covering.is_empty() { return "overdue" }
-  if missed.is_empty() and @is_fresh(topic, day) { return "passed" }
+  if dues.is_empty() and @is_fresh(topic, day) { return "passed" }
   if is_waived { return "waived" }
   if not is_late and @is_fresh(topic, day) { "in_grace" } else { "unknown" }
 }
@@ -387,7 +388,7 @@ fn first_day(holds: fn(Int) -> Bool) -> Int? {
 
 pub fn World.deadline(self, topic: Topic) -> Int? {
   status = @status(topic, today)
-  if status == "overdue" { return @missed(topic).min() }
+  if status == "overdue" { return @unmet_dues(topic).min() }
   if first_day(day => @status(topic, day) == "overdue") is some(day) { return day }
   if status == "waived" { first_day(day => @covering(topic, day).is_empty()) } else { none }
 }

@@ -93,7 +93,7 @@ pub spec fn is_replaced(updates: [Update], id: Name, moment: Moment) -> Bool {
 }
 
 // Whether an earlier run saw the laptop miss the update with this id.
-pub spec fn was_missed(record: Record?, id: Name) -> Bool {
+pub spec fn has_recorded_miss(record: Record?, id: Name) -> Bool {
   record is some(given) and given.missed_updates.has(id)
 }
 
@@ -106,7 +106,7 @@ pub spec fn is_asked_for(
 ) -> Bool {
   is_replaced_in_time = is_replaced(definition.updates, update.id, now)
     and is_replaced(definition.updates, update.id, update.due)
-  update.released <= now and (not is_replaced_in_time or was_missed(record, update.id))
+  update.released <= now and (not is_replaced_in_time or has_recorded_miss(record, update.id))
 }
 
 // Whether one of the laptop's baselines, or of its updates that are asked for, expects this of the
@@ -505,7 +505,7 @@ pub spec fn could_cover(
 }
 
 // Whether the laptop has missed a deadline on this check, with no exception in force.
-pub spec fn has_missed(
+pub spec fn is_blocked_by(
   definition: Definition,
   laptop: Laptop,
   record: Record?,
@@ -527,7 +527,7 @@ pub spec fn is_below(update: Update, laptop: Laptop, check: Check, candidate: Va
 }
 
 // Whether the judged value is below an update that's due and asked for, whatever the exceptions.
-pub spec fn is_late_for(
+pub spec fn misses_update(
   definition: Definition,
   laptop: Laptop,
   record: Record?,
@@ -542,7 +542,7 @@ pub spec fn is_late_for(
 }
 
 // Whether a fresh value breaks a demand, but none whose deadline has come.
-pub spec fn has_grace(
+pub spec fn has_time_left(
   definition: Definition,
   laptop: Laptop,
   record: Record?,
@@ -567,7 +567,7 @@ pub spec fn is_acceptable(
   opaque
   is_satisfied(definition, laptop, record, check, now)
     or is_excused(definition, laptop, check, now)
-    or has_grace(definition, laptop, record, check, now)
+    or has_time_left(definition, laptop, record, check, now)
 }
 
 // Whether this is the status of a check that applies. Just one is.
@@ -582,14 +582,14 @@ pub spec fn has_status(
   opaque
   is_met = is_satisfied(definition, laptop, record, check, now)
   is_let_off = is_excused(definition, laptop, check, now)
-  has_time = has_grace(definition, laptop, record, check, now)
-  is_late = any due: Moment { has_missed(definition, laptop, record, check, now, due) }
+  has_time = has_time_left(definition, laptop, record, check, now)
+  is_overdue = any due: Moment { is_blocked_by(definition, laptop, record, check, now, due) }
   match status {
     :passed => is_met
     :waived => is_let_off and not is_met
     :in_grace => has_time and not is_let_off
-    :overdue => is_late
-    :unknown => not (is_met or is_let_off or has_time or is_late)
+    :overdue => is_overdue
+    :unknown => not (is_met or is_let_off or has_time or is_overdue)
   }
 }
 
@@ -621,9 +621,9 @@ pub spec fn has_deadline(
   // If it's overdue, that's the first deadline that it missed.
   if is_overdue_at(definition, laptop, record, check, now, now) {
     return deadline is some(at)
-      and has_missed(definition, laptop, record, check, now, at)
+      and is_blocked_by(definition, laptop, record, check, now, at)
       and every due: Moment {
-        if has_missed(definition, laptop, record, check, now, due) { at <= due }
+        if is_blocked_by(definition, laptop, record, check, now, due) { at <= due }
       }
   }
 

@@ -172,7 +172,7 @@ test "restoring an exception will do, and does no harm, in new worlds" (seed: u3
 // Whether the exception has lapsed, and the value that it would cover is good.
 fn is_needless(world: World, pass: Pass) -> Bool {
   world.value(pass.topic) is not none
-    and world.missed(pass.topic).is_empty()
+    and world.unmet_dues(pass.topic).is_empty()
     and not pass.safeguards.all(need => world.meets(need))
 }
 

@@ -26,7 +26,7 @@ test "the library agrees with the model on updates that are replaced in time, an
   var in_time = 0, too_late = 0
   for_each_world_with_replacement(world => {
     expect_agreement(world)
-    if world.missed(:os) != without_replacing(world).missed(:os) { in_time += 1 }
+    if world.unmet_dues(:os) != without_replacing(world).unmet_dues(:os) { in_time += 1 }
     if world.broken_patches().any(patch => world.is_replaced(patch, today)) { too_late += 1 }
   })
 

@@ -29,7 +29,7 @@ pub fn expect_agreement(world: World) {
     expect finding.status.name == world.status(topic, today)
     expect finding.deadline == world.deadline(topic).map(january)
     expect finding.unknown_at == world.unknown_on(topic).map(january)
-    expect finding.unmet.map(unmet => unmet.due) == world.missed(topic).sorted().map(january)
+    expect finding.unmet.map(unmet => unmet.due) == world.unmet_dues(topic).sorted().map(january)
     expect finding.freshness.name == world.freshness(topic)
     expect finding.grace_began == world.grace_began(topic).map(january)
     if world.judged(topic, world.grace(topic)) is some(value) {

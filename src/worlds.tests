@@ -148,7 +148,7 @@ pub fn record(world: World) -> Record {
     judged_at: january(today),
     reported_at: world.last_reported.map(january),
     checks,
-    missed_updates: Set.of(world.seen_missed.map(update_id)),
+    missed_updates: Set.of(world.recorded_misses.map(update_id)),
   }
 }
 
