@@ -9,12 +9,7 @@ import ./policies { Policy }
 import ./records { Record }
 import ./restorations { is_timely, restorations }
 import ./slips { worst_value_is_judged }
-import ./terms {
-  has_cover, has_deadline, has_fresh_report, has_fresh_value, has_good_value, is_blocked_by,
-  has_status, is_acceptable, is_applicable, is_excused, is_for, is_in_baseline, is_relied_on,
-  is_satisfied, is_target, is_within_policy, judged_value, latest_grace, meets, meets_demands,
-  moved, needs_change, would_break,
-}
+import ./terms { Inputs, Situation, has_fresh_report, is_for, meets, moved }
 import ./values { Value }
 
 pub data Assessment {
@@ -72,9 +67,10 @@ fn report_by(findings: [Finding], next_deadline: Deadline?) -> Moment? {
 
 fn judge_all(policy: Policy, laptop: Laptop, now: Moment, record: Record?) -> List<Finding> {
   spec checks = policy.definition.checks
+  spec inputs = Inputs { definition: policy.definition, laptop, record, now }
   claim every check in checks {
     result.count(finding => finding.check == check.id)
-      == if is_applicable(policy.definition, laptop, check, now) { 1 } else { 0 }
+      == if inputs.on(check).applies() { 1 } else { 0 }
   }
 
   claim every finding in result {
@@ -89,7 +85,7 @@ fn judge_all(policy: Policy, laptop: Laptop, now: Moment, record: Record?) -> Li
   for at, check in policy.definition.checks {
     invariant every i in 0..checks.size {
       findings.count(finding => finding.check == checks[i].id)
-        == if i < at and is_applicable(policy.definition, laptop, checks[i], now) { 1 } else { 0 }
+        == if i < at and inputs.on(checks[i]).applies() { 1 } else { 0 }
     }
 
     if judge(policy, check, laptop, now, record) is some(finding) { findings.push(finding) }
@@ -100,11 +96,12 @@ fn judge_all(policy: Policy, laptop: Laptop, now: Moment, record: Record?) -> Li
 
 pub fn assess(policy: Policy, laptop: Laptop, now: Moment, record: Record? = none) -> Assessment {
   spec definition = policy.definition
+  spec inputs = Inputs { definition, laptop, record, now }
 
   // Every check that applies is listed exactly once, and nothing else is.
   claim every check in definition.checks {
     result.findings.count(finding => finding.check == check.id)
-      == if is_applicable(definition, laptop, check, now) { 1 } else { 0 }
+      == if inputs.on(check).applies() { 1 } else { 0 }
   }
 
   claim every finding in result.findings {
@@ -120,8 +117,8 @@ pub fn assess(policy: Policy, laptop: Laptop, now: Moment, record: Record? = non
   claim every finding in result.findings {
     every check in definition.checks {
       if check.id == finding.check {
-        has_status(definition, laptop, record, check, now, finding.status)
-          and has_deadline(definition, laptop, record, check, now, finding.deadline)
+        inputs.on(check).has_status(finding.status)
+          and inputs.on(check).has_deadline(finding.deadline)
       }
     }
   }
@@ -137,10 +134,9 @@ pub fn assess(policy: Policy, laptop: Laptop, now: Moment, record: Record? = non
 
   // A laptop is compliant just when it's within the policy, and each check is met or excused.
   claim (result.standing is :compliant)
-    == (is_within_policy(definition, laptop, now) and every check in definition.checks {
-      if is_applicable(definition, laptop, check, now) {
-        is_satisfied(definition, laptop, record, check, now)
-          or is_excused(definition, laptop, check, now)
+    == (inputs.is_in_scope() and every check in definition.checks {
+      if inputs.on(check).applies() {
+        inputs.on(check).is_satisfied() or inputs.on(check).is_excused()
       }
     })
 
@@ -148,20 +144,17 @@ pub fn assess(policy: Policy, laptop: Laptop, now: Moment, record: Record? = non
   // time to be fixed.
   claim (result.standing is :in_grace)
     == (result.standing is not :compliant
-      and is_within_policy(definition, laptop, now)
+      and inputs.is_in_scope()
       and every check in definition.checks {
-        if is_applicable(definition, laptop, check, now) {
-          is_acceptable(definition, laptop, record, check, now)
-        }
+        if inputs.on(check).applies() { inputs.on(check).is_acceptable() }
       })
 
   // Nothing stale, missing or from the future keeps a laptop compliant or in grace.
   claim if result.standing is :compliant | :in_grace {
     laptop.report is not none and every check in definition.checks {
-      if is_applicable(definition, laptop, check, now) {
+      if inputs.on(check).applies() {
         has_fresh_report(definition, laptop, check, now)
-          and (has_fresh_value(definition, laptop, check, now)
-            or is_excused(definition, laptop, check, now))
+          and (inputs.on(check).has_fresh_value() or inputs.on(check).is_excused())
       }
     }
   }
@@ -170,7 +163,7 @@ pub fn assess(policy: Policy, laptop: Laptop, now: Moment, record: Record? = non
   // groups there are.
   claim every check in definition.checks {
     every due: Moment {
-      if is_blocked_by(definition, laptop, record, check, now, due) {
+      if inputs.on(check).is_blocked_by(due) {
         result.standing is :blocked
           and result.next_deadline is some(deadline)
           and deadline.at <= due
@@ -181,7 +174,7 @@ pub fn assess(policy: Policy, laptop: Laptop, now: Moment, record: Record? = non
   // Nothing else blocks it.
   claim if result.standing is :blocked {
     any check in definition.checks {
-      any due: Moment { is_blocked_by(definition, laptop, record, check, now, due) }
+      any due: Moment { inputs.on(check).is_blocked_by(due) }
     }
   }
 
@@ -190,8 +183,8 @@ pub fn assess(policy: Policy, laptop: Laptop, now: Moment, record: Record? = non
   claim every finding in result.findings {
     every check in definition.checks {
       if check.id == finding.check {
-        is_target(definition, laptop, record, check, now, finding.expected)
-          and if needs_change(definition, laptop, record, check, now) {
+        inputs.on(check).is_target(finding.expected)
+          and if inputs.on(check).needs_change() {
             any fix in result.fixes {
               fix.action.is_own_fix_for(finding) and fix.deadline == finding.deadline
             }
@@ -205,8 +198,8 @@ pub fn assess(policy: Policy, laptop: Laptop, now: Moment, record: Record? = non
     if fix.action is :change(change) {
       any check in definition.checks {
         check.id == change.check
-          and needs_change(definition, laptop, record, check, now)
-          and is_target(definition, laptop, record, check, now, change.expected)
+          and inputs.on(check).needs_change()
+          and inputs.on(check).is_target(change.expected)
       }
     }
   }
@@ -215,8 +208,7 @@ pub fn assess(policy: Policy, laptop: Laptop, now: Moment, record: Record? = non
   claim every fix in result.fixes {
     if fix.action is :change(change) {
       every exception in definition.exceptions {
-        if exception.check != change.check
-            and is_relied_on(definition, laptop, record, exception, now) {
+        if exception.check != change.check and inputs.relies_on(exception) {
           change.is_safe_for(exception)
         }
       }
@@ -234,7 +226,7 @@ pub fn assess(policy: Policy, laptop: Laptop, now: Moment, record: Record? = non
   claim every fix in result.fixes {
     if fix.action is :restore_safeguard(step) {
       every check in definition.checks {
-        if check.id == step.covers { not has_good_value(definition, laptop, record, check, now) }
+        if check.id == step.covers { not inputs.on(check).has_good_value() }
       }
     }
   }
@@ -243,11 +235,9 @@ pub fn assess(policy: Policy, laptop: Laptop, now: Moment, record: Record? = non
   claim every fix in result.fixes {
     if fix.action is :restore_safeguard(step) and step.safeguard.check != step.covers {
       every check in definition.checks {
-        if check.id == step.safeguard.check and is_applicable(definition, laptop, check, now) {
+        if check.id == step.safeguard.check and inputs.on(check).applies() {
           every value: Value {
-            if meets(value, step.safeguard.expected) {
-              meets_demands(definition, laptop, record, check, now, value)
-            }
+            if meets(value, step.safeguard.expected) { inputs.on(check).meets_demands(value) }
           }
         }
       }
@@ -258,34 +248,32 @@ pub fn assess(policy: Policy, laptop: Laptop, now: Moment, record: Record? = non
   prove every finding in findings {
     every check in definition.checks {
       if check.id == finding.check {
-        is_applicable(definition, laptop, check, now)
+        inputs.on(check).applies()
           and (finding.status.standing is :compliant | :in_grace)
-            == is_acceptable(definition, laptop, record, check, now)
+            == inputs.on(check).is_acceptable()
       }
     }
   }
 
   prove if has_any(findings, :blocked) or has_any(findings, :unknown) {
     any check in definition.checks {
-      is_applicable(definition, laptop, check, now)
-        and not is_acceptable(definition, laptop, record, check, now)
+      inputs.on(check).applies() and not inputs.on(check).is_acceptable()
     }
   }
 
   unknown_groups = laptop.groups.filter(group => not policy.definition.groups.has(group))
   is_in_scope = unknown_groups.is_empty() and not findings.is_empty()
-  prove is_in_scope == is_within_policy(definition, laptop, now)
+  prove is_in_scope == inputs.is_in_scope()
   standing = overall(findings, is_in_scope)
   in_use = covers_in_use(policy, laptop, findings, now)
   prove every check in definition.checks {
-    if is_applicable(definition, laptop, check, now)
-        and not is_satisfied(definition, laptop, record, check, now) {
+    if inputs.on(check).applies() and not inputs.on(check).is_satisfied() {
       any finding in findings { finding.check == check.id and finding.status is not :passed }
     }
   }
 
   prove every exception in definition.exceptions {
-    if is_relied_on(definition, laptop, record, exception, now) {
+    if inputs.relies_on(exception) {
       any cover in in_use { cover.is_for(exception) }
     }
   }
@@ -295,13 +283,11 @@ pub fn assess(policy: Policy, laptop: Laptop, now: Moment, record: Record? = non
     every check in definition.checks {
       if step.safeguard.check != step.covers
           and check.id == step.safeguard.check
-          and is_applicable(definition, laptop, check, now) {
+          and inputs.on(check).applies() {
         findings.first_where(found => found.check == step.safeguard.check) is some(finding)
-          and is_target(definition, laptop, record, check, now, finding.expected)
+          and inputs.on(check).is_target(finding.expected)
           and every value: Value {
-            if meets(value, step.safeguard.expected) {
-              meets_demands(definition, laptop, record, check, now, value)
-            }
+            if meets(value, step.safeguard.expected) { inputs.on(check).meets_demands(value) }
           }
       }
     }
@@ -323,7 +309,8 @@ pub fn assess(policy: Policy, laptop: Laptop, now: Moment, record: Record? = non
   }
 }
 
-// Being in more groups never lifts a block, or makes compliant a laptop that was within the policy.
+// Being in more groups never lifts a block, and makes a laptop compliant only if it was out of
+// scope.
 pub proof fn more_groups_never_help(
   policy: Policy,
   laptop: Laptop,
@@ -331,42 +318,35 @@ pub proof fn more_groups_never_help(
   now: Moment,
   record: Record?,
 ) {
-  require joined.id == laptop.id and identical(joined.report, laptop.report)
-  require every group in laptop.groups { joined.groups.has(group) }
+  spec before = Inputs { definition: policy.definition, laptop, record, now }
+  spec after = Inputs { ..before, laptop: joined }
+
+  require has_joined_groups(laptop, joined)
+
   claim if assess(policy, laptop, now, record).standing is :blocked {
     assess(policy, joined, now, record).standing is :blocked
   }
 
-  claim if assess(policy, joined, now, record).standing is :compliant
-      and is_within_policy(policy.definition, laptop, now) {
+  claim if assess(policy, joined, now, record).standing is :compliant and before.is_in_scope() {
     assess(policy, laptop, now, record).standing is :compliant
   }
 
-  spec definition = policy.definition
-  prove every check in definition.checks {
+  prove every check in policy.definition.checks {
     every due: Moment {
-      if is_blocked_by(definition, laptop, record, check, now, due) {
-        any sooner: Moment {
-          is_blocked_by(definition, joined, record, check, now, sooner)
-        }
+      if before.on(check).is_blocked_by(due) {
+        any sooner: Moment { after.on(check).is_blocked_by(sooner) }
       }
     }
   } by {
-    groups_keep_blocks(definition, laptop, joined, record, check, now)
+    groups_keep_blocks(before.on(check), joined)
   }
 
-  prove every check in definition.checks {
-    (if is_applicable(definition, laptop, check, now) {
-      is_applicable(definition, joined, check, now)
-    })
-      and (if is_satisfied(definition, joined, record, check, now) {
-        is_satisfied(definition, laptop, record, check, now)
-      })
-      and (if is_excused(definition, joined, check, now) {
-        is_excused(definition, laptop, check, now)
-      })
+  prove every check in policy.definition.checks {
+    (if before.on(check).applies() { after.on(check).applies() })
+      and (if after.on(check).is_satisfied() { before.on(check).is_satisfied() })
+      and (if after.on(check).is_excused() { before.on(check).is_excused() })
   } by {
-    groups_only_add(definition, laptop, joined, record, check, now)
+    groups_only_add(before.on(check), joined)
   }
 }
 
@@ -382,110 +362,89 @@ pub proof fn newer_updates_restart_nothing(
 ) {
   spec definition = policy.definition
   spec next = next_policy.definition
+  spec before = Situation { definition, laptop, record: none, check, now }
+  spec after = Situation { ..before, definition: next, now: later }
 
   require later >= now and definition.checks.has(check)
   require identical(next, Definition { ..definition, updates: next.updates })
   require every update in definition.updates { next.updates.has(update) }
   require every update in next.updates { definition.updates.has(update) or update.released > now }
-  require not has_cover(next, laptop, check, later)
+  require not after.has_cover(later)
 
-  claim if assess(policy, laptop, now) returns before
-      and assess(next_policy, laptop, later) returns after {
-    every finding in before.findings {
+  claim if assess(policy, laptop, now) returns first
+      and assess(next_policy, laptop, later) returns second {
+    every finding in first.findings {
       if finding.check == check.id and finding.status is :overdue {
-        after.standing is :blocked
-          and finding.deadline is some(missed)
-          and after.next_deadline is some(deadline)
-          and deadline.at <= missed
+        second.standing is :blocked
+          and finding.deadline is some(due)
+          and second.next_deadline is some(deadline)
+          and deadline.at <= due
       }
     }
   }
 
   prove every due: Moment {
-    if is_blocked_by(definition, laptop, none, check, now, due) {
-      is_blocked_by(next, laptop, none, check, later, due)
-    }
+    if before.is_blocked_by(due) { after.is_blocked_by(due) }
   }
 }
 
-proof fn groups_only_add(
-  definition: Definition,
-  laptop: Laptop,
-  joined: Laptop,
-  record: Record?,
-  check: Check,
-  now: Moment,
-) {
-  require joined.id == laptop.id and identical(joined.report, laptop.report)
-  require every group in laptop.groups { joined.groups.has(group) }
-  claim if is_applicable(definition, laptop, check, now) {
-    is_applicable(definition, joined, check, now)
-  }
+// Whether `joined` is the same laptop with the same report, in those groups and perhaps more.
+spec fn has_joined_groups(laptop: Laptop, joined: Laptop) -> Bool {
+  joined.id == laptop.id
+    and identical(joined.report, laptop.report)
+    and every group in laptop.groups { joined.groups.has(group) }
+}
 
-  claim if is_satisfied(definition, joined, record, check, now) {
-    is_satisfied(definition, laptop, record, check, now)
-  }
+proof fn groups_only_add(before: Situation, joined: Laptop) {
+  spec after = Situation { ..before, laptop: joined }
 
-  claim if is_excused(definition, joined, check, now) { is_excused(definition, laptop, check, now) }
+  require has_joined_groups(before.laptop, joined)
+
+  claim if before.applies() { after.applies() }
+  claim if after.is_satisfied() { before.is_satisfied() }
+  claim if after.is_excused() { before.is_excused() }
 }
 
 // With a record, another value may be judged in the larger groups, but it's due no later.
-proof fn groups_keep_blocks(
-  definition: Definition,
-  laptop: Laptop,
-  joined: Laptop,
-  record: Record?,
-  check: Check,
-  now: Moment,
-) {
-  require joined.id == laptop.id and identical(joined.report, laptop.report)
-  require every group in laptop.groups { joined.groups.has(group) }
+proof fn groups_keep_blocks(before: Situation, joined: Laptop) {
+  spec after = Situation { ..before, laptop: joined }
+
+  require has_joined_groups(before.laptop, joined)
+
   claim every due: Moment {
-    if is_blocked_by(definition, laptop, record, check, now, due) {
+    if before.is_blocked_by(due) {
       any sooner: Moment {
-        is_blocked_by(definition, joined, record, check, now, sooner)
-          and sooner <= due
-          and if record is none { sooner == due }
+        after.is_blocked_by(sooner) and sooner <= due and if before.record is none { sooner == due }
       }
     }
   }
 
-  spec grace = latest_grace(definition, laptop, record, check, now)
-  spec joined_grace = latest_grace(definition, joined, record, check, now)
-  spec value = judged_value(definition, laptop, record, check, now, grace)
+  spec grace = before.latest_grace()
+  spec joined_grace = after.latest_grace()
+  spec value = before.judged_value(grace)
 
-  prove has_cover(definition, laptop, check, now) == has_cover(definition, joined, check, now)
+  prove before.has_cover(before.now) == after.has_cover(before.now)
 
-  // A group can't begin a grace that moves a missed date, as missing it would have begun one too.
+  // A group can't begin a grace that moves a date that blocks, as that would have begun one too.
   prove every due: Moment {
-    if due <= now and would_break(definition, laptop, record, check, now, grace, value, due) {
+    if due <= before.now and before.would_break(grace, value, due) {
       any sooner: Moment {
-        sooner <= due
-          and would_break(definition, laptop, record, check, now, joined_grace, value, sooner)
+        sooner <= due and before.would_break(joined_grace, value, sooner)
       }
     }
   } by {
-    prove every baseline in definition.baselines {
+    prove every baseline in before.definition.baselines {
       every rule in baseline.rules {
-        if is_for(baseline.groups, laptop) and rule.check == check.id {
-          is_in_baseline(
-            definition,
-            laptop,
-            check,
-            joined_grace,
-            rule.expected,
-            moved(baseline.due, joined_grace),
-          )
+        if is_for(baseline.groups, before.laptop) and rule.check == before.check.id {
+          before.is_in_baseline(joined_grace, rule.expected, moved(baseline.due, joined_grace))
         }
       }
     }
   }
 
   prove every due: Moment {
-    if would_break(definition, laptop, record, check, now, joined_grace, value, due) {
-      would_break(definition, joined, record, check, now, joined_grace, value, due)
-    }
+    if before.would_break(joined_grace, value, due) { after.would_break(joined_grace, value, due) }
   }
 
-  worst_value_is_judged(definition, joined, record, check, now, value)
+  worst_value_is_judged(after, value)
 }

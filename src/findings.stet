@@ -1,16 +1,12 @@
 // Judges one check on one laptop.
 import json { Json }
-import ./definitions { Check, Definition }
+import ./definitions { Check }
 import ./evidence { Evidence, Freshness, gather }
 import ./laptops { Laptop, Name }
 import ./policies { Demand, Policy, are_demands }
 import ./records { Record }
-import ./slips { are_inputs, first_due, new_grace, recall }
-import ./terms {
-  breaks_demand, has_cover, has_deadline, has_fresh_value, has_good_value, is_blocked_by,
-  has_status, is_acceptable, is_applicable, is_demanded, is_excused, misses_update, is_satisfied,
-  is_target, judged_value, latest_grace, meets, meets_demands, needs_change,
-}
+import ./slips { are_about, first_due, new_grace, recall }
+import ./terms { Situation, meets }
 import ./values { Expectation, Value, strictest }
 import ./waivers { Review, Waiver, end_of_cover, waivers_for }
 
@@ -124,77 +120,42 @@ fn Case.unknown_at(self, now: Moment) -> Moment? {
 }
 
 // Whether this holds what the policy, the report and the record say about the check.
-spec fn Case.is_about(
-  self,
-  definition: Definition,
-  laptop: Laptop,
-  record: Record?,
-  check: Check,
-  now: Moment,
-) -> Bool {
-  @evidence.is_fresh(now) == has_fresh_value(definition, laptop, check, now)
-    and @waivers.any(waiver => waiver.is_active(now)) == is_excused(definition, laptop, check, now)
+spec fn Case.is_about(self, situation: Situation) -> Bool {
+  @evidence.is_fresh(situation.now) == situation.has_fresh_value()
+    and @waivers.any(waiver => waiver.is_active(situation.now)) == situation.is_excused()
     and (every moment: Moment {
-      @waivers.any(waiver => waiver.covers(moment)) == has_cover(definition, laptop, check, moment)
+      @waivers.any(waiver => waiver.covers(moment)) == situation.has_cover(moment)
     })
-    and (if @due is some(first) { breaks_demand(definition, laptop, record, check, now, first) })
+    and (if @due is some(first) { situation.breaks_demand(first) })
     and every due: Moment {
-      if breaks_demand(definition, laptop, record, check, now, due) {
-        @due is some(first) and first <= due
-      }
+      if situation.breaks_demand(due) { @due is some(first) and first <= due }
     }
 }
 
 // The terms are tied to the code in these two lemmas, which keeps the proof of `judge` short.
-proof fn status_is_right(
-  case: Case,
-  definition: Definition,
-  laptop: Laptop,
-  record: Record?,
-  check: Check,
-  now: Moment,
-) {
-  require case.is_about(definition, laptop, record, check, now)
-  claim has_status(definition, laptop, record, check, now, case.status(now))
+proof fn status_is_right(case: Case, situation: Situation) {
+  require case.is_about(situation)
+  claim situation.has_status(case.status(situation.now))
 }
 
-proof fn deadline_is_right(
-  case: Case,
-  definition: Definition,
-  laptop: Laptop,
-  record: Record?,
-  check: Check,
-  now: Moment,
-) {
-  require case.is_about(definition, laptop, record, check, now)
-  claim has_deadline(definition, laptop, record, check, now, case.deadline(now))
+proof fn deadline_is_right(case: Case, situation: Situation) {
+  require case.is_about(situation)
+  claim situation.has_deadline(case.deadline(situation.now))
 }
 
 // All the demands in one, or none if they contradict each other.
 fn target(demands: [Demand]) -> Expectation? {
   require not demands.is_empty()
-  claim every definition: Definition, laptop: Laptop, record: Record?, check: Check, now: Moment {
-    if are_demands(demands, definition, laptop, record, check, now) {
-      is_target(definition, laptop, record, check, now, result)
-    }
+  claim every situation: Situation {
+    if are_demands(demands, situation) { situation.is_target(result) }
   } by {
     prove every demand in demands {
-      is_demanded(
-        definition,
-        laptop,
-        record,
-        check,
-        now,
-        none,
-        demand.expected,
-        demand.due_with(none),
-      )
+      situation.is_demanded(none, demand.expected, demand.due_with(none))
     }
 
     // So the policy and this list allow the same values.
     prove every value: Value {
-      meets_demands(definition, laptop, record, check, now, value)
-        == every demand in demands { meets(value, demand.expected) }
+      situation.meets_demands(value) == every demand in demands { meets(value, demand.expected) }
     }
   }
 
@@ -209,59 +170,46 @@ pub fn judge(
   now: Moment,
   record: Record? = none,
 ) -> Finding? {
-  spec definition = policy.definition
-  claim (result is not none) == is_applicable(definition, laptop, check, now)
+  spec situation = Situation { definition: policy.definition, laptop, record, check, now }
+  claim (result is not none) == situation.applies()
   claim if result is some(finding) { finding.check == check.id }
   claim if result is some(finding) {
-    latest = latest_grace(definition, laptop, record, check, now)
-    finding.shows(check, judged_value(definition, laptop, record, check, now, latest))
+    latest = situation.latest_grace()
+    finding.shows(check, situation.judged_value(latest))
   }
 
-  claim if result is some(finding) {
-    has_status(definition, laptop, record, check, now, finding.status)
-  }
+  claim if result is some(finding) { situation.has_status(finding.status) }
+
+  claim if result is some(finding) { situation.has_deadline(finding.deadline) }
+
+  claim if result is some(finding) { situation.is_target(finding.expected) }
+
+  claim if result is some(finding) { finding.unmet.is_empty() == not situation.needs_change() }
+
+  claim if result is some(finding) { finding.is_good() == situation.has_good_value() }
 
   claim if result is some(finding) {
-    has_deadline(definition, laptop, record, check, now, finding.deadline)
+    (finding.status.standing is :compliant | :in_grace) == situation.is_acceptable()
   }
 
-  claim if result is some(finding) {
-    is_target(definition, laptop, record, check, now, finding.expected)
-  }
-
-  claim if result is some(finding) {
-    finding.unmet.is_empty() == not needs_change(definition, laptop, record, check, now)
-  }
-
-  claim if result is some(finding) {
-    finding.is_good() == has_good_value(definition, laptop, record, check, now)
-  }
-
-  claim if result is some(finding) {
-    (finding.status.standing is :compliant | :in_grace)
-      == is_acceptable(definition, laptop, record, check, now)
-  }
-
-  claim if result is some(finding) {
-    (finding.status is :passed) == is_satisfied(definition, laptop, record, check, now)
-  }
+  claim if result is some(finding) { (finding.status is :passed) == situation.is_satisfied() }
 
   claim if result is some(finding) and finding.status is not :passed {
-    (finding.status is :waived) == is_excused(definition, laptop, check, now)
+    (finding.status is :waived) == situation.is_excused()
   }
 
   claim if result is some(finding) and finding.status is :in_grace {
-    has_fresh_value(definition, laptop, check, now) and every due: Moment {
-      if breaks_demand(definition, laptop, record, check, now, due) { due > now }
+    situation.has_fresh_value() and every due: Moment {
+      if situation.breaks_demand(due) { due > now }
     }
   }
 
   claim if result is some(finding) and finding.status is :overdue {
-    finding.deadline is some(due) and is_blocked_by(definition, laptop, record, check, now, due)
+    finding.deadline is some(due) and situation.is_blocked_by(due)
   }
 
   claim every due: Moment {
-    if is_blocked_by(definition, laptop, record, check, now, due) {
+    if situation.is_blocked_by(due) {
       result is some(finding)
         and finding.status is :overdue
         and finding.deadline is some(deadline)
@@ -271,8 +219,8 @@ pub fn judge(
 
   claim if result is some(finding) {
     every id: Name {
-      finding.missed_updates.has(id) == any update in definition.updates {
-        update.id == id and misses_update(definition, laptop, record, check, now, update)
+      finding.missed_updates.has(id) == any update in policy.definition.updates {
+        update.id == id and situation.misses_update(update)
       }
     }
   }
@@ -282,12 +230,12 @@ pub fn judge(
 
   reported = gather(policy, check, laptop)
   memory = record?.checks.get(check.id)
-  prove are_inputs(demands, reported, memory, definition, laptop, record, check, now)
+  prove are_about(situation, check, demands, reported, memory, now)
   grace = new_grace(check, demands, reported, memory, now) else memory?.grace
   recalled = recall(check, demands, reported, memory, grace, now)
   evidence = recalled else reported
-  prove grace == latest_grace(definition, laptop, record, check, now)
-  prove evidence.value() == judged_value(definition, laptop, record, check, now, grace)
+  prove grace == situation.latest_grace()
+  prove evidence.value() == situation.judged_value(grace)
   broken = demands.filter(demand => evidence.breaks(demand.expected))
   case = Case {
     evidence,
@@ -295,8 +243,8 @@ pub fn judge(
     waivers: waivers_for(policy, check, laptop),
   }
 
-  proof status_is_right(case, definition, laptop, record, check, now)
-  proof deadline_is_right(case, definition, laptop, record, check, now)
+  proof status_is_right(case, situation)
+  proof deadline_is_right(case, situation)
 
   // An update that was replaced too late is named only to a laptop that has missed it.
   sources = demands.filter_map(demand => {

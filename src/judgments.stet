@@ -1,6 +1,6 @@
 // Judges a laptop with its record, and makes its next one.
 import ./assessments { Assessment, assess }
-import ./definitions { Check, Definition, Update }
+import ./definitions { Check, Update }
 import ./evidence { gather }
 import ./findings { Finding, judge }
 import ./laptops { Laptop, Name }
@@ -8,9 +8,8 @@ import ./policies { Policy }
 import ./records { Grace, Memory, Mismatch, Record }
 import ./slips { new_grace, worst_value_is_judged }
 import ./terms {
-  has_cover, has_fresh_value, is_blocked_by, has_status, is_applicable, is_below, is_demanded,
-  misses_update, is_outdated, is_remembered, judged_value, kept_grace, kept_value, latest_grace,
-  memory_of, needs_change, reported_value, has_recorded_miss, would_break,
+  Inputs, Situation, has_cover, has_fresh_value, has_recorded_miss, is_below, is_outdated,
+  reported_value,
 }
 
 pub data Judgment { assessment: Assessment, record: Record }
@@ -23,7 +22,8 @@ fn grace_after(
   now: Moment,
   record: Record?,
 ) -> Grace? {
-  claim result == latest_grace(policy.definition, laptop, record, check, now)
+  claim result
+    == Situation { definition: policy.definition, laptop, record, check, now }.latest_grace()
 
   demands = policy.demands_on(check, laptop, now, record)
   reported = gather(policy, check, laptop)
@@ -31,15 +31,8 @@ fn grace_after(
   new_grace(check, demands, reported, before, now) else before?.grace
 }
 
-proof fn only_a_bad_value_begins_grace(
-  definition: Definition,
-  laptop: Laptop,
-  record: Record?,
-  check: Check,
-  now: Moment,
-) {
-  claim needs_change(definition, laptop, record, check, now)
-    or latest_grace(definition, laptop, record, check, now) == kept_grace(record, check)
+proof fn only_a_bad_value_begins_grace(situation: Situation) {
+  claim situation.needs_change() or situation.latest_grace() == situation.kept_grace()
 }
 
 // Returns none if the check was judged by no value, which leaves what's kept as it was.
@@ -51,12 +44,13 @@ fn memory_after(
   record: Record?,
 ) -> Memory? {
   spec definition = policy.definition
+  spec inputs = Inputs { definition, laptop, record, now }
   claim every check in definition.checks {
     if judge(policy, check, laptop, now, record) == finding {
-      is_remembered(definition, laptop, record, check, now, result else memory_of(record, check))
+      inputs.on(check).is_remembered(result else inputs.on(check).memory())
     }
   } by {
-    only_a_bad_value_begins_grace(definition, laptop, record, check, now)
+    only_a_bad_value_begins_grace(inputs.on(check))
   }
 
   if finding.freshness is :unreadable { return none }
@@ -96,6 +90,7 @@ fn latest_report(laptop: Laptop, now: Moment, record: Record?) -> Moment? {
 pub fn assess_with_record(policy: Policy, laptop: Laptop, now: Moment, record: Record?) -> Judgment
     fails Mismatch {
   spec definition = policy.definition
+  spec inputs = Inputs { definition, laptop, record, now }
   claim fails
     == (record is some(given)
       and (given.laptop != laptop.id or given.judged_at > now or is_outdated(laptop, given)))
@@ -126,17 +121,15 @@ pub fn assess_with_record(policy: Policy, laptop: Laptop, now: Moment, record: R
 
   claim if succeeds {
     every check in definition.checks {
-      if shows_overdue(result.assessment, check) {
-        has_status(definition, laptop, record, check, now, :overdue)
-      }
+      if shows_overdue(result.assessment, check) { inputs.on(check).has_status(:overdue) }
     }
   }
 
   // Each check that applies is remembered, and all else that was kept stays as it was.
   claim if succeeds {
     every check in definition.checks {
-      if is_applicable(definition, laptop, check, now) {
-        is_remembered(definition, laptop, record, check, now, result.record.checks.get(check.id))
+      if inputs.on(check).applies() {
+        inputs.on(check).is_remembered(result.record.checks.get(check.id))
       }
     }
   }
@@ -144,9 +137,7 @@ pub fn assess_with_record(policy: Policy, laptop: Laptop, now: Moment, record: R
   claim if succeeds {
     every id: Name {
       identical(result.record.checks.get(id), record?.checks.get(id))
-        or any check in definition.checks {
-          check.id == id and is_applicable(definition, laptop, check, now)
-        }
+        or any check in definition.checks { check.id == id and inputs.on(check).applies() }
     }
   }
 
@@ -156,7 +147,7 @@ pub fn assess_with_record(policy: Policy, laptop: Laptop, now: Moment, record: R
       has_recorded_miss(result.record, id)
         == (has_recorded_miss(record, id) or any check in definition.checks {
           any update in definition.updates {
-            update.id == id and misses_update(definition, laptop, record, check, now, update)
+            update.id == id and inputs.on(check).misses_update(update)
           }
         })
     }
@@ -175,7 +166,7 @@ pub fn assess_with_record(policy: Policy, laptop: Laptop, now: Moment, record: R
 
     invariant every check in definition.checks {
       if any found in done { found.check == check.id } {
-        is_remembered(definition, laptop, record, check, now, checks.get(check.id))
+        inputs.on(check).is_remembered(checks.get(check.id))
       }
     }
 
@@ -223,12 +214,13 @@ pub proof fn a_block_stays(
   if assess_with_record(policy, laptop, now, record) returns first
       and shows_overdue(first.assessment, check)
       and assess(policy, next_laptop, later, first.record) returns next {
-    prove has_status(definition, laptop, record, check, now, :overdue)
-    a_blocking_date_stays(definition, check, laptop, now, record, next_laptop, later, first.record)
+    spec before = Situation { definition, laptop, record, check, now }
+    spec after = Situation { ..before, laptop: next_laptop, record: first.record, now: later }
+    prove before.has_status(:overdue)
+    a_blocking_date_stays(before, after)
     prove every finding in next.findings {
       if finding.check == check.id {
-        has_status(definition, next_laptop, first.record, check, later, finding.status)
-          and finding.status is :overdue
+        after.has_status(finding.status) and finding.status is :overdue
       }
     }
   }
@@ -238,41 +230,28 @@ spec fn shows_overdue(assessment: Assessment, check: Check) -> Bool {
   any finding in assessment.findings { finding.check == check.id and finding.status is :overdue }
 }
 
-proof fn a_blocking_date_stays(
-  definition: Definition,
-  check: Check,
-  laptop: Laptop,
-  now: Moment,
-  record: Record?,
-  next_laptop: Laptop,
-  later: Moment,
-  next: Record?,
-) {
-  require later >= now
-  require every group in laptop.groups { next_laptop.groups.has(group) }
-  require not has_fresh_value(definition, next_laptop, check, later)
-  require not has_cover(definition, next_laptop, check, later)
-  require is_remembered(definition, laptop, record, check, now, memory_of(next, check))
+proof fn a_blocking_date_stays(before: Situation, after: Situation) {
+  require identical(after.definition, before.definition) and after.check == before.check
+  require after.now >= before.now
+  require every group in before.laptop.groups { after.laptop.groups.has(group) }
+  require not after.has_fresh_value() and not after.has_cover(after.now)
+  require before.is_remembered(after.memory())
   require every id: Name {
-    if has_recorded_miss(record, id) { has_recorded_miss(next, id) }
+    if has_recorded_miss(before.record, id) { has_recorded_miss(after.record, id) }
   }
 
-  require any due: Moment { is_blocked_by(definition, laptop, record, check, now, due) }
-  claim any due: Moment {
-    is_blocked_by(definition, next_laptop, next, check, later, due)
-  }
+  require any due: Moment { before.is_blocked_by(due) }
+  claim any due: Moment { after.is_blocked_by(due) }
+  claim after.applies()
 
-  claim is_applicable(definition, next_laptop, check, later)
-
-  spec grace = latest_grace(definition, laptop, record, check, now)
-  spec value = judged_value(definition, laptop, record, check, now, grace)
+  spec grace = before.latest_grace()
+  spec value = before.judged_value(grace)
 
   // The bad value was kept, and no new grace can begin, since the check hasn't passed since.
-  prove kept_value(next, check) == value
-    and latest_grace(definition, next_laptop, next, check, later) == grace
+  prove after.kept_value() == value and after.latest_grace() == grace
   prove every due: Moment {
-    if due <= now and would_break(definition, laptop, record, check, now, grace, value, due) {
-      would_break(definition, next_laptop, next, check, later, grace, value, due)
+    if due <= before.now and before.would_break(grace, value, due) {
+      after.would_break(grace, value, due)
     }
   }
 }
@@ -292,46 +271,36 @@ pub proof fn a_missed_update_stays(
 ) {
   spec definition = policy.definition
   spec next = next_policy.definition
+  spec before = Situation { definition, laptop, record, check, now }
 
   require definition.checks.has(check) and definition.updates.has(update)
-  require misses_update(definition, laptop, record, check, now, update)
+  require before.misses_update(update)
   require later >= now and next.checks.has(check) and next.updates.has(update)
   require is_below(update, next_laptop, check, reported_value(next_laptop, check))
   require not has_cover(next, next_laptop, check, later)
 
   claim if assess_with_record(policy, laptop, now, record) returns first
-      and assess(next_policy, next_laptop, later, first.record) returns after {
-    after.standing is :blocked
-      and after.next_deadline is some(deadline)
+      and assess(next_policy, next_laptop, later, first.record) returns second {
+    second.standing is :blocked
+      and second.next_deadline is some(deadline)
       and deadline.at <= update.due
   }
 
   if assess_with_record(policy, laptop, now, record) returns first {
-    prove has_recorded_miss(first.record, update.id)
-    spec grace = latest_grace(next, next_laptop, first.record, check, later)
-    prove is_demanded(
-      next,
-      next_laptop,
-      first.record,
+    spec after = Situation {
+      definition: next,
+      laptop: next_laptop,
+      record: first.record,
       check,
-      later,
-      grace,
-      :min_version(update.version),
-      update.due,
-    )
+      now: later,
+    }
+
+    prove has_recorded_miss(first.record, update.id)
+    prove after.is_demanded(after.latest_grace(), :min_version(update.version), update.due)
 
     // A kept value may be judged in place of the report's, but only if it's due even earlier.
-    worst_value_is_judged(
-      next,
-      next_laptop,
-      first.record,
-      check,
-      later,
-      reported_value(next_laptop, check),
-    )
-    prove any due: Moment {
-      due <= update.due and is_blocked_by(next, next_laptop, first.record, check, later, due)
-    }
+    worst_value_is_judged(after, after.reported_value())
+    prove any due: Moment { due <= update.due and after.is_blocked_by(due) }
   }
 }
 

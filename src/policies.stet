@@ -7,8 +7,7 @@ import ./definitions {
 import ./laptops { Laptop, Name }
 import ./records { Grace, Record }
 import ./terms {
-  is_applicable, is_asked_for, is_below, is_demanded, is_exception_for, is_for, is_in_baseline,
-  is_recent, is_replaced,
+  Situation, is_asked_for, is_below, is_exception_for, is_for, is_recent, is_replaced,
 }
 import ./values { Expectation, Value }
 
@@ -180,20 +179,12 @@ fn Demand.applies(self, laptop: Laptop, now: Moment, record: Record?) -> Bool {
 }
 
 // Whether these are just the demands on the check, with the dates that any grace gives them.
-pub spec fn are_demands(
-  demands: [Demand],
-  definition: Definition,
-  laptop: Laptop,
-  record: Record?,
-  check: Check,
-  now: Moment,
-) -> Bool {
+pub spec fn are_demands(demands: [Demand], situation: Situation) -> Bool {
   every grace: Grace?, expected: Expectation, due: Moment {
-    is_demanded(definition, laptop, record, check, now, grace, expected, due)
-        == (any demand in demands {
-          demand.expected == expected and demand.due_with(grace) == due
-        })
-      and is_in_baseline(definition, laptop, check, grace, expected, due) == any demand in demands {
+    situation.is_demanded(grace, expected, due) == (any demand in demands {
+      demand.expected == expected and demand.due_with(grace) == due
+    })
+      and situation.is_in_baseline(grace, expected, due) == any demand in demands {
         demand.is_rule() and demand.expected == expected and demand.due_with(grace) == due
       }
   }
@@ -232,8 +223,9 @@ internal fn Policy.demands_on(
   now: Moment,
   record: Record? = none,
 ) -> List<Demand> {
-  claim result.is_empty() == not is_applicable(@definition, laptop, check, now)
-  claim are_demands(result, @definition, laptop, record, check, now)
+  spec situation = Situation { definition: @definition, laptop, record, check, now }
+  claim result.is_empty() == not situation.applies()
+  claim are_demands(result, situation)
   claim every id: Name, value: Value? {
     (any demand in result { demand.source == id and demand.is_missed_update(value, now) })
       == any update in @definition.updates {
@@ -269,15 +261,13 @@ internal fn Policy.demands_on(
   prove every demand in applying {
     every grace: Grace? {
       due = demand.due_with(grace)
-      is_demanded(@definition, laptop, record, check, now, grace, demand.expected, due)
-        and if demand.is_rule() {
-          is_in_baseline(@definition, laptop, check, grace, demand.expected, due)
-        }
+      situation.is_demanded(grace, demand.expected, due)
+        and if demand.is_rule() { situation.is_in_baseline(grace, demand.expected, due) }
     }
   }
 
   prove every grace: Grace?, expected: Expectation, due: Moment {
-    if is_in_baseline(@definition, laptop, check, grace, expected, due) {
+    if situation.is_in_baseline(grace, expected, due) {
       any demand in applying {
         demand.is_rule() and demand.expected == expected and demand.due_with(grace) == due
       }
@@ -285,7 +275,7 @@ internal fn Policy.demands_on(
   }
 
   prove every grace: Grace?, expected: Expectation, due: Moment {
-    if is_demanded(@definition, laptop, record, check, now, grace, expected, due) {
+    if situation.is_demanded(grace, expected, due) {
       any demand in applying {
         demand.expected == expected and demand.due_with(grace) == due
       }

@@ -1,39 +1,35 @@
 // How a laptop's record bears on a check whose value has gone bad.
-import ./definitions { Check, Definition }
+import ./definitions { Check }
 import ./evidence { Evidence }
-import ./laptops { Laptop }
 import ./policies { Demand, are_demands }
-import ./records { Grace, Memory, Record }
-import ./terms {
-  breaks_demand, has_fresh_value, is_first_broken, is_recalled, judged_value, kept_grace,
-  kept_value, latest_grace, memory_of, reported_value, would_break,
-}
+import ./records { Grace, Memory }
+import ./terms { Situation }
 import ./values { Value }
 
 pub const days_between_graces = 30
 
 // Whether these hold what the policy, the report and the record say about the check.
-pub spec fn are_inputs(
+pub spec fn are_about(
+  situation: Situation,
+  check: Check,
   demands: [Demand],
   reported: Evidence,
   memory: Memory?,
-  definition: Definition,
-  laptop: Laptop,
-  record: Record?,
-  check: Check,
   now: Moment,
 ) -> Bool {
-  are_demands(demands, definition, laptop, record, check, now)
-    and reported.value() == reported_value(laptop, check)
-    and reported.is_fresh(now) == has_fresh_value(definition, laptop, check, now)
-    and identical(memory, memory_of(record, check))
+  check == situation.check
+    and now == situation.now
+    and are_demands(demands, situation)
+    and reported.value() == situation.reported_value()
+    and reported.is_fresh(now) == situation.has_fresh_value()
+    and identical(memory, situation.memory())
 }
 
 // The earliest deadline of the demands that the value breaks.
 pub fn first_due(evidence: Evidence, demands: [Demand], grace: Grace?) -> Moment? {
-  claim every definition: Definition, laptop: Laptop, record: Record?, check: Check, now: Moment {
-    if are_demands(demands, definition, laptop, record, check, now) {
-      is_first_broken(definition, laptop, record, check, now, grace, evidence.value(), result)
+  claim every situation: Situation {
+    if are_demands(demands, situation) {
+      situation.is_first_broken(grace, evidence.value(), result)
     }
   }
 
@@ -59,11 +55,10 @@ pub fn recall(
     evidence is :kept(value) and memory is some(kept) and check.kind.read(kept.value) == value
   }
 
-  claim every definition: Definition, laptop: Laptop, record: Record? {
-    if are_inputs(demands, reported, memory, definition, laptop, record, check, now) {
-      (result is not none) == is_recalled(definition, laptop, record, check, now, grace)
-        and (result else reported).value()
-          == judged_value(definition, laptop, record, check, now, grace)
+  claim every situation: Situation {
+    if are_about(situation, check, demands, reported, memory, now) {
+      (result is not none) == situation.is_recalled(grace)
+        and (result else reported).value() == situation.judged_value(grace)
     }
   }
 
@@ -81,10 +76,9 @@ pub fn new_grace(
   memory: Memory?,
   now: Moment,
 ) -> Grace? {
-  claim every definition: Definition, laptop: Laptop, record: Record? {
-    if are_inputs(demands, reported, memory, definition, laptop, record, check, now) {
-      (result else kept_grace(record, check))
-        == latest_grace(definition, laptop, record, check, now)
+  claim every situation: Situation {
+    if are_about(situation, check, demands, reported, memory, now) {
+      (result else situation.kept_grace()) == situation.latest_grace()
     }
   }
 
@@ -102,23 +96,14 @@ pub fn new_grace(
 }
 
 // Whichever value is judged, it breaks something that's due as early as what the other breaks.
-pub proof fn worst_value_is_judged(
-  definition: Definition,
-  laptop: Laptop,
-  record: Record?,
-  check: Check,
-  now: Moment,
-  value: Value?,
-) {
-  require value == reported_value(laptop, check)
-    or (value == kept_value(record, check) and not has_fresh_value(definition, laptop, check, now))
+pub proof fn worst_value_is_judged(situation: Situation, value: Value?) {
+  require value == situation.reported_value()
+    or (value == situation.kept_value() and not situation.has_fresh_value())
 
-  spec grace = latest_grace(definition, laptop, record, check, now)
+  spec grace = situation.latest_grace()
   claim every due: Moment {
-    if would_break(definition, laptop, record, check, now, grace, value, due) {
-      any sooner: Moment {
-        sooner <= due and breaks_demand(definition, laptop, record, check, now, sooner)
-      }
+    if situation.would_break(grace, value, due) {
+      any sooner: Moment { sooner <= due and situation.breaks_demand(sooner) }
     }
   }
 }

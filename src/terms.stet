@@ -1,12 +1,39 @@
 // The terms that the claims are written in. They speak of a policy, a report and a record just as
 // those were given, and are kept apart from the code that they judge. They call only `Kind.read`
 // and `check_named`, whose own claims say just what those return.
+//
+// Each of these words has one meaning here:
+// - A demand is what a baseline's rule or an update expects of a check, by a deadline.
+// - A miss is being below an update once it's due, exception or not. A record keeps misses.
+// - A grace is the extra time that a check gets after a slip. The status `in_grace` is wider, and
+//   its term is `has_time_left`.
+// - Cover is what an exception gives a check.
 import json
 import ./definitions { Check, Definition, Exception, Groups, Rule, Update }
 import ./findings { Status }
 import ./laptops { Laptop, Name }
 import ./records { Grace, Memory, Record }
 import ./values { Expectation, Kind, Value }
+
+// ---- What the terms are about ----
+
+// All that a laptop is judged from.
+pub spec data Inputs { definition: Definition, laptop: Laptop, record: Record?, now: Moment }
+
+// The same, for one of its checks.
+pub spec data Situation {
+  definition: Definition,
+  laptop: Laptop,
+  record: Record?,
+  check: Check,
+  now: Moment,
+}
+
+pub spec fn Inputs.on(self, check: Check) -> Situation {
+  Situation { definition: @definition, laptop: @laptop, record: @record, check, now: @now }
+}
+
+// ---- Values ----
 
 // Whether the text is whole numbers with dots between them.
 pub spec fn is_version(text: Str) -> Bool {
@@ -59,11 +86,33 @@ pub spec fn meets(value: Value, expected: Expectation) -> Bool {
   }
 }
 
+// ---- What the policy demands ----
+
 pub spec fn is_for(groups: Groups?, laptop: Laptop) -> Bool {
   match groups {
     some(named) => any group in named { laptop.groups.has(group) }
     none => true
   }
+}
+
+// Whether one of the laptop's baselines, or of its released updates, names the check.
+pub spec fn Situation.applies(self) -> Bool {
+  by_baseline = any baseline in @definition.baselines {
+    is_for(baseline.groups, @laptop) and any rule in baseline.rules { rule.check == @check.id }
+  }
+
+  by_update = any update in @definition.updates {
+    is_for(update.groups, @laptop) and update.released <= @now and update.check == @check.id
+  }
+
+  by_baseline or by_update
+}
+
+// Whether the policy lists all of the laptop's groups, and some check applies to it.
+pub spec fn Inputs.is_in_scope(self) -> Bool {
+  opaque
+  @laptop.groups.all(group => @definition.groups.has(group))
+    and any check in @definition.checks { @on(check).applies() }
 }
 
 // The later of a baseline's own date and the end of the grace.
@@ -72,29 +121,22 @@ pub spec fn moved(due: Moment, grace: Grace?) -> Moment {
 }
 
 // Whether one of the laptop's baselines expects this of the check by this deadline.
-pub spec fn is_in_baseline(
-  definition: Definition,
-  laptop: Laptop,
-  check: Check,
+pub spec fn Situation.is_in_baseline(
+  self,
   grace: Grace?,
   expected: Expectation,
   due: Moment,
 ) -> Bool {
-  any baseline in definition.baselines {
-    is_for(baseline.groups, laptop)
+  any baseline in @definition.baselines {
+    is_for(baseline.groups, @laptop)
       and due == moved(baseline.due, grace)
-      and any rule in baseline.rules { rule.check == check.id and rule.expected == expected }
+      and any rule in baseline.rules { rule.check == @check.id and rule.expected == expected }
   }
 }
 
 // Whether an update that replaces this id has been released by this moment.
 pub spec fn is_replaced(updates: [Update], id: Name, moment: Moment) -> Bool {
   any newer in updates { newer.replaces.has(id) and newer.released <= moment }
-}
-
-// Whether an earlier run saw the laptop miss the update with this id.
-pub spec fn has_recorded_miss(record: Record?, id: Name) -> Bool {
-  record is some(given) and given.missed_updates.has(id)
 }
 
 // Whether the update is released, and isn't replaced, was overdue before it was, or was missed.
@@ -111,22 +153,13 @@ pub spec fn is_asked_for(
 
 // Whether one of the laptop's baselines, or of its updates that are asked for, expects this of the
 // check by this deadline.
-pub spec fn is_demanded(
-  definition: Definition,
-  laptop: Laptop,
-  record: Record?,
-  check: Check,
-  now: Moment,
-  grace: Grace?,
-  expected: Expectation,
-  due: Moment,
-) -> Bool {
-  by_baseline = is_in_baseline(definition, laptop, check, grace, expected, due)
-  by_update = any update in definition.updates {
-    is_for(update.groups, laptop)
+pub spec fn Situation.is_demanded(self, grace: Grace?, expected: Expectation, due: Moment) -> Bool {
+  by_baseline = @is_in_baseline(grace, expected, due)
+  by_update = any update in @definition.updates {
+    is_for(update.groups, @laptop)
       and update.due == due
-      and is_asked_for(definition, record, update, now)
-      and update.check == check.id
+      and is_asked_for(@definition, @record, update, @now)
+      and update.check == @check.id
       and expected is :min_version(version)
       and version == update.version
   }
@@ -134,29 +167,49 @@ pub spec fn is_demanded(
   by_baseline or by_update
 }
 
-// Whether one of the laptop's baselines, or of its released updates, names the check.
-pub spec fn is_applicable(
-  definition: Definition,
-  laptop: Laptop,
-  check: Check,
-  now: Moment,
-) -> Bool {
-  by_baseline = any baseline in definition.baselines {
-    is_for(baseline.groups, laptop) and any rule in baseline.rules { rule.check == check.id }
+// Whether there's a value, and it breaks a demand that has this deadline.
+pub spec fn Situation.would_break(self, grace: Grace?, candidate: Value?, due: Moment) -> Bool {
+  candidate is some(value) and any expected: Expectation {
+    @is_demanded(grace, expected, due) and not meets(value, expected)
   }
-
-  by_update = any update in definition.updates {
-    is_for(update.groups, laptop) and update.released <= now and update.check == check.id
-  }
-
-  by_baseline or by_update
 }
 
-// Whether the policy lists all of the laptop's groups, and some check applies to it.
-pub spec fn is_within_policy(definition: Definition, laptop: Laptop, now: Moment) -> Bool {
+// Whether this is the earliest deadline of the demands that the value breaks, if it breaks any.
+pub spec fn Situation.is_first_broken(
+  self,
+  grace: Grace?,
+  candidate: Value?,
+  first: Moment?,
+) -> Bool {
+  (if first is some(due) { @would_break(grace, candidate, due) }) and every due: Moment {
+    if @would_break(grace, candidate, due) { first is some(at) and at <= due }
+  }
+}
+
+// Whether this value would meet every demand on the check.
+pub spec fn Situation.meets_demands(self, value: Value) -> Bool {
   opaque
-  laptop.groups.all(group => definition.groups.has(group))
-    and any check in definition.checks { is_applicable(definition, laptop, check, now) }
+  every expected: Expectation, due: Moment {
+    if @is_demanded(none, expected, due) { meets(value, expected) }
+  }
+}
+
+// Whether just the values that meet every demand meet `target`. With none, that's no value at all.
+pub spec fn Situation.is_target(self, target: Expectation?) -> Bool {
+  opaque
+  every value: Value {
+    (target is some(expected) and meets(value, expected)) == @meets_demands(value)
+  }
+}
+
+// ---- What the report says ----
+
+pub spec fn reported_value(laptop: Laptop, check: Check) -> Value? {
+  if laptop.report is some(report) and report.facts.get(check.id) is some(fact) {
+    check.kind.read(fact.value)
+  } else {
+    none
+  }
 }
 
 // Whether something from the moment `since` is within every age limit on this check and laptop.
@@ -171,18 +224,6 @@ pub spec fn is_recent(
     if is_for(baseline.groups, laptop) and baseline.max_age_hours is some(hours) {
       now < since + 1h * hours
     }
-  }
-}
-
-pub spec fn is_exception_for(exception: Exception, laptop: Laptop, check: Check) -> Bool {
-  exception.laptop == laptop.id and exception.check == check.id
-}
-
-pub spec fn reported_value(laptop: Laptop, check: Check) -> Value? {
-  if laptop.report is some(report) and report.facts.get(check.id) is some(fact) {
-    check.kind.read(fact.value)
-  } else {
-    none
   }
 }
 
@@ -211,220 +252,17 @@ pub spec fn has_fresh_value(
     and is_recent(definition, laptop, check, observed_at, now)
 }
 
-// Whether the laptop's report is dated before the latest that the record has taken in.
-pub spec fn is_outdated(laptop: Laptop, record: Record) -> Bool {
-  laptop.report is some(report)
-    and record.reported_at is some(latest)
-    and report.reported_at < latest
+// The terms above take no record, as it has no say in them. These two are just shorter to write.
+pub spec fn Situation.reported_value(self) -> Value? { reported_value(@laptop, @check) }
+
+pub spec fn Situation.has_fresh_value(self) -> Bool {
+  has_fresh_value(@definition, @laptop, @check, @now)
 }
 
-pub spec fn memory_of(record: Record?, check: Check) -> Memory? {
-  if record is some(given) { given.checks.get(check.id) } else { none }
-}
+// ---- Exceptions ----
 
-pub spec fn kept_value(record: Record?, check: Check) -> Value? {
-  if memory_of(record, check) is some(memory) { check.kind.read(memory.value) } else { none }
-}
-
-// Whether there's a value, and it breaks a demand that has this deadline.
-pub spec fn would_break(
-  definition: Definition,
-  laptop: Laptop,
-  record: Record?,
-  check: Check,
-  now: Moment,
-  grace: Grace?,
-  candidate: Value?,
-  due: Moment,
-) -> Bool {
-  candidate is some(value) and any expected: Expectation {
-    is_demanded(definition, laptop, record, check, now, grace, expected, due)
-      and not meets(value, expected)
-  }
-}
-
-// Whether this is the earliest deadline of the demands that the value breaks, if it breaks any.
-pub spec fn is_first_broken(
-  definition: Definition,
-  laptop: Laptop,
-  record: Record?,
-  check: Check,
-  now: Moment,
-  grace: Grace?,
-  candidate: Value?,
-  first: Moment?,
-) -> Bool {
-  (if first is some(due) {
-    would_break(definition, laptop, record, check, now, grace, candidate, due)
-  })
-    and every due: Moment {
-      if would_break(definition, laptop, record, check, now, grace, candidate, due) {
-        first is some(at) and at <= due
-      }
-    }
-}
-
-// Whether the report has no fresh value, and the kept one breaks something that's due before all
-// that the report's own value breaks.
-pub spec fn is_recalled(
-  definition: Definition,
-  laptop: Laptop,
-  record: Record?,
-  check: Check,
-  now: Moment,
-  grace: Grace?,
-) -> Bool {
-  (kept, reported) = (kept_value(record, check), reported_value(laptop, check))
-  not has_fresh_value(definition, laptop, check, now) and any due: Moment {
-    would_break(definition, laptop, record, check, now, grace, kept, due) and every own: Moment {
-      if would_break(definition, laptop, record, check, now, grace, reported, own) { due < own }
-    }
-  }
-}
-
-pub spec fn judged_value(
-  definition: Definition,
-  laptop: Laptop,
-  record: Record?,
-  check: Check,
-  now: Moment,
-  grace: Grace?,
-) -> Value? {
-  if is_recalled(definition, laptop, record, check, now, grace) {
-    kept_value(record, check)
-  } else {
-    reported_value(laptop, check)
-  }
-}
-
-pub spec fn kept_grace(record: Record?, check: Check) -> Grace? {
-  if memory_of(record, check) is some(memory) { memory.grace } else { none }
-}
-
-// Whether the check has passed, and has had no bad value since.
-pub spec fn was_passing(record: Record?, check: Check) -> Bool {
-  memory_of(record, check) is some(memory) and memory.is_passing
-}
-
-// Whether the check's first bad value since it passed breaks a baseline that's due before `ends`,
-// and no grace began in the last 30 days.
-pub spec fn earns_grace(
-  definition: Definition,
-  laptop: Laptop,
-  record: Record?,
-  check: Check,
-  now: Moment,
-  ends: Moment,
-) -> Bool {
-  earlier = kept_grace(record, check)
-  was_passing(record, check)
-    and (if earlier is some(grace) { now - grace.began >= 720h })
-    and judged_value(definition, laptop, record, check, now, earlier) is some(value)
-    and any expected: Expectation, due: Moment {
-      is_in_baseline(definition, laptop, check, earlier, expected, due)
-        and due < ends
-        and not meets(value, expected)
-    }
-}
-
-// The grace that begins now, or else the one in the record.
-pub spec fn latest_grace(
-  definition: Definition,
-  laptop: Laptop,
-  record: Record?,
-  check: Check,
-  now: Moment,
-) -> Grace? {
-  if check.grace_hours is some(hours)
-      and earns_grace(definition, laptop, record, check, now, now + 1h * hours) {
-    Grace { began: now, ends: now + 1h * hours }
-  } else {
-    kept_grace(record, check)
-  }
-}
-
-// Whether the judged value breaks a demand that has this deadline.
-pub spec fn breaks_demand(
-  definition: Definition,
-  laptop: Laptop,
-  record: Record?,
-  check: Check,
-  now: Moment,
-  due: Moment,
-) -> Bool {
-  grace = latest_grace(definition, laptop, record, check, now)
-  value = judged_value(definition, laptop, record, check, now, grace)
-  would_break(definition, laptop, record, check, now, grace, value, due)
-}
-
-// Whether this value would meet every demand on the check.
-pub spec fn meets_demands(
-  definition: Definition,
-  laptop: Laptop,
-  record: Record?,
-  check: Check,
-  now: Moment,
-  value: Value,
-) -> Bool {
-  opaque
-  every expected: Expectation, due: Moment {
-    if is_demanded(definition, laptop, record, check, now, none, expected, due) {
-      meets(value, expected)
-    }
-  }
-}
-
-// Whether just the values that meet every demand meet `target`. With none, that's no value at all.
-pub spec fn is_target(
-  definition: Definition,
-  laptop: Laptop,
-  record: Record?,
-  check: Check,
-  now: Moment,
-  target: Expectation?,
-) -> Bool {
-  opaque
-  every value: Value {
-    (target is some(expected) and meets(value, expected))
-      == meets_demands(definition, laptop, record, check, now, value)
-  }
-}
-
-// Whether the judged value breaks any demand, due or not.
-pub spec fn needs_change(
-  definition: Definition,
-  laptop: Laptop,
-  record: Record?,
-  check: Check,
-  now: Moment,
-) -> Bool {
-  opaque
-  any due: Moment { breaks_demand(definition, laptop, record, check, now, due) }
-}
-
-// Whether a value was reported and meets every demand, fresh or not.
-pub spec fn has_good_value(
-  definition: Definition,
-  laptop: Laptop,
-  record: Record?,
-  check: Check,
-  now: Moment,
-) -> Bool {
-  reported_value(laptop, check) is not none
-    and not needs_change(definition, laptop, record, check, now)
-}
-
-// Whether a fresh value meets every demand.
-pub spec fn is_satisfied(
-  definition: Definition,
-  laptop: Laptop,
-  record: Record?,
-  check: Check,
-  now: Moment,
-) -> Bool {
-  has_fresh_value(definition, laptop, check, now) and every due: Moment {
-    not breaks_demand(definition, laptop, record, check, now, due)
-  }
+pub spec fn is_exception_for(exception: Exception, laptop: Laptop, check: Check) -> Bool {
+  exception.laptop == laptop.id and exception.check == check.id
 }
 
 // Whether the exception is within its dates, and the report meets each of its safeguards.
@@ -469,21 +307,6 @@ pub spec fn has_cover(definition: Definition, laptop: Laptop, check: Check, now:
   }
 }
 
-// Whether this is one of the laptop's exceptions, in force for a check that applies and isn't met.
-pub spec fn is_relied_on(
-  definition: Definition,
-  laptop: Laptop,
-  record: Record?,
-  exception: Exception,
-  now: Moment,
-) -> Bool {
-  is_in_force(definition, laptop, exception, now) and any check in definition.checks {
-    is_exception_for(exception, laptop, check)
-      and is_applicable(definition, laptop, check, now)
-      and not is_satisfied(definition, laptop, record, check, now)
-  }
-}
-
 // Whether the laptop has an exception with this id for the check, which hasn't expired, and which
 // has started or takes over from others with no gap.
 pub spec fn could_cover(
@@ -504,86 +327,135 @@ pub spec fn could_cover(
   }
 }
 
-// Whether the laptop has missed a deadline on this check, with no exception in force.
-pub spec fn is_blocked_by(
-  definition: Definition,
-  laptop: Laptop,
-  record: Record?,
-  check: Check,
-  now: Moment,
-  due: Moment,
-) -> Bool {
-  due <= now
-    and breaks_demand(definition, laptop, record, check, now, due)
-    and not has_cover(definition, laptop, check, now)
+// Whether this is one of the laptop's exceptions, in force for a check that applies and isn't met.
+pub spec fn Inputs.relies_on(self, exception: Exception) -> Bool {
+  is_in_force(@definition, @laptop, exception, @now) and any check in @definition.checks {
+    is_exception_for(exception, @laptop, check)
+      and @on(check).applies()
+      and not @on(check).is_satisfied()
+  }
 }
 
-// Whether the update is for this laptop and check, and the value is below its version.
-pub spec fn is_below(update: Update, laptop: Laptop, check: Check, candidate: Value?) -> Bool {
-  is_for(update.groups, laptop)
-    and update.check == check.id
-    and candidate is some(value)
-    and not meets(value, :min_version(update.version))
+// These two are just shorter to write.
+pub spec fn Situation.is_excused(self) -> Bool { is_excused(@definition, @laptop, @check, @now) }
+
+pub spec fn Situation.has_cover(self, moment: Moment) -> Bool {
+  has_cover(@definition, @laptop, @check, moment)
 }
 
-// Whether the judged value is below an update that's due and asked for, whatever the exceptions.
-pub spec fn misses_update(
-  definition: Definition,
-  laptop: Laptop,
-  record: Record?,
-  check: Check,
-  now: Moment,
-  update: Update,
-) -> Bool {
-  grace = latest_grace(definition, laptop, record, check, now)
-  update.due <= now
-    and is_asked_for(definition, record, update, now)
-    and is_below(update, laptop, check, judged_value(definition, laptop, record, check, now, grace))
+// ---- What the record has kept ----
+
+// Whether the laptop's report is dated before the latest that the record has taken in.
+pub spec fn is_outdated(laptop: Laptop, record: Record) -> Bool {
+  laptop.report is some(report)
+    and record.reported_at is some(latest)
+    and report.reported_at < latest
 }
 
-// Whether a fresh value breaks a demand, but none whose deadline has come.
-pub spec fn has_time_left(
-  definition: Definition,
-  laptop: Laptop,
-  record: Record?,
-  check: Check,
-  now: Moment,
-) -> Bool {
-  has_fresh_value(definition, laptop, check, now)
-    and (any due: Moment { breaks_demand(definition, laptop, record, check, now, due) })
-    and every due: Moment {
-      if breaks_demand(definition, laptop, record, check, now, due) { due > now }
+// Whether an earlier run saw the laptop miss the update with this id.
+pub spec fn has_recorded_miss(record: Record?, id: Name) -> Bool {
+  record is some(given) and given.missed_updates.has(id)
+}
+
+pub spec fn Situation.memory(self) -> Memory? { @record?.checks.get(@check.id) }
+
+pub spec fn Situation.kept_value(self) -> Value? {
+  if @memory() is some(memory) { @check.kind.read(memory.value) } else { none }
+}
+
+pub spec fn Situation.kept_grace(self) -> Grace? { @memory()?.grace }
+
+// Whether the check has passed, and has had no bad value since.
+pub spec fn Situation.was_passing(self) -> Bool { @memory() is some(memory) and memory.is_passing }
+
+// ---- The value and the grace that a check is judged by ----
+
+// Whether the report has no fresh value, and the kept one breaks something that's due before all
+// that the report's own value breaks.
+pub spec fn Situation.is_recalled(self, grace: Grace?) -> Bool {
+  (kept, reported) = (@kept_value(), @reported_value())
+  not @has_fresh_value() and any due: Moment {
+    @would_break(grace, kept, due) and every own: Moment {
+      if @would_break(grace, reported, own) { due < own }
+    }
+  }
+}
+
+pub spec fn Situation.judged_value(self, grace: Grace?) -> Value? {
+  if @is_recalled(grace) { @kept_value() } else { @reported_value() }
+}
+
+// Whether the check's first bad value since it passed breaks a baseline that's due before `ends`,
+// and no grace began in the last 30 days.
+pub spec fn Situation.earns_grace(self, ends: Moment) -> Bool {
+  earlier = @kept_grace()
+  @was_passing()
+    and (if earlier is some(grace) { @now - grace.began >= 720h })
+    and @judged_value(earlier) is some(value)
+    and any expected: Expectation, due: Moment {
+      @is_in_baseline(earlier, expected, due) and due < ends and not meets(value, expected)
     }
 }
 
-// Whether the check is met, excused or in grace.
-pub spec fn is_acceptable(
-  definition: Definition,
-  laptop: Laptop,
-  record: Record?,
-  check: Check,
-  now: Moment,
-) -> Bool {
+// The grace that begins now, or else the one in the record.
+pub spec fn Situation.latest_grace(self) -> Grace? {
+  if @check.grace_hours is some(hours) and @earns_grace(@now + 1h * hours) {
+    Grace { began: @now, ends: @now + 1h * hours }
+  } else {
+    @kept_grace()
+  }
+}
+
+// Whether the judged value breaks a demand that has this deadline.
+pub spec fn Situation.breaks_demand(self, due: Moment) -> Bool {
+  grace = @latest_grace()
+  value = @judged_value(grace)
+  @would_break(grace, value, due)
+}
+
+// Whether the judged value breaks any demand, due or not.
+pub spec fn Situation.needs_change(self) -> Bool {
   opaque
-  is_satisfied(definition, laptop, record, check, now)
-    or is_excused(definition, laptop, check, now)
-    or has_time_left(definition, laptop, record, check, now)
+  any due: Moment { @breaks_demand(due) }
+}
+
+// Whether a value was reported and meets every demand, fresh or not.
+pub spec fn Situation.has_good_value(self) -> Bool {
+  @reported_value() is not none and not @needs_change()
+}
+
+// ---- A check's status and deadline ----
+
+// Whether a fresh value meets every demand.
+pub spec fn Situation.is_satisfied(self) -> Bool {
+  @has_fresh_value() and every due: Moment { not @breaks_demand(due) }
+}
+
+// Whether a fresh value breaks a demand, but none whose deadline has come.
+pub spec fn Situation.has_time_left(self) -> Bool {
+  @has_fresh_value() and (any due: Moment { @breaks_demand(due) }) and every due: Moment {
+    if @breaks_demand(due) { due > @now }
+  }
+}
+
+// Whether the judged value breaks a demand whose deadline has come, with no exception in force.
+pub spec fn Situation.is_blocked_by(self, due: Moment) -> Bool {
+  due <= @now and @breaks_demand(due) and not @has_cover(@now)
+}
+
+// Whether the check is met, excused or has time left.
+pub spec fn Situation.is_acceptable(self) -> Bool {
+  opaque
+  @is_satisfied() or @is_excused() or @has_time_left()
 }
 
 // Whether this is the status of a check that applies. Just one is.
-pub spec fn has_status(
-  definition: Definition,
-  laptop: Laptop,
-  record: Record?,
-  check: Check,
-  now: Moment,
-  status: Status,
-) -> Bool {
+pub spec fn Situation.has_status(self, status: Status) -> Bool {
   opaque
-  is_met = is_satisfied(definition, laptop, record, check, now)
-  is_let_off = is_excused(definition, laptop, check, now)
-  has_time = has_time_left(definition, laptop, record, check, now)
-  is_overdue = any due: Moment { is_blocked_by(definition, laptop, record, check, now, due) }
+  is_met = @is_satisfied()
+  is_let_off = @is_excused()
+  has_time = @has_time_left()
+  is_overdue = any due: Moment { @is_blocked_by(due) }
   match status {
     :passed => is_met
     :waived => is_let_off and not is_met
@@ -594,83 +466,63 @@ pub spec fn has_status(
 }
 
 // Whether the check would be overdue at this moment, with today's demands and report.
-pub spec fn is_overdue_at(
-  definition: Definition,
-  laptop: Laptop,
-  record: Record?,
-  check: Check,
-  now: Moment,
-  moment: Moment,
-) -> Bool {
-  not has_cover(definition, laptop, check, moment) and any due: Moment {
-    due <= moment and breaks_demand(definition, laptop, record, check, now, due)
-  }
+pub spec fn Situation.is_overdue_at(self, moment: Moment) -> Bool {
+  not @has_cover(moment) and any due: Moment { due <= moment and @breaks_demand(due) }
 }
 
 // Whether this is the deadline of a check that applies.
-pub spec fn has_deadline(
-  definition: Definition,
-  laptop: Laptop,
-  record: Record?,
-  check: Check,
-  now: Moment,
-  deadline: Moment?,
-) -> Bool {
+pub spec fn Situation.has_deadline(self, deadline: Moment?) -> Bool {
   opaque
 
-  // If it's overdue, that's the first deadline that it missed.
-  if is_overdue_at(definition, laptop, record, check, now, now) {
-    return deadline is some(at)
-      and is_blocked_by(definition, laptop, record, check, now, at)
-      and every due: Moment {
-        if is_blocked_by(definition, laptop, record, check, now, due) { at <= due }
-      }
+  // If it's overdue, that's the first deadline that blocks it.
+  if @is_overdue_at(@now) {
+    return deadline is some(at) and @is_blocked_by(at) and every due: Moment {
+      if @is_blocked_by(due) { at <= due }
+    }
   }
 
   // Any other bad value has until the first moment at which it would be overdue.
-  if any due: Moment { breaks_demand(definition, laptop, record, check, now, due) } {
-    return deadline is some(at)
-      and at > now
-      and is_overdue_at(definition, laptop, record, check, now, at)
-      and every moment: Moment {
-        if now <= moment < at {
-          not is_overdue_at(definition, laptop, record, check, now, moment)
-        }
-      }
+  if any due: Moment { @breaks_demand(due) } {
+    return deadline is some(at) and at > @now and @is_overdue_at(at) and every moment: Moment {
+      if @now <= moment < at { not @is_overdue_at(moment) }
+    }
   }
 
   // A value that isn't known, but is excused, has until no exception is in force.
-  if is_excused(definition, laptop, check, now)
-      and not is_satisfied(definition, laptop, record, check, now) {
-    return deadline is some(at)
-      and at > now
-      and not has_cover(definition, laptop, check, at)
-      and every moment: Moment {
-        if now <= moment < at { has_cover(definition, laptop, check, moment) }
-      }
+  if @is_excused() and not @is_satisfied() {
+    return deadline is some(at) and at > @now and not @has_cover(at) and every moment: Moment {
+      if @now <= moment < at { @has_cover(moment) }
+    }
   }
 
   deadline is none
 }
 
+// ---- What the next record holds ----
+
+// Whether the update is for this laptop and check, and the value is below its version.
+pub spec fn is_below(update: Update, laptop: Laptop, check: Check, candidate: Value?) -> Bool {
+  is_for(update.groups, laptop)
+    and update.check == check.id
+    and candidate is some(value)
+    and not meets(value, :min_version(update.version))
+}
+
+// Whether the judged value is below an update that's due and asked for, whatever the exceptions.
+pub spec fn Situation.misses_update(self, update: Update) -> Bool {
+  grace = @latest_grace()
+  update.due <= @now
+    and is_asked_for(@definition, @record, update, @now)
+    and is_below(update, @laptop, @check, @judged_value(grace))
+}
+
 // Whether this is what the next record should hold for a check that applies.
-pub spec fn is_remembered(
-  definition: Definition,
-  laptop: Laptop,
-  record: Record?,
-  check: Check,
-  now: Moment,
-  next: Memory?,
-) -> Bool {
+pub spec fn Situation.is_remembered(self, next: Memory?) -> Bool {
   opaque
-  grace = latest_grace(definition, laptop, record, check, now)
-  value = judged_value(definition, laptop, record, check, now, grace)
-    else return identical(next, memory_of(record, check))
+  grace = @latest_grace()
+  value = @judged_value(grace) else return identical(next, @memory())
   next is some(memory)
-    and check.kind.read(memory.value) == value
+    and @check.kind.read(memory.value) == value
     and memory.grace == grace
-    and memory.is_passing
-      == (is_satisfied(definition, laptop, record, check, now)
-        or (was_passing(record, check)
-          and not needs_change(definition, laptop, record, check, now)))
+    and memory.is_passing == (@is_satisfied() or (@was_passing() and not @needs_change()))
 }
