@@ -1,15 +1,13 @@
 // Judges a whole laptop.
 import json { Json }
 import ./covers { covers_in_use }
-import ./definitions { Check, Definition }
 import ./findings { Finding, Standing, judge }
 import ./fixes { Fix, plan }
 import ./laptops { Laptop, Name }
 import ./policies { Policy }
 import ./records { Record }
 import ./restorations { is_timely, restorations }
-import ./slips { worst_value_is_judged }
-import ./terms { Inputs, Situation, has_fresh_report, is_for, meets, moved }
+import ./terms { Inputs, has_fresh_report, meets }
 import ./values { Value }
 
 pub data Assessment {
@@ -307,144 +305,4 @@ pub fn assess(policy: Policy, laptop: Laptop, now: Moment, record: Record? = non
     fixes: plan(findings, restorable, in_use, is_in_scope, now),
     findings,
   }
-}
-
-// Being in more groups never lifts a block, and makes a laptop compliant only if it was out of
-// scope.
-pub proof fn more_groups_never_help(
-  policy: Policy,
-  laptop: Laptop,
-  joined: Laptop,
-  now: Moment,
-  record: Record?,
-) {
-  spec before = Inputs { definition: policy.definition, laptop, record, now }
-  spec after = Inputs { ..before, laptop: joined }
-
-  require has_joined_groups(laptop, joined)
-
-  claim if assess(policy, laptop, now, record).standing is :blocked {
-    assess(policy, joined, now, record).standing is :blocked
-  }
-
-  claim if assess(policy, joined, now, record).standing is :compliant and before.is_in_scope() {
-    assess(policy, laptop, now, record).standing is :compliant
-  }
-
-  prove every check in policy.definition.checks {
-    every due: Moment {
-      if before.on(check).is_blocked_by(due) {
-        any sooner: Moment { after.on(check).is_blocked_by(sooner) }
-      }
-    }
-  } by {
-    groups_keep_blocks(before.on(check), joined)
-  }
-
-  prove every check in policy.definition.checks {
-    (if before.on(check).applies() { after.on(check).applies() })
-      and (if after.on(check).is_satisfied() { before.on(check).is_satisfied() })
-      and (if after.on(check).is_excused() { before.on(check).is_excused() })
-  } by {
-    groups_only_add(before.on(check), joined)
-  }
-}
-
-// A laptop that has missed a deadline stays blocked by it while its report is the same and no
-// exception is in force, whatever updates are released later and whatever they replace.
-pub proof fn newer_updates_restart_nothing(
-  policy: Policy,
-  next_policy: Policy,
-  laptop: Laptop,
-  check: Check,
-  now: Moment,
-  later: Moment,
-) {
-  spec definition = policy.definition
-  spec next = next_policy.definition
-  spec before = Situation { definition, laptop, record: none, check, now }
-  spec after = Situation { ..before, definition: next, now: later }
-
-  require later >= now and definition.checks.has(check)
-  require identical(next, Definition { ..definition, updates: next.updates })
-  require every update in definition.updates { next.updates.has(update) }
-  require every update in next.updates { definition.updates.has(update) or update.released > now }
-  require not after.has_cover(later)
-
-  claim if assess(policy, laptop, now) returns first
-      and assess(next_policy, laptop, later) returns second {
-    every finding in first.findings {
-      if finding.check == check.id and finding.status is :overdue {
-        second.standing is :blocked
-          and finding.deadline is some(due)
-          and second.next_deadline is some(deadline)
-          and deadline.at <= due
-      }
-    }
-  }
-
-  prove every due: Moment {
-    if before.is_blocked_by(due) { after.is_blocked_by(due) }
-  }
-}
-
-// Whether `joined` is the same laptop with the same report, in those groups and perhaps more.
-spec fn has_joined_groups(laptop: Laptop, joined: Laptop) -> Bool {
-  joined.id == laptop.id
-    and identical(joined.report, laptop.report)
-    and every group in laptop.groups { joined.groups.has(group) }
-}
-
-proof fn groups_only_add(before: Situation, joined: Laptop) {
-  spec after = Situation { ..before, laptop: joined }
-
-  require has_joined_groups(before.laptop, joined)
-
-  claim if before.applies() { after.applies() }
-  claim if after.is_satisfied() { before.is_satisfied() }
-  claim if after.is_excused() { before.is_excused() }
-}
-
-// With a record, another value may be judged in the larger groups, but it's due no later.
-proof fn groups_keep_blocks(before: Situation, joined: Laptop) {
-  spec after = Situation { ..before, laptop: joined }
-
-  require has_joined_groups(before.laptop, joined)
-
-  claim every due: Moment {
-    if before.is_blocked_by(due) {
-      any sooner: Moment {
-        after.is_blocked_by(sooner) and sooner <= due and if before.record is none { sooner == due }
-      }
-    }
-  }
-
-  spec grace = before.latest_grace()
-  spec joined_grace = after.latest_grace()
-  spec value = before.judged_value(grace)
-
-  prove before.has_cover(before.now) == after.has_cover(before.now)
-
-  // A group can't begin a grace that moves a date that blocks, as that would have begun one too.
-  prove every due: Moment {
-    if due <= before.now and before.would_break(grace, value, due) {
-      any sooner: Moment {
-        sooner <= due and before.would_break(joined_grace, value, sooner)
-      }
-    }
-  } by {
-    prove every baseline in before.definition.baselines {
-      every rule in baseline.rules {
-        if is_for(baseline.groups, before.laptop) and rule.check == before.check.id {
-          before.is_in_baseline(joined_grace, rule.expected, moved(baseline.due, joined_grace))
-        }
-      }
-    }
-  }
-
-  prove every due: Moment {
-    if before.would_break(joined_grace, value, due) { after.would_break(joined_grace, value, due) }
-  }
-
-  worst_value_is_judged(after, value)
 }

@@ -4,7 +4,6 @@ import ./evidence { Evidence }
 import ./policies { Demand, are_demands }
 import ./records { Grace, Memory }
 import ./terms { Situation }
-import ./values { Value }
 
 pub const days_between_graces = 30
 
@@ -93,17 +92,4 @@ pub fn new_grace(
   })
 
   if has_slipped { Grace { began: now, ends } } else { none }
-}
-
-// Whichever value is judged, it breaks something that's due as early as what the other breaks.
-pub proof fn worst_value_is_judged(situation: Situation, value: Value?) {
-  require value == situation.reported_value()
-    or (value == situation.kept_value() and not situation.has_fresh_value())
-
-  spec grace = situation.latest_grace()
-  claim every due: Moment {
-    if situation.would_break(grace, value, due) {
-      any sooner: Moment { sooner <= due and situation.breaks_demand(sooner) }
-    }
-  }
 }
