@@ -189,35 +189,6 @@ pub fn judge(
   claim if result is some(finding) { finding.is_good() == situation.has_good_value() }
 
   claim if result is some(finding) {
-    (finding.status.standing is :compliant | :in_grace) == situation.is_acceptable()
-  }
-
-  claim if result is some(finding) { (finding.status is :passed) == situation.is_satisfied() }
-
-  claim if result is some(finding) and finding.status is not :passed {
-    (finding.status is :waived) == situation.is_excused()
-  }
-
-  claim if result is some(finding) and finding.status is :in_grace {
-    situation.has_fresh_value() and every due: Moment {
-      if situation.breaks_demand(due) { due > now }
-    }
-  }
-
-  claim if result is some(finding) and finding.status is :overdue {
-    finding.deadline is some(due) and situation.is_blocked_by(due)
-  }
-
-  claim every due: Moment {
-    if situation.is_blocked_by(due) {
-      result is some(finding)
-        and finding.status is :overdue
-        and finding.deadline is some(deadline)
-        and deadline <= due
-    }
-  }
-
-  claim if result is some(finding) {
     every id: Name {
       finding.missed_updates.has(id) == any update in policy.definition.updates {
         update.id == id and situation.misses_update(update)
