@@ -1,11 +1,11 @@
 // Judges one check on one laptop.
 import json { Json }
 import ./definitions { Check }
-import ./evidence { Evidence, Freshness, gather }
+import ./evidence { Evidence, Freshness }
 import ./laptops { Laptop, Name }
 import ./policies { Demand, Policy, are_demands }
-import ./records { Record }
-import ./slips { are_about, first_due, new_grace, recall }
+import ./records { Grace, Record }
+import ./slips { Basis, basis_for, first_due, is_shown }
 import ./terms { Situation, meets }
 import ./values { Expectation, Value, strictest }
 import ./waivers { Review, Waiver, end_of_cover, waivers_for }
@@ -55,24 +55,32 @@ internal fn Finding.is_good(self) -> Bool {
   @freshness is not :missing | :unreadable and @unmet.is_empty()
 }
 
-// Whether the finding shows this value, or with none, shows no readable one.
-internal spec fn Finding.shows(self, check: Check, value: Value?) -> Bool {
-  if @freshness is not :unreadable and @reported is some(shown) {
-    value is not none and check.kind.read(shown) == value
-  } else {
-    value is none
-  }
+// Whether this says what the policy, the report and the record say about a check that applies.
+internal spec fn Finding.describes(self, situation: Situation) -> Bool {
+  value = situation.judged_value(situation.latest_grace())
+  @check == situation.check.id
+    and situation.has_status(@status)
+    and situation.has_deadline(@deadline)
+    and situation.is_target(@expected)
+    and is_shown(situation.check, @reported, @freshness, value)
+    and @unmet.is_empty() == not situation.needs_change()
+    and @is_good() == situation.has_good_value()
+    and every id: Name {
+      @missed_updates.has(id) == any update in situation.definition.updates {
+        update.id == id and situation.misses_update(update)
+      }
+    }
 }
 
 // All that the check's status depends on, at any moment.
 data Case {
-  evidence: Evidence,
+  basis: Basis,
   due: Moment?,  // This is the earliest deadline of the demands that the reported value breaks.
   waivers: List<Waiver>,
 }
 
 fn Case.status(self, moment: Moment) -> Status {
-  is_fresh = @evidence.is_fresh(moment)
+  is_fresh = @basis.evidence.is_fresh(moment)
   if is_fresh and @due is none { return :passed }
   if @waivers.any(waiver => waiver.is_active(moment)) { return :waived }
   due = @due else return :unknown
@@ -109,7 +117,7 @@ fn Case.deadline(self, now: Moment) -> Moment? {
 // The moments at which the status could turn unknown.
 fn Case.turning_points(self) -> List<Moment> {
   var moments = @waivers.flat_map(waiver => waiver.turning_points())
-  if @evidence.stale_at() is some(stale_at) { moments.push(stale_at) }
+  if @basis.evidence.stale_at() is some(stale_at) { moments.push(stale_at) }
   if @due is some(due) { moments.push(due) }
   moments
 }
@@ -121,7 +129,7 @@ fn Case.unknown_at(self, now: Moment) -> Moment? {
 
 // Whether this holds what the policy, the report and the record say about the check.
 spec fn Case.is_about(self, situation: Situation) -> Bool {
-  @evidence.is_fresh(situation.now) == situation.has_fresh_value()
+  @basis.evidence.is_fresh(situation.now) == situation.has_fresh_value()
     and @waivers.any(waiver => waiver.is_active(situation.now)) == situation.is_excused()
     and (every moment: Moment {
       @waivers.any(waiver => waiver.covers(moment)) == situation.has_cover(moment)
@@ -162,6 +170,50 @@ fn target(demands: [Demand]) -> Expectation? {
   strictest(demands.map(demand => demand.expected))
 }
 
+// An update that was replaced too late is named only to a laptop that has missed it.
+fn sources_to_name(demands: [Demand], evidence: Evidence, now: Moment) -> List<Name> {
+  sources = demands.filter_map(demand => {
+    if demand.is_replaced(now) and not evidence.breaks(demand.expected) { return none }
+    demand.source
+  })
+
+  Set.of(sources).keys()
+}
+
+fn unmet_by_date(broken: [Demand], grace: Grace?) -> List<Unmet> {
+  broken
+    .map(demand => Unmet {
+      source: demand.source,
+      expected: demand.expected,
+      due: demand.due_with(grace),
+    })
+    .sorted_by(unmet => unmet.due)
+}
+
+fn write_up(check: Check, demands: [Demand], take case: Case, now: Moment) -> Finding {
+  evidence = case.basis.evidence
+  grace = case.basis.grace
+  broken = demands.filter(demand => evidence.breaks(demand.expected))
+  is_moved = broken.any(demand => demand.due_with(grace) != demand.due)
+  Finding {
+    check: check.id,
+    status: case.status(now),
+    freshness: evidence.freshness(now),
+    expected: target(demands),
+    required_by: sources_to_name(demands, evidence, now),
+    unmet: unmet_by_date(broken, grace),
+    deadline: case.deadline(now),
+    unknown_at: case.unknown_at(now),
+    grace_began: if is_moved { grace?.began } else { none },
+    exceptions: case.waivers.map(waiver => waiver.review(now)),
+    is_only_kept: case.basis.is_only_kept,
+    missed_updates: broken.filter_map(demand => {
+      if demand.is_missed_update(evidence.value(), now) { demand.source } else { none }
+    }),
+    reported: case.basis.shown,  // This comes last, so that it's moved and not copied.
+  }
+}
+
 // Returns none if the check doesn't apply to this laptop.
 pub fn judge(
   policy: Policy,
@@ -172,79 +224,16 @@ pub fn judge(
 ) -> Finding? {
   spec situation = Situation { definition: policy.definition, laptop, record, check, now }
   claim (result is not none) == situation.applies()
-  claim if result is some(finding) { finding.check == check.id }
-  claim if result is some(finding) {
-    latest = situation.latest_grace()
-    finding.shows(check, situation.judged_value(latest))
-  }
-
-  claim if result is some(finding) { situation.has_status(finding.status) }
-
-  claim if result is some(finding) { situation.has_deadline(finding.deadline) }
-
-  claim if result is some(finding) { situation.is_target(finding.expected) }
-
-  claim if result is some(finding) { finding.unmet.is_empty() == not situation.needs_change() }
-
-  claim if result is some(finding) { finding.is_good() == situation.has_good_value() }
-
-  claim if result is some(finding) {
-    every id: Name {
-      finding.missed_updates.has(id) == any update in policy.definition.updates {
-        update.id == id and situation.misses_update(update)
-      }
-    }
-  }
+  claim if result is some(finding) { finding.describes(situation) }
 
   demands = policy.demands_on(check, laptop, now, record)
   if demands.is_empty() { return none }
 
-  reported = gather(policy, check, laptop)
-  memory = record?.checks.get(check.id)
-  prove are_about(situation, check, demands, reported, memory, now)
-  grace = new_grace(check, demands, reported, memory, now) else memory?.grace
-  recalled = recall(check, demands, reported, memory, grace, now)
-  evidence = recalled else reported
-  prove grace == situation.latest_grace()
-  prove evidence.value() == situation.judged_value(grace)
-  broken = demands.filter(demand => evidence.breaks(demand.expected))
-  case = Case {
-    evidence,
-    due: first_due(evidence, demands, grace),
-    waivers: waivers_for(policy, check, laptop),
-  }
-
+  basis = basis_for(policy, check, laptop, now, record, demands)
+  due = first_due(basis.evidence, demands, basis.grace)
+  case = Case { basis, due, waivers: waivers_for(policy, check, laptop) }
   proof status_is_right(case, situation)
   proof deadline_is_right(case, situation)
 
-  // An update that was replaced too late is named only to a laptop that has missed it.
-  sources = demands.filter_map(demand => {
-    if demand.is_replaced(now) and not evidence.breaks(demand.expected) { return none }
-    demand.source
-  })
-
-  is_moved = broken.any(demand => demand.due_with(grace) != demand.due)
-  Finding {
-    check: check.id,
-    status: case.status(now),
-    reported: if recalled is none { laptop.fact(check.id)?.value } else { memory?.value },
-    freshness: evidence.freshness(now),
-    expected: target(demands),
-    required_by: Set.of(sources).keys(),
-    unmet: broken
-      .map(demand => Unmet {
-        source: demand.source,
-        expected: demand.expected,
-        due: demand.due_with(grace),
-      })
-      .sorted_by(unmet => unmet.due),
-    deadline: case.deadline(now),
-    unknown_at: case.unknown_at(now),
-    grace_began: if is_moved { grace?.began } else { none },
-    exceptions: case.waivers.map(waiver => waiver.review(now)),
-    is_only_kept: recalled is not none and reported is :missing | :unreadable,
-    missed_updates: broken.filter_map(demand => {
-      if demand.is_missed_update(evidence.value(), now) { demand.source } else { none }
-    }),
-  }
+  write_up(check, demands, case, now)
 }

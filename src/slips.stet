@@ -1,14 +1,17 @@
 // How a laptop's record bears on a check whose value has gone bad.
+import json
 import ./definitions { Check }
-import ./evidence { Evidence }
-import ./policies { Demand, are_demands }
-import ./records { Grace, Memory }
+import ./evidence { Evidence, Freshness, gather }
+import ./laptops { Laptop }
+import ./policies { Demand, Policy, are_demands }
+import ./records { Grace, Memory, Record }
 import ./terms { Situation }
+import ./values { Value }
 
 pub const days_between_graces = 30
 
 // Whether these hold what the policy, the report and the record say about the check.
-pub spec fn are_about(
+spec fn are_about(
   situation: Situation,
   check: Check,
   demands: [Demand],
@@ -42,7 +45,7 @@ pub fn first_due(evidence: Evidence, demands: [Demand], grace: Grace?) -> Moment
 }
 
 // Returns the kept value if the check is to be judged by it, and none if by the report's own.
-pub fn recall(
+fn recall(
   check: Check,
   demands: [Demand],
   reported: Evidence,
@@ -92,4 +95,48 @@ pub fn new_grace(
   })
 
   if has_slipped { Grace { began: now, ends } } else { none }
+}
+
+// What a check is judged by, once the record has had its say.
+pub data Basis {
+  grace: Grace?,  // This is the latest, which may begin now.
+  evidence: Evidence,
+  shown: json.Tree?,   // This is the value as it was reported or kept, even if it's unreadable.
+  is_only_kept: Bool,  // The value is from the record, and the report has no readable one.
+}
+
+// The grace is settled first, since which value is judged goes by the dates as it moves them.
+pub fn basis_for(
+  policy: Policy,
+  check: Check,
+  laptop: Laptop,
+  now: Moment,
+  record: Record?,
+  demands: [Demand],
+) -> Basis {
+  spec situation = Situation { definition: policy.definition, laptop, record, check, now }
+  claim if are_demands(demands, situation) {
+    result.grace == situation.latest_grace()
+      and result.evidence.value() == situation.judged_value(result.grace)
+      and result.evidence.is_fresh(now) == situation.has_fresh_value()
+  }
+
+  claim is_shown(check, result.shown, result.evidence.freshness(now), result.evidence.value())
+
+  reported = gather(policy, check, laptop)
+  memory = record?.checks.get(check.id)
+  grace = new_grace(check, demands, reported, memory, now) else memory?.grace
+  recalled = recall(check, demands, reported, memory, grace, now)
+  is_only_kept = recalled is not none and reported is :missing | :unreadable
+  shown = if recalled is none { laptop.fact(check.id)?.value } else { memory?.value }
+  Basis { grace, shown, is_only_kept, evidence: recalled else reported }
+}
+
+// Whether what's shown reads as this value, or with none, is missing or unreadable.
+pub spec fn is_shown(check: Check, shown: json.Tree?, freshness: Freshness, value: Value?) -> Bool {
+  if freshness is not :unreadable and shown is some(tree) {
+    value is not none and check.kind.read(tree) == value
+  } else {
+    value is none
+  }
 }
