@@ -1,7 +1,7 @@
 // Judges a whole laptop.
 import json { Json }
 import ./covers { covers_in_use }
-import ./findings { Finding, Standing, judge }
+import ./findings { Finding, Standing, Verdict, judge }
 import ./fixes { Fix, plan }
 import ./laptops { Laptop, Name }
 import ./policies { Policy }
@@ -67,20 +67,55 @@ fn report_by(findings: [Finding], next_deadline: Deadline?) -> Moment? {
   moments.min()
 }
 
-fn judge_all(policy: Policy, laptop: Laptop, now: Moment, record: Record?) -> List<Finding> {
+// These are in the order of the policy's checks.
+pub fn judge_all(policy: Policy, laptop: Laptop, now: Moment, record: Record?) -> List<Verdict> {
   spec checks = policy.definition.checks
   spec inputs = Inputs { definition: policy.definition, laptop, record, now }
-  claim lists_each_check_once(result, inputs)
-  claim describes_each_check(result, inputs)
+  claim are_verdicts_for(result, inputs)
 
-  var findings = List<Finding>()
+  var verdicts = List<Verdict>()
   for at, check in policy.definition.checks {
     invariant every i in 0..checks.size {
-      findings.count(finding => finding.check == checks[i].id)
+      verdicts.count(verdict => verdict.finding.check == checks[i].id)
         == if i < at and inputs.on(checks[i]).applies() { 1 } else { 0 }
     }
 
-    if judge(policy, check, laptop, now, record) is some(finding) { findings.push(finding) }
+    if judge(policy, check, laptop, now, record) is some(verdict) { verdicts.push(verdict) }
+  }
+
+  verdicts
+}
+
+// Whether there's one for each check that applies and no other, and each describes its check.
+pub spec fn are_verdicts_for(verdicts: [Verdict], inputs: Inputs) -> Bool {
+  (every check in inputs.definition.checks {
+    verdicts.count(verdict => verdict.finding.check == check.id)
+      == if inputs.on(check).applies() { 1 } else { 0 }
+  })
+    and every verdict in verdicts {
+      (any check in inputs.definition.checks { check.id == verdict.finding.check })
+        and every check in inputs.definition.checks {
+          if check.id == verdict.finding.check {
+            inputs.on(check).applies() and verdict.describes(inputs.on(check))
+          }
+        }
+    }
+}
+
+// This moves them, where `map` would copy each.
+fn findings_in(take verdicts: List<Verdict>) -> List<Finding> {
+  claim every inputs: Inputs {
+    if are_verdicts_for(old verdicts, inputs) {
+      lists_each_check_once(result, inputs) and describes_each_check(result, inputs)
+    }
+  }
+
+  var findings = List<Finding>()
+  findings.reserve_exact(verdicts.size)
+  for at, verdict in take verdicts {
+    invariant identical(findings, (old verdicts)[..at].map(done => done.finding))
+
+    findings.push(verdict.finding)
   }
 
   findings
@@ -115,8 +150,14 @@ fn fixes_for(
   plan(findings, restorable, in_use, is_in_scope, now)
 }
 
-// Works out the rest of an assessment from its findings.
-fn sum_up(policy: Policy, laptop: Laptop, take findings: List<Finding>, now: Moment) -> Assessment {
+// Works out the rest of an assessment from the verdicts on its checks.
+pub fn sum_up(
+  policy: Policy,
+  laptop: Laptop,
+  take verdicts: List<Verdict>,
+  now: Moment,
+) -> Assessment {
+  findings = findings_in(verdicts)
   unknown_groups = laptop.groups.filter(group => not policy.definition.groups.has(group))
   is_in_scope = unknown_groups.is_empty() and not findings.is_empty()
   standing = overall(findings, is_in_scope)

@@ -55,6 +55,15 @@ internal fn Finding.is_good(self) -> Bool {
   @freshness is not :missing | :unreadable and @unmet.is_empty()
 }
 
+// Whether these are the ids of just the updates that are missed on this check.
+spec fn are_misses(ids: [Name], situation: Situation) -> Bool {
+  every id: Name {
+    ids.has(id) == any update in situation.definition.updates {
+      update.id == id and situation.misses_update(update)
+    }
+  }
+}
+
 // Whether this says what the policy, the report and the record say about a check that applies.
 internal spec fn Finding.describes(self, situation: Situation) -> Bool {
   value = situation.judged_value(situation.latest_grace())
@@ -65,11 +74,15 @@ internal spec fn Finding.describes(self, situation: Situation) -> Bool {
     and is_shown(situation.check, @reported, @freshness, value)
     and @unmet.is_empty() == not situation.needs_change()
     and @is_good() == situation.has_good_value()
-    and every id: Name {
-      @missed_updates.has(id) == any update in situation.definition.updates {
-        update.id == id and situation.misses_update(update)
-      }
-    }
+    and are_misses(@missed_updates, situation)
+}
+
+// All that comes of judging a check, which is all that the next record is made from. A finding
+// shows a grace only where it moves a date, but the record needs the latest in any case.
+pub data Verdict { finding: Finding, grace: Grace? }
+
+internal spec fn Verdict.describes(self, situation: Situation) -> Bool {
+  @finding.describes(situation) and @grace == situation.latest_grace()
 }
 
 // All that the check's status depends on, at any moment.
@@ -191,6 +204,14 @@ fn unmet_by_date(broken: [Demand], grace: Grace?) -> List<Unmet> {
 }
 
 fn write_up(check: Check, demands: [Demand], take case: Case, now: Moment) -> Finding {
+  spec judged = old case.basis.evidence
+  claim result.unmet.is_empty() == not demands.any(demand => judged.breaks(demand.expected))
+  claim every id: Name {
+    result.missed_updates.has(id) == any demand in demands {
+      demand.source == id and demand.is_missed_update(judged.value(), now)
+    }
+  }
+
   evidence = case.basis.evidence
   grace = case.basis.grace
   broken = demands.filter(demand => evidence.breaks(demand.expected))
@@ -221,10 +242,17 @@ pub fn judge(
   laptop: Laptop,
   now: Moment,
   record: Record? = none,
-) -> Finding? {
+) -> Verdict? {
   spec situation = Situation { definition: policy.definition, laptop, record, check, now }
   claim (result is not none) == situation.applies()
-  claim if result is some(finding) { finding.describes(situation) }
+  claim if result is some(verdict) { verdict.describes(situation) } by {
+    // The search is slow to find these parts unless they're taken first.
+    if result is some(verdict) {
+      prove verdict.finding.unmet.is_empty() == not situation.needs_change()
+      prove verdict.finding.is_good() == situation.has_good_value()
+      prove are_misses(verdict.finding.missed_updates, situation)
+    }
+  }
 
   demands = policy.demands_on(check, laptop, now, record)
   if demands.is_empty() { return none }
@@ -235,5 +263,5 @@ pub fn judge(
   proof status_is_right(case, situation)
   proof deadline_is_right(case, situation)
 
-  write_up(check, demands, case, now)
+  Verdict { grace: case.basis.grace, finding: write_up(check, demands, case, now) }
 }

@@ -10,7 +10,7 @@ fn finding(
   now: Moment,
   take definition: Definition = office(),
 ) -> Finding {
-  judge(Policy(definition), check, laptop, now) else panic("the check applies")
+  judge(Policy(definition), check, laptop, now)?.finding else panic("the check applies")
 }
 
 test "a check that no baseline of the laptop names doesn't apply" {

@@ -1,78 +1,108 @@
 // Judges a laptop with its record, and makes its next one.
-import ./assessments { Assessment, assess }
+import ./assessments { Assessment, are_verdicts_for, assess, judge_all, sum_up }
 import ./definitions { Check }
-import ./evidence { gather }
-import ./findings { Finding, judge }
+import ./findings { Verdict }
 import ./laptops { Laptop, Name }
 import ./policies { Policy }
-import ./records { Grace, Memory, Mismatch, Record }
-import ./slips { new_grace }
+import ./promises { are_memories_after, are_misses_after }
+import ./records { Memory, Mismatch, Record }
 import ./terms { Inputs, Situation, has_recorded_miss, is_outdated }
 
 pub data Judgment { assessment: Assessment, record: Record }
 
-// A finding shows a grace only where it moves a date, so this works it out again.
-fn grace_after(
-  policy: Policy,
-  check: Check,
-  laptop: Laptop,
-  now: Moment,
-  record: Record?,
-) -> Grace? {
-  claim result
-    == Situation { definition: policy.definition, laptop, record, check, now }.latest_grace()
-
-  demands = policy.demands_on(check, laptop, now, record)
-  reported = gather(policy, check, laptop)
-  before = record?.checks.get(check.id)
-  new_grace(check, demands, reported, before, now) else before?.grace
-}
-
-proof fn only_a_bad_value_begins_grace(situation: Situation) {
-  claim situation.needs_change() or situation.latest_grace() == situation.kept_grace()
-}
-
 // Returns none if the check was judged by no value, which leaves what's kept as it was.
-fn memory_after(
-  policy: Policy,
-  finding: Finding,
-  laptop: Laptop,
-  now: Moment,
-  record: Record?,
-) -> Memory? {
-  spec definition = policy.definition
-  spec inputs = Inputs { definition, laptop, record, now }
-  claim every check in definition.checks {
-    if judge(policy, check, laptop, now, record) == finding {
-      inputs.on(check).is_remembered(result else inputs.on(check).memory())
+fn memory_after(verdict: Verdict, record: Record?) -> Memory? {
+  claim every situation: Situation {
+    if verdict.describes(situation) and identical(record, situation.record) {
+      situation.is_remembered(result else situation.memory())
     }
-  } by {
-    only_a_bad_value_begins_grace(inputs.on(check))
   }
 
+  finding = verdict.finding
   if finding.freshness is :unreadable { return none }
-  value = try finding.reported
-  if not finding.unmet.is_empty() {
-    grace = grace_after(policy, policy.own_check(finding.check), laptop, now, record)
-    return Memory { value, is_passing: false, grace }
+  was_passing = record?.checks.get(finding.check)?.is_passing == true
+  Memory {
+    value: try finding.reported,
+    is_passing: finding.status is :passed or (was_passing and finding.unmet.is_empty()),
+    grace: verdict.grace,
+  }
+}
+
+fn memories_after(verdicts: [Verdict], record: Record?) -> Map<Name, Memory> {
+  claim every inputs: Inputs {
+    if are_verdicts_for(verdicts, inputs) and identical(record, inputs.record) {
+      are_memories_after(result, inputs)
+    }
   }
 
-  before = record?.checks.get(finding.check)
-  is_passing = finding.status is :passed or before?.is_passing == true
-  Memory { value, is_passing, grace: before?.grace }
+  var memories = record?.checks else Map()
+  for at, verdict in verdicts {
+    spec done = verdicts[..at]
+
+    invariant every id: Name {
+      identical(memories.get(id), record?.checks.get(id))
+        or any earlier in done { earlier.finding.check == id }
+    }
+
+    invariant every inputs: Inputs {
+      if are_verdicts_for(verdicts, inputs) and identical(record, inputs.record) {
+        every check in inputs.definition.checks {
+          if any earlier in done { earlier.finding.check == check.id } {
+            inputs.on(check).is_remembered(memories.get(check.id))
+          }
+        }
+      }
+    }
+
+    if memory_after(verdict, record) is some(memory) { memories[verdict.finding.check] = memory }
+  }
+
+  memories
 }
 
 // A miss is never forgotten, as a laptop can go back to an older version.
-fn missed_after(findings: [Finding], record: Record?) -> Set<Name> {
-  claim every id: Name {
-    result.has(id)
-      == (has_recorded_miss(record, id)
-        or any finding in findings { finding.missed_updates.has(id) })
+fn misses_after(verdicts: [Verdict], record: Record?) -> Set<Name> {
+  claim every inputs: Inputs {
+    if are_verdicts_for(verdicts, inputs) and identical(record, inputs.record) {
+      are_misses_after(result, inputs)
+    }
+  } by {
+    if are_verdicts_for(verdicts, inputs) { verdicts_have_the_misses(verdicts, inputs) }
   }
 
-  var missed = record?.missed_updates else Set()
-  missed.extend(findings.flat_map(finding => finding.missed_updates))
-  missed
+  var misses = record?.missed_updates else Set()
+  misses.extend(verdicts.flat_map(verdict => verdict.finding.missed_updates))
+  prove every id: Name {
+    misses.has(id)
+      == (has_recorded_miss(record, id)
+        or any verdict in verdicts { verdict.finding.missed_updates.has(id) })
+  }
+
+  misses
+}
+
+proof fn verdicts_have_the_misses(verdicts: [Verdict], inputs: Inputs) {
+  require are_verdicts_for(verdicts, inputs)
+  claim every id: Name {
+    (any verdict in verdicts { verdict.finding.missed_updates.has(id) })
+      == any check in inputs.definition.checks {
+        any update in inputs.definition.updates {
+          update.id == id and inputs.on(check).misses_update(update)
+        }
+      }
+  }
+
+  prove every check in inputs.definition.checks {
+    every update in inputs.definition.updates {
+      if inputs.on(check).misses_update(update) { inputs.on(check).applies() }
+    }
+  }
+
+  prove every check in inputs.definition.checks {
+    if inputs.on(check).applies() {
+      any verdict in verdicts { verdict.finding.check == check.id }
+    }
+  }
 }
 
 // A report from the future doesn't count, or it would shut out every real one until its date.
@@ -127,64 +157,19 @@ pub fn assess_with_record(policy: Policy, laptop: Laptop, now: Moment, record: R
     }
   }
 
-  // Each check that applies is remembered, and all else that was kept stays as it was.
-  claim if succeeds {
-    every check in definition.checks {
-      if inputs.on(check).applies() {
-        inputs.on(check).is_remembered(result.record.checks.get(check.id))
-      }
-    }
-  }
-
-  claim if succeeds {
-    every id: Name {
-      identical(result.record.checks.get(id), record?.checks.get(id))
-        or any check in definition.checks { check.id == id and inputs.on(check).applies() }
-    }
-  }
-
-  // The record has just the updates that were missed, in this run or an earlier one.
-  claim if succeeds {
-    every id: Name {
-      has_recorded_miss(result.record, id)
-        == (has_recorded_miss(record, id) or any check in definition.checks {
-          any update in definition.updates {
-            update.id == id and inputs.on(check).misses_update(update)
-          }
-        })
-    }
-  }
+  claim if succeeds { are_memories_after(result.record.checks, inputs) }
+  claim if succeeds { are_misses_after(result.record.missed_updates, inputs) }
 
   if record is some(given) { given.check_against(laptop, now) }
 
-  assessment = assess(policy, laptop, now, record)
-  var checks = record?.checks else Map()
-  for at, finding in assessment.findings {
-    spec done = assessment.findings[..at]
-
-    invariant every id: Name {
-      identical(checks.get(id), record?.checks.get(id)) or any found in done { found.check == id }
-    }
-
-    invariant every check in definition.checks {
-      if any found in done { found.check == check.id } {
-        inputs.on(check).is_remembered(checks.get(check.id))
-      }
-    }
-
-    prove every found in done { found.check != finding.check }
-    if memory_after(policy, finding, laptop, now, record) is some(memory) {
-      checks[finding.check] = memory
-    }
-  }
-
+  verdicts = judge_all(policy, laptop, now, record)
   next = Record {
     laptop: laptop.id,
     judged_at: now,
     reported_at: latest_report(laptop, now, record),
-    checks,
-    missed_updates: missed_after(assessment.findings, record),
+    checks: memories_after(verdicts, record),
+    missed_updates: misses_after(verdicts, record),
   }
 
-  Judgment { assessment, record: next }
+  Judgment { assessment: sum_up(policy, laptop, verdicts, now), record: next }
 }

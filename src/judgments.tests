@@ -1,5 +1,6 @@
 import json
 import ./definitions { Baseline, Check, Definition, Update }
+import ./findings { Finding }
 import ./helpers {
   Caller, december, exception_for, firewall_on, january, march, morning, noon, os_at, os_update,
   reporting_at, sent, vpn_on,

@@ -1,9 +1,12 @@
-// What `assess` promises of each part of an assessment. Like the terms, this is only for claims.
+// What's promised of each part of an assessment, and of the next record. Like the terms, this is
+// only for claims.
 import ./assessments { Assessment, Deadline }
 import ./findings { Finding, Standing }
 import ./fixes { Fix }
+import ./laptops { Name }
+import ./records { Memory }
 import ./restorations { is_timely }
-import ./terms { Inputs, has_fresh_report, meets }
+import ./terms { Inputs, has_fresh_report, has_recorded_miss, meets }
 import ./values { Value }
 
 // ---- The findings ----
@@ -174,5 +177,30 @@ pub spec fn are_restores_safe(fixes: [Fix], inputs: Inputs) -> Bool {
         }
       }
     }
+  }
+}
+
+// ---- The next record ----
+
+// Each check that applies is remembered, and all else that was kept stays as it was.
+pub spec fn are_memories_after(memories: Map<Name, Memory>, inputs: Inputs) -> Bool {
+  (every check in inputs.definition.checks {
+    if inputs.on(check).applies() { inputs.on(check).is_remembered(memories.get(check.id)) }
+  })
+    and every id: Name {
+      identical(memories.get(id), inputs.record?.checks.get(id))
+        or any check in inputs.definition.checks { check.id == id and inputs.on(check).applies() }
+    }
+}
+
+// The record has just the updates that were missed, in this run or an earlier one.
+pub spec fn are_misses_after(misses: Set<Name>, inputs: Inputs) -> Bool {
+  every id: Name {
+    misses.has(id)
+      == (has_recorded_miss(inputs.record, id) or any check in inputs.definition.checks {
+        any update in inputs.definition.updates {
+          update.id == id and inputs.on(check).misses_update(update)
+        }
+      })
   }
 }
