@@ -33,6 +33,14 @@ pub spec fn is_worse(standing: Standing, other: Standing) -> Bool {
   }
 }
 
+// A higher number is worse.
+pub table severity(standing: Standing) -> Int {
+  :compliant => 0
+  :in_grace  => 1
+  :unknown   => 2
+  :blocked   => 3
+}
+
 fn Line.reported_at(self) -> Moment? { @laptop.report?.reported_at }
 
 pub fn Line.judge(self, policy: Policy, now: Moment, record: Record?) -> Judgment {
@@ -78,7 +86,7 @@ pub fn line_to_judge(policy: Policy, lines: [Line], now: Moment, record: Record?
   tied = tied_lines(lines, now)
   prove every at, line in lines { tied.has(at) == is_tied(line, lines, now) }
   if tied is [only] { return only }
-  tied.max_by(at => Int(lines[at].standing(policy, now, record)))
+  tied.max_by(at => severity(lines[at].standing(policy, now, record)))
     else panic("some line is the latest")
 }
 

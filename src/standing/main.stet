@@ -9,7 +9,7 @@ import standing { Assessment, Laptop, Policy, Record, notice }
 import system
 import time
 import ./histories { History }
-import ./leftovers { updated_record }
+import ./leftovers { record_after_real_lines }
 import ./lines { Line, line_to_judge }
 
 // Says whether each laptop is compliant, in grace, blocked or unknown, and what to fix.
@@ -117,7 +117,12 @@ fn run(options: Options) -> u8 {
 
   for id, lines in fleet {
     saved: read Record? = history.records.get(id)
-    updated = if options.history is none { none } else { updated_record(policy, lines, now, saved) }
+    updated = if options.history is none {
+      none
+    } else {
+      record_after_real_lines(policy, lines, now, saved)
+    }
+
     record: read Record? = updated else saved
     judged = lines[line_to_judge(policy, lines, now, record)]
     for line in lines {
