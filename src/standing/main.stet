@@ -5,12 +5,12 @@ import cli
 import file_changes { Snapshot }
 import io
 import json
-import standing { Assessment, Laptop, Policy, Record, notice }
+import standing { Assessment, Laptop, Name, Policy, notice }
 import system
 import time
 import ./histories { History }
-import ./leftovers { record_after_real_lines }
-import ./lines { Line, line_to_judge }
+import ./lines { Line }
+import ./selections { select }
 
 // Says whether each laptop is compliant, in grace, blocked or unknown, and what to fix.
 data Options {
@@ -31,15 +31,13 @@ Options is cli.Cli {
   history as "--history FILE"
 }
 
-const exit_bad_input = 2
-const exit_output_lost = 3
+const exit_bad_input: u8 = 2
+const exit_output_lost: u8 = 3
 
 type Failure = bad_input(Text) | output_lost(Text)
 
-// Prints the message on standard error, with any control characters escaped, and returns the code.
-fn complain(exit_code: u8, message: Str) -> u8 {
-  io.report(exit_code, "standing: {system.unquoted_line(message)}")
-}
+// Prints the message on standard error, with any control characters escaped.
+fn complain(message: Str) { Log.line("standing: {system.unquoted_line(message)}") }
 
 fn read_policy(file: cli.File) -> Policy {
   source = io.read(file.path()) catch e { fail Failure.bad_input("{e}") }
@@ -81,7 +79,52 @@ fn print_standing(policy: Policy, assessment: Assessment, as_json: Bool) {
   io.write_stdout(text + "\n") catch e { fail Failure.output_lost("the output is incomplete: {e}") }
 }
 
-// One bad line mustn't hide the rest of the fleet, so it's reported and the run goes on.
+// Each laptop's lines, in the order of its first.
+data Fleet { lines: Map<Name, List<Line>> = Map(), has_skipped_line: Bool = false }
+
+// Whether some line was skipped, or has to be set aside for another.
+fn Fleet.has_unused_line(self) -> Bool {
+  @has_skipped_line or @lines.any((_, lines) => lines.size > 1)
+}
+
+type Skipped { reason: Text }
+
+fn read_laptop(line: [u8], history: History, now: Moment) -> Laptop fails Skipped {
+  laptop = json.decode_strict<Laptop>(line) catch e { fail Skipped { reason: "{e}" } }
+  if history.records.get(laptop.id) is some(record) {
+    record.check_against(laptop, now) catch e { fail Skipped { reason: "for {laptop.id}, {e}" } }
+  }
+
+  laptop
+}
+
+// One bad line mustn't hide the rest of the fleet, so it's reported and the reading goes on.
+fn read_fleet(file: cli.FileOrDash, history: History, now: Moment) -> Fleet {
+  var fleet = Fleet {}, number = 0
+  io.reader_or_stdin(file.path()).each_line(line => {
+    number += 1
+    if line.trim().is_empty() { return }
+    laptop = read_laptop(line, history, now) catch skipped {
+      complain("line {number} was skipped: {skipped.reason}")
+      fleet.has_skipped_line = true
+      return
+    }
+
+    fleet.lines.get_or_insert(laptop.id, []).push(Line { number, laptop })
+  }) catch io.Error(e) {
+    fail Failure.bad_input("{e}")
+  }
+
+  fleet
+}
+
+fn name_lines_set_aside(lines: [Line], judged: Line) {
+  for line in lines {
+    if line.number == judged.number { continue }
+    complain("line {line.number} was set aside for line {judged.number}: both are {line.laptop.id}")
+  }
+}
+
 fn run(options: Options) -> u8 {
   // Nothing is written without --save, or once output has been lost.
   claim never uses files except [files.read, save_history]
@@ -94,50 +137,18 @@ fn run(options: Options) -> u8 {
   var history = history_in(snapshot, now)
 
   // Nothing is printed until the end, since any line may hold a laptop's latest report.
-  var fleet = Map<Text, List<Line>>(), number = 0, exit_code: u8 = 0
-  io.reader_or_stdin(options.laptops.path()).each_line(line => {
-    number += 1
-    if line.trim().is_empty() { return }
-    laptop = json.decode_strict<Laptop>(line) catch e {
-      exit_code = complain(exit_bad_input, "line {number} was skipped: {e}")
-      return
-    }
-
-    if history.records.get(laptop.id) is some(record) {
-      record.check_against(laptop, now) catch e {
-        exit_code = complain(exit_bad_input, "line {number} was skipped: for {laptop.id}, {e}")
-        return
-      }
-    }
-
-    fleet.get_or_insert(laptop.id, []).push(Line { number, laptop })
-  }) catch io.Error(e) {
-    fail Failure.bad_input("{e}")
-  }
-
-  for id, lines in fleet {
-    saved: read Record? = history.records.get(id)
-    updated = if options.history is none {
-      none
-    } else {
-      record_after_real_lines(policy, lines, now, saved)
-    }
-
-    record: read Record? = updated else saved
-    judged = lines[line_to_judge(policy, lines, now, record)]
-    for line in lines {
-      if line.number == judged.number { continue }
-      message = "line {line.number} was set aside for line {judged.number}: both are {id}"
-      exit_code = complain(exit_bad_input, message)
-    }
-
+  fleet = read_fleet(options.laptops, history, now)
+  for id, lines in fleet.lines {
+    selection =
+      select(policy, lines, now, history.records.get(id), has_history: options.history is not none)
+    name_lines_set_aside(lines, selection.line)
     if options.laptop is some(wanted) and wanted != id { continue }
-    judgment = judged.judge(policy, now, record)
+    judgment = selection.judge(policy, now)
     print_standing(policy, judgment.assessment, options.json)
-    if options.save { history.records[judged.laptop.id] = judgment.record }
+    if options.save { history.records[id] = judgment.record }
   }
 
-  if options.laptop is some(id) and not fleet.has(id) {
+  if options.laptop is some(id) and not fleet.lines.has(id) {
     fail Failure.bad_input("there's no laptop {id}")
   }
 
@@ -146,15 +157,18 @@ fn run(options: Options) -> u8 {
     save_history(file, snapshot, history)
   }
 
-  exit_code
+  if fleet.has_unused_line() { exit_bad_input } else { 0 }
 }
 
 fn main() -> u8 {
   options = cli.read<Options>("standing") catch e { return cli.report(e) }
   run(options) catch failure {
-    match failure {
-      :bad_input(message) => complain(exit_bad_input, message)
-      :output_lost(message) => complain(exit_output_lost, message)
+    (exit_code, message) = match failure {
+      :bad_input(message) => (exit_bad_input, message)
+      :output_lost(message) => (exit_output_lost, message)
     }
+
+    complain(message)
+    exit_code
   }
 }
