@@ -1,10 +1,11 @@
 // Proofs that compare two judgments of a laptop: in more groups, under a later policy, or in a
 // later run. Nothing here is built into a program.
-import ./assessments { assess }
+import ./assessments { Assessment, assess }
 import ./definitions { Check, Definition, Update }
 import ./judgments { assess_with_record, shows_overdue }
 import ./laptops { Laptop, Name }
 import ./policies { Policy }
+import ./promises { describes_each_check, is_standing_for, postpones_no_block }
 import ./records { Record }
 import ./terms {
   Inputs, Situation, has_cover, has_fresh_value, has_recorded_miss, is_below, is_for, moved,
@@ -154,6 +155,12 @@ pub proof fn newer_updates_restart_nothing(
   prove every due: Moment {
     if before.is_blocked_by(due) { after.is_blocked_by(due) }
   }
+
+  if assess(policy, laptop, now) returns first
+      and assess(next_policy, laptop, later) returns second {
+    blocks_are_shown(first, before)
+    blocks_are_shown(second, after)
+  }
 }
 
 // Once a run has seen a laptop miss an update, that date holds under any policy that still has the
@@ -186,7 +193,8 @@ pub proof fn a_missed_update_stays(
       and deadline.at <= update.due
   }
 
-  if assess_with_record(policy, laptop, now, record) returns first {
+  if assess_with_record(policy, laptop, now, record) returns first
+      and assess(next_policy, next_laptop, later, first.record) returns second {
     spec after = Situation {
       definition: next,
       laptop: next_laptop,
@@ -201,6 +209,7 @@ pub proof fn a_missed_update_stays(
     // A kept value may be judged in place of the report's, but only if it's due even earlier.
     worst_value_is_judged(after, after.reported_value())
     prove any due: Moment { due <= update.due and after.is_blocked_by(due) }
+    blocks_are_shown(second, after)
   }
 }
 
@@ -237,11 +246,7 @@ pub proof fn a_block_stays(
     spec after = Situation { ..before, laptop: next_laptop, record: first.record, now: later }
     prove before.has_status(:overdue)
     a_blocking_date_stays(before, after)
-    prove every finding in next.findings {
-      if finding.check == check.id {
-        after.has_status(finding.status) and finding.status is :overdue
-      }
-    }
+    blocks_are_shown(next, after)
   }
 }
 
@@ -300,7 +305,40 @@ pub proof fn a_grace_stays(policy: Policy, laptop: Laptop, now: Moment, record: 
   }
 }
 
-// ---- A lemma that those share ----
+// ---- Lemmas that those share ----
+
+// An assessment shows just the deadlines that block one of its checks.
+proof fn blocks_are_shown(assessment: Assessment, situation: Situation) {
+  spec check = situation.check
+  spec inputs = Inputs {
+    definition: situation.definition,
+    laptop: situation.laptop,
+    record: situation.record,
+    now: situation.now,
+  }
+
+  require situation.definition.checks.has(check)
+  require describes_each_check(assessment.findings, inputs)
+  require is_standing_for(assessment.standing, inputs)
+  require postpones_no_block(assessment.next_deadline, inputs)
+
+  claim every due: Moment {
+    if situation.is_blocked_by(due) {
+      assessment.standing is :blocked
+        and shows_overdue(assessment, check)
+        and assessment.next_deadline is some(deadline)
+        and deadline.at <= due
+    }
+  }
+
+  claim every finding in assessment.findings {
+    if finding.check == check.id and finding.status is :overdue {
+      finding.deadline is some(due) and situation.is_blocked_by(due)
+    }
+  }
+
+  prove identical(inputs.on(check), situation)
+}
 
 // Whichever value is judged, it breaks something that's due as early as what the other breaks.
 proof fn worst_value_is_judged(situation: Situation, value: Value?) {

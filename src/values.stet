@@ -29,6 +29,8 @@ pub Version is FromText {
   fn read(text: Str) -> Version? {
     claim (result is not none) == is_version(text)
     claim if result is some(version) { version.spelling == text }
+    claim never panics
+    claim terminates
 
     var parts = List<Int>()
     for part in text.split('.') { parts.push(try part.parse_digits(10)) }
@@ -46,6 +48,8 @@ pub type Value = flag(Bool) | number(Int) | choice(Text) | version(Version)
 internal fn Kind.read(self, reported: json.Tree) -> Value? {
   claim (result is not none) == is_readable_as(self, reported)
   claim if result is some(value) { is_read_as(self, reported, value) }
+  claim never panics
+  claim terminates
 
   match self {
     :flag => :flag(try reported.as_bool())

@@ -112,4 +112,16 @@ pub proof fn order_is_ignored(
       and others[other_at].standing(policy, now, record) returns other {
     judged == other
   }
+
+  // Each of the two lines that are chosen also ties among the lines in the other order.
+  if line_to_judge(policy, lines, now, record) returns at
+      and line_to_judge(policy, others, now, record) returns other_at {
+    prove any twin in others {
+      identical(twin.laptop, lines[at].laptop) and is_tied(twin, others, now)
+    }
+
+    prove any twin in lines {
+      identical(twin.laptop, others[other_at].laptop) and is_tied(twin, lines, now)
+    }
+  }
 }
