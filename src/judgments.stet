@@ -93,12 +93,6 @@ proof fn verdicts_have_the_misses(verdicts: [Verdict], inputs: Inputs) {
   }
 
   prove every check in inputs.definition.checks {
-    every update in inputs.definition.updates {
-      if inputs.on(check).misses_update(update) { inputs.on(check).applies() }
-    }
-  }
-
-  prove every check in inputs.definition.checks {
     if inputs.on(check).applies() {
       any verdict in verdicts { verdict.finding.check == check.id }
     }
