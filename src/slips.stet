@@ -71,7 +71,7 @@ fn recall(
 }
 
 // Returns none unless a grace begins now.
-pub fn new_grace(
+fn new_grace(
   check: Check,
   demands: [Demand],
   reported: Evidence,
