@@ -29,16 +29,16 @@ These hold with a record or without one, except where they speak of a record.
 ## Other rules
 - Every baseline of a laptop's groups applies, so the strictest rule wins and only an exception
   loosens one. A baseline also wins over an exception's safeguard, and such a policy is accepted.
-- Grace is the time before a deadline, which the policy gives or a slip moves. Without a record or
-  `grace_hours`, a setting that goes wrong after its baseline's deadline blocks the laptop at once.
-- Only a check's first bad value since it last passed can begin grace. That may be a stale one, one
-  that an exception covers, or a kept one that a new policy or group has made bad. If it begins
-  none, the check has to pass again first. Being waived, or good but stale, isn't passing.
+- Without `grace_hours`, a setting that goes wrong after its baseline's deadline blocks the laptop
+  at once, even with a record.
+- The bad value that begins grace may be a stale one, one that an exception covers, or a kept one
+  that a new policy or group has made bad. If a check's first bad value begins none, it has to pass
+  again first. Being waived, or good but stale, isn't passing.
 - A grace that has begun keeps its end, even if `grace_hours` is changed or taken out.
 - Whether a baseline is due soon enough to begin grace, and whether a kept value or the report's own
   is due first, both go by the dates as grace has moved them.
-- A stale bad value still blocks, and with a record so does one that a new report leaves out.
-  Without a record that's unknown, so whoever grants access shouldn't treat unknown as compliant.
+- A stale bad value still blocks. Without a record, a new report that leaves it out makes the check
+  unknown.
 - A kept value that's good, or is no longer of its check's kind, is neither judged nor shown.
 - If an exception covers a kept bad value, and the report has no readable one, the fixes also ask
   for a report of it. Changing the setting alone would leave the bad value in the record.
@@ -46,15 +46,12 @@ These hold with a record or without one, except where they speak of a record.
 - When a check's own fix has to end an exception, it warns that both checks have to be fixed at
   once. The covered check keeps its own date. The warning that no value keeps them all goes by the
   "To keep" lines alone, even if two of those exceptions cover the same check.
-- An update isn't announced before its release, even if it's due at that very moment.
 - A deadline, an expiry and an age limit each take effect at their very moment. A release and an
   exception's start do too.
-- The next deadline is the earliest one that's open, so a blocked laptop's is in the past. When an
-  exception expires or lapses, the rule's own deadline is back, with no new grace.
+- When an exception expires or lapses, the rule's own deadline is back, with no new grace.
 - An exception counts toward the deadline only while its safeguards hold. A renewal that starts no
   later than the old one ends carries the deadline on.
-- An update is met by its version or any higher one. To keep two major versions, give each a group.
-  Taking an update out of the policy takes its deadline with it.
+- To keep two major versions, give each a group, since any higher version meets an update.
 - A replacement's date counts even if it's earlier than the older update's, with no warning before
   its release. If two replace the same update, both are asked for, unless one replaces the other.
 - A replacement that's released at the very moment that the older update is due is in time.
@@ -65,17 +62,14 @@ These hold with a record or without one, except where they speak of a record.
   new version and date count. A stale, misdated or kept value can miss an update too.
 - An id or a group that's repeated in an update's `replaces` or `groups` counts once. An update for
   all laptops doesn't have the same groups as one that lists every group.
-- An exception for a version check also covers later updates. To set a floor, give it a safeguard
-  on that same check.
+- An exception for a version check also covers later updates. To set a floor, give it a safeguard on
+  that same check.
 - A safeguard is tested only on what it expects, and no exception or grace stands in for it. If it's
   missing or unreadable, the exception lapses. If it held but isn't fresh, an overdue check is
   unknown. A check that's only a safeguard is shown under its exception, and not as a finding.
 - An exception covers a fact that the laptop can't report, as long as the report itself is fresh.
-- A report from the future, or a fact dated after its report, is never taken as fresh. There's no
-  allowance for clock drift, so `reported_at` should come from the server that received it.
+- A fact that's dated after its report is never taken as fresh.
 - Baselines that contradict each other are still enforced, and the fix is to ask IT.
-- A laptop that no check applies to, or that's in a group that the policy doesn't list, is unknown
-  unless it's blocked.
 - Fixes that are equally urgent are in the order of the policy's checks. The fixes that restore an
   exception come before the check's own fix, and either all of them or that one will do.
 - "Or" lines come after a fix's warnings and advice, in the list's order. A fix that asks for a
@@ -83,9 +77,9 @@ These hold with a record or without one, except where they speak of a record.
 - An exception that hasn't started is shown as not started, even if a safeguard fails.
 - An exception's safeguards are offered as a fix only if it would then cover the check from now on,
   and past its deadline. So one that hasn't started is offered only as a renewal that leaves no gap.
-- No exception is offered for a check whose judged value meets all its rules and updates, fresh or
-  not, and its safeguards aren't asked for. The finding still shows that it has lapsed. A fact
-  that's missing or unreadable does get offers.
+- If a check's judged value meets all its rules and updates, its lapsed exception's safeguards
+  aren't asked for, though the finding still shows that it has lapsed. A fact that's missing or
+  unreadable does get offers of an exception.
 - A fix that asks for a waived fact in a report keeps that check's own date. It says when that fact
   is needed, and the next report may be needed sooner.
 - A stale good value's next report is asked for the safeguards of an exception that's in use.
@@ -107,15 +101,11 @@ These hold with a record or without one, except where they speak of a record.
 - A report counts as the record's latest even if it has no fact that can be read.
 - A line that's set aside is named even if `--laptop` asks for another laptop. These come after the
   lines that couldn't be read, a laptop at a time.
-- A repeated laptop's lines from the future tie with each other, and with its latest report that
-  isn't. A line with no report never ties with one that has a report.
 - Of lines that tie with the same standing, only one is saved, so their order can show in a later
   run.
-- A line with no report isn't from the future, so the record can be brought up to date from it.
 - A line from the future is still judged with what the real line left. So a bad one can use up a
   grace, and one that lacks an exception's safeguard can be blocked by the real line's bad value.
 - If reading the laptops fails partway, none is printed, as a later report may have been missed.
   Nothing is saved then, or when `--laptop` names a laptop that isn't in the file.
-- If another run saves the history first, this run's save fails with 3, and it has to be run again.
 - The history's last save is the time that its run judged at, even if it printed no laptop.
 - Times are compared to the microsecond, so two reports that are closer than that can tie.
